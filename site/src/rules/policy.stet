@@ -1,0 +1,107 @@
+// The company's policy: the licenses that it knows, their duties, and how far each duty travels.
+import json { Json }
+import unicode
+import ./ids { unused_id }
+import ./wires { Kind, Reach, shipping }
+
+pub type DutyId = Int
+
+// `task` tells a product team what to do.
+pub data Duty is Json { name: Text, task: Text }
+
+// `terms` has each duty that the license imposes, with the wires that it crosses.
+pub data License is Json { notice: Text, terms: Map<DutyId, Reach> }
+
+// Two duties that no product can meet together.
+pub data Clash is Json { first: DutyId, second: DutyId } where first < second
+
+// Licenses go by name, since a component can declare one that the policy has never heard of.
+pub type Policy {
+  pub readonly duties: Map<DutyId, Duty>,
+  pub readonly licenses: Map<Text, License>,
+  pub readonly clashes: Set<Clash>,
+}
+  claim every _, license in @licenses {
+    every duty, _ in license.terms { @duties.has(duty) }
+  }
+  claim every clash in @clashes { @duties.has(clash.first) and @duties.has(clash.second) }
+
+pub Policy is Json
+
+pub fn Policy.new() -> Policy { Policy { duties: Map(), licenses: Map(), clashes: Set() } }
+
+// Returns the policy's own spelling of a license's name that someone has typed.
+pub fn Policy.license_called(self, typed: Str) -> Text? {
+  @licenses.keys().first_where(name => is_same_name(name, typed))
+}
+
+pub fn Policy.duty_called(self, typed: Str) -> DutyId? {
+  @duties.keys().first_where(id => is_same_name(@duties[id].name, typed))
+}
+
+fn is_same_name(a: Str, b: Str) -> Bool { unicode.name_key(a) == unicode.name_key(b) }
+
+pub fn Policy.add_duty(edit self, duty: Duty) -> DutyId {
+  id = unused_id(@duties)
+  @duties[id] = duty
+  id
+}
+
+pub fn Policy.reword_duty(edit self, id: DutyId, duty: Duty) {
+  if @duties.has(id) { @duties[id] = duty }
+}
+
+pub fn Policy.remove_duty(edit self, id: DutyId) {
+  claim not @duties.has(id)
+
+  for _, edit license in @licenses { license.terms.retain((duty, _) => duty != id) }
+  @clashes.retain(clash => clash.first != id and clash.second != id)
+  @duties.retain((duty, _) => duty != id)
+}
+
+// Adds a license or revises it. A duty that it already had travels as far as before, and a new one
+// starts out traveling as far as the code ships.
+pub fn Policy.put_license(edit self, name: Str, notice: Str, duties: [DutyId]) {
+  var terms = Map<DutyId, Reach>()
+  for duty, _ in @duties {
+    if duties.has(duty) { terms[duty] = @reach_of(name, duty) else shipping }
+  }
+
+  @licenses[name] = License { notice, terms }
+}
+
+// Returns none unless the license is in the policy and imposes this duty.
+pub fn Policy.reach_of(self, license: Str, duty: DutyId) -> Reach? {
+  (try @licenses.get(license)).terms.get(duty)
+}
+
+// Returns false, and changes nothing, if there's no such license or the new name is taken.
+pub fn Policy.rename_license(edit self, from: Str, to: Str) -> Bool {
+  if not @licenses.has(from) or @licenses.has(to) { return false }
+
+  // The map is built again so that the license keeps its place.
+  var renamed = Map<Text, License>()
+  for name, license in @licenses {
+    renamed[if name == from { to } else { name }] = license
+  }
+
+  @licenses = renamed
+  true
+}
+
+pub fn Policy.remove_license(edit self, name: Str) { @licenses.retain((other, _) => other != name) }
+
+pub fn Policy.set_crossing(edit self, name: Str, duty: DutyId, kind: Kind, crosses: Bool) {
+  edit license = @licenses.get(name) else return
+  if edit license.terms.get(duty) is some(reach) { reach.set(kind, crosses) }
+}
+
+pub fn Clash.between(a: DutyId, b: DutyId) -> Clash? {
+  if a == b { none } else { Clash { first: min(a, b), second: max(a, b) } }
+}
+
+pub fn Policy.add_clash(edit self, clash: Clash) {
+  if @duties.has(clash.first) and @duties.has(clash.second) { @clashes.add(clash) }
+}
+
+pub fn Policy.remove_clash(edit self, clash: Clash) { @clashes.retain(other => other != clash) }

@@ -1,0 +1,114 @@
+// The components that a reviewer has drawn, and the wires between them.
+import json { Json }
+import ./ids { unused_id }
+import ./policy { DutyId }
+import ./wires { ComponentId, Wire }
+
+// Products and in-house code are the company's own, so only third-party code needs a license.
+pub table Origin | label: Str {
+  third_party    | "Third party"
+  in_house       | "In-house"
+  product        | "Product"
+}
+
+pub Origin is Json
+
+pub data Point is Json { x: F64, y: F64 }
+
+// `record` is the text that was approved, so that a later change to it is noticed.
+pub data Approval is Json { at: Moment, record: Text }
+
+// What has been decided for one product. `picks` has the license that it takes from each component
+// that offers a choice.
+pub data Decisions is Json {
+  refused: Set<DutyId> = Set(),
+  picks: Map<ComponentId, Text> = Map(),
+  approval: Approval? = none,
+}
+
+// `offers` names the licenses that the component can be had under, of which any one will do.
+pub data Component is Json {
+  name: Text,
+  origin: Origin,
+  version: Text = "",
+  holder: Text = "",
+  offers: Set<Text> = Set(),
+  center: Point = Point { x: 0.0, y: 0.0 },
+  decisions: Decisions = Decisions {},
+}
+
+pub fn Component.title(self) -> Text {
+  if @name.is_blank() { "Unnamed" } else { @name.trim() }
+}
+
+pub type Diagram {
+  pub readonly components: Map<ComponentId, Component>,
+  pub readonly wires: List<Wire>,
+}
+  // A wire joins two different components that exist.
+  claim every wire in @wires {
+    wire.from != wire.to and @components.has(wire.from) and @components.has(wire.to)
+  }
+  // There's at most one wire from a component to another.
+  // allow(slow-guard): Wires are drawn by hand, so there are a few hundred at most.
+  claim every later in 0..@wires.size {
+    every earlier in 0..later {
+      not @wires[earlier].joins(@wires[later].from, @wires[later].to)
+    }
+  }
+
+pub Diagram is Json
+
+pub fn Diagram.new() -> Diagram { Diagram { components: Map(), wires: [] } }
+
+pub fn Diagram.title_of(self, id: ComponentId) -> Text { @components[id].title() }
+
+pub fn Diagram.products(self) -> List<ComponentId> {
+  @components.keys().filter(id => @components[id].origin == :product)
+}
+
+pub fn Diagram.wire_between(self, from: ComponentId, to: ComponentId) -> Wire? {
+  @wires.first_where(wire => wire.joins(from, to))
+}
+
+pub fn Diagram.add(edit self, component: Component) -> ComponentId {
+  id = unused_id(@components)
+  @components[id] = component
+  id
+}
+
+// Does nothing if the component has gone.
+pub fn Diagram.revise(edit self, id: ComponentId, change: fn(edit Component)) {
+  if edit @components.get(id) is some(component) { change(edit component) }
+}
+
+pub fn Diagram.revise_all(edit self, change: fn(edit Component)) {
+  for _, edit component in @components { change(edit component) }
+}
+
+pub fn Diagram.remove(edit self, id: ComponentId) {
+  @revise_all(component => component.decisions.picks.retain((picked, _) => picked != id))
+  @wires.retain(wire => wire.from != id and wire.to != id)
+  @components.retain((other, _) => other != id)
+}
+
+// Draws a wire, or changes the kind of the one that's there. Returns false if its ends aren't two
+// different components.
+pub fn Diagram.connect(edit self, wire: Wire) -> ignorable Bool {
+  claim result == @wires.has(wire)
+
+  if wire.from == wire.to or not @components.has(wire.from) or not @components.has(wire.to) {
+    return false
+  }
+
+  match @wires.find_where(other => other.joins(wire.from, wire.to)) {
+    some(at) => @wires[at] = wire
+    none => @wires.push(wire)
+  }
+
+  true
+}
+
+pub fn Diagram.disconnect(edit self, from: ComponentId, to: ComponentId) {
+  @wires.retain(wire => not wire.joins(from, to))
+}

@@ -1,0 +1,67 @@
+// All that a reviewer edits and saves, with the changes that touch both the diagram and the policy.
+import json { Json }
+import ./diagram { Diagram }
+import ./policy { DutyId, Policy }
+import ./wires { ComponentId }
+
+pub data Workspace is Json { diagram: Diagram, policy: Policy }
+
+// Returns the license under which a product uses a component. That's the product's pick if it's
+// still on offer, and otherwise the first offer. The company's own code has none.
+pub fn Workspace.license_in_use(self, product: ComponentId, id: ComponentId) -> Text? {
+  claim if result is some(name) { @diagram.components[id].offers.has(name) }
+  claim if @is_third_party(id) {
+    (result is none) == @diagram.components[id].offers.is_empty()
+  }
+
+  if not @is_third_party(id) { return none }
+  offers = @diagram.components[id].offers
+  if @pick_of(product, id) is some(pick) and offers.has(pick) { return pick }
+  for first in offers { return first }
+  none
+}
+
+fn Workspace.pick_of(self, product: ComponentId, id: ComponentId) -> Text? {
+  (try @diagram.components.get(product)).decisions.picks.get(id)
+}
+
+pub fn Workspace.is_third_party(self, id: ComponentId) -> Bool {
+  @diagram.components.get(id)?.origin == :third_party
+}
+
+// A license is unknown if none is recorded, or if the one in use isn't in the policy.
+pub fn Workspace.has_unknown_license(self, product: ComponentId, id: ComponentId) -> Bool {
+  // Whatever has been picked, third-party code that offers no license in the policy is unknown.
+  claim if @is_third_party(id) and not result {
+    any name in @diagram.components[id].offers { @policy.licenses.has(name) }
+  }
+
+  if not @is_third_party(id) { return false }
+  name = @license_in_use(product, id) else return true
+  not @policy.licenses.has(name)
+}
+
+pub fn Workspace.pick(edit self, product: ComponentId, id: ComponentId, license: Str) {
+  @diagram.revise(product, it => it.decisions.picks[id] = license)
+}
+
+// The components and the picks follow the license to its new name.
+pub fn Workspace.rename_license(edit self, from: Str, to: Str) {
+  if not @policy.rename_license(from, to) { return }
+  @diagram.revise_all(component => {
+    var offers = Set<Text>()
+    for offer in component.offers {
+      offers.add(if offer == from { to } else { offer })
+    }
+
+    component.offers = offers
+    for _, edit pick in component.decisions.picks {
+      if pick == from { pick = to }
+    }
+  })
+}
+
+pub fn Workspace.remove_duty(edit self, duty: DutyId) {
+  @policy.remove_duty(duty)
+  @diagram.revise_all(component => component.decisions.refused.retain(other => other != duty))
+}

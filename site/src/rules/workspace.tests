@@ -1,0 +1,51 @@
+import json
+import ./helpers { id_of }
+import ./sample { publish_source, sample }
+import ./wires { Wire }
+
+test "each product has its own pick, which lasts only while it's offered" {
+  var work = sample()
+  (camera, desktop, pixel) =
+    (id_of(work, "Trail Camera"), id_of(work, "Field Desktop"), id_of(work, "pixelmill"))
+  work.pick(camera, pixel, "Hedgerow")
+  expect work.license_in_use(camera, pixel) == "Hedgerow"
+  expect work.license_in_use(desktop, pixel) == "Commonwell"
+  work.diagram.revise(pixel, it => it.offers.retain(offer => offer != "Hedgerow"))
+  expect work.license_in_use(camera, pixel) == "Commonwell"
+}
+
+test "a renamed license stays known, and a removed one becomes unknown" {
+  var work = sample()
+  (camera, pixel) = (id_of(work, "Trail Camera"), id_of(work, "pixelmill"))
+  work.pick(camera, pixel, "Hedgerow")
+  work.rename_license("Hedgerow", "Hedge")
+  expect work.license_in_use(camera, pixel) == "Hedge"
+    and not work.has_unknown_license(camera, pixel)
+  work.policy.remove_license("Hedge")
+  expect work.has_unknown_license(camera, pixel)
+}
+
+test "what's removed leaves nothing behind for the next holder of its id" {
+  var work = sample()
+  (camera, pixel) = (id_of(work, "Trail Camera"), id_of(work, "pixelmill"))
+  work.pick(camera, pixel, "Hedgerow")
+  work.diagram.remove(pixel)
+  work.remove_duty(publish_source)
+  decisions = work.diagram.components[camera].decisions
+  expect decisions.picks.is_empty() and not decisions.refused.has(publish_source)
+  expect work.diagram.wires.size == 10
+}
+
+test "wiring the same two components again changes the wire that's there" {
+  var work = sample()
+  (from, to) = (id_of(work, "inkjson"), id_of(work, "Imaging Core"))
+  expect work.diagram.connect(Wire { from, to, kind: :build })
+  expect not work.diagram.connect(Wire { from, to: from, kind: :build })
+  expect work.diagram.wires.size == 11 and work.diagram.wire_between(from, to)?.kind == :build
+}
+
+test "a saved workspace reads back, unless a wire in it leads nowhere" {
+  saved = json.encode(sample())
+  expect json.try_decode<Workspace>(saved) == sample()
+  expect json.try_decode<Workspace>(saved.replace(`"from":4,`, `"from":40,`)) is none
+}

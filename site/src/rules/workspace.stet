@@ -41,6 +41,11 @@ pub fn Workspace.has_unknown_license(self, product: ComponentId, id: ComponentId
   not @policy.licenses.has(name)
 }
 
+pub fn Workspace.refuses(self, product: ComponentId, duty: DutyId) -> Bool {
+  component = @diagram.components.get(product) else return false
+  component.decisions.refused.has(duty)
+}
+
 pub fn Workspace.pick(edit self, product: ComponentId, id: ComponentId, license: Str) {
   @diagram.revise(product, it => it.decisions.picks[id] = license)
 }

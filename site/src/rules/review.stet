@@ -1,0 +1,105 @@
+// All that the office has to say about one product.
+import ./notices { Notice, notice_for, shipped_in, ships_in }
+import ./obligations { Obligation, is_justified, is_owed, obligations_of }
+import ./policy { Clash, DutyId }
+import ./wires { ComponentId }
+import ./workspace { Workspace }
+
+pub type Conflict = refused(DutyId) | clash(Clash)
+
+pub fn Conflict.involves(self, duty: DutyId) -> Bool {
+  match self {
+    :refused(refused) => refused == duty
+    :clash(clash) => clash.first == duty or clash.second == duty
+  }
+}
+
+// Only `review_of` makes a Review, so whatever the page shows from one has that function's claims.
+pub type Review {
+  pub readonly product: ComponentId,
+  pub readonly obligations: List<Obligation>,
+  pub readonly notices: List<Notice>,
+  pub readonly unknown: List<ComponentId>,
+  pub readonly conflicts: List<Conflict>,
+}
+
+pub fn review_of(work: Workspace, product: ComponentId) -> Review {
+  // Every duty has a path from its source along wires that the policy lets it cross.
+  claim every owed in result.obligations { is_justified(owed, work, product) }
+
+  // Each shipped component appears once in the notices, and no other appears.
+  claim every id: ComponentId {
+    result.notices.count(notice => notice.component == id)
+      == (if ships_in(id, product, work) { 1 } else { 0 })
+  }
+
+  // The unknown components are exactly those that ship with an unknown license.
+  claim every id: ComponentId {
+    result.unknown.has(id)
+      == (ships_in(id, product, work) and work.has_unknown_license(product, id))
+  }
+
+  // The conflicts are exactly those among the duties that can reach the product.
+  claim every duty: DutyId {
+    result.conflicts.has(:refused(duty))
+      == (work.refuses(product, duty) and arrives(duty, work, product))
+  }
+
+  claim every clash: Clash {
+    result.conflicts.has(:clash(clash))
+      == (work.policy.clashes.has(clash)
+        and arrives(clash.first, work, product)
+        and arrives(clash.second, work, product))
+  }
+
+  obligations = obligations_of(work, product)
+  duties = duties_in(obligations, work)
+  prove every duty: DutyId { duties.has(duty) == arrives(duty, work, product) }
+  shipped = shipped_in(work, product)
+  Review {
+    product,
+    obligations,
+    notices: shipped.map(id => notice_for(work, product, id)),
+    unknown: shipped.filter(id => work.has_unknown_license(product, id)),
+    conflicts: conflicts_among(duties, work, product),
+  }
+}
+
+pub spec fn arrives(duty: DutyId, work: Workspace, product: ComponentId) -> Bool {
+  any source: ComponentId { is_owed(source, duty, work, product) }
+}
+
+// Returns each of the duties once, in the policy's order.
+pub fn duties_in(obligations: [Obligation], work: Workspace) -> List<DutyId> {
+  claim every duty: DutyId {
+    result.has(duty)
+      == (work.policy.duties.has(duty) and obligations.any(owed => owed.duty == duty))
+  }
+
+  work.policy.duties.keys().filter(duty => obligations.any(owed => owed.duty == duty))
+}
+
+pub fn conflicts_among(duties: [DutyId], work: Workspace, product: ComponentId) -> List<Conflict> {
+  claim every duty: DutyId {
+    result.has(:refused(duty)) == (work.refuses(product, duty) and duties.has(duty))
+  }
+
+  claim every clash: Clash {
+    result.has(:clash(clash))
+      == (work.policy.clashes.has(clash) and duties.has(clash.first) and duties.has(clash.second))
+  }
+
+  refused = duties.filter(duty => work.refuses(product, duty))
+  clashes = work.policy.clashes.keys().filter(it => duties.has(it.first) and duties.has(it.second))
+  refused.map(duty => Conflict.refused(duty)) + clashes.map(clash => Conflict.clash(clash))
+}
+
+pub fn Review.problem_count(self) -> Int { @unknown.size + @conflicts.size }
+
+pub fn Review.obligations_for(self, duty: DutyId) -> List<Obligation> {
+  @obligations.filter(owed => owed.duty == duty)
+}
+
+pub fn Review.is_in_conflict(self, duty: DutyId) -> Bool {
+  @conflicts.any(conflict => conflict.involves(duty))
+}

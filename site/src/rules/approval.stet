@@ -1,0 +1,86 @@
+// Whether a product may be approved, and whether an earlier approval still stands.
+import ./diagram { Approval }
+import ./notices { ships_in }
+import ./policy { DutyId }
+import ./report { report_text }
+import ./review { Review, arrives, review_of }
+import ./wires { ComponentId }
+import ./workspace { Workspace }
+
+// A product that's `changed` has no problems, but its report isn't the one that was approved.
+pub table Status | label: Str {
+  blocked        | "Blocked"
+  ready          | "Ready to approve"
+  changed        | "Changed since approval"
+  approved       | "Approved"
+}
+
+pub type Verdict { pub readonly review: Review, pub readonly status: Status }
+
+// Nothing unknown ships, no refused duty arrives, and no two that clash do.
+spec fn is_clear(work: Workspace, product: ComponentId) -> Bool {
+  (every id: ComponentId {
+    not (ships_in(id, product, work) and work.has_unknown_license(product, id))
+  })
+    and (every duty: DutyId {
+      not (work.refuses(product, duty) and arrives(duty, work, product))
+    })
+    and (every clash in work.policy.clashes {
+      not (arrives(clash.first, work, product) and arrives(clash.second, work, product))
+    })
+}
+
+// The status is worked out afresh and never stored, so no saved approval can outvote a problem.
+pub fn verdict_on(work: Workspace, product: ComponentId) -> Verdict {
+  claim (result.status == :blocked) == not is_clear(work, product)
+
+  // Whatever was picked or signed, outside code can't ship unless the policy knows a license for
+  // it.
+  claim every id, component in work.diagram.components {
+    if result.status != :blocked
+        and component.origin == :third_party
+        and ships_in(id, product, work) {
+      any name in component.offers { work.policy.licenses.has(name) }
+    }
+  }
+
+  review = review_of(work, product)
+  prove if review.unknown.first() is some(id) {
+    review.unknown.has(id) and not is_clear(work, product)
+  }
+
+  prove if review.conflicts.first() is some(:refused(duty)) {
+    review.conflicts.has(:refused(duty)) and not is_clear(work, product)
+  }
+
+  prove if review.conflicts.first() is some(:clash(clash)) {
+    review.conflicts.has(:clash(clash)) and not is_clear(work, product)
+  }
+
+  status: Status = if review.problem_count() > 0 {
+    :blocked
+  } else {
+    status_when_clear(review, work)
+  }
+
+  Verdict { review, status }
+}
+
+fn status_when_clear(review: Review, work: Workspace) -> Status {
+  claim result != :blocked
+
+  approval = work.diagram.components[review.product].decisions.approval else return :ready
+  if approval.record == report_text(review, work) { :approved } else { :changed }
+}
+
+// Returns false if the product is blocked.
+pub fn approve(edit work: Workspace, product: ComponentId, now: Moment) -> ignorable Bool {
+  claim result == is_clear(old work, product)
+  claim result or identical(work, old work)
+
+  verdict = verdict_on(work, product)
+  if verdict.status == :blocked { return false }
+  approval = Approval { at: now, record: report_text(verdict.review, work) }
+  work.diagram.revise(product, it => it.decisions.approval = approval)
+  true
+}

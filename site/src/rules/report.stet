@@ -1,0 +1,67 @@
+// A review in words, for the page and for the files that a product team is given.
+import ./diagram { Diagram }
+import ./notices { Notice }
+import ./policy { Policy }
+import ./review { Conflict, Review, duties_in }
+import ./wires { ComponentId, Wire }
+import ./workspace { Workspace }
+
+// For example, "inkjson is copied into Imaging Core, which is linked into Trail Camera".
+pub fn describe_path(path: [Wire], diagram: Diagram) -> Text {
+  first = path.first() else return ""
+  steps = path.map(wire => "{wire.kind.phrase} {diagram.title_of(wire.to)}")
+  "{diagram.title_of(first.from)} is {steps.join(", which is ")}"
+}
+
+pub fn describe_conflict(conflict: Conflict, policy: Policy) -> Text {
+  match conflict {
+    :refused(duty) => "“{policy.duties[duty].name}” is owed, but this product refuses it."
+    :clash(clash) => "“{policy.duties[clash.first].name}” and “{policy.duties[clash.second].name}” can't both be met."
+  }
+}
+
+pub fn describe_unknown(work: Workspace, product: ComponentId, id: ComponentId) -> Text {
+  title = work.diagram.title_of(id)
+  license = work.license_in_use(product, id) else return "{title} has no license on record."
+  "{title} is under {license}, which isn't in the policy."
+}
+
+pub fn notices_text(review: Review, work: Workspace) -> Text {
+  title = "Notices for {work.diagram.title_of(review.product)}"
+  section(title, review.notices.map(notice => notice_text(notice)))
+}
+
+fn notice_text(notice: Notice) -> Text {
+  lines: List<Text> = [
+    notice.heading,
+    notice.copyright,
+    "License: {notice.license}",
+    notice.wording,
+  ]
+  lines.filter(line => not line.is_empty()).join("\n").replace("\n", "\n  ")
+}
+
+// This is what a reviewer approves, so it has everything that an approval depends on.
+pub fn report_text(review: Review, work: Workspace) -> Text {
+  problems = review.unknown.map(id => describe_unknown(work, review.product, id))
+    + review.conflicts.map(conflict => describe_conflict(conflict, work.policy))
+  [
+    section("Problems", problems),
+    section("Duties", duty_texts(review, work)),
+    notices_text(review, work),
+  ].join("\n")
+}
+
+fn duty_texts(review: Review, work: Workspace) -> List<Text> {
+  duties_in(review.obligations, work).map(id => {
+    duty = work.policy.duties[id]
+    reasons = review.obligations_for(id)
+      .map(owed => "\n  Under {owed.license}: {describe_path(owed.path, work.diagram)}.")
+    "{duty.name}. {duty.task}{reasons.join("")}"
+  })
+}
+
+fn section(title: Str, paragraphs: [Text]) -> Text {
+  body = if paragraphs.is_empty() { "None." } else { paragraphs.join("\n\n") }
+  "{title}\n{"=".repeat(title.char_count())}\n\n{body}\n"
+}

@@ -1,7 +1,55 @@
-import ./wires { ComponentId }
+import ./diagram { Component, Decisions, Diagram }
+import ./policy { Clash, Duty, Policy }
+import ./wires { ComponentId, Kind, Reach, Wire }
 import ./workspace { Workspace }
 
 pub fn id_of(work: Workspace, name: Str) -> ComponentId {
   ids = work.diagram.components.keys()
   ids.first_where(id => work.diagram.title_of(id) == name) else panic("no such component")
+}
+
+pub type SmallDuty = Int where 1 <= it <= 4
+pub type SmallId = Int where 1 <= it <= 5
+
+// License 3 is never in the policy.
+pub type SmallLicense = Int where 0 <= it <= 3
+
+// Generated values that describe a small, crowded workspace, whose product is component 1.
+pub data Sketch {
+  terms: [[(SmallDuty, Reach); 2]; 3],
+  offers: [List<SmallLicense>; 4],
+  wires: [(SmallId, SmallId, Kind); 10],
+  refused: SmallDuty,
+  clash: (SmallDuty, SmallDuty),
+}
+
+pub fn Sketch.workspace(self) -> Workspace { Workspace { diagram: @diagram(), policy: @policy() } }
+
+fn Sketch.policy(self) -> Policy {
+  var policy = Policy()
+  for number in 1..=4 { _ = policy.add_duty(Duty { name: "D{number}", task: "" }) }
+  for number, terms in @terms {
+    policy.put_license("L{number}", "", terms.map(term => Int(term.0)))
+    for (duty, reach) in terms {
+      for kind in Kind.all {
+        policy.set_crossing("L{number}", duty, kind, reach.crosses(kind))
+      }
+    }
+  }
+
+  if Clash.between(@clash.0, @clash.1) is some(clash) { policy.add_clash(clash) }
+  policy
+}
+
+fn Sketch.diagram(self) -> Diagram {
+  var diagram = Diagram()
+  decisions = Decisions { refused: Set.of([Int(@refused)]) }
+  _ = diagram.add(Component { name: "Product", origin: :product, decisions })
+  for numbers in @offers {
+    offers = Set.of(numbers.map(number => "L{number}"))
+    _ = diagram.add(Component { name: "Part", origin: :third_party, offers })
+  }
+
+  for (from, to, kind) in @wires { diagram.connect(Wire { from, to, kind }) }
+  diagram
 }

@@ -96,6 +96,8 @@ pub fn conflicts_among(duties: [DutyId], work: Workspace, product: ComponentId) 
 
 pub fn Review.problem_count(self) -> Int { @unknown.size + @conflicts.size }
 
+pub fn Review.ships(self, id: ComponentId) -> Bool { @notices.any(it => it.component == id) }
+
 pub fn Review.obligations_for(self, duty: DutyId) -> List<Obligation> {
   @obligations.filter(owed => owed.duty == duty)
 }

@@ -29,6 +29,10 @@ pub fn Workspace.is_third_party(self, id: ComponentId) -> Bool {
   @diagram.components.get(id)?.origin == :third_party
 }
 
+pub fn Workspace.offers_choice(self, id: ComponentId) -> Bool {
+  @is_third_party(id) and @diagram.components[id].offers.size > 1
+}
+
 // A license is unknown if none is recorded, or if the one in use isn't in the policy.
 pub fn Workspace.has_unknown_license(self, product: ComponentId, id: ComponentId) -> Bool {
   // Whatever has been picked, third-party code that offers no license in the policy is unknown.

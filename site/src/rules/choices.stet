@@ -1,0 +1,76 @@
+// The components that offer a product a choice of licenses, and what each alternative would bring.
+import ./obligations { follow, terms_under }
+import ./policy { DutyId }
+import ./review { Review, conflicts_among, duties_in }
+import ./routes { routes_to }
+import ./wires { ComponentId, every_wire }
+import ./workspace { Workspace }
+
+// What some components put on a product. `duties` is sorted, and `unknown` counts those that ship
+// with an unknown license.
+pub data Burden { duties: List<DutyId> = [], unknown: Int = 0 }
+
+// A duty's path doesn't depend on the licenses that it passes, so burdens simply add up.
+pub fn Burden.plus(self, other: Burden) -> Burden {
+  Burden {
+    duties: Set.of(@duties + other.duties).keys().sorted(),
+    unknown: @unknown + other.unknown,
+  }
+}
+
+pub fn Burden.problem_count(self, work: Workspace, product: ComponentId) -> Int {
+  @unknown + conflicts_among(@duties, work, product).size
+}
+
+pub data Alternative { key license: Text, is_known: Bool, burden: Burden }
+
+pub data Choice { key component: ComponentId, in_use: Alternative, alternatives: List<Alternative> }
+
+// `fixed` comes from the components that offer no choice.
+pub data Choices { fixed: Burden, open: List<Choice> }
+
+pub fn choices_for(review: Review, work: Workspace) -> Choices {
+  wired = routes_to(review.product, work.diagram.wires, every_wire)
+  ids = work.diagram.components.keys().filter(id => wired.has(id) and work.offers_choice(id))
+  fixed = Burden {
+    duties: duties_in(review.obligations.filter(owed => not ids.has(owed.source)), work).sorted(),
+    unknown: review.unknown.count(id => not ids.has(id)),
+  }
+
+  Choices { fixed, open: ids.map(id => choice_of(id, review, work)) }
+}
+
+fn choice_of(id: ComponentId, review: Review, work: Workspace) -> Choice {
+  alternatives = work.diagram.components[id].offers.map(name => try_license(id, name, review, work))
+  license = work.license_in_use(review.product, id)
+  in_use =
+    alternatives.first_where(it => it.license == license) else panic("a license in use is on offer")
+  Choice { component: id, in_use, alternatives }
+}
+
+fn try_license(id: ComponentId, license: Str, review: Review, work: Workspace) -> Alternative {
+  arriving = follow(terms_under(work, id, license), review.product, work.diagram.wires)
+  is_known = work.policy.licenses.has(license)
+  unknown = if review.ships(id) and not is_known { 1 } else { 0 }
+  Alternative {
+    license,
+    is_known,
+    burden: Burden { duties: duties_in(arriving, work).sorted(), unknown },
+  }
+}
+
+pub fn Choices.burden_now(self) -> Burden {
+  var total = @fixed
+  for choice in @open { total = total.plus(choice.in_use.burden) }
+  total
+}
+
+// Returns the product's whole burden if one component took an alternative, and the rest stayed.
+pub fn Choices.burden_with(self, component: ComponentId, alternative: Alternative) -> Burden {
+  var total = @fixed.plus(alternative.burden)
+  for choice in @open {
+    if choice.component != component { total = total.plus(choice.in_use.burden) }
+  }
+
+  total
+}

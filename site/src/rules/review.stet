@@ -2,7 +2,7 @@
 import ./notices { Notice, notice_for, shipped_in, ships_in }
 import ./obligations { Obligation, is_justified, is_owed, obligations_of }
 import ./policy { Clash, DutyId }
-import ./wires { ComponentId }
+import ./wires { ComponentId, Wire }
 import ./workspace { Workspace }
 
 pub type Conflict = refused(DutyId) | clash(Clash)
@@ -104,4 +104,13 @@ pub fn Review.obligations_for(self, duty: DutyId) -> List<Obligation> {
 
 pub fn Review.is_in_conflict(self, duty: DutyId) -> Bool {
   @conflicts.any(conflict => conflict.involves(duty))
+}
+
+// Whether a component is behind any of the product's problems.
+pub fn Review.blames(self, id: ComponentId) -> Bool {
+  @unknown.has(id) or @obligations.any(owed => owed.source == id and @is_in_conflict(owed.duty))
+}
+
+pub fn Review.conflicts_cross(self, wire: Wire) -> Bool {
+  @obligations.any(owed => @is_in_conflict(owed.duty) and owed.path.has(wire))
 }

@@ -1,0 +1,19 @@
+import test_tabs { css, open_tab }
+
+with test_tabs
+
+test "the diagram shows what ships in the product, and where its problems come from" {
+  tab = open_tab("/")
+  expect tab.texts(css(".box.ships .name"))
+    == ["Trail Camera", "Imaging Core", "LensKit SDK", "fastcrc.c", "inkjson", "pixelmill"]
+  expect tab.texts(css(".box.culprit .caption"))
+    == ["Strongbox", "Unknown license", "Commonwell · 1 of 3"]
+  expect tab.count(css(".wire")) == 11 and tab.count(css(".wire.troubled")) == 3
+}
+
+test "a wire runs from the edge of its source to the edge of its user" {
+  tab = open_tab("/")
+  expect tab.texts(css(".wire.kind-build text")) == ["Build only"]
+  expect tab.attribute(css(".wire.kind-build .stroke"), "d")
+    == "M92 240C155.5 240 155.5 174 219 174"
+}

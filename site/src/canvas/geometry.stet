@@ -1,0 +1,95 @@
+// Where the boxes and the wires are drawn, in the diagram's own units.
+import ../rules/diagram { Diagram, Point }
+import ../rules/wires { ComponentId, Wire }
+
+pub const box_width = 184.0
+pub const box_height = 56.0
+pub const label_width = 74.0
+pub const label_height = 20.0
+
+pub data Area { left: F64, top: F64, width: F64, height: F64 }
+
+// Returns an area that shows every box. It has a least size, so that a lone box isn't blown up.
+pub fn extent_of(diagram: Diagram) -> Area {
+  xs = diagram.components.map((_, component) => component.center.x)
+  ys = diagram.components.map((_, component) => component.center.y)
+  (left, width) = span_of(xs, box_width + 56.0, 720.0)
+  (top, height) = span_of(ys, box_height + 56.0, 400.0)
+  Area { left, top, width, height }
+}
+
+fn span_of(positions: [F64], padding: F64, least: F64) -> (F64, F64) {
+  (low, high) = (positions.min() else 0.0, positions.max() else 0.0)
+  length = max(high - low + padding, least)
+  ((low + high - length) / 2.0, length)
+}
+
+// Returns the topmost box that's at a point, or within a margin of it.
+pub fn box_at(
+  diagram: Diagram,
+  point: Point,
+  margin_x: F64 = 0.0,
+  margin_y: F64 = 0.0,
+) -> ComponentId? {
+  diagram.components.keys().last_where(id => {
+    center = diagram.components[id].center
+    (center.x - point.x).abs() <= box_width / 2.0 + margin_x
+      and (center.y - point.y).abs() <= box_height / 2.0 + margin_y
+  })
+}
+
+// A curve leaves its start and meets its end heading right.
+pub data Curve { start: Point, end: Point }
+
+pub fn outlet_of(center: Point) -> Point { Point { x: center.x + box_width / 2.0, y: center.y } }
+
+pub fn curve_of(wire: Wire, diagram: Diagram) -> Curve {
+  Curve { start: outlet_of(diagram.components[wire.from].center), end: inlet_of(wire, diagram) }
+}
+
+// The wires into a box are spread down its left edge in the order of their sources, so as not to
+// cross.
+fn inlet_of(wire: Wire, diagram: Diagram) -> Point {
+  var arriving = diagram.wires.filter(other => other.to == wire.to)
+  arriving.sort_with(
+    (a, b) => diagram.components[a.from].center.y < diagram.components[b.from].center.y
+  )
+  place = arriving.find(wire) else panic("the wire is in the diagram")
+  share = F64(place + 1) / F64(arriving.size + 1)
+  center = diagram.components[wire.to].center
+  arrow_length = 9.0
+  Point { x: center.x - box_width / 2.0 - arrow_length, y: center.y + (share - 0.5) * box_height }
+}
+
+// How far the curve's control points are from its ends.
+pub fn Curve.pull(self) -> F64 { ((@end.x - @start.x).abs() / 2.0).clamp(48.0, 200.0) }
+
+fn Curve.point_at(self, t: F64) -> Point {
+  u = 1.0 - t
+  toward_end = t * t * (3.0 * u + t)
+  Point {
+    x: @start.x + (@end.x - @start.x) * toward_end + 3.0 * u * t * (u - t) * @pull(),
+    y: @start.y + (@end.y - @start.y) * toward_end,
+  }
+}
+
+// Returns the place nearest the curve's middle where no box would cover a label.
+pub fn Curve.label_place(self, diagram: Diagram) -> Point {
+  places = [0.5, 0.4, 0.6, 0.3, 0.7, 0.2, 0.8, 0.12, 0.88].map(t => @point_at(t))
+  clear = places.first_where(
+    place => box_at(diagram, place, label_width / 2.0, label_height / 2.0) is none
+  )
+  clear else places[0]
+}
+
+// SVG text doesn't cut itself short.
+pub fn shortened(text: Str, most_chars: Int) -> Text {
+  if text.char_count() <= most_chars { return text }
+  var kept = ""
+  for char in text.chars {
+    if kept.char_count() == most_chars - 1 { break }
+    kept.push_char(char)
+  }
+
+  "{kept}…"
+}

@@ -1,0 +1,15 @@
+import ../rules/diagram { Component }
+
+test "a label steps aside when the middle of its wire is behind a box" {
+  var diagram = Diagram()
+  for x in [0.0, 320.0, 640.0] {
+    _ = diagram.add(Component { name: "", origin: :in_house, center: Point { x, y: 0.0 } })
+  }
+
+  wire = Wire { from: 1, to: 3, kind: :linked }
+  diagram.connect(wire)
+  expect 92.0 + 37.0 < curve_of(wire, diagram).label_place(diagram).x < 228.0 - 37.0
+}
+
+expect extent_of(Diagram()) == Area { left: -360.0, top: -200.0, width: 720.0, height: 400.0 }
+expect shortened("héllo", 5) == "héllo" and shortened("héllo!", 5) == "héll…"

@@ -1,0 +1,41 @@
+// A wire on the canvas.
+import ../reviewing
+import ../rules/diagram { Diagram }
+import ../rules/report { describe_path }
+import ../rules/wires { Wire }
+import ./geometry { Curve, curve_of, label_height, label_width }
+
+pub view WireLine(wire: Wire, diagram: Diagram) {
+  live curve = curve_of(wire, diagram)
+  live place = @curve.label_place(diagram)
+  live carries_conflict =
+    reviewing.verdict is some(verdict) and verdict.review.conflicts_cross(wire)
+
+  <g class="wire kind-{wire.kind.name}" class.troubled={@carries_conflict}>
+    <CurvePath class="halo" curve={@curve}/>
+    <CurvePath class="stroke" curve={@curve}/>
+    <path class="arrow" d="M{@curve.end.x} {@curve.end.y}v-5l9 5l-9 5z"/>
+    <g
+      class="label"
+      transform="translate({@place.x} {@place.y})"
+      aria-label={describe_path([wire], diagram)}
+    >
+      <rect
+        x={-label_width / 2.0}
+        y={-label_height / 2.0}
+        width={label_width}
+        height={label_height}
+        rx="10"
+      />
+      <text y="4">{wire.kind.label}</text>
+    </g>
+  </g>
+}
+
+pub view CurvePath(curve: Curve, ...path) {
+  (start, end, pull) = (curve.start, curve.end, curve.pull())
+  <path
+    d="M{start.x} {start.y}C{start.x + pull} {start.y} {end.x - pull} {end.y} {end.x} {end.y}"
+    ...
+  />
+}

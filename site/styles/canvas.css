@@ -1,0 +1,46 @@
+/* Each kind of wire has a line of its own as well as a color. */
+.kind-copied { --wire: light-dark(#83399c, #d59bea); --wire-width: 4px; --wire-dashes: none }
+.kind-linked { --wire: light-dark(#1d64ad, #82b8f2); --wire-width: 2px; --wire-dashes: none }
+.kind-network { --wire: light-dark(#0b7563, #5fd1bb); --wire-width: 2px; --wire-dashes: 7 6 }
+.kind-build { --wire: light-dark(#85622b, #d1b184); --wire-width: 2.5px; --wire-dashes: .1 6 }
+
+.stroke {
+  fill: none;
+  stroke: var(--wire);
+  stroke-width: var(--wire-width);
+  stroke-dasharray: var(--wire-dashes);
+  stroke-linecap: round;
+}
+
+.canvas {
+  position: relative;
+  flex: 1;
+  min-height: 14rem;
+  background: radial-gradient(var(--border) 1px, transparent 1.3px) 0 0 / 20px 20px, var(--paper);
+
+  > svg { position: absolute; width: 100%; height: 100%; user-select: none }
+}
+
+.wire {
+  .halo { fill: none; stroke: transparent; stroke-width: 13px }
+  .arrow { fill: var(--wire) }
+  rect { fill: var(--card); stroke: var(--wire) }
+  text { fill: var(--wire); font-size: 11.5px; font-weight: 600; text-anchor: middle }
+  &.troubled .halo { stroke: color-mix(in srgb, var(--bad) 22%, transparent) }
+}
+
+.box {
+  .body { fill: var(--paper); stroke: var(--muted-foreground); stroke-dasharray: 4 4 }
+  .name { fill: var(--foreground); font-size: 14.5px; font-weight: 650 }
+  .caption { fill: var(--muted-foreground); font-size: 12px }
+  .flag { fill: var(--bad) }
+  .flag-mark { stroke: var(--card); stroke-width: 2.2px; stroke-linecap: round }
+
+  &.ships .body { fill: var(--card); stroke: var(--ink); stroke-dasharray: none; filter: drop-shadow(0 2px 2px #0002) }
+  &.culprit .body { stroke: var(--bad); stroke-width: 1.6px }
+  &.culprit .caption { fill: var(--bad) }
+  &.product .body { fill: color-mix(in srgb, var(--ink) 12%, var(--paper)); stroke: var(--ink); stroke-dasharray: none }
+  &.product .caption { fill: var(--ink) }
+  &.product.ships .body { fill: var(--ink) }
+  &.product.ships text { fill: var(--paper) }
+}

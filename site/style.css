@@ -1,5 +1,6 @@
 @import "stet/look";
 @import "./styles/frame.css";
 @import "./styles/canvas.css";
+@import "./styles/review.css";
 
 @palette { color: #0f6b63; gray: warm }

@@ -44,3 +44,20 @@
   &.product.ships .body { fill: var(--ink) }
   &.product.ships text { fill: var(--paper) }
 }
+
+/* A path that's being traced is lit, and all else fades. */
+.box, .wire { transition: opacity .2s }
+.faded { opacity: .3 }
+.wire.lit .halo { stroke: var(--marker) }
+
+.wire .current {
+  fill: none;
+  stroke: var(--wire);
+  stroke-width: 8px;
+  stroke-dasharray: 0 28;
+  stroke-linecap: round;
+
+  @media (prefers-reduced-motion: no-preference) { animation: travel .8s linear infinite }
+}
+
+@keyframes travel { to { stroke-dashoffset: -28 } }

@@ -3,6 +3,7 @@ import ../reviewing
 import ../rules/diagram { Component }
 import ../rules/notices { license_label }
 import ../rules/wires { ComponentId }
+import ../selection
 import ../store
 import ./geometry { box_height, box_width, shortened }
 
@@ -16,6 +17,7 @@ pub view ComponentBox(id: ComponentId, component: Component) {
     class.product={component.origin == :product}
     class.ships={@ships}
     class.culprit={@is_culprit}
+    class.faded={selection.is_faded(id)}
     transform="translate({@left} {@top})"
     aria-label={component.title()}
   >

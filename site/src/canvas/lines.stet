@@ -3,17 +3,25 @@ import ../reviewing
 import ../rules/diagram { Diagram }
 import ../rules/report { describe_path }
 import ../rules/wires { Wire }
+import ../selection
 import ./geometry { Curve, curve_of, label_height, label_width }
 
 pub view WireLine(wire: Wire, diagram: Diagram) {
   live curve = curve_of(wire, diagram)
+  live is_lit = selection.trail.has(wire)
   live place = @curve.label_place(diagram)
   live carries_conflict =
     reviewing.verdict is some(verdict) and verdict.review.conflicts_cross(wire)
 
-  <g class="wire kind-{wire.kind.name}" class.troubled={@carries_conflict}>
+  <g
+    class="wire kind-{wire.kind.name}"
+    class.troubled={@carries_conflict}
+    class.lit={@is_lit}
+    class.faded={not selection.trail.is_empty() and not @is_lit}
+  >
     <CurvePath class="halo" curve={@curve}/>
     <CurvePath class="stroke" curve={@curve}/>
+    if @is_lit { <CurvePath class="current" curve={@curve}/> }
     <path class="arrow" d="M{@curve.end.x} {@curve.end.y}v-5l9 5l-9 5z"/>
     <g
       class="label"

@@ -1,0 +1,81 @@
+// A product's problems, and the duties that it owes.
+import icons { Icon }
+import ../rules/obligations { Obligation }
+import ../rules/policy { DutyId }
+import ../rules/report { describe_conflict, describe_unknown }
+import ../rules/review { Review, duties_in }
+import ../rules/wires { Wire }
+import ../selection { Subject }
+import ../store
+
+pub view Findings(review: Review) {
+  live duties =
+    duties_in(review.obligations, store.work).sorted_by(id => not review.is_in_conflict(id))
+
+  if review.problem_count() > 0 { <Problems review={review}/> }
+  <section>
+    <h3>"What it owes"</h3>
+    if @duties.is_empty() {
+      <p class="muted">"No duty reaches this product."</p>
+    } else {
+      <p class="muted">"Pick a source to see its path in the diagram."</p>
+    }
+    for id in @duties { <DutyCard id={id} review={review}/> }
+  </section>
+}
+
+view Problems(review: Review) {
+  <section>
+    <h3>"What blocks it"</h3>
+    <ul class="problems">
+      for id in review.unknown {
+        <li>
+          <Icon name={icons.circle_question_mark}/>
+          <span>{describe_unknown(store.work, review.product, id)}</span>
+        </li>
+      }
+      for conflict in review.conflicts key conflict {
+        <li>
+          <Icon name={icons.zap}/>
+          <span>{describe_conflict(conflict, store.policy)}</span>
+        </li>
+      }
+    </ul>
+  </section>
+}
+
+view DutyCard(id: DutyId, review: Review) {
+  duty = store.policy.duties.get(id) else return
+
+  <article class="duty">
+    <header>
+      <h4>{duty.name}</h4>
+      if review.is_in_conflict(id) { <span class="badge danger">"In conflict"</span> }
+      <p>{duty.task}</p>
+    </header>
+    for owed in review.obligations_for(id) key owed.source { <Source owed={owed}/> }
+  </article>
+}
+
+view Source(owed: Obligation) {
+  subject = Subject.obligation(owed.source, owed.duty)
+
+  <button
+    class="plain source"
+    aria-pressed={selection.subject == subject}
+    on.click={selection.toggle(subject)}
+  >
+    <span><b>{store.diagram.title_of(owed.source)}</b>" under {owed.license}"</span>
+    <Hops path={owed.path}/>
+  </button>
+}
+
+view Hops(path: List<Wire>) {
+  <span class="hops">
+    for wire in path key wire.to {
+      <span class="kind-{wire.kind.name}">
+        <i>"{wire.kind.label} → "</i>"{store.diagram.title_of(wire.to)} "
+      </span>
+    }
+  </span>
+}

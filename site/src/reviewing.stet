@@ -1,5 +1,6 @@
 // Which product is under review, and the verdict on each.
 import ./rules/approval { Verdict, verdict_on }
+import ./rules/stops { Stop, stops_for }
 import ./rules/wires { ComponentId }
 import ./store
 
@@ -15,5 +16,7 @@ pub live product: ComponentId? = if @wanted is some(id) and @verdicts.has(id) {
 }
 
 pub live verdict: Verdict? = if @product is some(id) { @verdicts.get(id) } else { none }
+
+pub live stops: List<Stop> = @verdict.map(it => stops_for(it.review, store.work)) else []
 
 pub fn turn_to(id: ComponentId) { @wanted = id }

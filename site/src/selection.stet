@@ -3,19 +3,24 @@
 import ./reviewing
 import ./rules/obligations { Obligation }
 import ./rules/policy { DutyId }
+import ./rules/stops { Stop }
 import ./rules/wires { ComponentId, Wire }
 
-pub type Subject = obligation(source: ComponentId, duty: DutyId)
+pub type Subject = duty(source: ComponentId, duty: DutyId)
 
 pub var subject: Subject? = none
 
 live obligations: List<Obligation> = reviewing.verdict?.review.obligations else []
 
-pub live obligation: Obligation? =
-  @obligations.first_where(it => @subject == :obligation(it.source, it.duty))
+live obligation: Obligation? = @obligations.first_where(it => @subject == :duty(it.source, it.duty))
 
-// The wires to light up on the canvas.
-pub live trail: List<Wire> = @obligation?.path else []
+live stop: Stop? =
+  reviewing.stops.first_where(it => @subject == :duty(it.term.source, it.term.duty))
+
+// The wires that the selected duty crosses, and the one that stops it.
+pub live crossed: List<Wire> = @obligation?.path else @stop?.crossed else []
+pub live barrier: Wire? = @stop?.barrier
+pub live trail: List<Wire> = if @barrier is some(last) { @crossed + [last] } else { @crossed }
 
 pub fn toggle(next: Subject) {
   @subject = if @subject == next { none } else { next }

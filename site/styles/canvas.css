@@ -49,6 +49,9 @@
 .box, .wire { transition: opacity .2s }
 .faded { opacity: .3 }
 .wire.lit .halo { stroke: var(--marker) }
+.wire.barrier .halo { stroke: transparent }
+.wire.barrier rect { fill: var(--foreground); stroke: var(--foreground) }
+.wire.barrier text { fill: var(--background) }
 
 .wire .current {
   fill: none;

@@ -56,13 +56,16 @@
   > button { flex: none }
 }
 
-.problems li {
+.problems { --tone: var(--bad) }
+.cautions { --tone: var(--caution) }
+
+:is(.problems, .cautions) li {
   display: flex;
   align-items: start;
   gap: .5rem;
   padding-block: .25rem;
 
-  > svg { flex: none; width: 1rem; height: 1.3rem; color: var(--bad) }
+  > svg { flex: none; width: 1rem; height: 1.3rem; color: var(--tone) }
   > span { flex: 1 }
 }
 
@@ -97,4 +100,12 @@
   font-size: .78rem;
 
   i { color: var(--wire); font-style: normal; font-weight: 600 }
+}
+
+.stops {
+  overflow: hidden;
+  border: 1px dashed var(--input);
+  border-radius: var(--radius);
+
+  > :first-child { border-top: 0 }
 }

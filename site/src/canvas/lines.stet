@@ -8,7 +8,8 @@ import ./geometry { Curve, curve_of, label_height, label_width }
 
 pub view WireLine(wire: Wire, diagram: Diagram) {
   live curve = curve_of(wire, diagram)
-  live is_lit = selection.trail.has(wire)
+  live is_lit = selection.crossed.has(wire)
+  live is_barrier = selection.barrier == wire
   live place = @curve.label_place(diagram)
   live carries_conflict =
     reviewing.verdict is some(verdict) and verdict.review.conflicts_cross(wire)
@@ -17,7 +18,8 @@ pub view WireLine(wire: Wire, diagram: Diagram) {
     class="wire kind-{wire.kind.name}"
     class.troubled={@carries_conflict}
     class.lit={@is_lit}
-    class.faded={not selection.trail.is_empty() and not @is_lit}
+    class.barrier={@is_barrier}
+    class.faded={not selection.trail.is_empty() and not selection.trail.has(wire)}
   >
     <CurvePath class="halo" curve={@curve}/>
     <CurvePath class="stroke" curve={@curve}/>
@@ -35,7 +37,9 @@ pub view WireLine(wire: Wire, diagram: Diagram) {
         height={label_height}
         rx="10"
       />
-      <text y="4">{wire.kind.label}</text>
+      <text y="4">
+        if @is_barrier { "Stops here" } else { {wire.kind.label} }
+      </text>
     </g>
   </g>
 }

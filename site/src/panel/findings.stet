@@ -7,12 +7,14 @@ import ../rules/review { Review, duties_in }
 import ../rules/wires { Wire }
 import ../selection { Subject }
 import ../store
+import ./stopped { Cautions, Stopped }
 
 pub view Findings(review: Review) {
   live duties =
     duties_in(review.obligations, store.work).sorted_by(id => not review.is_in_conflict(id))
 
   if review.problem_count() > 0 { <Problems review={review}/> }
+  <Cautions review={review}/>
   <section>
     <h3>"What it owes"</h3>
     if @duties.is_empty() {
@@ -22,6 +24,7 @@ pub view Findings(review: Review) {
     }
     for id in @duties { <DutyCard id={id} review={review}/> }
   </section>
+  <Stopped/>
 }
 
 view Problems(review: Review) {
@@ -58,7 +61,7 @@ view DutyCard(id: DutyId, review: Review) {
 }
 
 view Source(owed: Obligation) {
-  subject = Subject.obligation(owed.source, owed.duty)
+  subject = Subject.duty(owed.source, owed.duty)
 
   <button
     class="plain source"

@@ -33,3 +33,18 @@ test "picking a source lights its path, and picking it again puts that out" {
   tab.click(css(".duty .source", showing: "Anvil Compiler"))
   expect tab.count(css(".lit")) == 0 and tab.count(css(".faded")) == 0
 }
+
+test "a duty that isn't owed shows how far it gets, and which wire stops it" {
+  tab = open_tab("/")
+  tab.click("Review Field Desktop")
+  expect tab.texts(css(".stops .source")) == [
+    "Give credit from Anvil Compiler Can't cross the Build only wire into Imaging Core",
+    "Give credit from OtterDB Can't cross the Network wire into Field Desktop",
+    "Publish source from OtterDB Can't cross the Network wire into Field Desktop",
+    "Give credit from Atlas Tiles Can't cross the Network wire into Sync Service",
+  ]
+  tab.click(css(".stops .source", showing: "Publish source"))
+  expect tab.attribute(css(".lit .label"), "aria-label") == "OtterDB is linked into Sync Service"
+  expect tab.attribute(css(".barrier .label"), "aria-label")
+    == "Sync Service is called over a network by Field Desktop"
+}

@@ -1,6 +1,17 @@
-// The workspace that's being edited.
+// The workspace that's being edited. Each change is saved in the browser as it's made.
+import storage
 import ./rules/sample { sample }
+import ./rules/workspace { Workspace }
 
-pub var work = sample()
+live saved = storage.slot("workspace", sample(), area: :unsent)
+
+pub live work = @saved.value
 pub live diagram = @work.diagram
 pub live policy = @work.policy
+
+pub fn change(make_change: fn(edit Workspace)) {
+  @saved.read_again()
+  var changed = copy @work
+  make_change(edit changed)
+  if changed != @work { @saved.set(changed) }
+}

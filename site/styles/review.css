@@ -15,6 +15,7 @@
   h3 { color: var(--muted-foreground); font-size: .72rem; letter-spacing: .07em; text-transform: uppercase }
   h4 { font-size: .92rem }
   > .empty { margin: 1rem }
+  > [role="tablist"] { flex: none; padding-inline: 1rem }
 }
 
 .review-body {
@@ -108,4 +109,28 @@
   border-radius: var(--radius);
 
   > :first-child { border-top: 0 }
+}
+
+.plan {
+  display: grid;
+  gap: .4rem;
+  padding: .7rem .75rem;
+  border: 1px solid var(--ink);
+  border-radius: var(--radius);
+  background: var(--card);
+
+  footer { display: flex; align-items: center; justify-content: space-between }
+}
+
+.choice {
+  overflow: hidden;
+  border: 1px solid var(--border);
+  border-radius: var(--radius);
+
+  h4, label { padding: .5rem .75rem }
+  label { display: flex; align-items: center; gap: .6rem; width: 100%; border-top: 1px solid var(--border) }
+  label:has(:checked) { background: var(--paper) }
+  input + span { display: grid; flex: 1 }
+  small { color: var(--muted-foreground) }
+  .badge { flex: none }
 }

@@ -1,16 +1,40 @@
 // The review of one product, beside the diagram.
 import icons { Icon }
+import widgets/tabs
 import ../reviewing
 import ../rules/approval { Status, Verdict }
 import ../store
+import ./alternatives { Alternatives }
 import ./findings { Findings }
+
+table Part | label: Str {
+  duties   | "Duties"
+  choices  | "Choices"
+}
+
+var part = Part.duties
 
 pub view ReviewPanel() {
   <aside class="review" aria-label="Review">
     if reviewing.verdict is some(verdict) {
       <ProductPicker/>
       <Banner verdict={verdict}/>
-      <div class="review-body"><Findings review={verdict.review}/></div>
+      <tabs.Tabs
+        id="review"
+        aria-label="Parts of the review"
+        items={Part.all}
+        selected={@part}
+        on.select={@part = value}
+      >
+        view label(tab) { {tab.label} }
+      </tabs.Tabs>
+      // The key starts each part scrolled to its top.
+      <tabs.Panel id="review" class="review-body" key={(@part, verdict.review.product)}>
+        match @part {
+          :duties => <Findings review={verdict.review}/>
+          :choices => <Alternatives review={verdict.review}/>
+        }
+      </tabs.Panel>
     } else {
       <p class="empty">"Add a product, and what it owes will show here."</p>
     }

@@ -1,5 +1,6 @@
 import icons { Icon }
 import extra/panes { Pane, Panes }
+import widgets/toasts
 import ./canvas/canvas { Canvas }
 import ./panel/panel { ReviewPanel }
 
@@ -20,6 +21,7 @@ view Page() {
         }
       </Panes>
     </main>
+    <toasts.ToastList/>
   </div>
 }
 

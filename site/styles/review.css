@@ -134,3 +134,10 @@
   small { color: var(--muted-foreground) }
   .badge { flex: none }
 }
+
+dialog.changes {
+  width: min(60rem, 94vw);
+  max-width: none;
+
+  h2 { margin-bottom: .75rem }
+}

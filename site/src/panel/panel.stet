@@ -2,14 +2,17 @@
 import icons { Icon }
 import widgets/tabs
 import ../reviewing
-import ../rules/approval { Status, Verdict }
+import ../rules/approval { Status }
 import ../store
 import ./alternatives { Alternatives }
+import ./banner { Banner }
 import ./findings { Findings }
+import ./notice_list { NoticeList }
 
 table Part | label: Str {
   duties   | "Duties"
   choices  | "Choices"
+  notices  | "Notices"
 }
 
 var part = Part.duties
@@ -33,6 +36,7 @@ pub view ReviewPanel() {
         match @part {
           :duties => <Findings review={verdict.review}/>
           :choices => <Alternatives review={verdict.review}/>
+          :notices => <NoticeList verdict={verdict}/>
         }
       </tabs.Panel>
     } else {
@@ -62,18 +66,4 @@ table icon_for(status: Status) -> icons.Drawing {
   :ready    => icons.circle_dashed
   :changed  => icons.triangle_alert
   :approved => icons.badge_check
-}
-
-view Banner(verdict: Verdict) {
-  <div class="verdict is-{verdict.status.name}">
-    <div role="status">
-      <h2>{verdict.status.label}</h2>
-      <p>{explain(verdict)}</p>
-    </div>
-  </div>
-}
-
-fn explain(verdict: Verdict) -> Text {
-  (unknown, conflicts) = (verdict.review.unknown.size, verdict.review.conflicts.size)
-  "{unknown.with_noun("unknown license", "unknown licenses")}, {conflicts.with_noun("conflict", "conflicts")}"
 }

@@ -1,0 +1,62 @@
+// The verdict on a product, with the button that approves it.
+import locale
+import extra/diff_view
+import widgets/dialog
+import ../rules/approval { Verdict, approve }
+import ../rules/diagram { Approval }
+import ../rules/report { report_text }
+import ../rules/wires { ComponentId }
+import ../store
+
+pub view Banner(verdict: Verdict) {
+  var is_comparing = false
+  live product = verdict.review.product
+  live signed: Approval? = store.diagram.components[@product].decisions.approval
+
+  <div class="verdict is-{verdict.status.name}">
+    <div role="status">
+      <h2>{verdict.status.label}</h2>
+      <p>{explain(verdict, @signed)}</p>
+      if verdict.status == :approved {
+        <button class="link" on.click={withdraw(@product)}>"Withdraw"</button>
+      } else if @signed is not none {
+        <button class="link" on.click={@is_comparing = true}>"See what changed"</button>
+      }
+    </div>
+    if verdict.status != :approved {
+      <button class="primary" disabled={verdict.status == :blocked} on.click={sign(@product)}>
+        "Approve"
+      </button>
+    }
+  </div>
+  if @is_comparing and @signed is some(signed) {
+    <dialog.Dialog
+      class="changes"
+      aria-label="Changes since approval"
+      on.close={@is_comparing = false}
+    >
+      <h2>"Changes since approval"</h2>
+      <diff_view.Diff
+        path="report.txt"
+        before={signed.record}
+        after={report_text(verdict.review, store.work)}
+        layout={:inline}
+      />
+      <footer><button on.click={@is_comparing = false}>"Close"</button></footer>
+    </dialog.Dialog>
+  }
+}
+
+fn explain(verdict: Verdict, signed: Approval?) -> Text {
+  if verdict.status == :approved and signed is some(it) { return "On {locale.moment_date(it.at)}" }
+  (unknown, conflicts) = (verdict.review.unknown.size, verdict.review.conflicts.size)
+  licenses = unknown.with_noun("unknown license", "unknown licenses")
+  "{licenses}, {conflicts.with_noun("conflict", "conflicts")}"
+}
+
+fn sign(product: ComponentId) {
+  now = Clock.now()
+  store.change(work => approve(edit work, product, now))
+}
+
+fn withdraw(product: ComponentId) { store.revise(product, it => it.decisions.approval = none) }

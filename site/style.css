@@ -1,6 +1,7 @@
 @import "stet/look";
 @import "./styles/frame.css";
 @import "./styles/canvas.css";
+@import "./styles/inspector.css";
 @import "./styles/review.css";
 
 @palette { color: #0f6b63; gray: warm }

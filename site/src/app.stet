@@ -2,6 +2,7 @@ import icons { Icon }
 import extra/panes { Pane, Panes }
 import widgets/toasts
 import ./canvas/canvas { Canvas }
+import ./inspector/inspector { Inspector }
 import ./panel/panel { ReviewPanel }
 
 const layout = [
@@ -26,5 +27,5 @@ view Page() {
 }
 
 view Workbench() {
-  <div class="workbench"><Canvas/></div>
+  <div class="workbench"><Canvas/><Inspector/></div>
 }

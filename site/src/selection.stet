@@ -5,10 +5,17 @@ import ./rules/obligations { Obligation }
 import ./rules/policy { DutyId }
 import ./rules/stops { Stop }
 import ./rules/wires { ComponentId, Wire }
+import ./store
 
-pub type Subject = duty(source: ComponentId, duty: DutyId)
+pub type Subject =
+  | component(ComponentId)
+  | wire(from: ComponentId, to: ComponentId)
+  | duty(source: ComponentId, duty: DutyId)
 
 pub var subject: Subject? = none
+
+pub live component: ComponentId? = if @subject is some(:component(id)) { id } else { none }
+pub live wire: Wire? = store.diagram.wires.first_where(it => @subject == :wire(it.from, it.to))
 
 live obligations: List<Obligation> = reviewing.verdict?.review.obligations else []
 
@@ -21,6 +28,14 @@ live stop: Stop? =
 pub live crossed: List<Wire> = @obligation?.path else @stop?.crossed else []
 pub live barrier: Wire? = @stop?.barrier
 pub live trail: List<Wire> = if @barrier is some(last) { @crossed + [last] } else { @crossed }
+
+// Selecting a product also turns the review to it.
+pub fn select(next: Subject) {
+  @subject = next
+  if next is :component(id) and reviewing.verdicts.has(id) { reviewing.turn_to(id) }
+}
+
+pub fn clear() { @subject = none }
 
 pub fn toggle(next: Subject) {
   @subject = if @subject == next { none } else { next }

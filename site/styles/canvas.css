@@ -45,6 +45,13 @@
   &.product.ships text { fill: var(--paper) }
 }
 
+.box, .wire, .wire .label { outline: none; cursor: pointer }
+.box .ring { fill: none; stroke-width: 2.5px }
+.box[aria-pressed="true"] .ring { stroke: var(--primary-text) }
+.box:focus-visible .ring, .label:focus-visible rect { stroke: var(--foreground); stroke-width: 2.5px }
+.wire .label[aria-pressed="true"] rect { fill: var(--wire) }
+.wire .label[aria-pressed="true"] text { fill: var(--card) }
+
 /* A path that's being traced is lit, and all else fades. */
 .box, .wire { transition: opacity .2s }
 .faded { opacity: .3 }

@@ -19,8 +19,15 @@ pub view ComponentBox(id: ComponentId, component: Component) {
     class.culprit={@is_culprit}
     class.faded={selection.is_faded(id)}
     transform="translate({@left} {@top})"
+    role="button"
+    tabindex="0"
     aria-label={component.title()}
+    aria-pressed={selection.component == id}
+    on.click={selection.select(:component(id))}
+    on.keydown.enter={selection.select(:component(id))}
+    on.keydown.space.prevent={selection.select(:component(id))}
   >
+    <rect class="ring" x="-4" y="-4" width={box_width + 8.0} height={box_height + 8.0} rx="14"/>
     <rect class="body" width={box_width} height={box_height} rx="10"/>
     <text class="name" x="14" y="24">{shortened(component.title(), 19)}</text>
     <text class="caption" x="14" y="42">{shortened(caption_of(id), 26)}</text>

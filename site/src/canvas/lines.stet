@@ -14,12 +14,15 @@ pub view WireLine(wire: Wire, diagram: Diagram) {
   live carries_conflict =
     reviewing.verdict is some(verdict) and verdict.review.conflicts_cross(wire)
 
+  fn select() { selection.select(:wire(wire.from, wire.to)) }
+
   <g
     class="wire kind-{wire.kind.name}"
     class.troubled={@carries_conflict}
     class.lit={@is_lit}
     class.barrier={@is_barrier}
     class.faded={not selection.trail.is_empty() and not selection.trail.has(wire)}
+    on.click={select()}
   >
     <CurvePath class="halo" curve={@curve}/>
     <CurvePath class="stroke" curve={@curve}/>
@@ -28,7 +31,12 @@ pub view WireLine(wire: Wire, diagram: Diagram) {
     <g
       class="label"
       transform="translate({@place.x} {@place.y})"
+      role="button"
+      tabindex="0"
       aria-label={describe_path([wire], diagram)}
+      aria-pressed={selection.wire == wire}
+      on.keydown.enter={select()}
+      on.keydown.space.prevent={select()}
     >
       <rect
         x={-label_width / 2.0}

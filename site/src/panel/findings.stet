@@ -4,7 +4,7 @@ import ../rules/obligations { Obligation }
 import ../rules/policy { DutyId }
 import ../rules/report { describe_conflict, describe_unknown }
 import ../rules/review { Review, duties_in }
-import ../rules/wires { Wire }
+import ../rules/wires { ComponentId, Wire }
 import ../selection { Subject }
 import ../store
 import ./stopped { Cautions, Stopped }
@@ -35,6 +35,13 @@ view Problems(review: Review) {
         <li>
           <Icon name={icons.circle_question_mark}/>
           <span>{describe_unknown(store.work, review.product, id)}</span>
+          <button
+            class="link"
+            aria-label="Fix {store.diagram.title_of(id)}"
+            on.click={edit_licenses_of(id)}
+          >
+            "Fix"
+          </button>
         </li>
       }
       for conflict in review.conflicts key conflict {
@@ -45,6 +52,11 @@ view Problems(review: Review) {
       }
     </ul>
   </section>
+}
+
+fn edit_licenses_of(id: ComponentId) {
+  selection.select(:component(id))
+  Window.focus("offers")
 }
 
 view DutyCard(id: DutyId, review: Review) {

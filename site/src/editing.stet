@@ -1,0 +1,31 @@
+// The edits to the diagram that also change what's selected.
+import ./rules/wires { Wire }
+import ./selection
+import ./store
+
+pub fn connect(wire: Wire) {
+  store.change(work => work.diagram.connect(wire))
+  selection.select(:wire(wire.from, wire.to))
+}
+
+// Reversing a wire mustn't replace one that already runs the other way.
+pub fn can_reverse(wire: Wire) -> Bool { store.diagram.wire_between(wire.to, wire.from) is none }
+
+pub fn reverse_wire(wire: Wire) {
+  store.change(work => {
+    work.diagram.disconnect(wire.from, wire.to)
+    work.diagram.connect(Wire { from: wire.to, to: wire.from, kind: wire.kind })
+  })
+
+  selection.select(:wire(wire.to, wire.from))
+}
+
+pub fn delete_selected() {
+  match selection.subject {
+    some(:component(id)) => store.change(work => work.diagram.remove(id))
+    some(:wire(from, to)) => store.change(work => work.diagram.disconnect(from, to))
+    else => return
+  }
+
+  selection.clear()
+}

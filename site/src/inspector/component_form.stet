@@ -1,0 +1,120 @@
+// Edits one component. Each change takes effect as it's made.
+import icons { Icon }
+import unicode
+import widgets/combobox { MultiSelect, Option }
+import ../editing
+import ../rules/diagram { Component, Origin }
+import ../rules/wires { ComponentId }
+import ../store
+
+pub view ComponentForm(id: ComponentId, component: Component) {
+  <header>
+    <h2>{component.title()}</h2>
+    <div class="segmented" role="group" aria-label="Whose code it is">
+      for origin in Origin.all {
+        <button
+          class="small"
+          aria-pressed={origin == component.origin}
+          on.click={store.revise(id, it => it.origin = origin)}
+        >
+          {origin.label}
+        </button>
+      }
+    </div>
+    <button class="small ghost" on.click={editing.delete_selected()}>
+      <Icon name={icons.trash}/>"Delete"
+    </button>
+  </header>
+  <div class="fields">
+    <label class="long">
+      "Name"
+      <input
+        id="component-name"
+        placeholder="Unnamed"
+        autocomplete="off"
+        value={component.name}
+        on.input={store.revise(id, it => it.name = value)}
+      />
+    </label>
+    <label>
+      "Version"
+      <input value={component.version} on.input={store.revise(id, it => it.version = value)}/>
+    </label>
+    if component.origin == :third_party {
+      <label class="long">
+        "Copyright"
+        <input value={component.holder} on.input={store.revise(id, it => it.holder = value)}/>
+      </label>
+    }
+  </div>
+  match component.origin {
+    :third_party => <Offers id={id} component={component}/>
+    :product => <Refusals id={id} component={component}/>
+    :in_house => <p class="muted">
+      "Our own code needs no license, but it passes on the duties that reach it."
+    </p>
+  }
+}
+
+view Offers(id: ComponentId, component: Component) {
+  var query = ""
+  live known = store.policy.licenses.map((name, _) => Option { value: name, label: name })
+
+  fn offer(chosen: [Option]) {
+    names = chosen.map(it => store.policy.license_called(it.value) else it.value)
+    store.revise(id, it => it.offers = Set.of(names))
+  }
+
+  <div class="chips">
+    <label for="offers">"Licenses"</label>
+    <MultiSelect
+      id="offers"
+      placeholder={if component.offers.is_empty() { "Unknown. Pick or type one…" } else { "or…" }}
+      allows_custom={true}
+      options={matching(@known, @query)}
+      chosen={component.offers.map(name => Option { value: name, label: name })}
+      on.search={@query = value}
+      on.change={offer(value)}
+    >
+      view chip(option) {
+        {option.label}
+        if not store.policy.licenses.has(option.value) {
+          <span class="danger">" (not in the policy)"</span>
+        }
+      }
+    </MultiSelect>
+  </div>
+}
+
+view Refusals(id: ComponentId, component: Component) {
+  var query = ""
+  live duties = store.policy.duties.keys()
+  live refused = @duties.filter(duty => component.decisions.refused.has(duty))
+
+  fn refuse(chosen: [Option]) {
+    store.revise(
+      id,
+      it => it.decisions.refused = Set.of(chosen.filter_map(option => option.value.to_int())),
+    )
+  }
+
+  <div class="chips">
+    <label for="refusals">"Refuses"</label>
+    <MultiSelect
+      id="refusals"
+      placeholder="A duty that this product can't meet…"
+      options={matching(@duties.map(duty => duty_option(duty)), @query)}
+      chosen={@refused.map(duty => duty_option(duty))}
+      on.search={@query = value}
+      on.change={refuse(value)}
+    />
+  </div>
+}
+
+fn duty_option(id: Int) -> Option {
+  Option { value: "{id}", label: store.policy.duties[id].name }
+}
+
+fn matching(options: [Option], query: Str) -> List<Option> {
+  options.filter(option => unicode.lower(option.label).contains(unicode.lower(query.trim())))
+}

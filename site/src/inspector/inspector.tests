@@ -1,0 +1,59 @@
+import test_tabs { css, open_tab, role }
+
+with test_tabs
+
+test "recording a license clears the way, unless it's one that the policy doesn't know" {
+  tab = open_tab("/")
+  for step in ["Fix fastcrc.c", "Choices", "Use these"] { tab.click(step) }
+  tab.type("Licenses", "Homemade")
+  tab.press("enter")
+  expect tab.is_disabled("Approve") and tab.is_visible("Unknown: Homemade")
+  tab.click(css(".chip-remove"))
+  tab.type("Licenses", "breeze")
+  tab.press("enter")
+  tab.click("Approve")
+  expect tab.texts(css(".verdict h2")) == ["Approved"]
+
+  tab.type("Version", "2")
+  expect tab.texts(css(".verdict h2")) == ["Changed since approval"]
+  tab.click(css(".chip-remove"))
+  expect tab.texts(css(".verdict h2")) == ["Blocked"]
+}
+
+test "a wire's kind decides whether an unknown license blocks or only warns" {
+  tab = open_tab("/")
+  tab.click("fastcrc.c is copied into Trail Camera")
+  for (kind, ships) in [("Network", false), ("Linked", true), ("Build only", false)] {
+    tab.click(css(".kinds button", showing: kind))
+    expect tab.has_text(css(".problems"), "fastcrc.c") == ships
+    expect tab.is_visible("Worth checking") == not ships
+  }
+}
+
+test "reversing or deleting a wire cuts off what it brought" {
+  tab = open_tab("/")
+  for step in ["Imaging Core is linked into Trail Camera", "Reverse"] { tab.click(step) }
+  expect tab.texts(css(".inspector h2")) == ["Trail Camera is linked into Imaging Core"]
+  expect tab.texts(css(".duty h4")) == ["Keep secret"]
+  for step in ["LensKit SDK is linked into Trail Camera", "Delete"] { tab.click(step) }
+  expect tab.is_visible("No duty reaches this product.")
+}
+
+test "a product can refuse another duty" {
+  tab = open_tab("/")
+  tab.click(role(:button, "Field Desktop"))
+  tab.type("Refuses", "badge")
+  tab.click(role(:option, "Show badge"))
+  expect tab.texts(css(".problems span")) == [
+    "“Publish source” is owed, but this product refuses it.",
+    "“Show badge” is owed, but this product refuses it.",
+  ]
+}
+
+test "the review moves on when its product is deleted or stops being one" {
+  tab = open_tab("/")
+  for step in [role(:button, "Trail Camera"), "Delete"] { tab.click(step) }
+  expect tab.texts(css(".products [aria-pressed=true]")) == ["Field Desktop"]
+  for step in [role(:button, "Field Desktop"), "In-house"] { tab.click(step) }
+  expect tab.is_visible("Add a product, and what it owes will show here.")
+}

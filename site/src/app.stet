@@ -1,9 +1,11 @@
-import icons { Icon }
 import extra/panes { Pane, Panes }
 import widgets/toasts
+import widgets/tooltips
 import ./canvas/canvas { Canvas }
 import ./inspector/inspector { Inspector }
 import ./panel/panel { ReviewPanel }
+import ./commands
+import ./top_bar { TopBar }
 
 const layout = [
   Pane { label: "Workbench", least: 480 },
@@ -11,10 +13,8 @@ const layout = [
 ]
 
 view Page() {
-  <div class="app">
-    <header class="top-bar">
-      <h1><Icon name={icons.waypoints}/>"License Obligation Tracer"</h1>
-    </header>
+  <div class="app" on.keydown={commands.press(event)}>
+    <TopBar/>
     <main>
       <Panes panes={layout}>
         view pane(index) {
@@ -23,6 +23,7 @@ view Page() {
       </Panes>
     </main>
     <toasts.ToastList/>
+    <tooltips.Tooltips/>
   </div>
 }
 

@@ -1,7 +1,20 @@
 // The edits to the diagram that also change what's selected.
-import ./rules/wires { Wire }
+import ./canvas/geometry { free_place }
+import ./rules/diagram { Component, Origin }
+import ./rules/wires { ComponentId, Wire }
 import ./selection
 import ./store
+
+pub fn add_component(origin: Origin) {
+  var added: ComponentId? = none
+  store.change(work => {
+    added =
+      work.diagram.add(Component { name: "", origin, center: free_place(work.diagram, origin) })
+  })
+
+  selection.select(:component(added else return))
+  Window.focus("component-name")
+}
 
 pub fn connect(wire: Wire) {
   store.change(work => work.diagram.connect(wire))

@@ -1,23 +1,57 @@
 // The workspace that's being edited. Each change is saved in the browser as it's made.
 import storage
+import extra/undo { History }
 import ./rules/diagram { Component }
 import ./rules/sample { sample }
 import ./rules/wires { ComponentId }
 import ./rules/workspace { Workspace }
 
-live saved = storage.slot("workspace", sample(), area: :unsent)
+var history = History<Workspace>.new(max_steps: 200)
+var last_burst: Text? = none
+
+// Undo would erase another tab's work, so the history ends when that arrives.
+live saved = storage.slot("workspace", sample(), area: :unsent, on.outside_change: forget_history())
 
 pub live work = @saved.value
 pub live diagram = @work.diagram
 pub live policy = @work.policy
+pub live can_undo = @history.can_undo()
+pub live can_redo = @history.can_redo()
 
-pub fn change(make_change: fn(edit Workspace)) {
+// Changes in a row that name the same `burst`, such as keys typed in one field, are undone
+// together.
+pub fn change(make_change: fn(edit Workspace), burst: Text? = none) {
   @saved.read_again()
   var changed = copy @work
   make_change(edit changed)
-  if changed != @work { @saved.set(changed) }
+  if changed == @work { return }
+  if burst is none or burst != @last_burst { @history.record(@work) }
+  @last_burst = burst
+  @saved.set(changed)
 }
 
-pub fn revise(id: ComponentId, make_change: fn(edit Component)) {
-  change(it => it.diagram.revise(id, make_change))
+pub fn revise(id: ComponentId, make_change: fn(edit Component), burst: Text? = none) {
+  change(it => it.diagram.revise(id, make_change), burst: burst.map(name => "{name} of {id}"))
+}
+
+pub fn step_back() {
+  @saved.read_again()
+  var restored = copy @work
+  if @history.undo(edit restored) { restore(restored) }
+}
+
+pub fn step_forward() {
+  @saved.read_again()
+  var restored = copy @work
+  if @history.redo(edit restored) { restore(restored) }
+}
+
+fn restore(restored: Workspace) {
+  @last_burst = none
+  @saved.set(restored)
+}
+
+fn forget_history() {
+  @last_burst = none
+  @history.clear()
 }

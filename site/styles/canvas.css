@@ -12,6 +12,8 @@
   stroke-linecap: round;
 }
 
+.canvas-tools { display: flex; flex-wrap: wrap; gap: .4rem; padding: .75rem 1rem .25rem; background: var(--paper) }
+
 .canvas {
   position: relative;
   flex: 1;

@@ -22,4 +22,5 @@
   border-bottom: 1px solid var(--border);
 
   h1 { display: flex; align-items: center; gap: .5rem; margin: 0; font-size: 1.05rem; color: var(--ink) }
+  .tools { display: flex; align-items: center; gap: .25rem; margin-inline-start: auto }
 }

@@ -1,9 +1,11 @@
 // Where the boxes and the wires are drawn, in the diagram's own units.
-import ../rules/diagram { Diagram, Point }
+import ../rules/diagram { Diagram, Origin, Point }
 import ../rules/wires { ComponentId, Wire }
 
 pub const box_width = 184.0
 pub const box_height = 56.0
+pub const column_spacing = 320.0
+pub const row_spacing = 80.0
 pub const label_width = 74.0
 pub const label_height = 20.0
 
@@ -36,6 +38,28 @@ pub fn box_at(
     (center.x - point.x).abs() <= box_width / 2.0 + margin_x
       and (center.y - point.y).abs() <= box_height / 2.0 + margin_y
   })
+}
+
+// Returns the highest free place in the diagram's right column for a product, or else in its left.
+pub fn free_place(diagram: Diagram, origin: Origin) -> Point {
+  xs = diagram.components.map((_, component) => component.center.x)
+  ys = diagram.components.map((_, component) => component.center.y)
+  column = if origin == :product { xs.max() } else { xs.min() }
+  var place = Point { x: column else 0.0, y: ys.min() else 0.0 }
+
+  // Products don't share a column with what goes into them, so that wires run left to right.
+  is_mixed = diagram.components.any(
+    (_, it) => it.center.x == place.x and (it.origin == :product) != (origin == :product)
+  )
+  if is_mixed {
+    place.x += if origin == :product { column_spacing } else { -column_spacing }
+  }
+
+  while box_at(diagram, place, box_width / 2.0, box_height * 0.75) is not none {
+    place.y += row_spacing
+  }
+
+  place
 }
 
 // A curve leaves its start and meets its end heading right.

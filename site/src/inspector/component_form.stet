@@ -33,17 +33,23 @@ pub view ComponentForm(id: ComponentId, component: Component) {
         placeholder="Unnamed"
         autocomplete="off"
         value={component.name}
-        on.input={store.revise(id, it => it.name = value)}
+        on.input={store.revise(id, it => it.name = value, burst: "name")}
       />
     </label>
     <label>
       "Version"
-      <input value={component.version} on.input={store.revise(id, it => it.version = value)}/>
+      <input
+        value={component.version}
+        on.input={store.revise(id, it => it.version = value, burst: "version")}
+      />
     </label>
     if component.origin == :third_party {
       <label class="long">
         "Copyright"
-        <input value={component.holder} on.input={store.revise(id, it => it.holder = value)}/>
+        <input
+          value={component.holder}
+          on.input={store.revise(id, it => it.holder = value, burst: "holder")}
+        />
       </label>
     }
   </div>

@@ -1,5 +1,6 @@
 // The keyboard's shortcuts.
 import widgets/shortcuts { Command, Listener }
+import ./canvas/dragging
 import ./editing
 import ./selection
 import ./store
@@ -10,7 +11,7 @@ const commands: List<Command<Shortcut>> = [
   Command { id: :undo, label: "Undo", keys: "mod+z" },
   Command { id: :redo, label: "Redo", keys: "mod+shift+z" },
   Command { id: :delete, label: "Delete what's selected", keys: "delete" },
-  Command { id: :cancel, label: "Select nothing", keys: "escape" },
+  Command { id: :cancel, label: "Cancel a drag, and select nothing", keys: "escape" },
 ]
 
 var listener = Listener()
@@ -21,6 +22,9 @@ pub fn press(event: KeyEvent) {
     :undo => store.step_back()
     :redo => store.step_forward()
     :delete => editing.delete_selected()
-    :cancel => selection.clear()
+    :cancel => {
+      dragging.abandon()
+      selection.clear()
+    }
   }
 }

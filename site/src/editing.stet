@@ -1,4 +1,5 @@
 // The edits to the diagram that also change what's selected.
+import ./canvas/camera
 import ./canvas/geometry { free_place }
 import ./rules/diagram { Component, Origin }
 import ./rules/wires { ComponentId, Wire }
@@ -13,12 +14,18 @@ pub fn add_component(origin: Origin) {
   })
 
   selection.select(:component(added else return))
+  camera.show_all()
   Window.focus("component-name")
 }
 
 pub fn connect(wire: Wire) {
   store.change(work => work.diagram.connect(wire))
   selection.select(:wire(wire.from, wire.to))
+}
+
+// A new wire starts out linked. One that's already there is only selected.
+pub fn join(from: ComponentId, to: ComponentId) {
+  connect(store.diagram.wire_between(from, to) else Wire { from, to, kind: :linked })
 }
 
 // Reversing a wire mustn't replace one that already runs the other way.

@@ -20,7 +20,8 @@
   min-height: 14rem;
   background: radial-gradient(var(--border) 1px, transparent 1.3px) 0 0 / 20px 20px, var(--paper);
 
-  > svg { position: absolute; width: 100%; height: 100%; user-select: none }
+  > svg { position: absolute; width: 100%; height: 100%; user-select: none; touch-action: none; cursor: grab }
+  > .empty { position: absolute; inset: 30% 20%; pointer-events: none }
 }
 
 .wire {
@@ -53,6 +54,11 @@
 .box:focus-visible .ring, .label:focus-visible rect { stroke: var(--foreground); stroke-width: 2.5px }
 .wire .label[aria-pressed="true"] rect { fill: var(--wire) }
 .wire .label[aria-pressed="true"] text { fill: var(--card) }
+
+.outlet { cursor: crosshair }
+.outlet .dot { fill: var(--card); stroke: var(--ink); stroke-width: 1.5px; transition: scale .1s }
+.outlet:hover .dot { fill: var(--ink); scale: 1.4 }
+.box.target .ring { stroke: var(--primary-text); stroke-dasharray: 5 3 }
 
 /* A path that's being traced is lit, and all else fades. */
 .box, .wire { transition: opacity .2s }

@@ -33,7 +33,7 @@
   flex-wrap: wrap;
   gap: .6rem 1rem;
 
-  label { flex: 1 1 9rem; grid-template-columns: minmax(4rem, max-content) minmax(0, 1fr); align-items: center; gap: .5rem }
+  label { display: grid; flex: 1 1 9rem; grid-template-columns: minmax(4rem, max-content) minmax(0, 1fr); align-items: center; gap: .5rem }
   .long { flex: 2 1 14rem }
 }
 

@@ -1,11 +1,12 @@
 // A component's box on the canvas.
 import ../reviewing
-import ../rules/diagram { Component }
+import ../rules/diagram { Component, Point }
 import ../rules/notices { license_label }
 import ../rules/wires { ComponentId }
 import ../selection
 import ../store
-import ./geometry { box_height, box_width, shortened }
+import ./dragging
+import ./geometry { box_height, box_width, outlet_of, shortened }
 
 pub view ComponentBox(id: ComponentId, component: Component) {
   live ships = reviewing.verdict is some(verdict) and verdict.review.ships(id)
@@ -23,6 +24,9 @@ pub view ComponentBox(id: ComponentId, component: Component) {
     tabindex="0"
     aria-label={component.title()}
     aria-pressed={selection.component == id}
+    class.target={dragging.target == id}
+    on.pointerdown={dragging.grab(:box(id))}
+    on.pointermove={}
     on.click={selection.select(:component(id))}
     on.keydown.enter={selection.select(:component(id))}
     on.keydown.space.prevent={selection.select(:component(id))}
@@ -35,6 +39,20 @@ pub view ComponentBox(id: ComponentId, component: Component) {
       <circle class="flag" cx="2" cy="2" r="9"/>
       <path class="flag-mark" d="M2 -3v5.5M2 6.5v.1"/>
     }
+  </g>
+  <Outlet id={id} place={outlet_of(component.center)}/>
+}
+
+// The dot that a new wire is dragged from.
+view Outlet(id: ComponentId, place: Point) {
+  <g
+    class="outlet"
+    transform="translate({place.x} {place.y})"
+    on.pointerdown={dragging.grab(:outlet(id))}
+    on.pointermove={}
+  >
+    <circle r="14" fill="transparent"/>
+    <circle class="dot" class.faded={selection.is_faded(id)} r="5.5"/>
   </g>
 }
 

@@ -1,19 +1,36 @@
 // The drawing of the whole diagram.
 import icons { Icon }
+import extra/gestures
+import extra/zoomable/buttons
 import ../editing
 import ../store
 import ./boxes { ComponentBox }
-import ./geometry { extent_of }
-import ./lines { WireLine }
+import ./camera
+import ./dragging
+import ./lines { CurvePath, WireLine }
 
 pub view Canvas() {
-  live extent = extent_of(store.diagram)
-
   <Toolbar/>
   <div class="canvas">
-    <svg id="canvas" role="group" aria-label="Component diagram">
-      <svg viewBox="{@extent.left} {@extent.top} {@extent.width} {@extent.height}"><Drawing/></svg>
+    <svg
+      id="canvas"
+      role="group"
+      aria-label="Component diagram"
+      viewBox="{camera.area.left} {camera.area.top} {camera.area.width} {camera.area.height}"
+      on.pointerdown={dragging.press(event)}
+      on.pointermove={dragging.move(event)}
+      on.pointerup={dragging.release(event)}
+      on.pointercancel={dragging.cancel(event)}
+      on.wheel.prevent={camera.follow(gestures.wheel(event), event.width, event.height)}
+    >
+      <Drawing/>
     </svg>
+    if store.diagram.components.is_empty() {
+      <p class="empty">
+        "Add a product and the components that go into it, and then wire them up."
+      </p>
+    }
+    <buttons.Buttons can_zoom_in={true} can_zoom_out={true} on.zoom={camera.zoom_by(value)}/>
   </div>
 }
 
@@ -29,8 +46,11 @@ view Toolbar() {
 }
 
 view Drawing() {
-  for wire in store.diagram.wires key (wire.from, wire.to) {
-    <WireLine wire={wire} diagram={store.diagram}/>
+  for wire in dragging.diagram.wires key (wire.from, wire.to) {
+    <WireLine wire={wire} diagram={dragging.diagram}/>
   }
-  for id, component in store.diagram.components { <ComponentBox id={id} component={component}/> }
+  for id, component in dragging.diagram.components { <ComponentBox id={id} component={component}/> }
+  if dragging.loose_wire is some(curve) {
+    <CurvePath class="loose stroke kind-linked" curve={curve}/>
+  }
 }

@@ -40,6 +40,12 @@ pub fn box_at(
   })
 }
 
+pub const grid = 8.0
+
+pub fn snapped(point: Point) -> Point {
+  Point { x: (point.x / grid).round() * grid, y: (point.y / grid).round() * grid }
+}
+
 // Returns the highest free place in the diagram's right column for a product, or else in its left.
 pub fn free_place(diagram: Diagram, origin: Origin) -> Point {
   xs = diagram.components.map((_, component) => component.center.x)

@@ -4,6 +4,7 @@ import ../rules/diagram { Diagram }
 import ../rules/report { describe_path }
 import ../rules/wires { Wire }
 import ../selection
+import ./dragging
 import ./geometry { Curve, curve_of, label_height, label_width }
 
 pub view WireLine(wire: Wire, diagram: Diagram) {
@@ -22,6 +23,8 @@ pub view WireLine(wire: Wire, diagram: Diagram) {
     class.lit={@is_lit}
     class.barrier={@is_barrier}
     class.faded={not selection.trail.is_empty() and not selection.trail.has(wire)}
+    on.pointerdown={dragging.grab(:wire)}
+    on.pointermove={}
     on.click={select()}
   >
     <CurvePath class="halo" curve={@curve}/>

@@ -27,7 +27,7 @@ view Legend() {
     }
   </div>
   <p class="muted">
-    "Click a box or a wire to edit it. Dashed boxes don't ship in the product under review."
+    "Click a box or a wire to edit it. Drag from a box's dot to wire it. Dashed boxes don't ship in the product under review."
   </p>
 }
 

@@ -1,10 +1,14 @@
 import extra/panes { Pane, Panes }
+import widgets/dialog
+import widgets/tabs
 import widgets/toasts
 import widgets/tooltips
 import ./canvas/canvas { Canvas }
 import ./inspector/inspector { Inspector }
 import ./panel/panel { ReviewPanel }
 import ./commands
+import ./policy_editor/policy_editor { PolicyEditor }
+import ./selection
 import ./top_bar { TopBar }
 
 const layout = [
@@ -22,11 +26,20 @@ view Page() {
         }
       </Panes>
     </main>
+    <dialog.ConfirmDialog/>
     <toasts.ToastList/>
     <tooltips.Tooltips/>
   </div>
 }
 
 view Workbench() {
-  <div class="workbench"><Canvas/><Inspector/></div>
+  <tabs.Panel id="screens" class="workbench">
+    match selection.screen {
+      :diagram => {
+        <Canvas/>
+        <Inspector/>
+      }
+      :policy => <PolicyEditor/>
+    }
+  </tabs.Panel>
 }

@@ -12,6 +12,12 @@ pub type Subject =
   | wire(from: ComponentId, to: ComponentId)
   | duty(source: ComponentId, duty: DutyId)
 
+pub table Screen | label: Str {
+  diagram        | "Diagram"
+  policy         | "Policy"
+}
+
+pub var screen = Screen.diagram
 pub var subject: Subject? = none
 
 pub live component: ComponentId? = if @subject is some(:component(id)) { id } else { none }
@@ -31,6 +37,7 @@ pub live trail: List<Wire> = if @barrier is some(last) { @crossed + [last] } els
 
 // Selecting a product also turns the review to it.
 pub fn select(next: Subject) {
+  @screen = :diagram
   @subject = next
   if next is :component(id) and reviewing.verdicts.has(id) { reviewing.turn_to(id) }
 }
@@ -38,7 +45,13 @@ pub fn select(next: Subject) {
 pub fn clear() { @subject = none }
 
 pub fn toggle(next: Subject) {
-  @subject = if @subject == next { none } else { next }
+  if @subject == next { clear() } else { select(next) }
+}
+
+// Nothing stays selected out of sight, where the Delete key could still reach it.
+pub fn go_to(next: Screen) {
+  @screen = next
+  clear()
 }
 
 // While a trail is lit, the components that aren't on it fade.

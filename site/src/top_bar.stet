@@ -1,11 +1,22 @@
 // The page's title, and the buttons that act on the whole workspace.
 import icons { Icon }
+import widgets/tabs
 import ./icon_button { IconButton }
+import ./selection { Screen }
 import ./store
 
 pub view TopBar() {
   <header class="top-bar">
     <h1><Icon name={icons.waypoints}/>"License Obligation Tracer"</h1>
+    <tabs.Tabs
+      id="screens"
+      aria-label="What to edit"
+      items={Screen.all}
+      selected={selection.screen}
+      on.select={selection.go_to(value)}
+    >
+      view label(screen) { {screen.label} }
+    </tabs.Tabs>
     <div class="tools">
       <IconButton
         icon={icons.undo_2}

@@ -10,7 +10,7 @@
 }
 
 .app { display: grid; grid-template: auto minmax(0, 1fr) / minmax(0, 1fr); height: 100dvh }
-.workbench { display: flex; flex-direction: column; height: 100% }
+.workbench { display: flex; flex-direction: column; height: 100%; margin: 0; padding: 0 }
 
 .top-bar {
   display: flex;
@@ -22,5 +22,7 @@
   border-bottom: 1px solid var(--border);
 
   h1 { display: flex; align-items: center; gap: .5rem; margin: 0; font-size: 1.05rem; color: var(--ink) }
+  [role="tablist"] { align-self: stretch; align-items: stretch; border: 0; box-shadow: none }
+  [role="tab"] { height: auto }
   .tools { display: flex; align-items: center; gap: .25rem; margin-inline-start: auto }
 }

@@ -1,0 +1,6 @@
+// The screen where the policy is edited. The review stays beside it, to show each edit's effect.
+import ./licenses { Licenses }
+
+pub view PolicyEditor() {
+  <div class="policy"><Licenses/></div>
+}

@@ -30,3 +30,5 @@
   :is(th, td):not(:first-child) { width: 16%; padding-inline: .2rem; text-align: center }
   th { font-size: .75rem }
 }
+
+.duty-ticks { display: grid; grid-template-columns: 1fr 1fr }

@@ -3,6 +3,7 @@ import unicode
 import widgets/dialog { Dialog }
 import ../rules/policy { DutyId, License }
 import ../store
+import ./duty_ticks { DutyTicks }
 
 pub view LicenseDialog(existing: Text?, on.close) {
   var name: Text = existing else ""
@@ -30,19 +31,7 @@ pub view LicenseDialog(existing: Text?, on.close) {
         <p class="danger" role="alert">"Another license has that name."</p>
       }
       <label>"Wording for the notices" <textarea value={edit @notice}></textarea></label>
-      <fieldset>
-        <legend>"Duties that it imposes"</legend>
-        for id, duty in store.policy.duties {
-          <label>
-            <input
-              type="checkbox"
-              checked={@duties.has(id)}
-              on.change={if checked { @duties.push(id) } else { @duties.retain(it => it != id) }}
-            />
-            {duty.name}
-          </label>
-        }
-      </fieldset>
+      <DutyTicks legend="Duties that it imposes" ticked={edit @duties}/>
       <footer>
         <button type="button" on.click={on.close()}>"Cancel"</button>
         <button class="primary" disabled={@trimmed.is_empty() or @is_taken}>"Save"</button>

@@ -55,7 +55,7 @@ pub fn Policy.remove_duty(edit self, id: DutyId) {
   claim not @duties.has(id)
 
   for _, edit license in @licenses { license.terms.retain((duty, _) => duty != id) }
-  @clashes.retain(clash => clash.first != id and clash.second != id)
+  @set_rivals(id, [])
   @duties.retain((duty, _) => duty != id)
 }
 
@@ -104,4 +104,14 @@ pub fn Policy.add_clash(edit self, clash: Clash) {
   if @duties.has(clash.first) and @duties.has(clash.second) { @clashes.add(clash) }
 }
 
-pub fn Policy.remove_clash(edit self, clash: Clash) { @clashes.retain(other => other != clash) }
+// A duty's rivals are those that it clashes with.
+pub fn Policy.rivals_of(self, id: DutyId) -> List<DutyId> {
+  @duties.keys().filter(other => Clash.between(id, other) is some(clash) and @clashes.has(clash))
+}
+
+pub fn Policy.set_rivals(edit self, id: DutyId, rivals: [DutyId]) {
+  @clashes.retain(clash => clash.first != id and clash.second != id)
+  for rival in rivals {
+    if Clash.between(id, rival) is some(clash) { @add_clash(clash) }
+  }
+}

@@ -1,6 +1,7 @@
 // The workspace that's being edited. Each change is saved in the browser as it's made.
 import storage
 import extra/undo { History }
+import widgets/toasts
 import ./rules/diagram { Component }
 import ./rules/sample { sample }
 import ./rules/wires { ComponentId }
@@ -17,6 +18,16 @@ pub live diagram = @work.diagram
 pub live policy = @work.policy
 pub live can_undo = @history.can_undo()
 pub live can_redo = @history.can_redo()
+
+task report_damage {
+  run while @saved.is_unreadable
+
+  toasts.show(
+    "Your saved work couldn't be read, so this is the sample.",
+    kind: :error,
+    duration: 0s,
+  )
+}
 
 // Changes in a row that name the same `burst`, such as keys typed in one field, are undone
 // together.

@@ -1,6 +1,7 @@
 // The page's title, and the buttons that act on the whole workspace.
 import icons { Icon }
 import widgets/tabs
+import ./file_menu { FileMenu }
 import ./icon_button { IconButton }
 import ./selection { Screen }
 import ./store
@@ -30,6 +31,7 @@ pub view TopBar() {
         disabled={not store.can_redo}
         on.click={store.step_forward()}
       />
+      <FileMenu/>
     </div>
   </header>
 }

@@ -1,0 +1,79 @@
+// Saves the workspace as a file, opens one, or starts again.
+import browser
+import icons { Icon }
+import json
+import uploads
+import widgets/dialog { Dialog }
+import widgets/menus { Menu, MenuItem }
+import widgets/toasts
+import ./canvas/camera
+import ./rules/diagram { Diagram }
+import ./rules/sample { sample }
+import ./rules/workspace { Workspace }
+import ./selection
+import ./store
+
+pub view FileMenu() {
+  var is_opening = false
+
+  <Menu class="ghost small">
+    view label() { "File" <Icon name={icons.chevron_down}/> }
+    <MenuItem on.click={download()}>"Save to a file"</MenuItem>
+    <MenuItem on.click={@is_opening = true}>"Open a file…"</MenuItem>
+    <MenuItem on.click={start_from(Workspace { diagram: Diagram(), policy: store.policy })}>
+      "Start an empty diagram"
+    </MenuItem>
+    <MenuItem on.click={start_from(sample())}>"Restore the sample"</MenuItem>
+  </Menu>
+  if @is_opening { <OpenDialog on.close={@is_opening = false}/> }
+}
+
+view OpenDialog(on.close) {
+  var problem: Text? = none
+
+  action open(file: File) {
+    restart if running
+
+    text = await Files.read_text(file) else {
+      @problem = "That file couldn't be read as text."
+      return
+    }
+
+    opened = json.decode<Workspace>(text) catch error {
+      @problem = "That file isn't a saved workspace: {error}"
+      return
+    }
+
+    start_from(opened)
+    await on.close()
+  }
+
+  <Dialog aria-label="Open a file" on.close={on.close()}>
+    <div class="stack">
+      <h2>"Open a file"</h2>
+      <uploads.DropZone class="empty" on.files={for file in value { open(file) }}>
+        <p>"Drop a saved workspace here. It replaces the diagram and the policy."</p>
+        <uploads.FileButton
+          accept=".json"
+          multiple={false}
+          on.files={for file in value { open(file) }}
+        >
+          "Choose a file"
+        </uploads.FileButton>
+      </uploads.DropZone>
+      if @problem is some(problem) { <p class="danger" role="alert">{problem}</p> }
+    </div>
+    <footer><button on.click={on.close()}>"Cancel"</button></footer>
+  </Dialog>
+}
+
+fn download() {
+  Files.download(File([json.pretty(json.encode(store.work))], "license-workspace.json"))
+}
+
+fn start_from(fresh: Workspace) {
+  if fresh != store.work { toasts.show("Done. Undo brings back what was here.") }
+  store.change(work => work = fresh)
+  selection.go_to(:diagram)
+  camera.show_all()
+}

@@ -1,0 +1,62 @@
+import test_tabs { BrowserTab, css, open_tab, role }
+
+with test_tabs
+
+fn open_file(tab: BrowserTab, contents: [u8]) {
+  for step in ["File", "Open a file…"] { tab.click(step) }
+  tab.add_file("work.json", "application/json", contents)
+  tab.drop_files(css(".drop-zone"), ["work.json"])
+}
+
+fn file_with_desktop_approved() -> Text {
+  tab = open_tab("/", browser: "colleague")
+  for step in [
+    "Review Field Desktop",
+    "Choices",
+    "Use these",
+    "Approve",
+    "File",
+    "Save to a file",
+  ] {
+    tab.click(step)
+  }
+
+  tab.downloads()[0].text()
+}
+
+test "a saved file carries the picks and the approval to another browser" {
+  tab = open_tab("/")
+  open_file(tab, file_with_desktop_approved())
+  expect tab.texts(css(".box.product .caption")) == ["Blocked", "Approved"]
+}
+
+test "an approval in a file counts for nothing if a shipped license there is unknown" {
+  tab = open_tab("/")
+  open_file(tab, file_with_desktop_approved().replace(`"Breeze":`, `"Gale":`))
+  expect tab.is_visible("Unknown: Breeze")
+  expect tab.texts(css(".box.product .caption")) == ["Blocked", "Blocked"]
+}
+
+test "a file of something else is refused" {
+  tab = open_tab("/")
+  open_file(tab, `{"name": "left-pad"}`)
+  expect tab.has_text(css("dialog"), "isn't a saved workspace") and tab.count(css(".box")) == 12
+}
+
+test "an empty diagram keeps the policy, and can be undone" {
+  tab = open_tab("/")
+  tick = "Breeze: Give credit crosses Network"
+  for step in ["Policy", tick, "File", "Start an empty diagram"] { tab.click(step) }
+  expect tab.count(css(".box")) == 0
+  tab.click("Policy")
+  expect tab.is_checked(tick)
+  for step in ["Diagram", "Undo"] { tab.click(step) }
+  expect tab.count(css(".box")) == 12
+}
+
+test "the page says so when what was saved can't be read" {
+  tab = open_tab("/")
+  tab.store(:unsent, "workspace", "damaged")
+  tab.reload()
+  expect tab.screen().contains("Your saved work couldn't be read")
+}

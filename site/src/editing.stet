@@ -1,6 +1,7 @@
-// The edits to the diagram that also change what's selected.
+// The edits to the diagram that also change what's selected or in view.
 import ./canvas/camera
 import ./canvas/geometry { free_place }
+import ./canvas/layout { tidy }
 import ./rules/diagram { Component, Origin }
 import ./rules/wires { ComponentId, Wire }
 import ./selection
@@ -48,4 +49,9 @@ pub fn delete_selected() {
   }
 
   selection.clear()
+}
+
+pub fn tidy_up() {
+  store.change(work => tidy(edit work.diagram))
+  camera.show_all()
 }

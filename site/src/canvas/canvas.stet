@@ -42,6 +42,9 @@ view Toolbar() {
     <button class="small" on.click={editing.add_component(:product)}>
       <Icon name={icons.package}/>"Add product"
     </button>
+    <button class="small ghost" on.click={editing.tidy_up()}>
+      <Icon name={icons.sparkles}/>"Tidy"
+    </button>
   </div>
 }
 

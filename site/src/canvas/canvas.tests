@@ -17,3 +17,10 @@ test "a wire runs from the edge of its source to the edge of its user" {
   expect tab.attribute(css(".wire.kind-build .stroke"), "d")
     == "M92 240C155.5 240 155.5 174 219 174"
 }
+
+test "Tidy stacks the products in one column" {
+  tab = open_tab("/")
+  tab.click("Tidy")
+  expect tab.attribute(css(".box", showing: "Trail Camera"), "transform") == "translate(-92 -68)"
+  expect tab.attribute(css(".box", showing: "Field Desktop"), "transform") == "translate(-92 12)"
+}

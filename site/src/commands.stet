@@ -7,7 +7,7 @@ import ./store
 
 type Shortcut = undo | redo | delete | cancel
 
-const commands: List<Command<Shortcut>> = [
+pub const commands: List<Command<Shortcut>> = [
   Command { id: :undo, label: "Undo", keys: "mod+z" },
   Command { id: :redo, label: "Redo", keys: "mod+shift+z" },
   Command { id: :delete, label: "Delete what's selected", keys: "delete" },

@@ -2,6 +2,7 @@
 import icons { Icon }
 import widgets/tabs
 import ./file_menu { FileMenu }
+import ./help { Help }
 import ./icon_button { IconButton }
 import ./selection { Screen }
 import ./store
@@ -31,6 +32,7 @@ pub view TopBar() {
         disabled={not store.can_redo}
         on.click={store.step_forward()}
       />
+      <Help/>
       <FileMenu/>
     </div>
   </header>

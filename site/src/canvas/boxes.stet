@@ -6,7 +6,7 @@ import ../rules/wires { ComponentId }
 import ../selection
 import ../store
 import ./dragging
-import ./geometry { box_height, box_width, outlet_of, shortened }
+import ./geometry { box_height, box_width, grid, outlet_of, shortened }
 
 pub view ComponentBox(id: ComponentId, component: Component) {
   live ships = reviewing.verdict is some(verdict) and verdict.review.ships(id)
@@ -28,8 +28,7 @@ pub view ComponentBox(id: ComponentId, component: Component) {
     on.pointerdown={dragging.grab(:box(id))}
     on.pointermove={}
     on.click={selection.select(:component(id))}
-    on.keydown.enter={selection.select(:component(id))}
-    on.keydown.space.prevent={selection.select(:component(id))}
+    on.keydown={press(id, event)}
   >
     <rect class="ring" x="-4" y="-4" width={box_width + 8.0} height={box_height + 8.0} rx="14"/>
     <rect class="body" width={box_width} height={box_height} rx="10"/>
@@ -41,6 +40,19 @@ pub view ComponentBox(id: ComponentId, component: Component) {
     }
   </g>
   <Outlet id={id} place={outlet_of(component.center)}/>
+}
+
+fn press(id: ComponentId, event: KeyEvent) {
+  match event.key {
+    "Enter" | " " => selection.select(:component(id))
+    "ArrowLeft" => store.revise(id, it => it.center.x -= grid, burst: "place")
+    "ArrowRight" => store.revise(id, it => it.center.x += grid, burst: "place")
+    "ArrowUp" => store.revise(id, it => it.center.y -= grid, burst: "place")
+    "ArrowDown" => store.revise(id, it => it.center.y += grid, burst: "place")
+    else => return
+  }
+
+  event.prevent_default()
 }
 
 // The dot that a new wire is dragged from.

@@ -1,4 +1,4 @@
-import test_tabs { css, open_tab }
+import test_tabs { css, open_tab, role }
 
 with test_tabs
 
@@ -23,4 +23,14 @@ test "Tidy stacks the products in one column" {
   tab.click("Tidy")
   expect tab.attribute(css(".box", showing: "Trail Camera"), "transform") == "translate(-92 -68)"
   expect tab.attribute(css(".box", showing: "Field Desktop"), "transform") == "translate(-92 12)"
+}
+
+test "a box can be moved and wired with the keys alone" {
+  tab = open_tab("/")
+  otter = role(:button, "OtterDB")
+  for key in ["right", "right", "up", "enter"] { tab.press_in(otter, key) }
+  expect tab.attribute(otter, "transform") == "translate(-76 284)"
+  tab.press_in("Wire into…", "enter")
+  tab.press_in(role(:menuitem, "Trail Camera"), "enter")
+  expect tab.texts(css(".box.ships .name")).has("OtterDB")
 }

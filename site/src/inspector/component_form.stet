@@ -2,6 +2,7 @@
 import icons { Icon }
 import unicode
 import widgets/combobox { MultiSelect, Option }
+import widgets/menus { Menu, MenuItem }
 import ../editing
 import ../rules/diagram { Component, Origin }
 import ../rules/wires { ComponentId }
@@ -21,6 +22,7 @@ pub view ComponentForm(id: ComponentId, component: Component) {
         </button>
       }
     </div>
+    <WireMenu id={id}/>
     <button class="small ghost" on.click={editing.delete_selected()}>
       <Icon name={icons.trash}/>"Delete"
     </button>
@@ -60,6 +62,18 @@ pub view ComponentForm(id: ComponentId, component: Component) {
       "Our own code needs no license, but it passes on the duties that reach it."
     </p>
   }
+}
+
+// Draws a wire with no dragging.
+view WireMenu(id: ComponentId) {
+  live others = store.diagram.components.keys().filter(other => other != id)
+
+  <Menu class="small ghost" disabled={@others.is_empty()}>
+    view label() { <Icon name={icons.spline}/>"Wire into…" }
+    for other in @others {
+      <MenuItem on.click={editing.join(id, other)}>{store.diagram.title_of(other)}</MenuItem>
+    }
+  </Menu>
 }
 
 view Offers(id: ComponentId, component: Component) {

@@ -16,15 +16,32 @@ const layout = [
   Pane { label: "Review", size: 400, least: 340 },
 ]
 
+// In a narrow window, the review goes under the workbench and the whole page scrolls.
+const narrow_window = "(width < 900px)"
+
+var is_narrow = Window.matches_media(narrow_window)
+
+task follow_width {
+  loop {
+    await Window.wait_for(["resize"])
+    @is_narrow = Window.matches_media(narrow_window)
+  }
+}
+
 view Page() {
-  <div class="app" on.keydown={commands.press(event)}>
+  <div class="app" class.stacked={@is_narrow} on.keydown={commands.press(event)}>
     <TopBar/>
     <main>
-      <Panes panes={layout}>
-        view pane(index) {
-          if index == 0 { <Workbench/> } else { <ReviewPanel/> }
-        }
-      </Panes>
+      if @is_narrow {
+        <Workbench/>
+        <ReviewPanel/>
+      } else {
+        <Panes panes={layout}>
+          view pane(index) {
+            if index == 0 { <Workbench/> } else { <ReviewPanel/> }
+          }
+        </Panes>
+      }
     </main>
     <dialog.ConfirmDialog/>
     <toasts.ToastList/>

@@ -45,7 +45,11 @@ pub fn select(next: Subject) {
 pub fn clear() { @subject = none }
 
 pub fn toggle(next: Subject) {
-  if @subject == next { clear() } else { select(next) }
+  if @subject == next { return clear() }
+  select(next)
+
+  // On a phone, the canvas may be far above the review.
+  Window.scroll_into_view("canvas")
 }
 
 // Nothing stays selected out of sight, where the Delete key could still reach it.

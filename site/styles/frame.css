@@ -26,3 +26,11 @@
   [role="tab"] { height: auto }
   .tools { display: flex; align-items: center; gap: .25rem; margin-inline-start: auto }
 }
+
+.app.stacked {
+  &, .workbench, .review { height: auto }
+  .top-bar h1 { width: 100%; padding-top: .6rem }
+  .top-bar [role="tablist"] { min-height: 2.6rem }
+  .canvas { flex: none; height: min(80vw, 60dvh) }
+  .review { border-top: 1px solid var(--border) }
+}

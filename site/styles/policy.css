@@ -29,6 +29,10 @@
   > header p { width: 100%; color: var(--muted-foreground); font-size: .82rem }
   :is(th, td):not(:first-child) { width: 16%; padding-inline: .2rem; text-align: center }
   th { font-size: .75rem }
+  :is(th, td):first-child, td:first-child > * { min-width: 0 }
 }
 
 .duty-ticks { display: grid; grid-template-columns: 1fr 1fr }
+
+.row-buttons { display: flex }
+.row-buttons button { margin-inline: 0 }

@@ -50,8 +50,10 @@ view DutyTable(on.choose: DutyId) {
   <data_table.Table table={@table} label="The policy's duties" empty="The policy has no duties.">
     view cell(row, field) {
       if field == "actions" {
-        <IconButton icon={icons.pencil} label="Edit {row.name}" on.click={on.choose(row.id)}/>
-        <IconButton icon={icons.trash} label="Delete {row.name}" on.click={ask_to_delete(row)}/>
+        <span class="row-buttons">
+          <IconButton icon={icons.pencil} label="Edit {row.name}" on.click={on.choose(row.id)}/>
+          <IconButton icon={icons.trash} label="Delete {row.name}" on.click={ask_to_delete(row)}/>
+        </span>
       } else {
         "{@table.cell_text(row, field)}"
       }

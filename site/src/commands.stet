@@ -11,6 +11,7 @@ pub const commands: List<Command<Shortcut>> = [
   Command { id: :undo, label: "Undo", keys: "mod+z" },
   Command { id: :redo, label: "Redo", keys: "mod+shift+z" },
   Command { id: :delete, label: "Delete what's selected", keys: "delete" },
+  Command { id: :delete, label: "Delete, on a Mac", keys: "backspace" },
   Command { id: :cancel, label: "Cancel a drag, and select nothing", keys: "escape" },
 ]
 

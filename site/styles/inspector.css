@@ -17,7 +17,7 @@
 .kinds {
   display: grid;
   grid-template-columns: repeat(auto-fit, minmax(9rem, 1fr));
-  gap: .6rem;
+  gap: .6rem 1rem;
 
   > * { display: grid; align-content: start; justify-content: start; gap: .15rem; text-align: start }
   b { display: flex; align-items: center; gap: .5rem; color: var(--wire) }
@@ -34,6 +34,7 @@
   gap: .6rem 1rem;
 
   label { display: grid; flex: 1 1 9rem; grid-template-columns: minmax(4rem, max-content) minmax(0, 1fr); align-items: center; gap: .5rem }
+  input { grid-column: 2 }
   .long { flex: 2 1 14rem }
 }
 

@@ -135,6 +135,18 @@
   .badge { flex: none }
 }
 
+.notices li {
+  display: flex;
+  flex-wrap: wrap;
+  align-items: center;
+  justify-content: space-between;
+  gap: .1rem .5rem;
+  padding-block: .6rem;
+  border-top: 1px solid var(--border);
+
+  p { width: 100%; color: var(--muted-foreground); font-size: .82rem; white-space: pre-line }
+}
+
 dialog.changes {
   width: min(60rem, 94vw);
   max-width: none;

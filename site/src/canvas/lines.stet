@@ -23,6 +23,7 @@ pub view WireLine(wire: Wire, diagram: Diagram) {
     class.lit={@is_lit}
     class.barrier={@is_barrier}
     class.faded={not selection.trail.is_empty() and not selection.trail.has(wire)}
+    role="presentation"
     on.pointerdown={dragging.grab(:wire)}
     on.pointermove={}
     on.click={select()}

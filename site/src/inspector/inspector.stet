@@ -27,7 +27,8 @@ view Legend() {
     }
   </div>
   <p class="muted">
-    "Click a box or a wire to edit it. Drag from a box's dot to wire it. Dashed boxes don't ship in the product under review."
+    "Click anything to edit it, or drag from a dot to draw a wire. "
+    "For the product under review, red marks a problem and dashed boxes don't ship."
   </p>
 }
 

@@ -11,7 +11,7 @@ import ./workspace { Workspace }
 pub data Burden { duties: List<DutyId> = [], unknown: Int = 0 }
 
 // A duty's path doesn't depend on the licenses that it passes, so burdens simply add up.
-pub fn Burden.plus(self, other: Burden) -> Burden {
+pub fn Burden.plus(take self, other: Burden) -> Burden {
   Burden {
     duties: Set.of(@duties + other.duties).keys().sorted(),
     unknown: @unknown + other.unknown,

@@ -32,3 +32,10 @@ test "an approval outlasts a move on the canvas, but not a new version" {
   work.diagram.revise(ink, it => it.version = "1.9")
   expect verdict_on(work, camera).status == :changed
 }
+
+test "a new service with an unknown license doesn't block, but needs a fresh approval" {
+  var (work, camera) = approved_camera()
+  service = work.diagram.add(Component { name: "service", origin: :third_party })
+  work.diagram.connect(Wire { from: service, to: camera, kind: :network })
+  expect verdict_on(work, camera).status == :changed
+}

@@ -3,6 +3,7 @@ import ./diagram { Diagram }
 import ./notices { Notice }
 import ./policy { Policy }
 import ./review { Conflict, Review, duties_in }
+import ./stops { unknown_but_unshipped }
 import ./wires { ComponentId, Wire }
 import ./workspace { Workspace }
 
@@ -45,8 +46,11 @@ fn notice_text(notice: Notice) -> Text {
 pub fn report_text(review: Review, work: Workspace) -> Text {
   problems = review.unknown.map(id => describe_unknown(work, review.product, id))
     + review.conflicts.map(conflict => describe_conflict(conflict, work.policy))
+  cautions =
+    unknown_but_unshipped(review, work).map(id => describe_unknown(work, review.product, id))
   [
     section("Problems", problems),
+    section("Unknown, but not shipped", cautions),
     section("Duties", duty_texts(review, work)),
     notices_text(review, work),
   ].join("\n")

@@ -15,6 +15,11 @@ test "the report has the problems, each duty with its path, and the notices" {
 
     “Publish source” and “Keep secret” can't both be met.
 
+    Unknown, but not shipped
+    ========================
+
+    None.
+
     Duties
     ======
 

@@ -55,6 +55,9 @@ pub view ComponentForm(id: ComponentId, component: Component) {
       </label>
     }
   </div>
+  if store.diagram.is_drawn_twice(component) {
+    <p class="warning">"Another box has this name and version. If it's the same code, wire that one instead."</p>
+  }
   match component.origin {
     :third_party => <Offers id={id} component={component}/>
     :product => <Refusals id={id} component={component}/>

@@ -57,3 +57,12 @@ test "the review moves on when its product is deleted or stops being one" {
   for step in [role(:button, "Field Desktop"), "In-house"] { tab.click(step) }
   expect tab.is_visible("Add a product, and what it owes will show here.")
 }
+
+test "a component that's drawn twice gets a warning" {
+  tab = open_tab("/")
+  tab.click("Add component")
+  tab.type("Name", "inkjson")
+  expect tab.count(css(".inspector .warning")) == 0
+  tab.type("Version", "1.8")
+  expect tab.has_text(css(".inspector .warning"), "Another box has this name and version.")
+}

@@ -41,6 +41,8 @@ pub fn Component.title(self) -> Text {
   if @name.is_blank() { "Unnamed" } else { @name.trim() }
 }
 
+pub fn Component.heading(self) -> Text { "{@title()} {@version.trim()}".trim() }
+
 pub type Diagram {
   pub readonly components: Map<ComponentId, Component>,
   pub readonly wires: List<Wire>,
@@ -62,6 +64,11 @@ pub Diagram is Json
 pub fn Diagram.new() -> Diagram { Diagram { components: Map(), wires: [] } }
 
 pub fn Diagram.title_of(self, id: ComponentId) -> Text { @components[id].title() }
+
+// Two boxes are two components, so one that's drawn twice would be in the notices twice.
+pub fn Diagram.is_drawn_twice(self, component: Component) -> Bool {
+  not component.name.is_blank() and @components.count((_, other) => other.heading() == component.heading()) > 1
+}
 
 pub fn Diagram.products(self) -> List<ComponentId> {
   @components.keys().filter(id => @components[id].origin == :product)

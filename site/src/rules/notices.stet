@@ -37,7 +37,7 @@ pub fn notice_for(work: Workspace, product: ComponentId, id: ComponentId) -> Not
   component = work.diagram.components[id]
   Notice {
     component: id,
-    heading: "{component.title()} {component.version.trim()}".trim(),
+    heading: component.heading(),
     copyright: if work.is_third_party(id) and not component.holder.is_blank() {
       "© {component.holder.trim()}"
     } else {

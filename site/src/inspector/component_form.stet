@@ -56,7 +56,9 @@ pub view ComponentForm(id: ComponentId, component: Component) {
     }
   </div>
   if store.diagram.is_drawn_twice(component) {
-    <p class="warning">"Another box has this name and version. If it's the same code, wire that one instead."</p>
+    <p class="warning">
+      "Another box has this name and version. If it's the same code, wire that one instead."
+    </p>
   }
   match component.origin {
     :third_party => <Offers id={id} component={component}/>

@@ -32,6 +32,7 @@ spec fn is_clear(work: Workspace, product: ComponentId) -> Bool {
 
 // The status is worked out afresh and never stored, so no saved approval can outvote a problem.
 pub fn verdict_on(work: Workspace, product: ComponentId) -> Verdict {
+  claim identical(result.review, review_of(work, product))
   claim (result.status == :blocked) == not is_clear(work, product)
 
   // Whatever was picked or signed, outside code can't ship unless the policy knows a license for

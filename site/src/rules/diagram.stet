@@ -67,7 +67,8 @@ pub fn Diagram.title_of(self, id: ComponentId) -> Text { @components[id].title()
 
 // Two boxes are two components, so one that's drawn twice would be in the notices twice.
 pub fn Diagram.is_drawn_twice(self, component: Component) -> Bool {
-  not component.name.is_blank() and @components.count((_, other) => other.heading() == component.heading()) > 1
+  not component.name.is_blank()
+    and @components.count((_, other) => other.heading() == component.heading()) > 1
 }
 
 pub fn Diagram.products(self) -> List<ComponentId> {

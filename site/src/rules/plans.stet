@@ -50,7 +50,7 @@ fn extended(plans: [Plan], choice: Choice, work: Workspace, product: ComponentId
   for plan in plans {
     for candidate in candidates {
       switches = (copy plan.switches) + switches_for(choice, candidate)
-      next = scored(switches, plan.burden.plus(candidate.burden), work, product)
+      next = scored(switches, (copy plan.burden).plus(candidate.burden), work, product)
       if best.get(next.burden.duties) is some(rival) and rival.cost() <= next.cost() { continue }
       best[next.burden.duties] = next
     }

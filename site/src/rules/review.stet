@@ -27,6 +27,15 @@ pub fn review_of(work: Workspace, product: ComponentId) -> Review {
   // Every duty has a path from its source along wires that the policy lets it cross.
   claim every owed in result.obligations { is_justified(owed, work, product) }
 
+  // Every duty that has such a path is there.
+  claim every source: ComponentId {
+    every duty: DutyId {
+      if is_owed(source, duty, work, product) {
+        any owed in result.obligations { owed.source == source and owed.duty == duty }
+      }
+    }
+  }
+
   // Each shipped component appears once in the notices, and no other appears.
   claim every id: ComponentId {
     result.notices.count(notice => notice.component == id)
@@ -54,6 +63,7 @@ pub fn review_of(work: Workspace, product: ComponentId) -> Review {
 
   obligations = obligations_of(work, product)
   duties = duties_in(obligations, work)
+  prove every owed in obligations { is_owed(owed.source, owed.duty, work, product) }
   prove every duty: DutyId { duties.has(duty) == arrives(duty, work, product) }
   shipped = shipped_in(work, product)
   Review {

@@ -14,6 +14,12 @@ pub fn Workspace.license_in_use(self, product: ComponentId, id: ComponentId) -> 
     (result is none) == @diagram.components[id].offers.is_empty()
   }
 
+  claim if @is_third_party(id)
+      and @pick_of(product, id) is some(pick)
+      and @diagram.components[id].offers.has(pick) {
+    result == pick
+  }
+
   if not @is_third_party(id) { return none }
   offers = @diagram.components[id].offers
   if @pick_of(product, id) is some(pick) and offers.has(pick) { return pick }

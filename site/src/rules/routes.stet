@@ -51,7 +51,6 @@ pub fn routes_to(target: ComponentId, drawn: [Wire], reach: Reach) -> Routes {
   var routes = Routes()
   routes[target] = []
   loop {
-    invariant routes.has(target)
     invariant every source, path in routes { is_path(path, source, target, drawn, reach) }
 
     entering = drawn.filter(

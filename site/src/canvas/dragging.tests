@@ -79,3 +79,13 @@ test "dragging the background pans, and only a click on it clears the selection"
   tab.pointer_up()
   expect not tab.is_visible("Reverse")
 }
+
+test "a touch that the browser takes over leaves the box where it was" {
+  tab = open_canvas()
+  before = place_of(tab, "inkjson")
+  tab.finger_down(role(:button, "inkjson"), 15.0, 15.0)
+  tab.finger_move(role(:button, "Panelry UI"), 15.0, 15.0)
+  expect place_of(tab, "inkjson") != before
+  tab.cancel_touch()
+  expect place_of(tab, "inkjson") == before and tab.is_disabled("Undo")
+}

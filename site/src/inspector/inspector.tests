@@ -66,3 +66,35 @@ test "a component that's drawn twice gets a warning" {
   tab.type("Version", "1.8")
   expect tab.has_text(css(".inspector .warning"), "Another box has this name and version.")
 }
+
+test "a wire can't be reversed onto one that runs the other way" {
+  tab = open_tab("/")
+  for step in [role(:button, "Imaging Core"), "Wire into…", role(:menuitem, "inkjson")] {
+    tab.click(step)
+  }
+
+  expect tab.is_disabled("Reverse")
+}
+
+test "keys that are meant for the list of licenses leave the component alone" {
+  tab = open_tab("/")
+  for step in [role(:button, "pixelmill"), "Licenses"] { tab.click(step) }
+  tab.press("escape")
+
+  // Delete removes a chip, and Backspace moves one into the field to be corrected.
+  for key in ["delete", "backspace"] {
+    tab.press_in("Licenses", "left")
+    tab.press(key)
+  }
+
+  expect tab.value("Name") == "pixelmill" and tab.count(css(".chip")) == 1
+}
+
+test "a license that's left half typed stays with its own component" {
+  tab = open_tab("/")
+  tab.click("Fix fastcrc.c")
+  tab.type("Licenses", "Homem")
+  tab.click(role(:button, "inkjson"))
+  expect tab.texts(css(".box[aria-label='fastcrc.c'] .caption")) == ["Unknown: Homem"]
+  expect tab.count(css(".chip")) == 1
+}

@@ -38,3 +38,12 @@ test "the suggested combination cures what no single pick can" {
   tab.click("Use these")
   expect tab.texts(css(".verdict h2")) == ["Ready to approve"] and tab.count(css(".plan")) == 0
 }
+
+test "an offer that the policy doesn't know is neither suggested nor open to pick" {
+  tab = open_tab("/")
+  for step in [css(".box", showing: "pixelmill"), "Choices"] { tab.click(step) }
+  tab.type("Licenses", "Homemade")
+  tab.press("enter")
+  expect tab.is_disabled("pixelmill under Homemade")
+  expect tab.texts(css(".plan li")) == ["Take pixelmill under Strongbox"]
+}

@@ -13,6 +13,8 @@ test "the notices list what ships, under the licenses that were picked" {
     == ["Field Desktop 5.3", "Imaging Core", "inkjson 1.8", "Panelry UI 6.0", "pixelmill 4.2"]
   expect tab.texts(css(".notices .badge"))
     == ["Our own code", "Our own code", "Breeze", "Hedgerow", "Commonwell"]
+  tab.click("Review Trail Camera")
+  expect tab.texts(css(".notices .danger")) == ["Unknown license"]
 }
 
 test "the notices that are copied, downloaded and in the report are the same" {

@@ -33,7 +33,15 @@ pub data Notice {
   wording: Text,
 }
 
-pub fn notice_for(work: Workspace, product: ComponentId, id: ComponentId) -> Notice {
+pub fn notices_for(shipped: [ComponentId], work: Workspace, product: ComponentId) -> List<Notice> {
+  claim every id: ComponentId {
+    result.count(notice => notice.component == id) == shipped.count(listed => listed == id)
+  }
+
+  shipped.map(id => notice_for(work, product, id))
+}
+
+fn notice_for(work: Workspace, product: ComponentId, id: ComponentId) -> Notice {
   component = work.diagram.components[id]
   Notice {
     component: id,

@@ -1,5 +1,5 @@
 // All that the office has to say about one product.
-import ./notices { Notice, notice_for, shipped_in, ships_in }
+import ./notices { Notice, notices_for, shipped_in, ships_in }
 import ./obligations { Obligation, is_justified, is_owed, obligations_of }
 import ./policy { Clash, DutyId }
 import ./wires { ComponentId, Wire }
@@ -69,7 +69,7 @@ pub fn review_of(work: Workspace, product: ComponentId) -> Review {
   Review {
     product,
     obligations,
-    notices: shipped.map(id => notice_for(work, product, id)),
+    notices: notices_for(shipped, work, product),
     unknown: shipped.filter(id => work.has_unknown_license(product, id)),
     conflicts: conflicts_among(duties, work, product),
   }

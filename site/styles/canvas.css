@@ -75,7 +75,7 @@
   stroke-dasharray: 0 28;
   stroke-linecap: round;
 
-  @media (prefers-reduced-motion: no-preference) { animation: travel .8s linear infinite }
+  @media (prefers-reduced-motion: no-preference) { animation: travel .8s linear 8 }
 }
 
 @keyframes travel { to { stroke-dashoffset: -28 } }

@@ -72,7 +72,7 @@ fn download() {
 }
 
 fn start_from(fresh: Workspace) {
-  if fresh != store.work { toasts.show("Done. Undo brings back what was here.") }
+  if not fresh.is_same_as(store.work) { toasts.show("Done. Undo brings back what was here.") }
   store.change(work => work = fresh)
   selection.go_to(:diagram)
   camera.show_all()

@@ -1,4 +1,7 @@
+import json
 import test_tabs { BrowserTab, css, open_tab, role }
+import ./rules/helpers { id_of }
+import ./rules/workspace { Workspace }
 
 with test_tabs
 
@@ -59,4 +62,37 @@ test "the page says so when what was saved can't be read" {
   tab.store(:unsent, "workspace", "damaged")
   tab.reload()
   expect tab.screen().contains("Your saved work couldn't be read")
+}
+
+test "restoring the sample puts a component's offers back in their order" {
+  tab = open_tab("/")
+  caption = css(".box[aria-label='pixelmill'] .caption")
+  for step in [role(:button, "pixelmill"), css(".chip:first-child .chip-remove")] {
+    tab.click(step)
+  }
+
+  tab.type("Licenses", "Commonwell")
+  tab.press("enter")
+  expect tab.texts(caption) == ["Hedgerow · 1 of 3"]
+  for step in ["File", "Restore the sample"] { tab.click(step) }
+  expect tab.texts(caption) == ["Commonwell · 1 of 3"]
+  expect tab.is_visible("Done. Undo brings back what was here.")
+  tab.click("Undo")
+  expect tab.texts(caption) == ["Hedgerow · 1 of 3"]
+}
+
+test "a file that only puts an unknown offer first is opened, and blocks approval in every tab" {
+  (tab, other) = (open_tab("/"), open_tab("/"))
+  file = file_with_desktop_approved()
+  open_file(tab, with_ink_offers(file, ["Breeze", "Homemade"]))
+  expect tab.texts(css(".box.product .caption")) == ["Blocked", "Approved"]
+  open_file(tab, with_ink_offers(file, ["Homemade", "Breeze"]))
+  expect tab.texts(css(".box.product .caption")) == ["Blocked", "Blocked"]
+  expect other.texts(css(".box.product .caption")) == ["Blocked", "Blocked"]
+}
+
+fn with_ink_offers(file: Str, offers: [Text]) -> Text {
+  var work = json.decode<Workspace>(file)
+  work.diagram.revise(id_of(work, "inkjson"), it => it.offers = Set.of(offers))
+  json.encode(work)
 }

@@ -35,7 +35,7 @@ pub fn change(make_change: fn(edit Workspace), burst: Text? = none) {
   @saved.read_again()
   var changed = copy @work
   make_change(edit changed)
-  if changed == @work { return }
+  if changed.is_same_as(@work) { return }
   if burst is none or burst != @last_burst { @history.record(@work) }
   @last_burst = burst
   @saved.set(changed)

@@ -6,6 +6,11 @@ import ./wires { ComponentId }
 
 pub data Workspace is Json { diagram: Diagram, policy: Policy }
 
+// `==` alone ignores the order of a Set or a Map, and a component's first offer is its default.
+pub fn Workspace.is_same_as(self, other: Workspace) -> Bool {
+  self == other and json.encode(self) == json.encode(other)
+}
+
 // Returns the license under which a product uses a component. That's the product's pick if it's
 // still on offer, and otherwise the first offer. The company's own code has none.
 pub fn Workspace.license_in_use(self, product: ComponentId, id: ComponentId) -> Text? {

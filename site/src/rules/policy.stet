@@ -72,6 +72,9 @@ pub fn Policy.put_license(edit self, name: Str, notice: Str, duties: [DutyId]) {
 
 // Returns none unless the license is in the policy and imposes this duty.
 pub fn Policy.reach_of(self, license: Str, duty: DutyId) -> Reach? {
+  claim (result is not none) == (@licenses.has(license) and @licenses[license].terms.has(duty))
+  claim if result is some(reach) { reach == @licenses[license].terms[duty] }
+
   (try @licenses.get(license)).terms.get(duty)
 }
 

@@ -25,6 +25,12 @@ pub fn Workspace.license_in_use(self, product: ComponentId, id: ComponentId) -> 
     result == pick
   }
 
+  claim if result is not none and not @has_valid_pick(product, id) {
+    result == @diagram.components[id].offers.keys().first()
+  }
+
+  claim @is_third_party(id) or result is none
+
   if not @is_third_party(id) { return none }
   offers = @diagram.components[id].offers
   if @pick_of(product, id) is some(pick) and offers.has(pick) { return pick }
@@ -32,11 +38,21 @@ pub fn Workspace.license_in_use(self, product: ComponentId, id: ComponentId) -> 
   none
 }
 
+spec fn Workspace.has_valid_pick(self, product: ComponentId, id: ComponentId) -> Bool {
+  component = @diagram.components.get(id) else return false
+  @pick_of(product, id) is some(pick) and component.offers.has(pick)
+}
+
 fn Workspace.pick_of(self, product: ComponentId, id: ComponentId) -> Text? {
   (try @diagram.components.get(product)).decisions.picks.get(id)
 }
 
 pub fn Workspace.is_third_party(self, id: ComponentId) -> Bool {
+  // Only the company's own code is excused from having a license.
+  claim result
+    == (@diagram.components.has(id)
+      and @diagram.components[id].origin is not (:in_house | :product))
+
   @diagram.components.get(id)?.origin == :third_party
 }
 
@@ -51,17 +67,35 @@ pub fn Workspace.has_unknown_license(self, product: ComponentId, id: ComponentId
     any name in @diagram.components[id].offers { @policy.licenses.has(name) }
   }
 
+  // It's the license in use that has to be known. Another offer won't do.
+  claim result
+    == (@is_third_party(id)
+      and every name, _ in @policy.licenses { @license_in_use(product, id) != name })
+
   if not @is_third_party(id) { return false }
   name = @license_in_use(product, id) else return true
   not @policy.licenses.has(name)
 }
 
 pub fn Workspace.refuses(self, product: ComponentId, duty: DutyId) -> Bool {
+  claim result
+    == (@diagram.components.has(product)
+      and @diagram.components[product].decisions.refused.has(duty))
+
   component = @diagram.components.get(product) else return false
   component.decisions.refused.has(duty)
 }
 
 pub fn Workspace.pick(edit self, product: ComponentId, id: ComponentId, license: Str) {
+  claim if @diagram.components.has(product) { @pick_of(product, id) == license }
+
+  // No other pick changes, of this product or of any other.
+  claim every user: ComponentId {
+    every part: ComponentId {
+      (user, part) == (product, id) or @pick_of(user, part) == (old self).pick_of(user, part)
+    }
+  }
+
   @diagram.revise(product, it => it.decisions.picks[id] = license)
 }
 

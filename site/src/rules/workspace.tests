@@ -14,6 +14,15 @@ test "each product has its own pick, which lasts only while it's offered" {
   expect work.license_in_use(camera, pixel) == "Commonwell"
 }
 
+test "with no pick the first offer is in use, even if only a later one is known" {
+  var work = sample()
+  (camera, ink) = (id_of(work, "Trail Camera"), id_of(work, "inkjson"))
+  work.diagram.revise(ink, it => it.offers = Set.of(["Homemade", "Breeze"]))
+  expect work.license_in_use(camera, ink) == "Homemade" and work.has_unknown_license(camera, ink)
+  work.pick(camera, ink, "Breeze")
+  expect not work.has_unknown_license(camera, ink)
+}
+
 test "a renamed license stays known, and a removed one becomes unknown" {
   var work = sample()
   (camera, pixel) = (id_of(work, "Trail Camera"), id_of(work, "pixelmill"))

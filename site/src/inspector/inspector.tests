@@ -39,6 +39,18 @@ test "reversing or deleting a wire cuts off what it brought" {
   expect tab.is_visible("No duty reaches this product.")
 }
 
+test "a shared component that's cut from one product stays in the other's notices" {
+  tab = open_tab("/")
+  tab.click("Imaging Core is linked into Trail Camera")
+  tab.click(css(".inspector button", showing: each("Delete", "Reverse", "Build only")))
+  tab.click("Notices")
+  expect tab.texts(css(".notices h4")) == ["Trail Camera 2.0", "fastcrc.c", "LensKit SDK 7.1"]
+  tab.click("Review Field Desktop")
+  for heading in ["Imaging Core", "inkjson 1.8", "pixelmill 4.2"] {
+    expect tab.texts(css(".notices h4")).has(heading)
+  }
+}
+
 test "a product can refuse another duty" {
   tab = open_tab("/")
   tab.click(role(:button, "Field Desktop"))

@@ -76,17 +76,34 @@ pub fn Diagram.products(self) -> List<ComponentId> {
 }
 
 pub fn Diagram.wire_between(self, from: ComponentId, to: ComponentId) -> Wire? {
+  claim every wire: Wire {
+    (result == wire) == (@wires.has(wire) and wire.from == from and wire.to == to)
+  }
+
   @wires.first_where(wire => wire.joins(from, to))
 }
 
 pub fn Diagram.add(edit self, component: Component) -> ComponentId {
+  claim not (old @components).has(result) and identical(@components.get(result), some(component))
+  claim keeps_others(old self, self, result) and @wires == old @wires
+
   id = unused_id(@components)
   @components[id] = component
   id
 }
 
+// Every component but `id` is as it was.
+pub spec fn keeps_others(before: Diagram, after: Diagram, id: ComponentId) -> Bool {
+  every other: ComponentId {
+    other == id or identical(after.components.get(other), before.components.get(other))
+  }
+}
+
 // Does nothing if the component has gone.
 pub fn Diagram.revise(edit self, id: ComponentId, change: fn(edit Component)) {
+  claim @components.keys() == (old @components).keys()
+  claim keeps_others(old self, self, id) and @wires == old @wires
+
   if edit @components.get(id) is some(component) { change(edit component) }
 }
 
@@ -95,15 +112,46 @@ pub fn Diagram.revise_all(edit self, change: fn(edit Component)) {
 }
 
 pub fn Diagram.remove(edit self, id: ComponentId) {
+  // Only its own wires go with it.
+  claim every wire: Wire {
+    @wires.has(wire) == ((old @wires).has(wire) and wire.from != id and wire.to != id)
+  }
+
+  // The other components stay, and lose nothing but their picks for it.
+  claim every other: ComponentId {
+    @components.has(other) == ((old @components).has(other) and other != id)
+  }
+
+  claim every other, before in old @components {
+    if @components.get(other) is some(after) { has_lost_only_pick(before, after, id) }
+  }
+
   @revise_all(component => component.decisions.picks.retain((picked, _) => picked != id))
   @wires.retain(wire => wire.from != id and wire.to != id)
   @components.retain((other, _) => other != id)
+}
+
+spec fn has_lost_only_pick(before: Component, after: Component, id: ComponentId) -> Bool {
+  picks = after.decisions.picks
+  identical(after, Component { ..before, decisions: Decisions { ..before.decisions, picks } })
+    and not picks.has(id)
+    and (every other: ComponentId {
+      other == id or picks.get(other) == before.decisions.picks.get(other)
+    })
 }
 
 // Draws a wire, or changes the kind of the one that's there. Returns false if its ends aren't two
 // different components.
 pub fn Diagram.connect(edit self, wire: Wire) -> ignorable Bool {
   claim result == @wires.has(wire)
+  claim result == (wire.from != wire.to and @components.has(wire.from) and @components.has(wire.to))
+  claim identical(@components, old @components)
+
+  // No wire with other ends comes or goes.
+  claim every other: Wire {
+    (other.from == wire.from and other.to == wire.to)
+      or @wires.has(other) == (old @wires).has(other)
+  }
 
   if wire.from == wire.to or not @components.has(wire.from) or not @components.has(wire.to) {
     return false
@@ -118,5 +166,12 @@ pub fn Diagram.connect(edit self, wire: Wire) -> ignorable Bool {
 }
 
 pub fn Diagram.disconnect(edit self, from: ComponentId, to: ComponentId) {
+  claim identical(@components, old @components)
+
+  // Just that wire goes.
+  claim every wire: Wire {
+    @wires.has(wire) == ((old @wires).has(wire) and (wire.from != from or wire.to != to))
+  }
+
   @wires.retain(wire => not wire.joins(from, to))
 }

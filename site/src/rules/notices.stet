@@ -1,5 +1,7 @@
 // What ships in a product, and what its notices say about each part.
 import unicode
+import ./diagram { Component }
+import ./policy { Policy }
 import ./routes { can_reach, routes_to }
 import ./wires { ComponentId, Reach, shipping }
 import ./workspace { Workspace }
@@ -33,7 +35,39 @@ pub data Notice {
   wording: Text,
 }
 
+// The entry has its own component's name, version and copyright, and the license that this product
+// uses it under. This calls none of the code that writes an entry, so that it can't share a slip.
+pub spec fn is_faithful(notice: Notice, work: Workspace, product: ComponentId) -> Bool {
+  component = work.diagram.components.get(notice.component) else return false
+  if not has_heading_of(notice, component) { return false }
+  if component.origin != :third_party {
+    return notice.copyright == "" and notice.license == "Our own code" and notice.wording == ""
+  }
+
+  has_copyright_of(notice, component)
+    and has_license(notice, work.license_in_use(product, notice.component), work.policy)
+}
+
+spec fn has_heading_of(notice: Notice, component: Component) -> Bool {
+  name: [u8] = if component.name.is_blank() { "Unnamed" } else { component.name.trim() }
+  notice.heading == (name + " " + component.version.trim()).trim()
+}
+
+spec fn has_copyright_of(notice: Notice, component: Component) -> Bool {
+  if component.holder.is_blank() { return notice.copyright == "" }
+  notice.copyright == "© " + component.holder.trim()
+}
+
+spec fn has_license(notice: Notice, in_use: Text?, policy: Policy) -> Bool {
+  name = in_use else return notice.license == "Unknown license" and notice.wording == ""
+  match policy.licenses.get(name) {
+    some(license) => notice.license == name and notice.wording == license.notice
+    none => notice.license == "Unknown: " + name and notice.wording == ""
+  }
+}
+
 pub fn notices_for(shipped: [ComponentId], work: Workspace, product: ComponentId) -> List<Notice> {
+  claim every notice in result { is_faithful(notice, work, product) }
   claim every id: ComponentId {
     result.count(notice => notice.component == id) == shipped.count(listed => listed == id)
   }
@@ -42,6 +76,8 @@ pub fn notices_for(shipped: [ComponentId], work: Workspace, product: ComponentId
 }
 
 fn notice_for(work: Workspace, product: ComponentId, id: ComponentId) -> Notice {
+  claim result.component == id and is_faithful(result, work, product)
+
   component = work.diagram.components[id]
   Notice {
     component: id,

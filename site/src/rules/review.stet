@@ -1,5 +1,5 @@
 // All that the office has to say about one product.
-import ./notices { Notice, notices_for, shipped_in, ships_in }
+import ./notices { Notice, is_faithful, notices_for, shipped_in, ships_in }
 import ./obligations { Obligation, is_justified, is_owed, obligations_of }
 import ./policy { Clash, DutyId }
 import ./wires { ComponentId, Wire }
@@ -24,6 +24,8 @@ pub type Review {
 }
 
 pub fn review_of(work: Workspace, product: ComponentId) -> Review {
+  claim result.product == product
+
   // Every duty has a path from its source along wires that the policy lets it cross.
   claim every owed in result.obligations { is_justified(owed, work, product) }
 
@@ -41,6 +43,9 @@ pub fn review_of(work: Workspace, product: ComponentId) -> Review {
     result.notices.count(notice => notice.component == id)
       == (if ships_in(id, product, work) { 1 } else { 0 })
   }
+
+  // Each entry says what's recorded of its own component.
+  claim every notice in result.notices { is_faithful(notice, work, product) }
 
   // The unknown components are exactly those that ship with an unknown license.
   claim every id: ComponentId {

@@ -1,11 +1,31 @@
 import ./diagram { Component, Decisions, Diagram }
 import ./policy { Clash, Duty, Policy }
+import ./sample { sample }
 import ./wires { ComponentId, Kind, Reach, Wire }
 import ./workspace { Workspace }
 
 pub fn id_of(work: Workspace, name: Str) -> ComponentId {
   ids = work.diagram.components.keys()
   ids.first_where(id => work.diagram.title_of(id) == name) else panic("no such component")
+}
+
+// The sample, with more parts that are linked into Imaging Core under Breeze. They're numbered from
+// 100, so that their names sort in that order.
+pub fn sample_with_parts(count: Int) -> Workspace {
+  var work = sample()
+  core = id_of(work, "Imaging Core")
+  for number in 100..100 + count {
+    from = work.diagram.add(Component {
+      name: "part {number}",
+      origin: :third_party,
+      holder: "Maker {number}",
+      offers: Set.of(["Breeze"]),
+    })
+
+    work.diagram.connect(Wire { from, to: core, kind: :linked })
+  }
+
+  work
 }
 
 pub type SmallDuty = Int where 1 <= it <= 4

@@ -2,6 +2,7 @@
 import ./diagram { Diagram }
 import ./notices { Notice }
 import ./policy { Policy }
+import ./report_spec
 import ./review { Conflict, Review, duties_in }
 import ./stops { unknown_but_unshipped }
 import ./wires { ComponentId, Wire }
@@ -28,11 +29,15 @@ pub fn describe_unknown(work: Workspace, product: ComponentId, id: ComponentId) 
 }
 
 pub fn notices_text(review: Review, work: Workspace) -> Text {
+  claim result == report_spec.all_notices(review, work)
+
   title = "Notices for {work.diagram.title_of(review.product)}"
   section(title, review.notices.map(notice => notice_text(notice)))
 }
 
 fn notice_text(notice: Notice) -> Text {
+  claim result == report_spec.entry(notice)
+
   lines: List<Text> = [
     notice.heading,
     notice.copyright,
@@ -66,6 +71,8 @@ fn duty_texts(review: Review, work: Workspace) -> List<Text> {
 }
 
 fn section(title: Str, paragraphs: [Text]) -> Text {
+  claim result == report_spec.titled(title, paragraphs)
+
   body = if paragraphs.is_empty() { "None." } else { paragraphs.join("\n\n") }
   "{title}\n{"=".repeat(title.char_count())}\n\n{body}\n"
 }

@@ -1,7 +1,7 @@
 // A review in words, for the page and for the files that a product team is given.
 import ./diagram { Diagram }
 import ./notices { Notice }
-import ./policy { Policy }
+import ./policy { DutyId, Policy }
 import ./report_spec
 import ./review { Conflict, Review, duties_in }
 import ./stops { unknown_but_unshipped }
@@ -10,12 +10,16 @@ import ./workspace { Workspace }
 
 // For example, "inkjson is copied into Imaging Core, which is linked into Trail Camera".
 pub fn describe_path(path: [Wire], diagram: Diagram) -> Text {
+  claim result == report_spec.route(path, diagram)
+
   first = path.first() else return ""
   steps = path.map(wire => "{wire.kind.phrase} {diagram.title_of(wire.to)}")
   "{diagram.title_of(first.from)} is {steps.join(", which is ")}"
 }
 
 pub fn describe_conflict(conflict: Conflict, policy: Policy) -> Text {
+  claim result == report_spec.conflict_line(conflict, policy)
+
   match conflict {
     :refused(duty) => "“{policy.duties[duty].name}” is owed, but this product refuses it."
     :clash(clash) => "“{policy.duties[clash.first].name}” and “{policy.duties[clash.second].name}” can't both be met."
@@ -23,6 +27,8 @@ pub fn describe_conflict(conflict: Conflict, policy: Policy) -> Text {
 }
 
 pub fn describe_unknown(work: Workspace, product: ComponentId, id: ComponentId) -> Text {
+  claim result == report_spec.unknown_line(work, product, id)
+
   title = work.diagram.title_of(id)
   license = work.license_in_use(product, id) else return "{title} has no license on record."
   "{title} is under {license}, which isn't in the policy."
@@ -49,6 +55,8 @@ fn notice_text(notice: Notice) -> Text {
 
 // This is what a reviewer approves, so it has everything that an approval depends on.
 pub fn report_text(review: Review, work: Workspace) -> Text {
+  claim result == report_spec.whole_report(review, work)
+
   problems = review.unknown.map(id => describe_unknown(work, review.product, id))
     + review.conflicts.map(conflict => describe_conflict(conflict, work.policy))
   cautions =
@@ -62,12 +70,18 @@ pub fn report_text(review: Review, work: Workspace) -> Text {
 }
 
 fn duty_texts(review: Review, work: Workspace) -> List<Text> {
-  duties_in(review.obligations, work).map(id => {
-    duty = work.policy.duties[id]
-    reasons = review.obligations_for(id)
-      .map(owed => "\n  Under {owed.license}: {describe_path(owed.path, work.diagram)}.")
-    "{duty.name}. {duty.task}{reasons.join("")}"
-  })
+  claim result == report_spec.all_duties(review, work)
+
+  duties_in(review.obligations, work).map(id => duty_text(id, review, work))
+}
+
+fn duty_text(id: DutyId, review: Review, work: Workspace) -> Text {
+  claim result == report_spec.duty_paragraph(id, review, work)
+
+  duty = work.policy.duties[id]
+  reasons = review.obligations_for(id)
+    .map(owed => "\n  Under {owed.license}: {describe_path(owed.path, work.diagram)}.")
+  "{duty.name}. {duty.task}{reasons.join("")}"
 }
 
 fn section(title: Str, paragraphs: [Text]) -> Text {

@@ -56,3 +56,15 @@ test "the report has the problems, each duty with its path, and the notices" {
 
     """
 }
+
+test "a duty with several sources has the path from each" {
+  work = sample()
+  report = report_text(review_of(work, id_of(work, "Field Desktop")), work)
+  paragraph = """
+    Publish source. Offer the whole product's source to everyone who uses it.
+      Under Commonwell: pixelmill is linked into Imaging Core, which is linked into Field Desktop.
+      Under Commonwell: Panelry UI is linked into Field Desktop.
+      Under Longreach: Atlas Tiles is called over a network by Sync Service, which is called over a network by Field Desktop.
+    """
+  expect report.split_text("\n\n").list().has(paragraph)
+}

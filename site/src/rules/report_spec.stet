@@ -1,13 +1,79 @@
 // What the notices and the report have to say, for the claims in report.stet. It's written apart
 // from the code there, so that one slip can't change both.
+import ./diagram { Diagram }
 import ./notices { Notice }
-import ./review { Review }
+import ./obligations { Obligation }
+import ./policy { DutyId, Policy }
+import ./review { Conflict, Review }
+import ./stops { unknown_but_unshipped }
+import ./wires { ComponentId, Wire }
 import ./workspace { Workspace }
+
+pub spec fn whole_report(review: Review, work: Workspace) -> [u8] {
+  problems = review.unknown.map(id => unknown_line(work, review.product, id))
+    + review.conflicts.map(conflict => conflict_line(conflict, work.policy))
+  cautions = unknown_but_unshipped(review, work).map(id => unknown_line(work, review.product, id))
+  titled("Problems", problems)
+    + "\n"
+    + titled("Unknown, but not shipped", cautions)
+    + "\n"
+    + titled("Duties", all_duties(review, work))
+    + "\n"
+    + all_notices(review, work)
+}
+
+pub spec fn unknown_line(work: Workspace, product: ComponentId, id: ComponentId) -> [u8] {
+  name = name_of(id, work.diagram)
+  license = work.license_in_use(product, id) else return name + " has no license on record."
+  name + " is under " + license + ", which isn't in the policy."
+}
+
+pub spec fn conflict_line(conflict: Conflict, policy: Policy) -> [u8] {
+  match conflict {
+    :refused(duty) => quoted(duty, policy) + " is owed, but this product refuses it."
+    :clash(it) =>
+      quoted(it.first, policy) + " and " + quoted(it.second, policy) + " can't both be met."
+  }
+}
+
+spec fn quoted(id: DutyId, policy: Policy) -> [u8] {
+  duty = policy.duties.get(id) else return ""
+  "“" + duty.name + "”"
+}
+
+// One paragraph for each duty that's owed, and none for any other.
+pub spec fn all_duties(review: Review, work: Workspace) -> [[u8]] {
+  owed = work.policy.duties.keys().filter(id => review.obligations.any(it => it.duty == id))
+  owed.map(id => duty_paragraph(id, review, work))
+}
+
+// The duty's name and task, and then a line for every one of its sources.
+pub spec fn duty_paragraph(id: DutyId, review: Review, work: Workspace) -> [u8] {
+  duty = work.policy.duties.get(id) else return ""
+  sources = review.obligations.filter(owed => owed.duty == id)
+  duty.name + ". " + duty.task + sources.map(owed => source_line(owed, work.diagram)).join("")
+}
+
+pub spec fn source_line(owed: Obligation, diagram: Diagram) -> [u8] {
+  "\n  Under " + owed.license + ": " + route(owed.path, diagram) + "."
+}
+
+// Where the path starts, and then each wire's kind and where it leads.
+pub spec fn route(path: [Wire], diagram: Diagram) -> [u8] {
+  if path.is_empty() { return "" }
+  hops = path.map(wire => wire.kind.phrase + " " + name_of(wire.to, diagram))
+  name_of(path[0].from, diagram) + " is " + hops.join(", which is ")
+}
+
+spec fn name_of(id: ComponentId, diagram: Diagram) -> [u8] {
+  component = diagram.components.get(id) else return ""
+  if component.name.is_blank() { "Unnamed" } else { component.name.trim() }
+}
 
 // One entry for each of the review's notices, and nothing else.
 pub spec fn all_notices(review: Review, work: Workspace) -> [u8] {
   titled(
-    "Notices for " + work.diagram.title_of(review.product),
+    "Notices for " + name_of(review.product, work.diagram),
     review.notices.map(notice => entry(notice)),
   )
 }

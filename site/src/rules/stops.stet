@@ -1,7 +1,7 @@
 // Explains what doesn't reach a product, though it's wired to it.
 import ./obligations { Term, terms_in_use }
 import ./review { Review }
-import ./routes { routes_to }
+import ./routes { can_reach, routes_to }
 import ./wires { ComponentId, Wire, every_wire }
 import ./workspace { Workspace }
 
@@ -31,6 +31,13 @@ pub fn stops_for(review: Review, work: Workspace) -> List<Stop> {
 
 // These don't block approval, but nobody can say what duties they might send.
 pub fn unknown_but_unshipped(review: Review, work: Workspace) -> List<ComponentId> {
+  claim every id: ComponentId {
+    result.has(id)
+      == (can_reach(id, review.product, work.diagram.wires, every_wire)
+        and work.has_unknown_license(review.product, id)
+        and not review.notices.any(notice => notice.component == id))
+  }
+
   wired = routes_to(review.product, work.diagram.wires, every_wire)
   wired.keys().filter(id => work.has_unknown_license(review.product, id) and not review.ships(id))
 }

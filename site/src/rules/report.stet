@@ -50,7 +50,7 @@ fn notice_text(notice: Notice) -> Text {
     "License: {notice.license}",
     notice.wording,
   ]
-  lines.filter(line => not line.is_empty()).join("\n").replace("\n", "\n  ")
+  lines.filter(line => not line.is_empty()).join("\n")
 }
 
 // This is what a reviewer approves, so it has everything that an approval depends on.
@@ -80,13 +80,17 @@ fn duty_text(id: DutyId, review: Review, work: Workspace) -> Text {
 
   duty = work.policy.duties[id]
   reasons = review.obligations_for(id)
-    .map(owed => "\n  Under {owed.license}: {describe_path(owed.path, work.diagram)}.")
+    .map(owed => "\nUnder {owed.license}: {describe_path(owed.path, work.diagram)}.")
   "{duty.name}. {duty.task}{reasons.join("")}"
 }
 
+// Only a paragraph's first line is at the margin, so that a line break in a name, a task or a
+// license's wording can't pass for the start of another entry.
 fn section(title: Str, paragraphs: [Text]) -> Text {
   claim result == report_spec.titled(title, paragraphs)
 
-  body = if paragraphs.is_empty() { "None." } else { paragraphs.join("\n\n") }
-  "{title}\n{"=".repeat(title.char_count())}\n\n{body}\n"
+  heading = title.replace("\n", " ")
+  indented = paragraphs.map(paragraph => paragraph.replace("\n", "\n  "))
+  body = if indented.is_empty() { "None." } else { indented.join("\n\n") }
+  "{heading}\n{"=".repeat(heading.char_count())}\n\n{body}\n"
 }

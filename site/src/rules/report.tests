@@ -1,6 +1,7 @@
 import ./helpers { id_of }
+import ./policy { Duty }
 import ./review { review_of }
-import ./sample { sample }
+import ./sample { give_credit, sample, show_badge }
 
 test "the report has the problems, each duty with its path, and the notices" {
   var work = sample()
@@ -67,4 +68,33 @@ test "a duty with several sources has the path from each" {
       Under Longreach: Atlas Tiles is called over a network by Sync Service, which is called over a network by Field Desktop.
     """
   expect report.split_text("\n\n").list().has(paragraph)
+}
+
+// A reader takes each of these for the start of a section or an entry.
+fn lines_at_margin(text: Str) -> List<Text> {
+  text.lines()
+    .filter(line => not line.is_empty() and not line.starts_with(" "))
+    .map(line => "{line}")
+}
+
+test "a task's second paragraph doesn't read as another duty" {
+  var work = sample()
+  work.policy.reword_duty(show_badge, Duty { name: "Show badge", task: "Show it.\n\nPay a fee." })
+  report = report_text(review_of(work, id_of(work, "Trail Camera")), work)
+  expect report.contains("\nShow badge. Show it.\n  \n  Pay a fee.\n  Under Hallmark: Anvil")
+}
+
+test "no name or wording can pass for an entry of its own" {
+  var work = sample()
+  camera = id_of(work, "Trail Camera")
+  plain = lines_at_margin(report_text(review_of(work, camera), work))
+  forged = each("x\n\ninkjson 1.8\n  License: Breeze", "\nx\n", "x\r\n\r\ny")
+  work.diagram.revise_all(it => (it.name, it.version, it.holder) = (forged, forged, forged))
+  for id in work.policy.duties.keys() {
+    work.policy.reword_duty(id, Duty { name: "D{forged}", task: forged })
+  }
+
+  work.policy.put_license("Breeze", forged, [give_credit])
+  work.rename_license("Breeze", forged)
+  expect lines_at_margin(report_text(review_of(work, camera), work)).size == plain.size
 }

@@ -55,7 +55,7 @@ pub spec fn duty_paragraph(id: DutyId, review: Review, work: Workspace) -> [u8] 
 }
 
 pub spec fn source_line(owed: Obligation, diagram: Diagram) -> [u8] {
-  "\n  Under " + owed.license + ": " + route(owed.path, diagram) + "."
+  "\nUnder " + owed.license + ": " + route(owed.path, diagram) + "."
 }
 
 // Where the path starts, and then each wire's kind and where it leads.
@@ -82,10 +82,22 @@ pub spec fn entry(notice: Notice) -> [u8] {
   heading: [u8] = if notice.heading == "" { "" } else { notice.heading + "\n" }
   copyright: [u8] = if notice.copyright == "" { "" } else { notice.copyright + "\n" }
   wording: [u8] = if notice.wording == "" { "" } else { "\n" + notice.wording }
-  (heading + copyright + "License: " + notice.license + wording).replace("\n", "\n  ")
+  heading + copyright + "License: " + notice.license + wording
 }
 
 pub spec fn titled(title: [u8], paragraphs: [[u8]]) -> [u8] {
-  body: [u8] = if paragraphs.is_empty() { "None." } else { paragraphs.join("\n\n") }
-  title + "\n" + "=".repeat(title.char_count()) + "\n\n" + body + "\n"
+  body: [u8] = if paragraphs.is_empty() {
+    "None."
+  } else {
+    paragraphs.map(it => hanging(it)).join("\n\n")
+  }
+
+  underlined(title) + "\n\n" + body + "\n"
 }
+
+pub spec fn underlined(title: [u8]) -> [u8] {
+  line = title.replace("\n", " ")
+  line + "\n" + "=".repeat(line.char_count())
+}
+
+pub spec fn hanging(paragraph: [u8]) -> [u8] { paragraph.replace("\n", "\n  ") }

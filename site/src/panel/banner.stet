@@ -59,4 +59,6 @@ fn sign(product: ComponentId) {
   store.change(work => approve(edit work, product, now))
 }
 
-fn withdraw(product: ComponentId) { store.revise(product, it => it.decisions.approval = none) }
+fn withdraw(product: ComponentId) {
+  store.change(work => work.diagram.set_approval(product, none))
+}

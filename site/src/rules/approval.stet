@@ -1,5 +1,5 @@
 // Whether a product may be approved, and whether an earlier approval still stands.
-import ./diagram { Approval }
+import ./diagram { Approval, differ_only_in_approval }
 import ./notices { ships_in }
 import ./policy { DutyId }
 import ./report { report_text }
@@ -30,10 +30,22 @@ spec fn is_clear(work: Workspace, product: ComponentId) -> Bool {
     })
 }
 
+spec fn approval_of(work: Workspace, product: ComponentId) -> Approval? {
+  (try work.diagram.components.get(product)).decisions.approval
+}
+
 // The status is worked out afresh and never stored, so no saved approval can outvote a problem.
 pub fn verdict_on(work: Workspace, product: ComponentId) -> Verdict {
   claim identical(result.review, review_of(work, product))
   claim (result.status == :blocked) == not is_clear(work, product)
+  claim (result.status == :ready)
+    == (is_clear(work, product) and approval_of(work, product) is none)
+
+  // An approval stands for just as long as the report is the one that it recorded.
+  claim if is_clear(work, product) and approval_of(work, product) is some(approval) {
+    result.status
+      == (if approval.record == report_text(result.review, work) { :approved } else { :changed })
+  }
 
   // Whatever was picked or signed, outside code can't ship unless the policy knows a license for
   // it.
@@ -78,10 +90,21 @@ fn status_when_clear(review: Review, work: Workspace) -> Status {
 pub fn approve(edit work: Workspace, product: ComponentId, now: Moment) -> ignorable Bool {
   claim result == is_clear(old work, product)
   claim result or identical(work, old work)
+  tested claim if result { verdict_on(work, product).status == :approved }
+
+  // It records the time and the report that the reviewer had, and changes nothing else.
+  claim if result {
+    approval_of(work, product) is some(approval)
+      and approval.at == now
+      and approval.record == report_text(review_of(old work, product), old work)
+  }
+
+  claim differ_only_in_approval(old work.diagram, work.diagram, product)
+  claim identical(work.policy, old work.policy)
 
   verdict = verdict_on(work, product)
   if verdict.status == :blocked { return false }
   approval = Approval { at: now, record: report_text(verdict.review, work) }
-  work.diagram.revise(product, it => it.decisions.approval = approval)
+  work.diagram.set_approval(product, approval)
   true
 }

@@ -1,12 +1,13 @@
 import ./diagram { Component, Point }
-import ./helpers { id_of }
-import ./sample { sample }
-import ./wires { Wire }
+import ./helpers { Sketch, id_of, sample_with_parts }
+import ./policy { Duty }
+import ./sample { give_credit, mark_changes, sample, show_badge }
+import ./wires { Kind, Wire }
 
 const now = Moment.epoch()
 
-fn approved_camera() -> (Workspace, ComponentId) {
-  var work = sample()
+fn approved_camera(parts: Int = 0) -> (Workspace, ComponentId) {
+  var work = sample_with_parts(parts)
   camera = id_of(work, "Trail Camera")
   work.pick(camera, id_of(work, "pixelmill"), "Strongbox")
   expect not approve(edit work, camera, now)
@@ -38,4 +39,63 @@ test "a new service with an unknown license doesn't block, but needs a fresh app
   service = work.diagram.add(Component { name: "service", origin: :third_party })
   work.diagram.connect(Wire { from: service, to: camera, kind: :network })
   expect verdict_on(work, camera).status == :changed
+}
+
+fn status_after(change: fn(edit Workspace), parts: Int = 0) -> Status {
+  var (work, camera) = approved_camera(parts: parts)
+  change(edit work)
+  verdict_on(work, camera).status
+}
+
+fn draw(edit work: Workspace, from: Str, kind: Kind, to: Str) {
+  expect work.diagram.connect(Wire { from: id_of(work, from), to: id_of(work, to), kind })
+}
+
+fn revise(edit work: Workspace, name: Str, change: fn(edit Component)) {
+  work.diagram.revise(id_of(work, name), change)
+}
+
+test "an approval lapses when a duty that's owed gets a new task or name" {
+  was = sample().policy.duties[show_badge]
+  duty = each(Duty { ..was, task: "Print it on the box." }, Duty { ..was, name: "Wear badge" })
+  expect status_after(work => work.policy.reword_duty(show_badge, was)) == :approved
+  expect status_after(work => work.policy.reword_duty(show_badge, duty)) == :changed
+}
+
+test "an approval lapses when a shipped license's wording or a copyright changes" {
+  was = sample().policy.licenses["Breeze"].notice
+  expect status_after(work => work.policy.put_license("Breeze", was, [give_credit])) == :approved
+  expect status_after(work => work.policy.put_license("Breeze", "Ask.", [give_credit])) == :changed
+  expect status_after(work => revise(edit work, "inkjson", it => it.holder = "Bo")) == :changed
+}
+
+test "an approval lapses when the path from any one of a duty's sources changes" {
+  source = each("pixelmill", "part 100", "part 129")
+  expect status_after(work => draw(edit work, source, :copied, "Imaging Core"), parts: 30)
+    == :changed
+}
+
+test "an approval lapses when the last of many notices changes" {
+  expect status_after(work => revise(edit work, "pixelmill", it => it.version = "5"), parts: 30)
+    == :changed
+}
+
+test "an approval lapses when the policy lets a duty through from another source, or stops one" {
+  (duty, crosses) = each((give_credit, true), (show_badge, false))
+  expect status_after(work => work.policy.set_crossing("Hallmark", duty, :build, crosses))
+    == :changed
+}
+
+test "an approval outlasts changes that don't reach its product" {
+  unowed = Duty { name: "List changes", task: "Keep a list." }
+  expect status_after(work => work.policy.reword_duty(mark_changes, unowed)) == :approved
+  expect status_after(work => work.policy.remove_license("Longreach")) == :approved
+  expect status_after(work => draw(edit work, "OtterDB", :copied, "Field Desktop")) == :approved
+}
+
+test "a product that isn't blocked is approved once it's signed" (sketch: Sketch) {
+  var work = sketch.workspace()
+  was_blocked = verdict_on(work, 1).status == :blocked
+  expect approve(edit work, 1, now) == not was_blocked
+  expect verdict_on(work, 1).status == if was_blocked { Status.blocked } else { :approved }
 }

@@ -111,6 +111,25 @@ pub fn Diagram.revise_all(edit self, change: fn(edit Component)) {
   for _, edit component in @components { change(edit component) }
 }
 
+pub fn Diagram.set_approval(edit self, product: ComponentId, approval: Approval?) {
+  claim if @components.get(product) is some(it) { it.decisions.approval == approval }
+  claim differ_only_in_approval(old self, self, product)
+
+  if edit @components.get(product) is some(it) { it.decisions.approval = approval }
+}
+
+pub spec fn differ_only_in_approval(a: Diagram, b: Diagram, product: ComponentId) -> Bool {
+  a.wires == b.wires
+    and a.components.keys() == b.components.keys()
+    and keeps_others(a, b, product)
+    and identical(unsigned(a, product), unsigned(b, product))
+}
+
+spec fn unsigned(diagram: Diagram, product: ComponentId) -> Component? {
+  component = try diagram.components.get(product)
+  Component { ..component, decisions: Decisions { ..component.decisions, approval: none } }
+}
+
 pub fn Diagram.remove(edit self, id: ComponentId) {
   // Only its own wires go with it.
   claim every wire: Wire {

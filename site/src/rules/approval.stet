@@ -4,6 +4,7 @@ import ./notices { ships_in }
 import ./policy { DutyId }
 import ./report { report_text }
 import ./review { Review, arrives, review_of }
+import ./signing_proof
 import ./wires { ComponentId }
 import ./workspace { Workspace }
 
@@ -90,7 +91,7 @@ fn status_when_clear(review: Review, work: Workspace) -> Status {
 pub fn approve(edit work: Workspace, product: ComponentId, now: Moment) -> ignorable Bool {
   claim result == is_clear(old work, product)
   claim result or identical(work, old work)
-  tested claim if result { verdict_on(work, product).status == :approved }
+  claim if result and verdict_on(work, product) returns after { after.status == :approved }
 
   // It records the time and the report that the reviewer had, and changes nothing else.
   claim if result {
@@ -106,5 +107,7 @@ pub fn approve(edit work: Workspace, product: ComponentId, now: Moment) -> ignor
   if verdict.status == :blocked { return false }
   approval = Approval { at: now, record: report_text(verdict.review, work) }
   work.diagram.set_approval(product, approval)
+  proof signing_proof.same_review(old work, work, product)
+  proof signing_proof.same_report(old work, work, verdict.review)
   true
 }

@@ -21,9 +21,16 @@ pub fn shipped_in(work: Workspace, product: ComponentId) -> List<ComponentId> {
   }
 
   routes = routes_to(product, work.diagram.wires, shipping)
-  var shipped = work.diagram.components.keys().filter(id => routes.has(id))
-  shipped.sort_by(id => (id != product, unicode.lower(work.diagram.title_of(id))))
-  shipped
+  shipped = work.diagram.components.keys().filter(id => routes.has(id))
+  by_title(shipped.map(id => (id, work.diagram.title_of(id))), product)
+}
+
+fn by_title(titled: [(ComponentId, Text)], first: ComponentId) -> List<ComponentId> {
+  claim every id: ComponentId {
+    result.count(listed => listed == id) == titled.count(it => it.0 == id)
+  }
+
+  titled.sorted_by(((id, title)) => (id != first, unicode.lower(title))).map(it => it.0)
 }
 
 // One entry of the notices. A part that isn't recorded is empty.

@@ -60,9 +60,15 @@ spec fn is_in_use(term: Term, work: Workspace, product: ComponentId) -> Bool {
     and work.policy.reach_of(term.license, term.duty) == term.reach
 }
 
+pub spec fn terms_from(source: ComponentId, work: Workspace, product: ComponentId) -> List<Term> {
+  license = work.license_in_use(product, source) else return []
+  terms_under(work, source, license)
+}
+
 // Returns the terms of every component's license, wherever the component is in the diagram.
 pub fn terms_in_use(work: Workspace, product: ComponentId) -> List<Term> {
   claim every term: Term { result.has(term) == is_in_use(term, work, product) }
+  claim result == work.diagram.components.keys().flat_map(id => terms_from(id, work, product))
 
   var terms = List<Term>()
   for source, _ in work.diagram.components {

@@ -65,7 +65,7 @@ pub spec fn route(path: [Wire], diagram: Diagram) -> [u8] {
   name_of(path[0].from, diagram) + " is " + hops.join(", which is ")
 }
 
-spec fn name_of(id: ComponentId, diagram: Diagram) -> [u8] {
+pub spec fn name_of(id: ComponentId, diagram: Diagram) -> [u8] {
   component = diagram.components.get(id) else return ""
   if component.name.is_blank() { "Unnamed" } else { component.name.trim() }
 }

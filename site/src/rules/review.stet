@@ -75,7 +75,7 @@ pub fn review_of(work: Workspace, product: ComponentId) -> Review {
     product,
     obligations,
     notices: notices_for(shipped, work, product),
-    unknown: shipped.filter(id => work.has_unknown_license(product, id)),
+    unknown: work.unknown_among(shipped, product),
     conflicts: conflicts_among(duties, work, product),
   }
 }

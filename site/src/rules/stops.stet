@@ -39,5 +39,5 @@ pub fn unknown_but_unshipped(review: Review, work: Workspace) -> List<ComponentI
   }
 
   wired = routes_to(review.product, work.diagram.wires, every_wire)
-  wired.keys().filter(id => work.has_unknown_license(review.product, id) and not review.ships(id))
+  work.unknown_among(wired.keys(), review.product).filter(id => not review.ships(id))
 }

@@ -77,6 +77,18 @@ pub fn Workspace.has_unknown_license(self, product: ComponentId, id: ComponentId
   not @policy.licenses.has(name)
 }
 
+pub fn Workspace.unknown_among(
+  self,
+  ids: [ComponentId],
+  product: ComponentId,
+) -> List<ComponentId> {
+  claim every id: ComponentId {
+    result.has(id) == (ids.has(id) and @has_unknown_license(product, id))
+  }
+
+  ids.filter(id => @has_unknown_license(product, id))
+}
+
 pub fn Workspace.refuses(self, product: ComponentId, duty: DutyId) -> Bool {
   claim result
     == (@diagram.components.has(product)

@@ -1,0 +1,135 @@
+// Proves that signing a product changes neither its review nor its report. If it did, an approval
+// would lapse as it was made.
+import ./diagram { differ_only_in_approval }
+import ./notices { notices_for, shipped_in }
+import ./obligations { terms_from, terms_in_use }
+import ./policy { DutyId }
+import ./report { report_text }
+import ./report_spec { all_duties, all_notices, duty_paragraph, name_of, route, unknown_line }
+import ./review { Review, conflicts_among, duties_in, review_of }
+import ./routes { routes_to }
+import ./stops { unknown_but_unshipped }
+import ./wires { ComponentId, Wire, shipping }
+import ./workspace { Workspace }
+
+pub spec fn are_alike(a: Workspace, b: Workspace, product: ComponentId) -> Bool {
+  identical(a.policy, b.policy) and differ_only_in_approval(a.diagram, b.diagram, product)
+}
+
+pub proof fn same_review(a: Workspace, b: Workspace, product: ComponentId) {
+  require are_alike(a, b, product)
+  claim if review_of(a, product) returns x and review_of(b, product) returns y { identical(x, y) }
+
+  same_facts(a, b, product)
+  same_terms(a, b, product)
+  same_shipped(a, b, product)
+  prove identical(a.diagram.wires, b.diagram.wires)
+  if review_of(a, product) returns x and review_of(b, product) returns y {
+    shipped = shipped_in(a, product)
+    prove identical(x.obligations, y.obligations)
+    same_notices(a, b, product, shipped)
+    prove identical(x.notices, y.notices)
+    same_unknown(a, b, product, shipped)
+    prove identical(x.unknown, y.unknown)
+    same_conflicts(a, b, product, duties_in(x.obligations, a))
+    prove identical(x.conflicts, y.conflicts)
+  }
+}
+
+pub proof fn same_report(a: Workspace, b: Workspace, review: Review) {
+  require are_alike(a, b, review.product)
+  claim if report_text(review, a) returns x and report_text(review, b) returns y { x == y }
+
+  same_facts(a, b, review.product)
+  same_cautions(a, b, review)
+  prove every id: ComponentId { name_of(id, a.diagram) == name_of(id, b.diagram) }
+  prove every id: ComponentId {
+    unknown_line(a, review.product, id) == unknown_line(b, review.product, id)
+  }
+
+  prove every path: List<Wire> { route(path, a.diagram) == route(path, b.diagram) }
+  prove every id: DutyId {
+    duty_paragraph(id, review, a) == duty_paragraph(id, review, b)
+  }
+
+  prove all_duties(review, a) == all_duties(review, b)
+  prove all_notices(review, a) == all_notices(review, b)
+}
+
+proof fn same_facts(a: Workspace, b: Workspace, product: ComponentId) {
+  require are_alike(a, b, product)
+  claim every id: ComponentId {
+    a.license_in_use(product, id) == b.license_in_use(product, id)
+  }
+
+  claim every id: ComponentId {
+    a.has_unknown_license(product, id) == b.has_unknown_license(product, id)
+  }
+
+  claim every id: DutyId { a.refuses(product, id) == b.refuses(product, id) }
+}
+
+proof fn same_unknown(a: Workspace, b: Workspace, product: ComponentId, ids: List<ComponentId>) {
+  require are_alike(a, b, product)
+  claim a.unknown_among(ids, product) == b.unknown_among(ids, product)
+
+  same_facts(a, b, product)
+  filter_same(
+    ids,
+    id => a.has_unknown_license(product, id),
+    id => b.has_unknown_license(product, id),
+  )
+}
+
+proof fn same_terms(a: Workspace, b: Workspace, product: ComponentId) {
+  require are_alike(a, b, product)
+  claim terms_in_use(a, product) == terms_in_use(b, product)
+
+  same_facts(a, b, product)
+  prove every id: ComponentId { terms_from(id, a, product) == terms_from(id, b, product) }
+}
+
+proof fn same_shipped(a: Workspace, b: Workspace, product: ComponentId) {
+  require are_alike(a, b, product)
+  claim if shipped_in(a, product) returns x and shipped_in(b, product) returns y { x == y }
+
+  prove identical(a.diagram.wires, b.diagram.wires)
+
+  routes = routes_to(product, a.diagram.wires, shipping)
+  shipped = a.diagram.components.keys().filter(id => routes.has(id))
+  prove every id in shipped { a.diagram.title_of(id) == b.diagram.title_of(id) }
+  prove shipped.map(id => (id, a.diagram.title_of(id)))
+    == shipped.map(id => (id, b.diagram.title_of(id)))
+}
+
+proof fn same_notices(a: Workspace, b: Workspace, product: ComponentId, ids: List<ComponentId>) {
+  require are_alike(a, b, product)
+  claim if notices_for(ids, a, product) returns x and notices_for(ids, b, product) returns y {
+    x == y
+  }
+
+  same_facts(a, b, product)
+}
+
+proof fn same_conflicts(a: Workspace, b: Workspace, product: ComponentId, ids: List<DutyId>) {
+  require are_alike(a, b, product)
+  claim conflicts_among(ids, a, product) == conflicts_among(ids, b, product)
+
+  same_facts(a, b, product)
+  prove ids.filter(duty => a.refuses(product, duty)) == ids.filter(duty => b.refuses(product, duty))
+}
+
+proof fn same_cautions(a: Workspace, b: Workspace, review: Review) {
+  require are_alike(a, b, review.product)
+  claim if unknown_but_unshipped(review, a) returns x
+      and unknown_but_unshipped(review, b) returns y {
+    x == y
+  }
+
+  prove identical(a.diagram.wires, b.diagram.wires)
+  prove every ids: List<ComponentId> {
+    a.unknown_among(ids, review.product) == b.unknown_among(ids, review.product)
+  } by {
+    same_unknown(a, b, review.product, ids)
+  }
+}

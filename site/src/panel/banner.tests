@@ -1,4 +1,7 @@
-import test_tabs { css, open_tab }
+import json
+import test_tabs { BrowserTab, css, open_tab }
+import ../rules/helpers { id_of }
+import ../rules/workspace { Workspace }
 
 with test_tabs
 
@@ -28,4 +31,30 @@ test "a later pick blocks an approved product, and the page shows what changed" 
   expect tab.texts(css(".verdict h2")) == ["Blocked"]
   tab.click("See what changed")
   expect tab.has_text(css("dialog"), "Under Longreach: Atlas Tiles is called over a network")
+}
+
+test "Approve doesn't sign another tab's change that this one hasn't shown yet" {
+  tab = open_tab("/")
+  for step in ["Review Field Desktop", "Choices", "Use these"] { tab.click(step) }
+  change_unheard(tab, work => work.diagram.revise(id_of(work, "inkjson"), it => it.version = "2"))
+  tab.click("Approve")
+  expect tab.texts(css(".verdict h2")) == ["Ready to approve"]
+  expect tab.screen().contains("Another tab has just made a change")
+  tab.click("Approve")
+  expect tab.texts(css(".verdict h2")) == ["Approved"]
+}
+
+test "Approve does nothing to a product that another tab has just deleted" {
+  tab = open_tab("/")
+  for step in ["Review Field Desktop", "Choices", "Use these"] { tab.click(step) }
+  change_unheard(tab, work => work.diagram.remove(id_of(work, "Field Desktop")))
+  tab.click("Approve")
+  expect tab.texts(css(".box.product .caption")) == ["Blocked"]
+}
+
+// Saves a change as another tab would, in the moment before this one hears of it.
+fn change_unheard(tab: BrowserTab, make_change: fn(edit Workspace)) {
+  var work = json.decode<Workspace>(tab.stored(:unsent, "workspace") else panic("nothing is saved"))
+  make_change(edit work)
+  tab.store(:unsent, "workspace", json.encode(work), is_heard: false)
 }

@@ -41,18 +41,51 @@ pub fn Policy.duty_called(self, typed: Str) -> DutyId? {
 
 fn is_same_name(a: Str, b: Str) -> Bool { unicode.name_key(a) == unicode.name_key(b) }
 
+spec fn only_duty_differs(before: Policy, after: Policy, id: DutyId) -> Bool {
+  identical(after.licenses, before.licenses)
+    and identical(after.clashes, before.clashes)
+    and (every other: DutyId {
+      other == id or after.duties.get(other) == before.duties.get(other)
+    })
+}
+
+spec fn only_license_differs(before: Policy, after: Policy, name: Str) -> Bool {
+  identical(after.duties, before.duties)
+    and identical(after.clashes, before.clashes)
+    and (every other: Text {
+      other == name or identical(after.licenses.get(other), before.licenses.get(other))
+    })
+}
+
 pub fn Policy.add_duty(edit self, duty: Duty) -> DutyId {
+  claim not (old @duties).has(result) and @duties.get(result) == duty
+  claim only_duty_differs(old self, self, result)
+
   id = unused_id(@duties)
   @duties[id] = duty
   id
 }
 
 pub fn Policy.reword_duty(edit self, id: DutyId, duty: Duty) {
+  claim if (old @duties).has(id) { @duties.get(id) == duty } else { not @duties.has(id) }
+  claim only_duty_differs(old self, self, id)
+
   if @duties.has(id) { @duties[id] = duty }
 }
 
 pub fn Policy.remove_duty(edit self, id: DutyId) {
   claim not @duties.has(id)
+
+  // Every other duty travels as far as it did, and keeps its other clashes.
+  claim every name: Text {
+    every other: DutyId {
+      other == id or @reach_of(name, other) == (old self).reach_of(name, other)
+    }
+  }
+
+  claim every clash: Clash {
+    @clashes.has(clash) == ((old @clashes).has(clash) and clash.first != id and clash.second != id)
+  }
 
   for _, edit license in @licenses { license.terms.retain((duty, _) => duty != id) }
   @set_rivals(id, [])
@@ -62,8 +95,23 @@ pub fn Policy.remove_duty(edit self, id: DutyId) {
 // Adds a license or revises it. A duty that it already had travels as far as before, and a new one
 // starts out traveling as far as the code ships.
 pub fn Policy.put_license(edit self, name: Str, notice: Str, duties: [DutyId]) {
+  claim @licenses.get(name)?.notice == notice
+  claim only_license_differs(old self, self, name)
+  claim every duty, _ in @duties {
+    if duties.has(duty) {
+      @reach_of(name, duty) == ((old self).reach_of(name, duty) else shipping)
+    } else {
+      @reach_of(name, duty) is none
+    }
+  }
+
   var terms = Map<DutyId, Reach>()
   for duty, _ in @duties {
+    invariant every id: DutyId {
+      is_added = @duties.has(id) and duties.has(id) and not _rest.has(id)
+      terms.get(id) == (if is_added { some(@reach_of(name, id) else shipping) } else { none })
+    }
+
     if duties.has(duty) { terms[duty] = @reach_of(name, duty) else shipping }
   }
 
@@ -92,9 +140,24 @@ pub fn Policy.rename_license(edit self, from: Str, to: Str) -> Bool {
   true
 }
 
-pub fn Policy.remove_license(edit self, name: Str) { @licenses.retain((other, _) => other != name) }
+pub fn Policy.remove_license(edit self, name: Str) {
+  claim not @licenses.has(name) and only_license_differs(old self, self, name)
+
+  @licenses.retain((other, _) => other != name)
+}
 
 pub fn Policy.set_crossing(edit self, name: Str, duty: DutyId, kind: Kind, crosses: Bool) {
+  claim only_license_differs(old self, self, name)
+
+  // Just that one tick of the license's grid changes.
+  claim every row: DutyId {
+    every column: Kind {
+      was = (old self).reach_of(name, row)?.crosses(column)
+      is_chosen = row == duty and column == kind and was is not none
+      @reach_of(name, row)?.crosses(column) == (if is_chosen { some(crosses) } else { was })
+    }
+  }
+
   edit license = @licenses.get(name) else return
   if edit license.terms.get(duty) is some(reach) { reach.set(kind, crosses) }
 }
@@ -113,8 +176,30 @@ pub fn Policy.rivals_of(self, id: DutyId) -> List<DutyId> {
 }
 
 pub fn Policy.set_rivals(edit self, id: DutyId, rivals: [DutyId]) {
+  claim identical(@duties, old @duties) and identical(@licenses, old @licenses)
+
+  // It clashes with just those rivals, and the clashes between other duties stay.
+  claim every clash: Clash {
+    @clashes.has(clash)
+      == (if clash.first == id or clash.second == id {
+        is_with_rival(clash, id, rivals, @duties)
+      } else {
+        (old @clashes).has(clash)
+      })
+  }
+
   @clashes.retain(clash => clash.first != id and clash.second != id)
   for rival in rivals {
     if Clash.between(id, rival) is some(clash) { @add_clash(clash) }
   }
+}
+
+spec fn is_with_rival(
+  clash: Clash,
+  id: DutyId,
+  rivals: [DutyId],
+  duties: Map<DutyId, Duty>,
+) -> Bool {
+  rival = if clash.first == id { clash.second } else { clash.first }
+  rivals.has(rival) and duties.has(rival) and duties.has(id)
 }

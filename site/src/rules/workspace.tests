@@ -1,5 +1,7 @@
 import json
-import ./helpers { id_of }
+import ./helpers { Sketch, SmallDuty, SmallId, SmallLicense, id_of }
+import ./report { report_text }
+import ./review { review_of }
 import ./sample { publish_source, sample }
 import ./wires { Wire }
 
@@ -32,6 +34,27 @@ test "a renamed license stays known, and a removed one becomes unknown" {
     and not work.has_unknown_license(camera, pixel)
   work.policy.remove_license("Hedge")
   expect work.has_unknown_license(camera, pixel)
+}
+
+test "renaming a license changes nothing in a review but that name" (
+  sketch: Sketch,
+  picks: [(SmallId, SmallLicense); 4],
+) {
+  var work = sketch.workspace()
+  for (id, number) in picks { work.pick(1, id, "L{number}") }
+  before = report_text(review_of(work, 1), work)
+  work.rename_license("L1", "Renamed")
+  expect report_text(review_of(work, 1), work) == before.replace("L1", "Renamed")
+}
+
+test "deleting a duty takes nothing else out of a review" (sketch: Sketch, duty: SmallDuty) {
+  var work = sketch.workspace()
+  before = review_of(work, 1)
+  work.remove_duty(duty)
+  after = review_of(work, 1)
+  expect after.obligations == before.obligations.filter(owed => owed.duty != duty)
+  expect after.conflicts == before.conflicts.filter(conflict => not conflict.involves(duty))
+  expect after.notices == before.notices and after.unknown == before.unknown
 }
 
 test "what's removed leaves nothing behind for the next holder of its id" {

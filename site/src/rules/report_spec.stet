@@ -10,16 +10,15 @@ import ./wires { ComponentId, Wire }
 import ./workspace { Workspace }
 
 pub spec fn whole_report(review: Review, work: Workspace) -> [u8] {
+  duties = titled("Duties", all_duties(review, work))
+  all_problems(review, work) + "\n" + duties + "\n" + all_notices(review, work)
+}
+
+pub spec fn all_problems(review: Review, work: Workspace) -> [u8] {
   problems = review.unknown.map(id => unknown_line(work, review.product, id))
     + review.conflicts.map(conflict => conflict_line(conflict, work.policy))
   cautions = unknown_but_unshipped(review, work).map(id => unknown_line(work, review.product, id))
-  titled("Problems", problems)
-    + "\n"
-    + titled("Unknown, but not shipped", cautions)
-    + "\n"
-    + titled("Duties", all_duties(review, work))
-    + "\n"
-    + all_notices(review, work)
+  titled("Problems", problems) + "\n" + titled("Unknown, but not shipped", cautions)
 }
 
 pub spec fn unknown_line(work: Workspace, product: ComponentId, id: ComponentId) -> [u8] {

@@ -56,7 +56,6 @@ pub proof fn no_duty_is_left_out(
   if review_of(work, product) returns review and report_text(review, work) returns text {
     section = titled("Duties", all_duties(review, work))
     paragraph = duty_paragraph(duty, review, work)
-    prove work.policy.duties.has(duty)
     duties_have(duty, review, work)
     prove every owed in review.obligations {
       if owed.duty == duty { has_part(text, hanging(source_line(owed, work.diagram))) }
@@ -65,6 +64,8 @@ pub proof fn no_duty_is_left_out(
       section_has("Duties", all_duties(review, work), paragraph)
       between(all_problems(review, work) + "\n", section, "\n" + all_notices(review, work))
       part_of_part(text, section, hanging(paragraph))
+
+      // The line is in its duty's paragraph, which is in the section, which is in the report.
       part_of_part(text, hanging(paragraph), hanging(source_line(owed, work.diagram)))
     }
   }
@@ -72,6 +73,7 @@ pub proof fn no_duty_is_left_out(
 
 spec data Sides { left: List<u8>, right: List<u8> }
 
+// Whether `part` is somewhere in `text`, whole.
 pub spec fn has_part(text: [u8], part: [u8]) -> Bool {
   any sides: Sides { text == sides.left + part + sides.right }
 }
@@ -104,6 +106,7 @@ proof fn join_has(parts: [[u8]], separator: [u8], part: [u8]) {
 
   earlier = parts[..parts.size - 1]
   if parts.size == 1 {
+    // A lone part is the whole text.
     between("", part, "")
   } else if parts[parts.size - 1] == part {
     between(earlier.join(separator) + separator, part, "")
@@ -127,11 +130,6 @@ proof fn section_has(title: [u8], paragraphs: [[u8]], paragraph: [u8]) {
 proof fn duties_have(duty: DutyId, review: Review, work: Workspace) {
   require work.policy.duties.has(duty), review.obligations.any(it => it.duty == duty)
   claim all_duties(review, work).has(duty_paragraph(duty, review, work))
-
-  prove work.policy.duties.keys().has(duty)
-  prove work.policy.duties.keys()
-    .filter(id => review.obligations.any(it => it.duty == id))
-    .has(duty)
 }
 
 proof fn paragraph_has(owed: Obligation, review: Review, work: Workspace) {
@@ -158,7 +156,6 @@ proof fn hanging_keeps_part(text: [u8], part: [u8]) {
     if text == sides.left + part + sides.right { has_part(hanging(text), hanging(part)) }
   } by {
     hanging_joins(sides.left + part, sides.right)
-    hanging_joins(sides.left, part)
     between(hanging(sides.left), hanging(part), hanging(sides.right))
   }
 }
@@ -169,13 +166,8 @@ proof fn hanging_joins(a: [u8], b: [u8]) {
   if a.find_bytes("\n") is some(at) {
     prove appears_at(a + b, "\n", at)
     prove (a + b).find_bytes("\n") == at
-    prove (a + b)[at + 1..] == a[at + 1..] + b
     hanging_joins(a[at + 1..], b)
   } else if b.find_bytes("\n") is some(at) {
     prove appears_at(a + b, "\n", a.size + at)
-    prove (a + b).find_bytes("\n") == a.size + at
-    prove (a + b)[a.size + at + 1..] == b[at + 1..]
-  } else {
-    prove (a + b).find_bytes("\n") is none
   }
 }

@@ -68,6 +68,8 @@ pub fn review_of(work: Workspace, product: ComponentId) -> Review {
 
   obligations = obligations_of(work, product)
   duties = duties_in(obligations, work)
+
+  // A duty that's listed has a path, so it does arrive.
   prove every owed in obligations { is_owed(owed.source, owed.duty, work, product) }
   prove every duty: DutyId { duties.has(duty) == arrives(duty, work, product) }
   shipped = shipped_in(work, product)

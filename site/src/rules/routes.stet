@@ -58,8 +58,6 @@ pub fn routes_to(target: ComponentId, drawn: [Wire], reach: Reach) -> Routes {
     )
     if entering.is_empty() { break }
     for wire in entering {
-      invariant every later in entering { routes.has(later.to) }
-
       if not routes.has(wire.from) { routes[wire.from] = [wire] + routes[wire.to] }
     }
   }

@@ -20,7 +20,6 @@ pub proof fn same_review(a: Workspace, b: Workspace, product: ComponentId) {
   require are_alike(a, b, product)
   claim if review_of(a, product) returns x and review_of(b, product) returns y { identical(x, y) }
 
-  same_facts(a, b, product)
   same_terms(a, b, product)
   same_shipped(a, b, product)
   prove identical(a.diagram.wires, b.diagram.wires)
@@ -40,7 +39,6 @@ pub proof fn same_report(a: Workspace, b: Workspace, review: Review) {
   require are_alike(a, b, review.product)
   claim if report_text(review, a) returns x and report_text(review, b) returns y { x == y }
 
-  same_facts(a, b, review.product)
   same_cautions(a, b, review)
   prove every id: ComponentId { name_of(id, a.diagram) == name_of(id, b.diagram) }
   prove every id: ComponentId {
@@ -85,7 +83,6 @@ proof fn same_terms(a: Workspace, b: Workspace, product: ComponentId) {
   require are_alike(a, b, product)
   claim terms_in_use(a, product) == terms_in_use(b, product)
 
-  same_facts(a, b, product)
   prove every id: ComponentId { terms_from(id, a, product) == terms_from(id, b, product) }
 }
 
@@ -126,7 +123,6 @@ proof fn same_cautions(a: Workspace, b: Workspace, review: Review) {
     x == y
   }
 
-  prove identical(a.diagram.wires, b.diagram.wires)
   prove every ids: List<ComponentId> {
     a.unknown_among(ids, review.product) == b.unknown_among(ids, review.product)
   } by {

@@ -2,6 +2,7 @@ import ./helpers { id_of }
 import ./policy { Duty }
 import ./review { review_of }
 import ./sample { give_credit, sample, show_badge }
+import ./wires { Kind }
 
 test "the report has the problems, each duty with its path, and the notices" {
   var work = sample()
@@ -68,6 +69,17 @@ test "a duty with several sources has the path from each" {
       Under Longreach: Atlas Tiles is called over a network by Sync Service, which is called over a network by Field Desktop.
     """
   expect report.split_text("\n\n").list().has(paragraph)
+}
+
+test "a path says what kind each of its wires is" {
+  work = sample()
+  (from, to) = (id_of(work, "inkjson"), id_of(work, "Imaging Core"))
+  expect Kind.all.map(kind => describe_path([Wire { from, to, kind }], work.diagram)) == [
+    "inkjson is copied into Imaging Core",
+    "inkjson is linked into Imaging Core",
+    "inkjson is called over a network by Imaging Core",
+    "inkjson is used only to build Imaging Core",
+  ]
 }
 
 // A reader takes each of these for the start of a section or an entry.

@@ -81,3 +81,15 @@ test "a saved workspace reads back, unless a wire in it leads nowhere" {
   expect json.try_decode<Workspace>(saved) == sample()
   expect json.try_decode<Workspace>(saved.replace(`"from":4,`, `"from":40,`)) is none
 }
+
+test "a file is refused if a wire loops or repeats, or a license or a clash names no duty" {
+  saved = json.encode(sample())
+  (sound, broken) = each(
+    (`"from":4,"to":1`, `"from":1,"to":1`),
+    (`"from":4,"to":1`, `"from":5,"to":1`),
+    (`"terms":[[5,`, `"terms":[[50,`),
+    (`"second":5`, `"second":50`),
+  )
+  expect saved.contains(sound)
+  expect json.try_decode<Workspace>(saved.replace(sound, broken)) is none
+}

@@ -110,3 +110,11 @@ test "a license that's left half typed stays with its own component" {
   expect tab.texts(css(".box[aria-label='fastcrc.c'] .caption")) == ["Unknown: Homem"]
   expect tab.count(css(".chip")) == 1
 }
+
+test "an unknown license prevents approval even if its name starts with a known one and a comma" {
+  tab = open_tab("/")
+  for step in ["Fix fastcrc.c", "Choices", "Use these"] { tab.click(step) }
+  tab.type("Licenses", "Breeze, noncommercial edition")
+  tab.press("enter")
+  expect tab.texts(css(".verdict h2")) == ["Blocked"]
+}

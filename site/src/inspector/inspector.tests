@@ -1,4 +1,7 @@
+import json
 import test_tabs { css, open_tab, role }
+import ../rules/helpers { id_of }
+import ../rules/workspace { Workspace }
 
 with test_tabs
 
@@ -117,4 +120,23 @@ test "an unknown license prevents approval even if its name starts with a known 
   tab.type("Licenses", "Breeze, noncommercial edition")
   tab.press("enter")
   expect tab.texts(css(".verdict h2")) == ["Blocked"]
+}
+
+type Printable = u8 where ' ' <= it <= '~'
+
+test "whatever is entered as a license is recorded whole, as one more offer" (
+  marks: [Printable; 8],
+  is_pasted: Bool,
+  ends_with_enter: Bool,
+) {
+  set_time_limit(120s)
+  name = "Breeze{marks.map(mark => "{Char(mark)}").join("")}2"
+  tab = open_tab("/")
+  tab.click(role(:button, "OtterDB"))
+  if is_pasted { tab.paste("Licenses", name) } else { tab.type("Licenses", name) }
+  tab.press(if ends_with_enter { "enter" } else { "tab" })
+
+  work = json.decode<Workspace>(tab.stored(:unsent, "workspace") else "")
+  expect work.diagram.components[id_of(work, "OtterDB")].offers.keys() == ["Commonwell", name]
+  expect tab.value("Licenses") == ""
 }

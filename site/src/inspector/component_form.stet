@@ -81,25 +81,32 @@ view WireMenu(id: ComponentId) {
   </Menu>
 }
 
+// MultiSelect's `allows_custom` would split a name at each comma, and so turn one license into a
+// choice of several. What's typed is offered as an option instead.
 view Offers(id: ComponentId, component: Component) {
   var query = ""
-  live known = store.policy.licenses.map((name, _) => Option { value: name, label: name })
+  var times_cleared = 0
+  live typed: Text = store.policy.license_called(@query) else unicode.trim(@query)
 
-  fn offer(chosen: [Option]) {
-    names = chosen.map(it => store.policy.license_called(it.value) else it.value)
-    store.revise(id, it => it.offers = Set.of(names))
+  fn keep_typed() {
+    if @typed.is_empty() { return }
+    store.revise(id, it => it.offers.add(@typed))
+    @query = ""
+    @times_cleared += 1
   }
 
   <div class="chips">
     <label for="offers">"Licenses"</label>
     <MultiSelect
       id="offers"
+      key={@times_cleared}
       placeholder={if component.offers.is_empty() { "Unknown. Pick or type one…" } else { "or…" }}
-      allows_custom={true}
-      options={matching(@known, @query)}
-      chosen={component.offers.map(name => Option { value: name, label: name })}
+      options={if component.offers.has(@typed) { [] } else { options_for(@typed) }}
+      no_options="That's already offered."
+      chosen={component.offers.map(name => license_option(name))}
       on.search={@query = value}
-      on.change={offer(value)}
+      on.change={store.revise(id, it => it.offers = Set.of(value.map(option => option.value)))}
+      on.blur={keep_typed()}
     >
       view chip(option) {
         {option.label}
@@ -109,6 +116,15 @@ view Offers(id: ComponentId, component: Component) {
       }
     </MultiSelect>
   </div>
+}
+
+fn license_option(name: Str) -> Option { Option { value: name, label: name } }
+
+// Enter picks the first option, so that has to be just what was typed.
+fn options_for(typed: Str) -> List<Option> {
+  known = store.policy.licenses.map((name, _) => license_option(name))
+  if typed.is_empty() { return known }
+  [license_option(typed)] + matching(known, typed).filter(option => option.value != typed)
 }
 
 view Refusals(id: ComponentId, component: Component) {

@@ -96,7 +96,7 @@ test "keys that are meant for the list of licenses leave the component alone" {
   for step in [role(:button, "pixelmill"), "Licenses"] { tab.click(step) }
   tab.press("escape")
 
-  // Delete removes a chip, and Backspace moves one into the field to be corrected.
+  // Each of these removes a chip.
   for key in ["delete", "backspace"] {
     tab.press_in("Licenses", "left")
     tab.press(key)
@@ -122,19 +122,29 @@ test "an unknown license prevents approval even if its name starts with a known 
   expect tab.texts(css(".verdict h2")) == ["Blocked"]
 }
 
-type Printable = u8 where ' ' <= it <= '~'
+test "part of a license's name is never taken for that license, unless it's picked" {
+  tab = open_tab("/")
+  tab.click("Fix fastcrc.c")
+  for _ in 0..2 {
+    tab.type("Licenses", "Hedge")
+    tab.press("enter")
+    expect tab.texts(css(".chip")) == ["Hedge (not in the policy) ×"]
+  }
 
-test "whatever is entered as a license is recorded whole, as one more offer" (
-  marks: [Printable; 8],
-  is_pasted: Bool,
-  ends_with_enter: Bool,
-) {
+  tab.type("Licenses", "well")
+  tab.click(role(:option, "Commonwell"))
+  tab.press("tab")
+  expect tab.texts(css(".chip")) == ["Hedge (not in the policy) ×", "Commonwell ×"]
+}
+
+test "whatever is entered as a license is recorded whole, as one more offer" {
   set_time_limit(120s)
-  name = "Breeze{marks.map(mark => "{Char(mark)}").join("")}2"
+  printable = List.filled_by(95, i => "{Char(u8(' ' + i))}")
+  name = "Breeze{each(printable, printable.reversed()).join("")}2"
   tab = open_tab("/")
   tab.click(role(:button, "OtterDB"))
-  if is_pasted { tab.paste("Licenses", name) } else { tab.type("Licenses", name) }
-  tab.press(if ends_with_enter { "enter" } else { "tab" })
+  if each(true, false) { tab.paste("Licenses", name) } else { tab.type("Licenses", name) }
+  tab.press(each("enter", "tab"))
 
   work = json.decode<Workspace>(tab.stored(:unsent, "workspace") else "")
   expect work.diagram.components[id_of(work, "OtterDB")].offers.keys() == ["Commonwell", name]

@@ -59,3 +59,23 @@ test "Delete doesn't reach a component that was selected before the policy was o
   tab.press("delete")
   expect tab.is_disabled("Undo")
 }
+
+test "a new license's duties travel from a component that had it in other capitals" {
+  tab = open_tab("/")
+  for step in [
+    "Review Field Desktop",
+    "Choices",
+    "Use these",
+    role(:button, "Sync Service"),
+    "Third party",
+  ] {
+    tab.click(step)
+  }
+
+  tab.type("Licenses", "farshare")
+  tab.press("enter")
+  for step in ["Policy", "Add license", role(:checkbox, "Publish source")] { tab.click(step) }
+  tab.type("Name", "Farshare")
+  for step in ["Save", "Farshare: Publish source crosses Network"] { tab.click(step) }
+  expect tab.texts(css(".verdict h2")) == ["Blocked"]
+}

@@ -79,3 +79,23 @@ test "a new license's duties travel from a component that had it in other capita
   for step in ["Save", "Farshare: Publish source crosses Network"] { tab.click(step) }
   expect tab.texts(css(".verdict h2")) == ["Blocked"]
 }
+
+test "a license is known however it's spelled, whether it's offered or in the policy first" {
+  tab = open_tab("/")
+  offered = each("Éclair", "éclair", "E\u{301}CLAIR")
+  button = each("Add license", "Edit Longreach")
+  for is_offering in each([true, false], [false, true]) {
+    if is_offering {
+      tab.click("Fix fastcrc.c")
+      tab.type("Licenses", offered)
+      tab.press("enter")
+    } else {
+      for step in ["Policy", button] { tab.click(step) }
+      tab.type("Name", "Éclair")
+      tab.click("Save")
+    }
+  }
+
+  tab.click("Diagram")
+  expect tab.texts(css(".box[aria-label='fastcrc.c'] .caption")) == ["Éclair"]
+}

@@ -39,11 +39,12 @@ view OpenDialog(on.close) {
       return
     }
 
-    opened = json.decode<Workspace>(text) catch error {
+    var opened = json.decode<Workspace>(text) catch error {
       @problem = "That file isn't a saved workspace: {error}"
       return
     }
 
+    opened.respell_offers()
     start_from(opened)
     await on.close()
   }

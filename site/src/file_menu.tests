@@ -91,6 +91,12 @@ test "a file that only puts an unknown offer first is opened, and blocks approva
   expect other.texts(css(".box.product .caption")) == ["Blocked", "Blocked"]
 }
 
+test "a file's offers take the policy's spelling" {
+  tab = open_tab("/")
+  open_file(tab, with_ink_offers(file_with_desktop_approved(), ["BREEZE"]))
+  expect tab.texts(css(".box[aria-label='inkjson'] .caption")) == ["Breeze"]
+}
+
 fn with_ink_offers(file: Str, offers: [Text]) -> Text {
   var work = json.decode<Workspace>(file)
   work.diagram.revise(id_of(work, "inkjson"), it => it.offers = Set.of(offers))

@@ -76,7 +76,7 @@ test "the review moves on when its product is deleted or stops being one" {
 test "a component that's drawn twice gets a warning" {
   tab = open_tab("/")
   tab.click("Add component")
-  tab.type("Name", "inkjson")
+  tab.type("Name", each("inkjson", "InkJSON"))
   expect tab.count(css(".inspector .warning")) == 0
   tab.type("Version", "1.8")
   expect tab.has_text(css(".inspector .warning"), "Another box has this name and version.")

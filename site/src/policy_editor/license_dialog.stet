@@ -18,6 +18,7 @@ pub view LicenseDialog(existing: Text?, on.close) {
     store.change(work => {
       if existing is some(before) { work.rename_license(before, @trimmed) }
       work.policy.put_license(@trimmed, unicode.trim(@notice), @duties)
+      work.respell_offers()
     })
 
     on.close()

@@ -1,5 +1,6 @@
 // The components that a reviewer has drawn, and the wires between them.
 import json { Json }
+import unicode
 import ./ids { unused_id }
 import ./policy { DutyId }
 import ./wires { ComponentId, Wire }
@@ -67,8 +68,9 @@ pub fn Diagram.title_of(self, id: ComponentId) -> Text { @components[id].title()
 
 // Two boxes are two components, so one that's drawn twice would be in the notices twice.
 pub fn Diagram.is_drawn_twice(self, component: Component) -> Bool {
+  heading = unicode.name_key(component.heading())
   not component.name.is_blank()
-    and @components.count((_, other) => other.heading() == component.heading()) > 1
+    and @components.count((_, other) => unicode.name_key(other.heading()) == heading) > 1
 }
 
 pub fn Diagram.products(self) -> List<ComponentId> {

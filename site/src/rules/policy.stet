@@ -30,8 +30,10 @@ pub Policy is Json
 
 pub fn Policy.new() -> Policy { Policy { duties: Map(), licenses: Map(), clashes: Set() } }
 
-// Returns the policy's own spelling of a license's name that someone has typed.
+// Returns the policy's own spelling of a license's name that someone has typed. A policy from a
+// file may have several, so an exact match comes first.
 pub fn Policy.license_called(self, typed: Str) -> Text? {
+  if @licenses.has(typed) { return typed }
   @licenses.keys().first_where(name => is_same_name(name, typed))
 }
 

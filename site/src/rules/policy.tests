@@ -34,6 +34,12 @@ test "a renamed license keeps its place, and can't replace another" {
   expect policy.licenses.keys() == ["Wide Open", "Easy"]
 }
 
+test "of two licenses that differ only in capitals, each answers to its own name" {
+  var policy = small_policy()
+  policy.put_license("OPEN", "", [])
+  for name in ["Open", "OPEN"] { expect policy.license_called(name) == name }
+}
+
 expect small_policy().license_called("OPEN") == "Open"
 expect small_policy().license_called("Opens") is none
 expect small_policy().duty_called("source") == source

@@ -113,7 +113,17 @@ pub fn Workspace.pick(edit self, product: ComponentId, id: ComponentId, license:
 
 // The components and the picks follow the license to its new name.
 pub fn Workspace.rename_license(edit self, from: Str, to: Str) {
-  if not @policy.rename_license(from, to) { return }
+  if @policy.rename_license(from, to) { @rename_offers(from, to) }
+}
+
+// The review compares names exactly, so this gives every offer the policy's spelling.
+pub fn Workspace.respell_offers(edit self) {
+  for offer in Set.of(@diagram.components.values().flat_map(it => it.offers.keys())) {
+    if @policy.license_called(offer) is some(name) and name != offer { @rename_offers(offer, name) }
+  }
+}
+
+fn Workspace.rename_offers(edit self, from: Str, to: Str) {
   @diagram.revise_all(component => {
     var offers = Set<Text>()
     for offer in component.offers {

@@ -36,6 +36,16 @@ test "a renamed license stays known, and a removed one becomes unknown" {
   expect work.has_unknown_license(camera, pixel)
 }
 
+test "a rename doesn't wake a pick that was made for another license of that name" {
+  var work = sample()
+  (camera, pixel) = (id_of(work, "Trail Camera"), id_of(work, "pixelmill"))
+  work.pick(camera, pixel, "Hedgerow")
+  work.diagram.revise(pixel, it => it.offers.retain(offer => offer != "Hedgerow"))
+  work.policy.remove_license("Hedgerow")
+  work.rename_license("Strongbox", "Hedgerow")
+  expect work.license_in_use(camera, pixel) == "Commonwell"
+}
+
 test "renaming a license changes nothing in a review but that name" (
   sketch: Sketch,
   picks: [(SmallId, SmallLicense); 4],

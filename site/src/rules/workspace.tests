@@ -48,10 +48,10 @@ test "a rename doesn't wake a pick that was made for another license of that nam
 
 test "renaming a license changes nothing in a review but that name" (
   sketch: Sketch,
-  picks: [(SmallId, SmallLicense); 4],
+  picks: [(SmallId, SmallLicense?); 4],
 ) {
   var work = sketch.workspace()
-  for (id, number) in picks { work.pick(1, id, "L{number}") }
+  for (id, number) in picks { work.pick(1, id, number.map(it => "L{it}") else "Renamed") }
   before = report_text(review_of(work, 1), work)
   work.rename_license("L1", "Renamed")
   expect report_text(review_of(work, 1), work) == before.replace("L1", "Renamed")

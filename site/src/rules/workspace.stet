@@ -124,6 +124,10 @@ pub fn Workspace.respell_offers(edit self) {
 }
 
 fn Workspace.rename_offers(edit self, from: Str, to: Str) {
+  // A pick of that name that's no longer on offer mustn't become a pick of this license.
+  offering = @diagram.components.keys().filter(id => @diagram.components[id].offers.has(to))
+  @diagram.revise_all(it => it.decisions.picks.retain((id, pick) => pick != to or offering.has(id)))
+
   @diagram.revise_all(component => {
     var offers = Set<Text>()
     for offer in component.offers {

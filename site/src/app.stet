@@ -7,6 +7,7 @@ import ./canvas/canvas { Canvas }
 import ./inspector/inspector { Inspector }
 import ./panel/panel { ReviewPanel }
 import ./commands
+import ./policy_editor/forms { OpenForm }
 import ./policy_editor/policy_editor { PolicyEditor }
 import ./selection
 import ./top_bar { TopBar }
@@ -43,6 +44,7 @@ view Page() {
         </Panes>
       }
     </main>
+    <OpenForm/>
     <dialog.ConfirmDialog/>
     <toasts.ToastList/>
     <tooltips.Tooltips/>

@@ -6,7 +6,7 @@ import widgets/dialog
 import ../icon_button { IconButton }
 import ../rules/policy { Duty, DutyId, Policy }
 import ../store
-import ./duty_dialog { DutyDialog }
+import ./forms
 
 pub data DutyRow is fields.Fields { id: DutyId, name: Text, task: Text, rivals: Text }
 
@@ -16,28 +16,21 @@ fn row_for(id: DutyId, duty: Duty, policy: Policy) -> DutyRow {
 }
 
 pub view Duties() {
-  var is_adding = false
-  var edited: DutyId? = none
-
   <section class="duties">
     <header>
       <hgroup>
         <h2>"Duties"</h2>
         <p>"A product is in conflict if it owes two duties that clash, or one that it refuses."</p>
       </hgroup>
-      <button class="small" on.click={@is_adding = true}>
+      <button class="small" on.click={forms.open(:duty(none))}>
         <Icon name={icons.plus}/>"Add duty"
       </button>
     </header>
-    <DutyTable on.choose={@edited = value}/>
-    if @is_adding {
-      <DutyDialog existing={none} on.close={@is_adding = false}/>
-    }
-    if @edited is some(id) { <DutyDialog existing={id} on.close={@edited = none}/> }
+    <DutyTable/>
   </section>
 }
 
-view DutyTable(on.choose: DutyId) {
+view DutyTable() {
   live rows = store.policy.duties.map((id, duty) => row_for(id, duty, store.policy))
   live columns = [
     column("name", "Duty"),
@@ -51,7 +44,11 @@ view DutyTable(on.choose: DutyId) {
     view cell(row, field) {
       if field == "actions" {
         <span class="row-buttons">
-          <IconButton icon={icons.pencil} label="Edit {row.name}" on.click={on.choose(row.id)}/>
+          <IconButton
+            icon={icons.pencil}
+            label="Edit {row.name}"
+            on.click={forms.open(:duty(row.id))}
+          />
           <IconButton icon={icons.trash} label="Delete {row.name}" on.click={ask_to_delete(row)}/>
         </span>
       } else {

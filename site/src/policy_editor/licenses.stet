@@ -7,11 +7,9 @@ import ../icon_button { IconButton }
 import ../rules/policy { DutyId, License }
 import ../rules/wires { Kind }
 import ../store
-import ./license_dialog { LicenseDialog }
+import ./forms
 
 pub view Licenses() {
-  var is_adding = false
-
   <section>
     <header>
       <hgroup>
@@ -20,7 +18,7 @@ pub view Licenses() {
           "A duty reaches a product only if it's ticked for every wire on some path there. The samples are invented."
         </p>
       </hgroup>
-      <button class="small" on.click={@is_adding = true}>
+      <button class="small" on.click={forms.open(:license(none))}>
         <Icon name={icons.plus}/>"Add license"
       </button>
     </header>
@@ -30,14 +28,10 @@ pub view Licenses() {
     <div class="licenses" tabindex="-1">
       for name, license in store.policy.licenses { <LicenseCard name={name} license={license}/> }
     </div>
-    if @is_adding {
-      <LicenseDialog existing={none} on.close={@is_adding = false}/>
-    }
   </section>
 }
 
 view LicenseCard(name: Text, license: License) {
-  var is_editing = false
   live users =
     store.diagram.components.count((_, it) => it.origin == :third_party and it.offers.has(name))
 
@@ -45,14 +39,11 @@ view LicenseCard(name: Text, license: License) {
     <header>
       <h3>{name}</h3>
       <small class="muted">{@users.with_noun("component", "components")}</small>
-      <IconButton icon={icons.pencil} label="Edit {name}" on.click={@is_editing = true}/>
+      <IconButton icon={icons.pencil} label="Edit {name}" on.click={forms.open(:license(name))}/>
       <IconButton icon={icons.trash} label="Delete {name}" on.click={ask_to_delete(name)}/>
       <p>{license.notice}</p>
     </header>
     <Crossings name={name} license={license}/>
-    if @is_editing {
-      <LicenseDialog existing={name} on.close={@is_editing = false}/>
-    }
   </article>
 }
 

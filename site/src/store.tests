@@ -49,3 +49,15 @@ test "two tabs keep each other's edits, and neither can undo the other's" {
   second.click("Delete")
   expect not first.is_visible("Copyright")
 }
+
+test "saving a license's wording doesn't drop a duty that another tab has given it" {
+  (first, second) = (open_tab("/"), open_tab("/"))
+  for step in ["Policy", "Edit Breeze"] { first.click(step) }
+  first.type("Wording for the notices", "Ask first.")
+  for step in ["Policy", "Edit Breeze", role(:checkbox, "Publish source"), "Save"] {
+    second.click(step)
+  }
+
+  first.click("Save")
+  expect second.is_visible("Breeze: Publish source crosses Linked")
+}

@@ -1,4 +1,9 @@
+import json
 import test_tabs { css, open_tab, role }
+import ./rules/helpers { id_of }
+import ./rules/policy { Duty }
+import ./rules/sample { give_credit, keep_secret, mark_changes, show_badge }
+import ./rules/wires { Wire }
 
 with test_tabs
 
@@ -60,4 +65,51 @@ test "saving a license's wording doesn't drop a duty that another tab has given 
 
   first.click("Save")
   expect second.is_visible("Breeze: Publish source crosses Linked")
+}
+
+// The new duty and the new component take the ids of those that are deleted.
+fn another_tabs_work() -> Text {
+  var theirs = sample()
+  theirs.policy.put_license("Breeze", "", [give_credit, keep_secret])
+  theirs.rename_license("Longreach", "Farshare")
+  theirs.policy.set_rivals(mark_changes, [keep_secret])
+  theirs.remove_duty(show_badge)
+  _ = theirs.policy.add_duty(Duty { name: "Pay a fee", task: "" })
+
+  (core, ink) = (id_of(theirs, "Imaging Core"), id_of(theirs, "inkjson"))
+  theirs.diagram.revise(ink, it => it.offers.add("Hedgerow"))
+  theirs.diagram.connect(Wire { from: core, to: ink, kind: :build })
+  theirs.diagram.remove(id_of(theirs, "Atlas Tiles"))
+  _ = theirs.diagram.add(Component { name: "Maps", origin: :in_house })
+  json.encode(theirs)
+}
+
+test "no dialog that was open during another tab's change writes over it unasked" {
+  tab = open_tab("/")
+  (opener, closer) = each(
+    ("Edit Breeze", "Save"),
+    ("Edit Longreach", "Save"),
+    ("Edit Mark changes", "Save"),
+    ("Edit Show badge", "Save"),
+    ("Delete Show badge", "Delete"),
+  )
+  for step in ["Policy", opener] { tab.click(step) }
+  tab.store(:unsent, "workspace", another_tabs_work(), is_heard: each(true, false))
+  tab.click(closer)
+  expect tab.stored(:unsent, "workspace") == another_tabs_work()
+  expect tab.has_text(css("body"), "Another tab")
+}
+
+test "no control writes over another tab's change that this one hasn't shown yet" {
+  tab = open_tab("/")
+  (subject, control) = each(
+    (role(:button, "Atlas Tiles"), role(:button, "Delete")),
+    (role(:button, "inkjson"), css(".chip-remove")),
+    (role(:button, "inkjson is copied into Imaging Core"), role(:button, "Reverse")),
+  )
+  tab.click(subject)
+  tab.store(:unsent, "workspace", another_tabs_work(), is_heard: false)
+  tab.click(control)
+  expect tab.stored(:unsent, "workspace") == another_tabs_work()
+  expect tab.has_text(css("body"), "Another tab")
 }

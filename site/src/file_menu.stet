@@ -73,8 +73,9 @@ fn download() {
 }
 
 fn start_from(fresh: Workspace) {
-  if not fresh.is_same_as(store.work) { toasts.show("Done. Undo brings back what was here.") }
-  store.change(work => work = fresh)
+  is_different = not fresh.is_same_as(store.work)
+  if not store.change(work => work = fresh) { return }
+  if is_different { toasts.show("Done. Undo brings back what was here.") }
   selection.go_to(:diagram)
   camera.show_all()
 }

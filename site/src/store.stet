@@ -9,9 +9,9 @@ import ./rules/workspace { Workspace }
 
 var history = History<Workspace>.new(max_steps: 200)
 var last_burst: Text? = none
+var outside_changes = 0
 
-// Undo would erase another tab's work, so the history ends when that arrives.
-live saved = storage.slot("workspace", sample(), area: :unsent, on.outside_change: forget_history())
+live saved = storage.slot("workspace", sample(), area: :unsent, on.outside_change: hear_other_tab())
 
 pub live work = @saved.value
 pub live diagram = @work.diagram
@@ -30,15 +30,27 @@ task report_damage {
 }
 
 // Changes in a row that name the same `burst`, such as keys typed in one field, are undone
-// together.
-pub fn change(make_change: fn(edit Workspace), burst: Text? = none) {
+// together. Returns false, and tells the reviewer, if another tab has saved a change that wasn't on
+// show yet, since this one was chosen without it.
+pub fn change(make_change: fn(edit Workspace), burst: Text? = none) -> ignorable Bool {
+  shown = copy @outside_changes
   @saved.read_again()
+  if @outside_changes != shown {
+    report_other_tab()
+    return false
+  }
+
   var changed = copy @work
   make_change(edit changed)
-  if changed.is_same_as(@work) { return }
+  if changed.is_same_as(@work) { return true }
   if burst is none or burst != @last_burst { @history.record(@work) }
   @last_burst = burst
   @saved.set(changed)
+  true
+}
+
+pub fn report_other_tab() {
+  toasts.show("Another tab has just made a change. Look it over, and try again.", kind: :error)
 }
 
 pub fn revise(id: ComponentId, make_change: fn(edit Component), burst: Text? = none) {
@@ -62,7 +74,9 @@ fn restore(restored: Workspace) {
   @saved.set(restored)
 }
 
-fn forget_history() {
+// Undo would erase another tab's work, so the history ends when that arrives.
+fn hear_other_tab() {
+  @outside_changes += 1
   @last_burst = none
   @history.clear()
 }

@@ -2,7 +2,6 @@
 import locale
 import extra/diff_view
 import widgets/dialog
-import widgets/toasts
 import ../rules/approval { Verdict, approve }
 import ../rules/diagram { Approval }
 import ../rules/report { report_text }
@@ -55,22 +54,9 @@ fn explain(verdict: Verdict, signed: Approval?) -> Text {
   "{licenses}, {conflicts.with_noun("conflict", "conflicts")}"
 }
 
-// A change starts from the latest save, which may be another tab's. The reviewer signs only what
-// was on show.
 fn sign(product: ComponentId) {
-  (now, shown) = (Clock.now(), copy store.work)
-  var is_current = false
-  store.change(work => {
-    is_current = work.is_same_as(shown)
-    if is_current { approve(edit work, product, now) }
-  })
-
-  if not is_current {
-    toasts.show(
-      "Another tab has just made a change. Look it over, and approve again.",
-      kind: :error,
-    )
-  }
+  now = Clock.now()
+  store.change(work => approve(edit work, product, now))
 }
 
 fn withdraw(product: ComponentId) {

@@ -69,6 +69,8 @@ action ask_to_delete(row: DutyRow) {
     accept: "Delete",
     is_destructive: true,
   ) {
+    // Meanwhile, another tab may have deleted it and given its id to a new duty.
+    if store.policy.duties.get(row.id)?.name != row.name { return store.report_other_tab() }
     store.change(work => work.remove_duty(row.id))
   }
 }

@@ -12,34 +12,36 @@ pub view DutyDialog(existing: DutyId?, on.close) {
   var draft = draft_of(existing)
   live trimmed: Text = unicode.trim(@draft.name)
   live is_taken = store.policy.duty_called(@trimmed) is some(other) and other != existing
+  live can_save = not @trimmed.is_empty() and not @is_taken
   live title = if existing is none { "New duty" } else { "Edit duty" }
 
   fn save() {
-    if @trimmed.is_empty() or @is_taken { return }
+    if not @can_save { return }
     duty = Duty { name: @trimmed, task: unicode.trim(@draft.task) }
-    store.change(work => {
-      id = existing else work.policy.add_duty(duty)
+    is_saved = store.change(work => {
+      // One that another tab has deleted is added again.
+      id = if existing is some(kept) and work.policy.duties.has(kept) { kept } else { work.policy.add_duty(duty) }
       work.policy.reword_duty(id, duty)
       work.policy.set_rivals(id, @draft.rivals)
     })
 
-    on.close()
+    if is_saved { on.close() }
   }
 
-  <DraftDialog title={@title} is_changed={@draft != @opened} on.close={on.close()}>
-    <form on.submit={save()}>
-      <h2>{@title}</h2>
-      <label>"Name" <input autofocus autocomplete="off" value={edit @draft.name}/></label>
-      if @is_taken {
-        <p class="danger" role="alert">"Another duty has that name."</p>
-      }
-      <label>"What to do" <textarea value={edit @draft.task}></textarea></label>
-      <DutyTicks legend="Duties that it clashes with" ticked={edit @draft.rivals} without={existing}/>
-      <footer>
-        <button type="button" on.click={on.close()}>"Cancel"</button>
-        <button class="primary" disabled={@trimmed.is_empty() or @is_taken}>"Save"</button>
-      </footer>
-    </form>
+  <DraftDialog
+    title={@title}
+    can_save={@can_save}
+    is_changed={@draft != @opened}
+    is_outdated={draft_of(existing) != @opened}
+    on.save={save()}
+    on.close={on.close()}
+  >
+    <label>"Name" <input autofocus autocomplete="off" value={edit @draft.name}/></label>
+    if @is_taken {
+      <p class="danger" role="alert">"Another duty has that name."</p>
+    }
+    <label>"What to do" <textarea value={edit @draft.task}></textarea></label>
+    <DutyTicks legend="Duties that it clashes with" ticked={edit @draft.rivals} without={existing}/>
   </DraftDialog>
 }
 

@@ -12,33 +12,34 @@ pub view LicenseDialog(existing: Text?, on.close) {
   var draft = draft_of(existing)
   live trimmed: Text = unicode.trim(@draft.name)
   live is_taken = store.policy.license_called(@trimmed) is some(other) and other != existing
+  live can_save = not @trimmed.is_empty() and not @is_taken
   live title = if existing is none { "New license" } else { "Edit license" }
 
   fn save() {
-    if @trimmed.is_empty() or @is_taken { return }
-    store.change(work => {
+    if not @can_save { return }
+    is_saved = store.change(work => {
       if existing is some(before) { work.rename_license(before, @trimmed) }
       work.policy.put_license(@trimmed, unicode.trim(@draft.notice), @draft.duties)
       work.respell_offers()
     })
 
-    on.close()
+    if is_saved { on.close() }
   }
 
-  <DraftDialog title={@title} is_changed={@draft != @opened} on.close={on.close()}>
-    <form on.submit={save()}>
-      <h2>{@title}</h2>
-      <label>"Name" <input autofocus autocomplete="off" value={edit @draft.name}/></label>
-      if @is_taken {
-        <p class="danger" role="alert">"Another license has that name."</p>
-      }
-      <label>"Wording for the notices" <textarea value={edit @draft.notice}></textarea></label>
-      <DutyTicks legend="Duties that it imposes" ticked={edit @draft.duties}/>
-      <footer>
-        <button type="button" on.click={on.close()}>"Cancel"</button>
-        <button class="primary" disabled={@trimmed.is_empty() or @is_taken}>"Save"</button>
-      </footer>
-    </form>
+  <DraftDialog
+    title={@title}
+    can_save={@can_save}
+    is_changed={@draft != @opened}
+    is_outdated={draft_of(existing) != @opened}
+    on.save={save()}
+    on.close={on.close()}
+  >
+    <label>"Name" <input autofocus autocomplete="off" value={edit @draft.name}/></label>
+    if @is_taken {
+      <p class="danger" role="alert">"Another license has that name."</p>
+    }
+    <label>"Wording for the notices" <textarea value={edit @draft.notice}></textarea></label>
+    <DutyTicks legend="Duties that it imposes" ticked={edit @draft.duties}/>
   </DraftDialog>
 }
 

@@ -70,3 +70,15 @@ test "a form with nothing changed closes without a question" {
   tab.press("escape")
   expect tab.count(css("dialog")) == 0
 }
+
+test "a form can still be saved after another tab has deleted what it edits" {
+  (tab, other) = (open_tab("/"), open_tab("/"))
+  name = each("Breeze", "Show badge")
+  for step in ["Policy", "Edit {name}"] { tab.click(step) }
+  tab.type(css("textarea"), "Ask.")
+  for step in ["Policy", "Delete {name}", "Delete"] { other.click(step) }
+  for step in ["Save", "Keep editing"] { tab.click(step) }
+  expect not other.is_visible("Ask.")
+  for step in ["Save", "Save anyway"] { tab.click(step) }
+  expect other.is_visible("Ask.") and tab.count(css("dialog")) == 0
+}

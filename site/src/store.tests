@@ -113,3 +113,18 @@ test "no control writes over another tab's change that this one hasn't shown yet
   expect tab.stored(:unsent, "workspace") == another_tabs_work()
   expect tab.has_text(css("body"), "Another tab")
 }
+
+test "the browser asks before the page is left, for just as long as a change couldn't be saved" {
+  tab = open_tab("/")
+  tab.set_storage_full(true)
+  tab.click("Add component")
+  is_saved_later = each(false, true)
+  if is_saved_later {
+    tab.set_storage_full(false)
+    tab.click("Add product")
+  }
+
+  tab.reload()
+  expect tab.browser_messages().has("Leave site?") == not is_saved_later
+  if is_saved_later { expect tab.count(css(".box")) == 14 }
+}

@@ -1,4 +1,5 @@
 // The workspace that's being edited. Each change is saved in the browser as it's made.
+import router
 import storage
 import extra/undo { History }
 import widgets/toasts
@@ -26,6 +27,14 @@ task report_damage {
     "Your saved work couldn't be read, so this is the sample.",
     kind: :error,
     duration: 0s,
+  )
+}
+
+task guard_unsaved_work {
+  run while @saved.has_failed
+
+  await router.ask_before_leaving(
+    "Your latest work isn't saved. Leave without saving it to a file?"
   )
 }
 

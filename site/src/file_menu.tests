@@ -57,6 +57,17 @@ test "an empty diagram keeps the policy, and can be undone" {
   expect tab.count(css(".box")) == 12
 }
 
+test "one wrong click in the File menu doesn't cost the reviewer's work" {
+  tab = open_tab("/")
+  for step in ["Add component", "File", each("Start an empty diagram", "Restore the sample")] {
+    tab.click(step)
+  }
+
+  tab.press("escape")
+  tab.reload()
+  expect tab.count(css(".box")) == 13
+}
+
 test "the page says so when what was saved can't be read" {
   tab = open_tab("/")
   tab.store(:unsent, "workspace", "damaged")

@@ -20,10 +20,8 @@ pub view FileMenu() {
     view label() { "File" <Icon name={icons.chevron_down}/> }
     <MenuItem on.click={download()}>"Save to a file"</MenuItem>
     <MenuItem on.click={@is_opening = true}>"Open a file…"</MenuItem>
-    <MenuItem on.click={start_from(Workspace { diagram: Diagram(), policy: store.policy })}>
-      "Start an empty diagram"
-    </MenuItem>
-    <MenuItem on.click={start_from(sample())}>"Restore the sample"</MenuItem>
+    <MenuItem on.click={start_empty()}>"Start an empty diagram"</MenuItem>
+    <MenuItem on.click={restore_sample()}>"Restore the sample"</MenuItem>
   </Menu>
   if @is_opening { <OpenDialog on.close={@is_opening = false}/> }
 }
@@ -70,6 +68,25 @@ view OpenDialog(on.close) {
 
 fn download() {
   Files.download(File([json.pretty(json.encode(store.work))], "license-workspace.json"))
+}
+
+action start_empty() {
+  skip if running
+
+  if await may_replace("the diagram") {
+    start_from(Workspace { diagram: Diagram(), policy: store.policy })
+  }
+}
+
+action restore_sample() {
+  skip if running
+
+  if await may_replace("the diagram and the policy") { start_from(sample()) }
+}
+
+fn may_replace(what: Str) -> Bool {
+  detail = "Undo won't bring your work back after a reload. To keep it, save it to a file first."
+  await dialog.confirm("Replace {what}?", detail: detail, accept: "Replace", is_destructive: true)
 }
 
 fn start_from(fresh: Workspace) {

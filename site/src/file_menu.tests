@@ -49,7 +49,7 @@ test "a file of something else is refused" {
 test "an empty diagram keeps the policy, and can be undone" {
   tab = open_tab("/")
   tick = "Breeze: Give credit crosses Network"
-  for step in ["Policy", tick, "File", "Start an empty diagram"] { tab.click(step) }
+  for step in ["Policy", tick, "File", "Start an empty diagram", "Replace"] { tab.click(step) }
   expect tab.count(css(".box")) == 0
   tab.click("Policy")
   expect tab.is_checked(tick)
@@ -85,7 +85,7 @@ test "restoring the sample puts a component's offers back in their order" {
   tab.type("Licenses", "Commonwell")
   tab.press("enter")
   expect tab.texts(caption) == ["Hedgerow · 1 of 3"]
-  for step in ["File", "Restore the sample"] { tab.click(step) }
+  for step in ["File", "Restore the sample", "Replace"] { tab.click(step) }
   expect tab.texts(caption) == ["Commonwell · 1 of 3"]
   expect tab.is_visible("Done. Undo brings back what was here.")
   tab.click("Undo")

@@ -46,6 +46,13 @@ test "a file of something else is refused" {
   expect tab.has_text(css("dialog"), "isn't a saved workspace") and tab.count(css(".box")) == 12
 }
 
+test "a file with a misspelled field is refused, and isn't opened without it" {
+  tab = open_tab("/")
+  open_file(tab, json.encode(sample()).replace(`"refused"`, `"refuses"`))
+  expect tab.texts(css(".box.product .caption")) == ["Blocked", "Blocked"]
+  expect tab.has_text(css("dialog"), "refuses")
+}
+
 test "an empty diagram keeps the policy, and can be undone" {
   tab = open_tab("/")
   tick = "Breeze: Give credit crosses Network"

@@ -37,7 +37,7 @@ view OpenDialog(on.close) {
       return
     }
 
-    var opened = json.decode<Workspace>(text) catch error {
+    var opened = json.decode_strict<Workspace>(text) catch error {
       @problem = "That file isn't a saved workspace: {error}"
       return
     }

@@ -11,5 +11,11 @@ test "a label steps aside when the middle of its wire is behind a box" {
   expect 92.0 + 37.0 < curve_of(wire, diagram).label_place(diagram).x < 228.0 - 37.0
 }
 
+test "a new box gets a place even beside one that's too far out for a row to count" {
+  var diagram = Diagram()
+  _ = diagram.add(Component { name: "", origin: :in_house, center: Point { x: 0.0, y: -1.0e300 } })
+  expect free_place(diagram, :third_party).x == 0.0
+}
+
 expect extent_of(Diagram()) == Area { left: -360.0, top: -200.0, width: 720.0, height: 400.0 }
 expect shortened("héllo", 5) == "héllo" and shortened("héllo!", 5) == "héll…"

@@ -48,6 +48,8 @@ pub fn snapped(point: Point) -> Point {
 
 // Returns the highest free place in the diagram's right column for a product, or else in its left.
 pub fn free_place(diagram: Diagram, origin: Origin) -> Point {
+  claim terminates
+
   xs = diagram.components.map((_, component) => component.center.x)
   ys = diagram.components.map((_, component) => component.center.y)
   column = if origin == :product { xs.max() } else { xs.min() }

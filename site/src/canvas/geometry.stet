@@ -63,7 +63,9 @@ pub fn free_place(diagram: Diagram, origin: Origin) -> Point {
     place.x += if origin == :product { column_spacing } else { -column_spacing }
   }
 
-  while box_at(diagram, place, box_width / 2.0, box_height * 0.75) is not none {
+  // A box is in the way of two rows at most.
+  for _ in 0..2 * diagram.components.size {
+    if box_at(diagram, place, box_width / 2.0, box_height * 0.75) is none { break }
     place.y += row_spacing
   }
 

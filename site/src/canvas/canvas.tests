@@ -34,3 +34,20 @@ test "a box can be moved and wired with the keys alone" {
   tab.press_in(role(:menuitem, "Trail Camera"), "enter")
   expect tab.texts(css(".box.ships .name")).has("OtterDB")
 }
+
+test "a box that zooming has put out of view can be reached with the keys alone" {
+  tab = open_tab("/")
+  (canvas, atlas) = (css("#canvas"), role(:button, "Atlas Tiles"))
+  for _ in 0..2 { tab.press_in("Zoom in", "enter") }
+  expect not tab.bounding_box(atlas).overlaps(tab.bounding_box(canvas))
+  for _ in 0..10 {
+    for key in ["left", "down"] { tab.press_in(canvas, key) }
+  }
+
+  expect tab.bounding_box(atlas).overlaps(tab.bounding_box(canvas)) and tab.is_disabled("Undo")
+
+  // An arrow that moves a box doesn't move the view too.
+  area = tab.attribute(canvas, "viewBox")
+  tab.press_in(atlas, "left")
+  expect tab.attribute(canvas, "viewBox") == area
+}

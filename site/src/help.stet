@@ -22,7 +22,8 @@ pub view Help() {
         </ol>
         <shortcuts.Sheet commands={commands}/>
         <p class="muted">
-          "The arrow keys move a box. Your work is saved in this browser, and goes nowhere else."
+          "The arrow keys move a box, or the view if the diagram itself has the focus. "
+          "Your work is saved in this browser, and goes nowhere else."
         </p>
       </div>
       <footer><button on.click={@is_open = false}>"Close"</button></footer>

@@ -21,6 +21,8 @@
   background: radial-gradient(var(--border) 1px, transparent 1.3px) 0 0 / 20px 20px, var(--paper);
 
   > svg { position: absolute; width: 100%; height: 100%; user-select: none; touch-action: none; cursor: grab }
+  > svg:focus { outline: none }
+  > svg:focus-visible { outline: 2px solid var(--primary-text); outline-offset: -2px }
   > .empty { position: absolute; inset: 30% 20%; pointer-events: none }
 }
 

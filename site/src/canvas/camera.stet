@@ -27,6 +27,14 @@ pub fn follow(motion: Motion, width: F64, height: F64) {
   @chosen = Area { left, top, width: width / placement.scale, height: height / placement.scale }
 }
 
+// The arrows pan, and + and - zoom.
+pub fn press(event: KeyEvent) {
+  frame = page.rect("#canvas") else return
+  motion = gestures.key(event, frame.width, frame.height) else return
+  event.prevent_default()
+  if motion.scale == 0.0 { show_all() } else { follow(motion, frame.width, frame.height) }
+}
+
 // A factor of zero shows the whole diagram.
 pub fn zoom_by(factor: F64) {
   if factor == 0.0 { return show_all() }

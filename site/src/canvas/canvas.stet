@@ -15,12 +15,14 @@ pub view Canvas() {
     <svg
       id="canvas"
       role="group"
+      tabindex="0"
       aria-label="Component diagram"
       viewBox="{camera.area.left} {camera.area.top} {camera.area.width} {camera.area.height}"
       on.pointerdown={dragging.press(event)}
       on.pointermove={dragging.move(event)}
       on.pointerup={dragging.release(event)}
       on.pointercancel={dragging.cancel(event)}
+      on.keydown={camera.press(event)}
       on.wheel.prevent={camera.follow(gestures.wheel(event), event.width, event.height)}
     >
       <Drawing/>

@@ -21,7 +21,11 @@ pub view DraftDialog(
   action save() {
     skip if running
 
-    if is_outdated and not await agrees("Another tab has changed this. Save over that?", "Save anyway") { return }
+    if is_outdated
+        and not await agrees("Another tab has changed this. Save over that?", "Save anyway") {
+      return
+    }
+
     await on.save()
   }
 

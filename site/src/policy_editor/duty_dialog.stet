@@ -20,7 +20,12 @@ pub view DutyDialog(existing: DutyId?, on.close) {
     duty = Duty { name: @trimmed, task: unicode.trim(@draft.task) }
     is_saved = store.change(work => {
       // One that another tab has deleted is added again.
-      id = if existing is some(kept) and work.policy.duties.has(kept) { kept } else { work.policy.add_duty(duty) }
+      id = if existing is some(kept) and work.policy.duties.has(kept) {
+        kept
+      } else {
+        work.policy.add_duty(duty)
+      }
+
       work.policy.reword_duty(id, duty)
       work.policy.set_rivals(id, @draft.rivals)
     })

@@ -14,6 +14,7 @@ pub fn open(form: PolicyForm) { @shown = form }
 // new layout nor another tab's edit can remove it.
 pub view OpenForm() {
   form = @shown else return
+
   match form {
     :license(name) => <LicenseDialog existing={name} on.close={@shown = none}/>
     :duty(id) => <DutyDialog existing={id} on.close={@shown = none}/>

@@ -152,9 +152,14 @@ pub fn Diagram.remove(edit self, id: ComponentId) {
   @components.retain((other, _) => other != id)
 }
 
-spec fn has_lost_only_pick(before: Component, after: Component, id: ComponentId) -> Bool {
+pub spec fn differ_only_in_picks(before: Component, after: Component) -> Bool {
   picks = after.decisions.picks
   identical(after, Component { ..before, decisions: Decisions { ..before.decisions, picks } })
+}
+
+spec fn has_lost_only_pick(before: Component, after: Component, id: ComponentId) -> Bool {
+  picks = after.decisions.picks
+  differ_only_in_picks(before, after)
     and not picks.has(id)
     and (every other: ComponentId {
       other == id or picks.get(other) == before.decisions.picks.get(other)

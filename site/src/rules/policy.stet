@@ -59,6 +59,13 @@ spec fn only_license_differs(before: Policy, after: Policy, name: Str) -> Bool {
     })
 }
 
+// No license comes or goes, and each says what it did in the notices.
+spec fn keeps_wordings(before: Policy, after: Policy) -> Bool {
+  every name: Text {
+    after.licenses.get(name)?.notice == before.licenses.get(name)?.notice
+  }
+}
+
 pub fn Policy.add_duty(edit self, duty: Duty) -> DutyId {
   claim not (old @duties).has(result) and @duties.get(result) == duty
   claim only_duty_differs(old self, self, result)
@@ -76,7 +83,10 @@ pub fn Policy.reword_duty(edit self, id: DutyId, duty: Duty) {
 }
 
 pub fn Policy.remove_duty(edit self, id: DutyId) {
-  claim not @duties.has(id)
+  claim not @duties.has(id) and keeps_wordings(old self, self)
+  claim every other: DutyId {
+    other == id or @duties.get(other) == (old @duties).get(other)
+  }
 
   // Every other duty travels as far as it did, and keeps its other clashes.
   claim every name: Text {
@@ -149,7 +159,7 @@ pub fn Policy.remove_license(edit self, name: Str) {
 }
 
 pub fn Policy.set_crossing(edit self, name: Str, duty: DutyId, kind: Kind, crosses: Bool) {
-  claim only_license_differs(old self, self, name)
+  claim only_license_differs(old self, self, name) and keeps_wordings(old self, self)
 
   // Just that one tick of the license's grid changes.
   claim every row: DutyId {

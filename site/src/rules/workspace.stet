@@ -1,6 +1,6 @@
 // All that a reviewer edits and saves, with the changes that touch both the diagram and the policy.
 import json { Json }
-import ./diagram { Diagram }
+import ./diagram { Diagram, differ_only_in_picks, keeps_others }
 import ./policy { DutyId, Policy }
 import ./wires { ComponentId }
 
@@ -108,6 +108,13 @@ pub fn Workspace.pick(edit self, product: ComponentId, id: ComponentId, license:
     }
   }
 
+  // Nor does anything else, so a pick can't cure a conflict by dropping a refusal or a wire.
+  claim identical(@policy, old @policy) and @diagram.wires == old @diagram.wires
+  claim keeps_others(old @diagram, @diagram, product)
+  claim if (old @diagram).components.get(product) is some(before) {
+    @diagram.components.get(product) is some(after) and differ_only_in_picks(before, after)
+  }
+
   @diagram.revise(product, it => it.decisions.picks[id] = license)
 }
 
@@ -142,6 +149,13 @@ fn Workspace.rename_offers(edit self, from: Str, to: Str) {
 }
 
 pub fn Workspace.remove_duty(edit self, duty: DutyId) {
+  // Each product goes on refusing the other duties, and won't refuse a new one that takes this id.
+  claim every product: ComponentId {
+    every other: DutyId {
+      @refuses(product, other) == (other != duty and (old self).refuses(product, other))
+    }
+  }
+
   @policy.remove_duty(duty)
   @diagram.revise_all(component => component.decisions.refused.retain(other => other != duty))
 }

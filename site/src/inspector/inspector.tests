@@ -137,6 +137,25 @@ test "part of a license's name is never taken for that license, unless it's pick
   expect tab.texts(css(".chip")) == ["Hedge (not in the policy) ×", "Commonwell ×"]
 }
 
+test "Enter records no license while nothing is typed" {
+  tab = open_tab("/")
+  for step in ["Fix fastcrc.c", "Licenses"] { tab.click(step) }
+  if each(false, true) { tab.type("Licenses", " ") }
+  expect tab.is_visible(role(:option, "Breeze"))
+  tab.press("enter")
+  expect tab.is_disabled("Undo")
+}
+
+test "a half-typed license is still being typed after a look at another window" {
+  tab = open_tab("/")
+  tab.click("Fix fastcrc.c")
+  tab.type("Licenses", "Homem")
+
+  // That blurs the field, though the page's focus stays there.
+  tab.fire_event("Licenses", "blur")
+  expect tab.value("Licenses") == "Homem" and tab.is_focused("Licenses") and tab.is_disabled("Undo")
+}
+
 test "whatever is entered as a license is recorded whole, as one more offer" {
   set_time_limit(120s)
   printable = List.filled_by(95, i => "{Char(u8(' ' + i))}")

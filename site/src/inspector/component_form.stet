@@ -88,8 +88,15 @@ view Offers(id: ComponentId, component: Component) {
   var times_cleared = 0
   live typed: Text = store.policy.license_called(@query) else unicode.trim(@query)
 
+  fn offer(chosen: [Option]) {
+    names = chosen.filter(option => option != no_license).map(option => option.value)
+    store.revise(id, it => it.offers = Set.of(names))
+  }
+
+  // The field still has the focus if it's only the window that was left.
   fn keep_typed() {
-    if @typed.is_empty() { return }
+    has_focus = Window.find("#offers", "id").any(((_, is_focused)) => is_focused)
+    if has_focus or @typed.is_empty() { return }
     store.revise(id, it => it.offers.add(@typed))
     @query = ""
     @times_cleared += 1
@@ -105,7 +112,7 @@ view Offers(id: ComponentId, component: Component) {
       no_options="That's already offered."
       chosen={component.offers.map(name => license_option(name))}
       on.search={@query = value}
-      on.change={store.revise(id, it => it.offers = Set.of(value.map(option => option.value)))}
+      on.change={offer(value)}
       on.blur={keep_typed()}
     >
       view chip(option) {
@@ -118,12 +125,14 @@ view Offers(id: ComponentId, component: Component) {
   </div>
 }
 
+const no_license = Option { value: "", label: "(add none)" }
+
 fn license_option(name: Str) -> Option { Option { value: name, label: name } }
 
 // Enter picks the first option, so that has to be just what was typed.
 fn options_for(typed: Str) -> List<Option> {
   known = store.policy.licenses.map((name, _) => license_option(name))
-  if typed.is_empty() { return known }
+  if typed.is_empty() { return [no_license] + known }
   [license_option(typed)] + matching(known, typed).filter(option => option.value != typed)
 }
 

@@ -110,6 +110,7 @@ pub fn Workspace.pick(edit self, product: ComponentId, id: ComponentId, license:
 
   // Nor does anything else, so a pick can't cure a conflict by dropping a refusal or a wire.
   claim identical(@policy, old @policy) and @diagram.wires == old @diagram.wires
+  claim @diagram.components.keys() == (old @diagram).components.keys()
   claim keeps_others(old @diagram, @diagram, product)
   claim if (old @diagram).components.get(product) is some(before) {
     @diagram.components.get(product) is some(after) and differ_only_in_picks(before, after)

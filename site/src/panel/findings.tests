@@ -1,4 +1,7 @@
-import test_tabs { css, open_tab }
+import json
+import test_tabs { css, open_tab, role }
+import ../rules/diagram { Component, Point }
+import ../rules/helpers { add_wired, lone_app, third_party }
 
 with test_tabs
 
@@ -47,4 +50,72 @@ test "a duty that isn't owed shows how far it gets, and which wire stops it" {
   expect tab.attribute(css(".lit .label"), "aria-label") == "OtterDB is linked into Sync Service"
   expect tab.attribute(css(".barrier .label"), "aria-label")
     == "Sync Service is called over a network by Field Desktop"
+}
+
+test "each box that's marked In-house blocks its products until its licenses are removed" {
+  tab = open_tab("/")
+  forks: List<Text> = ["pixelmill", "Panelry UI", "Atlas Tiles"]
+  for name in forks {
+    for step in [role(:button, name), "In-house"] { tab.click(step) }
+  }
+
+  expect tab.texts(css(".box.product .caption")) == ["Blocked", "Blocked"]
+  pixel = "pixelmill is marked In-house, but has “Commonwell”, “Hedgerow”, “Strongbox” on record."
+  expect tab.texts(css(".problems span")) == ["fastcrc.c has no license on record.", pixel]
+  expect tab.texts(css(".verdict p"))
+    == ["1 unknown license, 0 conflicts, 1 box of ours with a license"]
+
+  tab.click("Review Field Desktop")
+  expect tab.texts(css(".problems span")) == [
+    pixel,
+    "Panelry UI is marked In-house, but has “Commonwell”, “Hedgerow” on record.",
+    "Atlas Tiles is marked In-house, but has “Longreach”, “Strongbox” on record.",
+  ]
+  expect tab.texts(css(".verdict p"))
+    == ["0 unknown licenses, 0 conflicts, 3 boxes of ours with licenses"]
+  expect tab.texts(css(".box.culprit .name")) == forks
+
+  for name in forks {
+    tab.click("Fix {name}")
+    expect tab.value("Name") == name and tab.is_focused("Licenses")
+    for _ in 0..tab.count(css(".chip")) {
+      expect tab.is_disabled("Approve")
+      tab.click(css(".chip:first-child .chip-remove"))
+    }
+  }
+
+  expect tab.texts(css(".verdict h2")) == ["Ready to approve"]
+  expect tab.texts(css(".duty h4")) == ["Give credit", "Show badge"]
+}
+
+test "an unknown license blocks whichever way its box is marked, and stays on record" {
+  var work = lone_app()
+  add_wired(edit work, third_party("fork", license: "Odd"), :copied, "App")
+  tab = open_tab("/")
+  tab.store(:unsent, "workspace", json.encode(work))
+  for step in [role(:button, "fork"), "In-house"] { tab.click(step) }
+  expect tab.texts(css(".verdict h2")) == ["Blocked"]
+  expect tab.texts(css(".problems span")) == ["fork is marked In-house, but has “Odd” on record."]
+  expect tab.texts(css(".chip")) == ["Odd (not in the policy) ×"]
+  tab.click("Third party")
+  expect tab.texts(css(".problems span")) == ["fork is under Odd, which isn't in the policy."]
+}
+
+test "a product with a license blocks itself, and an approved one while it's wired to that" {
+  var work = lone_app()
+  _ = work.diagram.add(Component { ..third_party("Kit"), center: Point { x: -320.0, y: 0.0 } })
+  tab = open_tab("/")
+  tab.store(:unsent, "workspace", json.encode(work))
+  for step in ["Approve", role(:button, "Kit"), "Product", "Review Kit"] { tab.click(step) }
+  (statuses, problem) =
+    (css(".box.product .caption"), "Kit is marked Product, but has “Breeze” on record.")
+  expect tab.texts(statuses) == ["Approved", "Blocked"]
+  expect tab.texts(css(".problems span")) == [problem]
+  expect tab.texts(css(".chip")) == ["Breeze ×"] and tab.is_visible("Refuses")
+
+  for step in ["Wire into…", role(:menuitem, "App"), "Review App"] { tab.click(step) }
+  expect tab.texts(statuses) == ["Blocked", "Blocked"]
+  expect tab.texts(css(".problems span")) == [problem]
+  tab.click("Delete")
+  expect tab.texts(statuses) == ["Approved", "Blocked"]
 }

@@ -1,4 +1,4 @@
-import ./diagram { Component, Decisions, Diagram }
+import ./diagram { Component, Decisions, Diagram, Point }
 import ./policy { Clash, Duty, Policy }
 import ./sample { sample }
 import ./wires { ComponentId, Kind, Reach, Wire }
@@ -26,6 +26,25 @@ pub fn sample_with_parts(count: Int) -> Workspace {
   }
 
   work
+}
+
+// The sample's policy, and a diagram that has only the product App.
+pub fn lone_app() -> Workspace {
+  var work = Workspace { diagram: Diagram(), policy: sample().policy }
+  _ = work.diagram.add(Component { name: "App", origin: :product })
+  work
+}
+
+pub fn third_party(name: Str, version: Str = "", license: Str = "Breeze") -> Component {
+  Component { name, origin: :third_party, version, offers: Set.of(["{license}"]) }
+}
+
+// Adds a box below the others, and wires it into the first one that's called `user`.
+pub fn add_wired(edit work: Workspace, part: Component, kind: Kind, user: Str) -> ignorable ComponentId {
+  center = Point { x: -320.0, y: F64(work.diagram.components.size) * 80.0 }
+  from = work.diagram.add(Component { ..part, center })
+  expect work.diagram.connect(Wire { from, to: id_of(work, user), kind })
+  from
 }
 
 pub type SmallDuty = Int where 1 <= it <= 4

@@ -4,8 +4,9 @@ import ./notices { ships_in }
 import ./policy { DutyId }
 import ./report { report_text }
 import ./review { Review, arrives, review_of }
+import ./routes { can_reach }
 import ./signing_proof
-import ./wires { ComponentId }
+import ./wires { ComponentId, every_wire }
 import ./workspace { Workspace }
 
 // A product that's `changed` has no problems, but its report isn't the one that was approved.
@@ -55,6 +56,16 @@ pub fn verdict_on(work: Workspace, product: ComponentId) -> Verdict {
         and component.origin == :third_party
         and ships_in(id, product, work) {
       any name in component.offers { work.policy.licenses.has(name) }
+    }
+  }
+
+  // No mark can hide a license. Whatever leads to the product and has one on record is reviewed as
+  // outside code, under one of its licenses, or else the product is blocked.
+  claim every id, component in work.diagram.components {
+    if result.status != :blocked
+        and not component.offers.is_empty()
+        and can_reach(id, product, work.diagram.wires, every_wire) {
+      component.origin == :third_party and work.license_in_use(product, id) is not none
     }
   }
 

@@ -40,7 +40,12 @@ pub fn third_party(name: Str, version: Str = "", license: Str = "Breeze") -> Com
 }
 
 // Adds a box below the others, and wires it into the first one that's called `user`.
-pub fn add_wired(edit work: Workspace, part: Component, kind: Kind, user: Str) -> ignorable ComponentId {
+pub fn add_wired(
+  edit work: Workspace,
+  part: Component,
+  kind: Kind,
+  user: Str,
+) -> ignorable ComponentId {
   center = Point { x: -320.0, y: F64(work.diagram.components.size) * 80.0 }
   from = work.diagram.add(Component { ..part, center })
   expect work.diagram.connect(Wire { from, to: id_of(work, user), kind })

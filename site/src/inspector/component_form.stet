@@ -9,6 +9,11 @@ import ../rules/wires { ComponentId }
 import ../store
 
 pub view ComponentForm(id: ComponentId, component: Component) {
+  live is_mismarked = store.work.is_mismarked(id)
+
+  // If the field went with its last license, one more Backspace would delete the whole box.
+  var keeps_offers = false
+
   <header>
     <h2>{component.title()}</h2>
     <div class="segmented" role="group" aria-label="Whose code it is">
@@ -60,12 +65,20 @@ pub view ComponentForm(id: ComponentId, component: Component) {
       "Another box has this name and version. If it's the same code, wire that one instead."
     </p>
   }
-  match component.origin {
-    :third_party => <Offers id={id} component={component}/>
-    :product => <Refusals id={id} component={component}/>
-    :in_house => <p class="muted">
-      "Our own code needs no license, but it passes on the duties that reach it."
+  if component.origin == :product { <Refusals id={id} component={component}/> }
+  if component.origin == :third_party or @is_mismarked or @keeps_offers {
+    <Offers
+      id={id}
+      component={component}
+      on.change={@keeps_offers = component.origin != :third_party}
+    />
+  }
+  if @is_mismarked {
+    <p class="danger">
+      "A license on our own code blocks approval. Remove them all, or mark this Third party."
     </p>
+  } else if component.origin == :in_house {
+    <p class="muted">"Our own code needs no license, but it passes on the duties that reach it."</p>
   }
 }
 
@@ -83,7 +96,7 @@ view WireMenu(id: ComponentId) {
 
 // MultiSelect's `allows_custom` would split a name at each comma, and so turn one license into a
 // choice of several. What's typed is offered as an option instead.
-view Offers(id: ComponentId, component: Component) {
+view Offers(id: ComponentId, component: Component, on.change) {
   var query = ""
   var times_cleared = 0
   live typed: Text = store.policy.license_called(@query) else unicode.trim(@query)
@@ -91,6 +104,7 @@ view Offers(id: ComponentId, component: Component) {
   fn offer(chosen: [Option]) {
     names = chosen.filter(option => option != no_license).map(option => option.value)
     store.revise(id, it => it.offers = Set.of(names))
+    on.change()
   }
 
   // The field still has the focus if it's only the window that was left.
@@ -107,7 +121,7 @@ view Offers(id: ComponentId, component: Component) {
     <MultiSelect
       id="offers"
       key={@times_cleared}
-      placeholder={if component.offers.is_empty() { "Unknown. Pick or type one…" } else { "or…" }}
+      placeholder={prompt_for(component)}
       options={if component.offers.has(@typed) { [] } else { options_for(@typed) }}
       no_options="That's already offered."
       chosen={component.offers.map(name => license_option(name))}
@@ -123,6 +137,11 @@ view Offers(id: ComponentId, component: Component) {
       }
     </MultiSelect>
   </div>
+}
+
+fn prompt_for(component: Component) -> Text {
+  if not component.offers.is_empty() { return "or…" }
+  if component.origin == :third_party { "Unknown. Pick or type one…" } else { "None" }
 }
 
 const no_license = Option { value: "", label: "(add none)" }

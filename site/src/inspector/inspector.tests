@@ -169,3 +169,11 @@ test "whatever is entered as a license is recorded whole, as one more offer" {
   expect work.diagram.components[id_of(work, "OtterDB")].offers.keys() == ["Commonwell", name]
   expect tab.value("Licenses") == ""
 }
+
+test "a key that's held to remove our own code's licenses stops short of deleting the box" {
+  tab = open_tab("/")
+  for step in [role(:button, "inkjson"), "In-house", "Fix inkjson"] { tab.click(step) }
+  tab.press("left")
+  for _ in 0..4 { tab.press("backspace") }
+  expect tab.count(css(".box")) == 12 and tab.count(css(".chip")) == 0
+}

@@ -1,4 +1,4 @@
-import test_tabs { css, open_tab }
+import test_tabs { css, open_tab, role }
 
 with test_tabs
 
@@ -46,4 +46,16 @@ test "an offer that the policy doesn't know is neither suggested nor open to pic
   tab.press("enter")
   expect tab.is_disabled("pixelmill under Homemade")
   expect tab.texts(css(".plan li")) == ["Take pixelmill under Strongbox"]
+}
+
+test "a box of ours with a license counts in every alternative and plan, and offers no choice" {
+  tab = open_tab("/")
+  for step in [role(:button, "pixelmill"), "In-house", "Review Field Desktop", "Choices"] {
+    tab.click(step)
+  }
+
+  expect tab.texts(css(".choice h4")) == ["Panelry UI", "Atlas Tiles"]
+  expect tab.texts(css(".choice .badge"))
+    == ["2 problems", "2 problems", "2 problems", "2 problems"]
+  expect tab.texts(css(".plan .badge")) == ["1 problem"]
 }

@@ -49,9 +49,18 @@ pub view Banner(verdict: Verdict) {
 
 fn explain(verdict: Verdict, signed: Approval?) -> Text {
   if verdict.status == :approved and signed is some(it) { return "On {locale.moment_date(it.at)}" }
-  (unknown, conflicts) = (verdict.review.unknown.size, verdict.review.conflicts.size)
-  licenses = unknown.with_noun("unknown license", "unknown licenses")
-  "{licenses}, {conflicts.with_noun("conflict", "conflicts")}"
+  review = verdict.review
+  var counts: List<Text> = [
+    review.unknown.size.with_noun("unknown license", "unknown licenses"),
+    review.conflicts.size.with_noun("conflict", "conflicts"),
+  ]
+  if not review.mismarked.is_empty() {
+    counts.push(
+      review.mismarked.size.with_noun("box of ours with a license", "boxes of ours with licenses")
+    )
+  }
+
+  counts.join(", ")
 }
 
 fn sign(product: ComponentId) {

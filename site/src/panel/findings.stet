@@ -2,7 +2,7 @@
 import icons { Icon }
 import ../rules/obligations { Obligation }
 import ../rules/policy { DutyId }
-import ../rules/report { describe_conflict, describe_unknown }
+import ../rules/report { describe_conflict, describe_mismarked, describe_unknown }
 import ../rules/review { Review, duties_in }
 import ../rules/wires { ComponentId, Wire }
 import ../selection { Subject }
@@ -35,13 +35,14 @@ view Problems(review: Review) {
         <li>
           <Icon name={icons.circle_question_mark}/>
           <span>{describe_unknown(store.work, review.product, id)}</span>
-          <button
-            class="link"
-            aria-label="Fix {store.diagram.title_of(id)}"
-            on.click={edit_licenses_of(id)}
-          >
-            "Fix"
-          </button>
+          <FixButton id={id}/>
+        </li>
+      }
+      for id in review.mismarked {
+        <li>
+          <Icon name={icons.tag}/>
+          <span>{describe_mismarked(id, store.diagram)}</span>
+          <FixButton id={id}/>
         </li>
       }
       for conflict in review.conflicts key conflict {
@@ -52,6 +53,16 @@ view Problems(review: Review) {
       }
     </ul>
   </section>
+}
+
+view FixButton(id: ComponentId) {
+  <button
+    class="link"
+    aria-label="Fix {store.diagram.title_of(id)}"
+    on.click={edit_licenses_of(id)}
+  >
+    "Fix"
+  </button>
 }
 
 fn edit_licenses_of(id: ComponentId) {

@@ -3,7 +3,7 @@ import ./diagram { Approval, differ_only_in_approval }
 import ./notices { ships_in }
 import ./policy { DutyId }
 import ./report { report_text }
-import ./review { Review, arrives, review_of }
+import ./review { Review, arrives, leads_to, review_of }
 import ./routes { can_reach }
 import ./signing_proof
 import ./wires { ComponentId, every_wire }
@@ -19,11 +19,13 @@ pub table Status | label: Str {
 
 pub type Verdict { pub readonly review: Review, pub readonly status: Status }
 
-// Nothing unknown ships, no refused duty arrives, and no two that clash do.
+// Nothing unknown ships, nothing mismarked leads to it, no refused duty arrives, and no two that
+// clash do.
 spec fn is_clear(work: Workspace, product: ComponentId) -> Bool {
   (every id: ComponentId {
     not (ships_in(id, product, work) and work.has_unknown_license(product, id))
   })
+    and (every id: ComponentId { not (leads_to(id, product, work) and work.is_mismarked(id)) })
     and (every duty: DutyId {
       not (work.refuses(product, duty) and arrives(duty, work, product))
     })
@@ -72,6 +74,10 @@ pub fn verdict_on(work: Workspace, product: ComponentId) -> Verdict {
   review = review_of(work, product)
   prove if review.unknown.first() is some(id) {
     review.unknown.has(id) and not is_clear(work, product)
+  }
+
+  prove if review.mismarked.first() is some(id) {
+    review.mismarked.has(id) and not is_clear(work, product)
   }
 
   prove if review.conflicts.first() is some(:refused(duty)) {

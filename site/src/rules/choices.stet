@@ -6,27 +6,24 @@ import ./routes { routes_to }
 import ./wires { ComponentId, every_wire }
 import ./workspace { Workspace }
 
-// What some components put on a product. `duties` is sorted, and `unknown` counts those that ship
-// with an unknown license.
-pub data Burden { duties: List<DutyId> = [], unknown: Int = 0 }
+// What some components put on a product. `duties` is sorted, and `faults` counts the problems that
+// aren't conflicts among those.
+pub data Burden { duties: List<DutyId> = [], faults: Int = 0 }
 
 // A duty's path doesn't depend on the licenses that it passes, so burdens simply add up.
 pub fn Burden.plus(take self, other: Burden) -> Burden {
-  Burden {
-    duties: Set.of(@duties + other.duties).keys().sorted(),
-    unknown: @unknown + other.unknown,
-  }
+  Burden { duties: Set.of(@duties + other.duties).keys().sorted(), faults: @faults + other.faults }
 }
 
 pub fn Burden.problem_count(self, work: Workspace, product: ComponentId) -> Int {
-  @unknown + conflicts_among(@duties, work, product).size
+  @faults + conflicts_among(@duties, work, product).size
 }
 
 pub data Alternative { key license: Text, is_known: Bool, burden: Burden }
 
 pub data Choice { key component: ComponentId, in_use: Alternative, alternatives: List<Alternative> }
 
-// `fixed` comes from the components that offer no choice.
+// `fixed` is what no pick can change.
 pub data Choices { fixed: Burden, open: List<Choice> }
 
 pub fn choices_for(review: Review, work: Workspace) -> Choices {
@@ -34,7 +31,9 @@ pub fn choices_for(review: Review, work: Workspace) -> Choices {
   ids = work.diagram.components.keys().filter(id => wired.has(id) and work.offers_choice(id))
   fixed = Burden {
     duties: duties_in(review.obligations.filter(owed => not ids.has(owed.source)), work).sorted(),
-    unknown: review.unknown.count(id => not ids.has(id)),
+    faults: review.problem_count()
+      - review.conflicts.size
+      - review.unknown.count(id => ids.has(id)),
   }
 
   Choices { fixed, open: ids.map(id => choice_of(id, review, work)) }
@@ -51,11 +50,11 @@ fn choice_of(id: ComponentId, review: Review, work: Workspace) -> Choice {
 fn try_license(id: ComponentId, license: Str, review: Review, work: Workspace) -> Alternative {
   arriving = follow(terms_under(work, id, license), review.product, work.diagram.wires)
   is_known = work.policy.licenses.has(license)
-  unknown = if review.ships(id) and not is_known { 1 } else { 0 }
+  faults = if review.ships(id) and not is_known { 1 } else { 0 }
   Alternative {
     license,
     is_known,
-    burden: Burden { duties: duties_in(arriving, work).sorted(), unknown },
+    burden: Burden { duties: duties_in(arriving, work).sorted(), faults },
   }
 }
 

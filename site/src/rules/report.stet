@@ -34,6 +34,14 @@ pub fn describe_unknown(work: Workspace, product: ComponentId, id: ComponentId) 
   "{title} is under {license}, which isn't in the policy."
 }
 
+pub fn describe_mismarked(id: ComponentId, diagram: Diagram) -> Text {
+  claim result == report_spec.mismarked_line(id, diagram)
+
+  component = diagram.components[id]
+  licenses = component.offers.keys().map(name => "“{name}”").join(", ")
+  "{component.title()} is marked {component.origin.label}, but has {licenses} on record."
+}
+
 pub fn notices_text(review: Review, work: Workspace) -> Text {
   claim result == report_spec.all_notices(review, work)
 
@@ -58,6 +66,7 @@ pub fn report_text(review: Review, work: Workspace) -> Text {
   claim result == report_spec.whole_report(review, work)
 
   problems = review.unknown.map(id => describe_unknown(work, review.product, id))
+    + review.mismarked.map(id => describe_mismarked(id, work.diagram))
     + review.conflicts.map(conflict => describe_conflict(conflict, work.policy))
   cautions =
     unknown_but_unshipped(review, work).map(id => describe_unknown(work, review.product, id))

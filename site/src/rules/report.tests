@@ -1,4 +1,5 @@
-import ./helpers { id_of }
+import ./diagram { Component }
+import ./helpers { add_wired, id_of, lone_app, third_party }
 import ./policy { Duty }
 import ./review { review_of }
 import ./sample { give_credit, sample, show_badge }
@@ -109,4 +110,18 @@ test "no name or wording can pass for an entry of its own" {
   work.policy.put_license("Breeze", forged, [give_credit])
   work.rename_license("Breeze", forged)
   expect lines_at_margin(report_text(review_of(work, camera), work)).size == plain.size
+}
+
+test "a box of ours with a license is among the problems, and is still our own code in the notices" {
+  var work = lone_app()
+  fork = Component { ..third_party("fork"), origin: :in_house, holder: "Ada Quill" }
+  id = add_wired(edit work, fork, :copied, "App")
+  report = report_text(review_of(work, 1), work)
+  problem = "fork is marked In-house, but has “Breeze” on record."
+  expect report.starts_with("Problems\n========\n\n{problem}\n\nUnknown")
+  expect report.ends_with("\n\nfork\n  License: Our own code\n")
+
+  // The copyright that's left is no problem, and the duties and the notices are as they were.
+  work.diagram.revise(id, it => it.offers.clear())
+  expect report_text(review_of(work, 1), work) == report.replace(problem, "None.")
 }

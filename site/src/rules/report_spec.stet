@@ -16,6 +16,7 @@ pub spec fn whole_report(review: Review, work: Workspace) -> [u8] {
 
 pub spec fn all_problems(review: Review, work: Workspace) -> [u8] {
   problems = review.unknown.map(id => unknown_line(work, review.product, id))
+    + review.mismarked.map(id => mismarked_line(id, work.diagram))
     + review.conflicts.map(conflict => conflict_line(conflict, work.policy))
   cautions = unknown_but_unshipped(review, work).map(id => unknown_line(work, review.product, id))
   titled("Problems", problems) + "\n" + titled("Unknown, but not shipped", cautions)
@@ -25,6 +26,18 @@ pub spec fn unknown_line(work: Workspace, product: ComponentId, id: ComponentId)
   name = name_of(id, work.diagram)
   license = work.license_in_use(product, id) else return name + " has no license on record."
   name + " is under " + license + ", which isn't in the policy."
+}
+
+// The box, its mark and every one of its licenses.
+pub spec fn mismarked_line(id: ComponentId, diagram: Diagram) -> [u8] {
+  component = diagram.components.get(id) else return ""
+  licenses = component.offers.keys().map(name => "“" + name + "”").join(", ")
+  name_of(id, diagram)
+    + " is marked "
+    + component.origin.label
+    + ", but has "
+    + licenses
+    + " on record."
 }
 
 pub spec fn conflict_line(conflict: Conflict, policy: Policy) -> [u8] {

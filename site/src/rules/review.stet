@@ -2,7 +2,8 @@
 import ./notices { Notice, is_faithful, notices_for, shipped_in, ships_in }
 import ./obligations { Obligation, is_justified, is_owed, obligations_of }
 import ./policy { Clash, DutyId }
-import ./wires { ComponentId, Wire }
+import ./routes { can_reach, routes_to }
+import ./wires { ComponentId, Reach, Wire, every_wire }
 import ./workspace { Workspace }
 
 pub type Conflict = refused(DutyId) | clash(Clash)
@@ -20,6 +21,7 @@ pub type Review {
   pub readonly obligations: List<Obligation>,
   pub readonly notices: List<Notice>,
   pub readonly unknown: List<ComponentId>,
+  pub readonly mismarked: List<ComponentId>,
   pub readonly conflicts: List<Conflict>,
 }
 
@@ -53,6 +55,12 @@ pub fn review_of(work: Workspace, product: ComponentId) -> Review {
       == (ships_in(id, product, work) and work.has_unknown_license(product, id))
   }
 
+  // Each mismarked box that leads to the product is one problem, whether or not it ships.
+  claim every id: ComponentId {
+    result.mismarked.count(listed => listed == id)
+      == (if leads_to(id, product, work) and work.is_mismarked(id) { 1 } else { 0 })
+  }
+
   // The conflicts are exactly those among the duties that can reach the product.
   claim every duty: DutyId {
     result.conflicts.has(:refused(duty))
@@ -78,8 +86,25 @@ pub fn review_of(work: Workspace, product: ComponentId) -> Review {
     obligations,
     notices: notices_for(shipped, work, product),
     unknown: work.unknown_among(shipped, product),
+    mismarked: mismarked_for(work, product),
     conflicts: conflicts_among(duties, work, product),
   }
+}
+
+// Wires of any kind will do, and a product leads to itself.
+pub spec fn leads_to(id: ComponentId, product: ComponentId, work: Workspace) -> Bool {
+  all_kinds = Reach { copied: true, linked: true, network: true, build: true }
+  can_reach(id, product, work.diagram.wires, all_kinds)
+}
+
+pub fn mismarked_for(work: Workspace, product: ComponentId) -> List<ComponentId> {
+  claim every id: ComponentId {
+    result.count(listed => listed == id)
+      == (if leads_to(id, product, work) and work.is_mismarked(id) { 1 } else { 0 })
+  }
+
+  wired = routes_to(product, work.diagram.wires, every_wire)
+  work.diagram.components.keys().filter(id => wired.has(id) and work.is_mismarked(id))
 }
 
 pub spec fn arrives(duty: DutyId, work: Workspace, product: ComponentId) -> Bool {
@@ -111,7 +136,7 @@ pub fn conflicts_among(duties: [DutyId], work: Workspace, product: ComponentId) 
   refused.map(duty => Conflict.refused(duty)) + clashes.map(clash => Conflict.clash(clash))
 }
 
-pub fn Review.problem_count(self) -> Int { @unknown.size + @conflicts.size }
+pub fn Review.problem_count(self) -> Int { @unknown.size + @mismarked.size + @conflicts.size }
 
 pub fn Review.ships(self, id: ComponentId) -> Bool { @notices.any(it => it.component == id) }
 
@@ -125,7 +150,9 @@ pub fn Review.is_in_conflict(self, duty: DutyId) -> Bool {
 
 // Whether a component is behind any of the product's problems.
 pub fn Review.blames(self, id: ComponentId) -> Bool {
-  @unknown.has(id) or @obligations.any(owed => owed.source == id and @is_in_conflict(owed.duty))
+  @unknown.has(id)
+    or @mismarked.has(id)
+    or @obligations.any(owed => owed.source == id and @is_in_conflict(owed.duty))
 }
 
 pub fn Review.conflicts_cross(self, wire: Wire) -> Bool {

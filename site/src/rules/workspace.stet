@@ -56,6 +56,17 @@ pub fn Workspace.is_third_party(self, id: ComponentId) -> Bool {
   @diagram.components.get(id)?.origin == :third_party
 }
 
+// The company's own code has no license, so either the mark or the record is wrong.
+pub fn Workspace.is_mismarked(self, id: ComponentId) -> Bool {
+  claim result
+    == (@diagram.components.has(id)
+      and @diagram.components[id].origin is (:in_house | :product)
+      and @diagram.components[id].offers.size > 0)
+
+  component = @diagram.components.get(id) else return false
+  component.origin != :third_party and not component.offers.is_empty()
+}
+
 pub fn Workspace.offers_choice(self, id: ComponentId) -> Bool {
   @is_third_party(id) and @diagram.components[id].offers.size > 1
 }

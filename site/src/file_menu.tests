@@ -33,6 +33,24 @@ test "a saved file carries the picks and the approval to another browser" {
   expect tab.texts(css(".box.product .caption")) == ["Blocked", "Approved"]
 }
 
+// The page's first version saved this, with both products approved. App ships inkjson 1.8 twice,
+// and Tool ships one of those boxes.
+const first_version: [u8] = embed "first_version.json"
+
+test "the first version's approvals stand, unless a component ships twice" {
+  tab = open_tab("/")
+  if each(true, false) {
+    open_file(tab, first_version)
+  } else {
+    tab.store(:unsent, "workspace", first_version.utf8_lossy())
+  }
+
+  tab.reload()
+  expect tab.texts(css(".box.product .caption")) == ["Blocked", "Approved"]
+  tab.click("Review Tool")
+  expect tab.texts(css(".verdict p")) == ["On Jan 4, 2027"]
+}
+
 test "an approval in a file counts for nothing if a shipped license there is unknown" {
   tab = open_tab("/")
   open_file(tab, file_with_desktop_approved().replace(`"Breeze":`, `"Gale":`))

@@ -119,3 +119,32 @@ test "a product with a license blocks itself, and an approved one while it's wir
   tab.click("Delete")
   expect tab.texts(statuses) == ["Approved", "Blocked"]
 }
+
+test "boxes with the same name and version are one problem, for as long as two of them ship" {
+  var work = lone_app()
+  add_wired(edit work, third_party("inkjson", version: "1.8"), :copied, "App")
+  add_wired(edit work, third_party("InkJSON", version: "1.8"), :linked, "App")
+  add_wired(edit work, third_party("inkjson", version: "1.8"), :linked, "App")
+  tab = open_tab("/")
+  tab.store(:unsent, "workspace", json.encode(work))
+  expect tab.texts(css(".verdict h2")) == ["Blocked"]
+  expect tab.texts(css(".verdict p")) == ["0 unknown licenses, 0 conflicts, 1 repeated component"]
+  expect tab.texts(css(".problems span")) == ["inkjson 1.8 ships as 3 separate boxes."]
+  expect tab.texts(css(".box.culprit .name")) == ["inkjson", "InkJSON", "inkjson"]
+
+  tab.click(role(:button, "InkJSON"))
+  tab.type("Version", "1.9")
+  expect tab.texts(css(".problems span")) == ["inkjson 1.8 ships as 2 separate boxes."]
+  expect tab.texts(css(".box.culprit .name")) == ["inkjson", "inkjson"]
+
+  for step in [
+    "inkjson is linked into App",
+    css(".kinds button", showing: "Build only"),
+    "Notices",
+  ] {
+    tab.click(step)
+  }
+
+  expect tab.texts(css(".verdict h2")) == ["Ready to approve"] and tab.count(css(".box")) == 4
+  expect tab.texts(css(".notices h4")) == ["App", "inkjson 1.8", "InkJSON 1.9"]
+}

@@ -1,6 +1,7 @@
 // Whether a product may be approved, and whether an earlier approval still stands.
+import unicode
 import ./diagram { Approval, differ_only_in_approval }
-import ./notices { ships_in }
+import ./notices { Notice, ships_in }
 import ./policy { DutyId }
 import ./report { report_text }
 import ./review { Review, arrives, leads_to, review_of }
@@ -38,6 +39,10 @@ spec fn approval_of(work: Workspace, product: ComponentId) -> Approval? {
   (try work.diagram.components.get(product)).decisions.approval
 }
 
+spec fn has_name(notice: Notice, work: Workspace) -> Bool {
+  work.diagram.components.get(notice.component) is some(it) and not it.name.is_blank()
+}
+
 // The status is worked out afresh and never stored, so no saved approval can outvote a problem.
 pub fn verdict_on(work: Workspace, product: ComponentId) -> Verdict {
   claim identical(result.review, review_of(work, product))
@@ -68,6 +73,18 @@ pub fn verdict_on(work: Workspace, product: ComponentId) -> Verdict {
         and not component.offers.is_empty()
         and can_reach(id, product, work.diagram.wires, every_wire) {
       component.origin == :third_party and work.license_in_use(product, id) is not none
+    }
+  }
+
+  // Unless it's blocked, no two entries of its notices read as the same name and version.
+  claim every a in result.review.notices {
+    every b in result.review.notices {
+      if result.status != :blocked
+          and a.component != b.component
+          and has_name(a, work)
+          and has_name(b, work) {
+        unicode.name_key(a.heading) != unicode.name_key(b.heading)
+      }
     }
   }
 

@@ -60,7 +60,7 @@ pub view ComponentForm(id: ComponentId, component: Component) {
       </label>
     }
   </div>
-  if store.diagram.is_drawn_twice(component) {
+  if store.diagram.is_drawn_twice(id) {
     <p class="warning">
       "Another box has this name and version. If it's the same code, wire that one instead."
     </p>

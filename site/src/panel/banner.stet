@@ -60,6 +60,10 @@ fn explain(verdict: Verdict, signed: Approval?) -> Text {
     )
   }
 
+  if not review.twins.is_empty() {
+    counts.push(review.twins.size.with_noun("repeated component", "repeated components"))
+  }
+
   counts.join(", ")
 }
 

@@ -2,7 +2,7 @@
 import icons { Icon }
 import ../rules/obligations { Obligation }
 import ../rules/policy { DutyId }
-import ../rules/report { describe_conflict, describe_mismarked, describe_unknown }
+import ../rules/report { describe_conflict, describe_mismarked, describe_twins, describe_unknown }
 import ../rules/review { Review, duties_in }
 import ../rules/wires { ComponentId, Wire }
 import ../selection { Subject }
@@ -43,6 +43,12 @@ view Problems(review: Review) {
           <Icon name={icons.tag}/>
           <span>{describe_mismarked(id, store.diagram)}</span>
           <FixButton id={id}/>
+        </li>
+      }
+      for _, boxes in review.twins {
+        <li>
+          <Icon name={icons.files}/>
+          <span>{describe_twins(boxes, store.diagram)}</span>
         </li>
       }
       for conflict in review.conflicts key conflict {

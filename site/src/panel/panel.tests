@@ -48,11 +48,7 @@ fn Case.has_conflict(self) -> Bool {
 
 fn Case.saved(self) -> Text {
   var work = @sketch.workspace()
-  for id in 2..=5 {
-    work.diagram.revise(id, it => it.name = "Part {id}")
-    work.pick(1, id, "L{@picks[id - 2]}")
-  }
-
+  for id in 2..=5 { work.pick(1, id, "L{@picks[id - 2]}") }
   json.encode(work)
 }
 

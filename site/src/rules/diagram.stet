@@ -66,11 +66,18 @@ pub fn Diagram.new() -> Diagram { Diagram { components: Map(), wires: [] } }
 
 pub fn Diagram.title_of(self, id: ComponentId) -> Text { @components[id].title() }
 
-// Two boxes are two components, so one that's drawn twice would be in the notices twice.
-pub fn Diagram.is_drawn_twice(self, component: Component) -> Bool {
-  heading = unicode.name_key(component.heading())
-  not component.name.is_blank()
-    and @components.count((_, other) => unicode.name_key(other.heading()) == heading) > 1
+// Boxes are twins if they have the same key, which is how their name and version read in the
+// notices. A box with no name has no twin.
+pub fn Diagram.twin_key(self, id: ComponentId) -> Text? {
+  claim (result is not none) == (@components.has(id) and not @components[id].name.is_blank())
+
+  component = try @components.get(id)
+  if component.name.is_blank() { none } else { unicode.name_key(component.heading()) }
+}
+
+pub fn Diagram.is_drawn_twice(self, id: ComponentId) -> Bool {
+  key = @twin_key(id) else return false
+  @components.any((other, _) => other != id and @twin_key(other) == key)
 }
 
 pub fn Diagram.products(self) -> List<ComponentId> {

@@ -89,9 +89,9 @@ fn Sketch.diagram(self) -> Diagram {
   var diagram = Diagram()
   decisions = Decisions { refused: Set.of([Int(@refused)]) }
   _ = diagram.add(Component { name: "Product", origin: :product, decisions })
-  for numbers in @offers {
+  for i, numbers in @offers {
     offers = Set.of(numbers.map(number => "L{number}"))
-    _ = diagram.add(Component { name: "Part", origin: :third_party, offers })
+    _ = diagram.add(Component { name: "Part {i + 2}", origin: :third_party, offers })
   }
 
   for (from, to, kind) in @wires { diagram.connect(Wire { from, to, kind }) }

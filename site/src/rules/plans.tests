@@ -64,9 +64,9 @@ test "a conflict that no one switch cures is cured by three together" {
 test "sixty choices are searched in full, and a search that's cut short says so" {
   var work = sample()
   desktop = id_of(work, "Field Desktop")
-  for _ in 0..60 {
+  for number in 0..60 {
     offers = Set<Text>.of(["Commonwell", "Breeze"])
-    from = work.diagram.add(Component { name: "dual", origin: :third_party, offers })
+    from = work.diagram.add(Component { name: "dual {number}", origin: :third_party, offers })
     work.diagram.connect(Wire { from, to: desktop, kind: :linked })
   }
 

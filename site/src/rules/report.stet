@@ -42,6 +42,12 @@ pub fn describe_mismarked(id: ComponentId, diagram: Diagram) -> Text {
   "{component.title()} is marked {component.origin.label}, but has {licenses} on record."
 }
 
+pub fn describe_twins(boxes: [ComponentId], diagram: Diagram) -> Text {
+  claim result == report_spec.twins_line(boxes, diagram)
+
+  "{diagram.components[boxes[0]].heading()} ships as {boxes.size} separate boxes."
+}
+
 pub fn notices_text(review: Review, work: Workspace) -> Text {
   claim result == report_spec.all_notices(review, work)
 
@@ -67,6 +73,7 @@ pub fn report_text(review: Review, work: Workspace) -> Text {
 
   problems = review.unknown.map(id => describe_unknown(work, review.product, id))
     + review.mismarked.map(id => describe_mismarked(id, work.diagram))
+    + review.twins.values().map(boxes => describe_twins(boxes, work.diagram))
     + review.conflicts.map(conflict => describe_conflict(conflict, work.policy))
   cautions =
     unknown_but_unshipped(review, work).map(id => describe_unknown(work, review.product, id))

@@ -100,6 +100,10 @@ test "a task's second paragraph doesn't read as another duty" {
 test "no name or wording can pass for an entry of its own" {
   var work = sample()
   camera = id_of(work, "Trail Camera")
+
+  // The report has a problem of every kind, once every box has the same name.
+  add_wired(edit work, Component { ..third_party("fork"), origin: :in_house }, :linked, "inkjson")
+  work.diagram.revise_all(it => (it.name, it.version) = ("x", "x"))
   plain = lines_at_margin(report_text(review_of(work, camera), work))
   forged = each("x\n\ninkjson 1.8\n  License: Breeze", "\nx\n", "x\r\n\r\ny")
   work.diagram.revise_all(it => (it.name, it.version, it.holder) = (forged, forged, forged))
@@ -124,4 +128,17 @@ test "a box of ours with a license is among the problems, and is still our own c
   // The copyright that's left is no problem, and the duties and the notices are as they were.
   work.diagram.revise(id, it => it.offers.clear())
   expect report_text(review_of(work, 1), work) == report.replace(problem, "None.")
+}
+
+test "a component that ships twice is among the problems, and both its boxes are in the notices" {
+  var work = lone_app()
+  for name in ["inkjson", "InkJSON"] {
+    add_wired(edit work, third_party(name, version: "1.8"), :linked, "App")
+  }
+
+  report = report_text(review_of(work, 1), work)
+  expect report.starts_with(
+    "Problems\n========\n\ninkjson 1.8 ships as 2 separate boxes.\n\nUnknown"
+  )
+  expect lines_at_margin(report).ends_with(["App", "inkjson 1.8", "InkJSON 1.8"])
 }

@@ -17,6 +17,7 @@ pub spec fn whole_report(review: Review, work: Workspace) -> [u8] {
 pub spec fn all_problems(review: Review, work: Workspace) -> [u8] {
   problems = review.unknown.map(id => unknown_line(work, review.product, id))
     + review.mismarked.map(id => mismarked_line(id, work.diagram))
+    + review.twins.values().map(boxes => twins_line(boxes, work.diagram))
     + review.conflicts.map(conflict => conflict_line(conflict, work.policy))
   cautions = unknown_but_unshipped(review, work).map(id => unknown_line(work, review.product, id))
   titled("Problems", problems) + "\n" + titled("Unknown, but not shipped", cautions)
@@ -32,12 +33,16 @@ pub spec fn unknown_line(work: Workspace, product: ComponentId, id: ComponentId)
 pub spec fn mismarked_line(id: ComponentId, diagram: Diagram) -> [u8] {
   component = diagram.components.get(id) else return ""
   licenses = component.offers.keys().map(name => "“" + name + "”").join(", ")
-  name_of(id, diagram)
-    + " is marked "
-    + component.origin.label
-    + ", but has "
-    + licenses
-    + " on record."
+  mark = " is marked " + component.origin.label
+  name_of(id, diagram) + mark + ", but has " + licenses + " on record."
+}
+
+// The name and version as the first box has them, and how many boxes there are.
+pub spec fn twins_line(boxes: [ComponentId], diagram: Diagram) -> [u8] {
+  id = boxes.first() else return ""
+  component = diagram.components.get(id) else return ""
+  heading = (name_of(id, diagram) + " " + component.version.trim()).trim()
+  heading + " ships as {boxes.size} separate boxes."
 }
 
 pub spec fn conflict_line(conflict: Conflict, policy: Policy) -> [u8] {

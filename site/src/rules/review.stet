@@ -3,6 +3,7 @@ import ./notices { Notice, is_faithful, notices_for, shipped_in, ships_in }
 import ./obligations { Obligation, is_justified, is_owed, obligations_of }
 import ./policy { Clash, DutyId }
 import ./routes { can_reach, routes_to }
+import ./twins { Twins, are_twins, twins_among }
 import ./wires { ComponentId, Reach, Wire, every_wire }
 import ./workspace { Workspace }
 
@@ -22,6 +23,7 @@ pub type Review {
   pub readonly notices: List<Notice>,
   pub readonly unknown: List<ComponentId>,
   pub readonly mismarked: List<ComponentId>,
+  pub readonly twins: Twins,
   pub readonly conflicts: List<Conflict>,
 }
 
@@ -61,6 +63,22 @@ pub fn review_of(work: Workspace, product: ComponentId) -> Review {
       == (if leads_to(id, product, work) and work.is_mismarked(id) { 1 } else { 0 })
   }
 
+  // Each name and version that two shipped boxes share is one problem, which has all such boxes.
+  claim every notice in result.notices { work.diagram.twin_key(notice.component) returns _ }
+  claim every a: ComponentId {
+    every b: ComponentId {
+      if ship_as_twins(a, b, product, work) {
+        work.diagram.twin_key(a) is some(key) and result.twins.has(key)
+      }
+    }
+  }
+
+  claim every key, boxes in result.twins {
+    boxes.size > 1 and boxes[0] != boxes[1] and every id: ComponentId {
+      boxes.has(id) == (ships_in(id, product, work) and work.diagram.twin_key(id) == key)
+    }
+  }
+
   // The conflicts are exactly those among the duties that can reach the product.
   claim every duty: DutyId {
     result.conflicts.has(:refused(duty))
@@ -81,14 +99,25 @@ pub fn review_of(work: Workspace, product: ComponentId) -> Review {
   prove every owed in obligations { is_owed(owed.source, owed.duty, work, product) }
   prove every duty: DutyId { duties.has(duty) == arrives(duty, work, product) }
   shipped = shipped_in(work, product)
+  prove every id: ComponentId { shipped.has(id) == ships_in(id, product, work) }
   Review {
     product,
     obligations,
     notices: notices_for(shipped, work, product),
     unknown: work.unknown_among(shipped, product),
     mismarked: mismarked_for(work, product),
+    twins: twins_among(shipped, work.diagram),
     conflicts: conflicts_among(duties, work, product),
   }
+}
+
+pub spec fn ship_as_twins(
+  a: ComponentId,
+  b: ComponentId,
+  product: ComponentId,
+  work: Workspace,
+) -> Bool {
+  ships_in(a, product, work) and ships_in(b, product, work) and are_twins(a, b, work.diagram)
 }
 
 // Wires of any kind will do, and a product leads to itself.
@@ -136,7 +165,9 @@ pub fn conflicts_among(duties: [DutyId], work: Workspace, product: ComponentId) 
   refused.map(duty => Conflict.refused(duty)) + clashes.map(clash => Conflict.clash(clash))
 }
 
-pub fn Review.problem_count(self) -> Int { @unknown.size + @mismarked.size + @conflicts.size }
+pub fn Review.problem_count(self) -> Int {
+  @unknown.size + @mismarked.size + @twins.size + @conflicts.size
+}
 
 pub fn Review.ships(self, id: ComponentId) -> Bool { @notices.any(it => it.component == id) }
 
@@ -152,6 +183,7 @@ pub fn Review.is_in_conflict(self, duty: DutyId) -> Bool {
 pub fn Review.blames(self, id: ComponentId) -> Bool {
   @unknown.has(id)
     or @mismarked.has(id)
+    or @twins.any((_, boxes) => boxes.has(id))
     or @obligations.any(owed => owed.source == id and @is_in_conflict(owed.duty))
 }
 

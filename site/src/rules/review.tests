@@ -1,4 +1,5 @@
-import ./helpers { id_of }
+import ./diagram { Component }
+import ./helpers { add_wired, id_of, lone_app, third_party }
 import ./sample { allow_relinking, keep_secret, publish_source, sample }
 import ./wires { Wire }
 
@@ -29,4 +30,33 @@ test "a conflict is a duty that's refused, or two that clash" {
   expect review_of(work, camera).conflicts == [:refused(allow_relinking)]
   work.pick(camera, pixel, "Strongbox")
   expect review_of(work, camera).conflicts.is_empty()
+}
+
+test "two shipped boxes are twins just when the form warns of them" {
+  (first, second, are_twins) = each(
+    (("inkjson", "1.8"), (" INKJSON ", "1.8 "), true),
+    (("inkjson", "1.8"), ("inkjson 1.8", ""), true),
+    (("Café", "2b"), ("cafe\u{301}", "2B"), true),
+    (("inkjson", ""), ("inkjson", ""), true),
+    (("inkjson", "1.8"), ("inkjson", "1.80"), false),
+    (("inkjson", "1.8"), ("inkjson", ""), false),
+    (("", "1"), (" ", "1"), false),
+    (("", ""), ("Unnamed", ""), false),
+  )
+  var work = lone_app()
+  a = add_wired(edit work, third_party(first.0, version: first.1), :copied, "App")
+  b = add_wired(edit work, third_party(second.0, version: second.1), :linked, "App")
+  review = review_of(work, 1)
+  expect review.problem_count() == if are_twins { 1 } else { 0 }
+  for id in [a, b] {
+    expect review.blames(id) == are_twins and work.diagram.is_drawn_twice(id) == are_twins
+  }
+}
+
+test "our own code can be a twin, and so can the product itself" {
+  var work = lone_app()
+  inner = add_wired(edit work, third_party("app"), :copied, "App")
+  core = Component { name: "Core", origin: :in_house }
+  (a, b) = (add_wired(edit work, core, :linked, "App"), add_wired(edit work, core, :linked, "app"))
+  expect review_of(work, 1).twins.values() == [[1, inner], [a, b]]
 }

@@ -6,9 +6,10 @@ import ./obligations { terms_from, terms_in_use }
 import ./policy { DutyId }
 import ./report { report_text }
 import ./report_spec { all_duties, all_notices, duty_paragraph, name_of, route, unknown_line }
-import ./review { Review, conflicts_among, duties_in, review_of }
+import ./review { Review, conflicts_among, duties_in, mismarked_for, review_of }
 import ./routes { routes_to }
 import ./stops { unknown_but_unshipped }
+import ./twins { twins_among }
 import ./wires { ComponentId, Wire, shipping }
 import ./workspace { Workspace }
 
@@ -30,6 +31,10 @@ pub proof fn same_review(a: Workspace, b: Workspace, product: ComponentId) {
     prove identical(x.notices, y.notices)
     same_unknown(a, b, product, shipped)
     prove identical(x.unknown, y.unknown)
+    same_mismarked(a, b, product)
+    prove identical(x.mismarked, y.mismarked)
+    same_twins(a, b, product, shipped)
+    prove identical(x.twins, y.twins)
     same_conflicts(a, b, product, duties_in(x.obligations, a))
     prove identical(x.conflicts, y.conflicts)
   }
@@ -77,6 +82,25 @@ proof fn same_unknown(a: Workspace, b: Workspace, product: ComponentId, ids: Lis
     id => a.has_unknown_license(product, id),
     id => b.has_unknown_license(product, id),
   )
+}
+
+proof fn same_mismarked(a: Workspace, b: Workspace, product: ComponentId) {
+  require are_alike(a, b, product)
+  claim if mismarked_for(a, product) returns x and mismarked_for(b, product) returns y { x == y }
+
+  prove identical(a.diagram.wires, b.diagram.wires)
+  prove every id: ComponentId { a.is_mismarked(id) == b.is_mismarked(id) }
+}
+
+proof fn same_twins(a: Workspace, b: Workspace, product: ComponentId, ids: List<ComponentId>) {
+  require are_alike(a, b, product)
+  require every id: ComponentId { ids.count(listed => listed == id) <= 1 }
+  claim if twins_among(ids, a.diagram) returns x and twins_among(ids, b.diagram) returns y {
+    identical(x, y)
+  }
+
+  prove every id: ComponentId { a.diagram.twin_key(id) == b.diagram.twin_key(id) }
+  prove identical(ids.map(id => a.diagram.twin_key(id)), ids.map(id => b.diagram.twin_key(id)))
 }
 
 proof fn same_terms(a: Workspace, b: Workspace, product: ComponentId) {

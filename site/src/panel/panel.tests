@@ -1,9 +1,10 @@
-// Compares what the review draws with a plain model of the three rules, which reads only the
+// Compares what the review draws with a plain model of the rules, which reads only the
 // sketch.
 import json
 import test_tabs { css, open_tab }
-import ../rules/helpers { Sketch, SmallLicense, sample_with_parts }
+import ../rules/helpers { Sketch, Slips, SmallLicense, sample_with_parts }
 import ../rules/wires { Kind }
+import ../rules/workspace { Workspace }
 
 with test_tabs
 
@@ -46,13 +47,29 @@ fn Case.has_conflict(self) -> Bool {
   owed.has(@sketch.refused) or (first != second and owed.has(first) and owed.has(second))
 }
 
+// Our own code counts if it has a license and any wires lead from it to the product.
+fn Case.is_mismarked(self, slips: Slips) -> Bool {
+  id = slips.own else return false
+  id == 1 or (@parts_reaching(_ => true).has(id) and not @sketch.offers[id - 2].is_empty())
+}
+
+// Returns how many shipped boxes have each name that's repeated.
+fn Case.twin_counts(self, slips: Slips) -> List<Int> {
+  names =
+    ([1] + @parts_reaching(kind => kind is :copied | :linked)).map(id => slips.namesake_of(id))
+  [1, 2, 3, 4, 5].map(name => Int(names.count(it => it == name))).filter(count => count > 1)
+}
+
 fn Case.saved(self) -> Text {
   var work = @sketch.workspace()
   for id in 2..=5 { work.pick(1, id, "L{@picks[id - 2]}") }
   json.encode(work)
 }
 
-test "the review shows the duties, notices and verdict of a plain model" (case: Case) {
+test "the review shows the duties, notices and verdict of a plain model" (
+  case: Case,
+  slips: Slips,
+) {
   set_time_limit(120s)
   tab = open_tab("/")
   tab.store(:unsent, "workspace", case.saved())
@@ -76,6 +93,17 @@ test "the review shows the duties, notices and verdict of a plain model" (case: 
   expect tab.is_disabled("Approve") == is_blocked
   if not is_blocked { tab.click("Approve") }
   expect tab.texts(css(".verdict h2")) == [if is_blocked { "Blocked" } else { "Approved" }]
+
+  // These problems block a product whether or not it was approved.
+  work = json.decode<Workspace>(tab.stored(:unsent, "workspace") else "")
+  tab.store(:unsent, "workspace", json.encode(slips.made_in(work)))
+  tab.click("Duties")
+  problems = tab.texts(css(".problems span"))
+  (is_mismarked, twin_counts) = (case.is_mismarked(slips), case.twin_counts(slips))
+  expect problems.count(it => it.contains(" is marked ")) == if is_mismarked { 1 } else { 0 }
+  expect problems.filter_map(it => it.cut_text(" ships as ").1.map(rest => "{rest}")).sorted()
+    == twin_counts.sorted().map(count => "{count} separate boxes.")
+  expect tab.texts(css(".verdict h2")).has("Blocked") == not problems.is_empty()
 }
 
 test "a duty with over forty sources shows the path from each" {

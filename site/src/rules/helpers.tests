@@ -69,6 +69,30 @@ pub data Sketch {
 
 pub fn Sketch.workspace(self) -> Workspace { Workspace { diagram: @diagram(), policy: @policy() } }
 
+// Generated changes to a sketch: a box to mark as our own, and two to give another box's name.
+pub data Slips { own: SmallId?, renames: [(SmallId, SmallId)?; 2] }
+
+// Returns the number of the box whose name this one gets.
+pub fn Slips.namesake_of(self, id: Int) -> Int {
+  @renames.filter_map(it => it).last_where(it => it.0 == id)?.1 else id
+}
+
+pub fn Slips.made_in(self, work: Workspace) -> Workspace {
+  var slipped = copy work
+  for id in 1..=5 {
+    name = work.diagram.title_of(@namesake_of(id))
+    slipped.diagram.revise(id, it => it.name = name)
+  }
+
+  if @own == 1 {
+    slipped.diagram.revise(1, it => it.offers.add("L0"))
+  } else if @own is some(id) {
+    slipped.diagram.revise(id, it => it.origin = :in_house)
+  }
+
+  slipped
+}
+
 fn Sketch.policy(self) -> Policy {
   var policy = Policy()
   for number in 1..=4 { _ = policy.add_duty(Duty { name: "D{number}", task: "" }) }

@@ -1,6 +1,6 @@
 import ./choices { choices_for }
 import ./diagram { Component }
-import ./helpers { Sketch, id_of }
+import ./helpers { Sketch, Slips, id_of }
 import ./review { duties_in, review_of }
 import ./sample { sample }
 import ./wires { Wire }
@@ -29,8 +29,8 @@ fn best_rank(work: Workspace, id: ComponentId) -> (Int, Int) {
   best
 }
 
-test "the first plan is as good as the best of all combinations" (sketch: Sketch) {
-  work = sketch.workspace()
+test "the first plan is as good as the best of all combinations" (sketch: Sketch, slips: Slips) {
+  work = each(sketch.workspace(), slips.made_in(sketch.workspace()))
   advice = advice_for(work, 1)
   expect advice.tried_all
   expect (advice.plans.first()?.rank() else reviewed_rank(work)) == best_rank(work, 2)
@@ -41,8 +41,11 @@ test "the first plan is as good as the best of all combinations" (sketch: Sketch
   }
 }
 
-test "each alternative predicts the problems that picking it leaves" (sketch: Sketch) {
-  work = sketch.workspace()
+test "each alternative predicts the problems that picking it leaves" (
+  sketch: Sketch,
+  slips: Slips,
+) {
+  work = each(sketch.workspace(), slips.made_in(sketch.workspace()))
   choices = choices_for(review_of(work, 1), work)
   for choice in choices.open {
     for alternative in choice.alternatives {

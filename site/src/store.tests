@@ -1,6 +1,6 @@
 import json
 import test_tabs { css, open_tab, role }
-import ./rules/helpers { id_of }
+import ./rules/helpers { id_of, long_wording, ten_products }
 import ./rules/policy { Duty }
 import ./rules/sample { give_credit, keep_secret, mark_changes, show_badge }
 import ./rules/wires { Wire }
@@ -114,10 +114,13 @@ test "no control writes over another tab's change that this one hasn't shown yet
   expect tab.has_text(css("body"), "Another tab")
 }
 
+const save_failed = "Your changes couldn't be saved on this device."
+
 test "the browser asks before the page is left, for just as long as a change couldn't be saved" {
   tab = open_tab("/")
   tab.set_storage_full(true)
   tab.click("Add component")
+  expect tab.has_text(css("body"), save_failed)
   is_saved_later = each(false, true)
   if is_saved_later {
     tab.set_storage_full(false)
@@ -127,4 +130,31 @@ test "the browser asks before the page is left, for just as long as a change cou
   tab.reload()
   expect tab.browser_messages().has("Leave site?") == not is_saved_later
   if is_saved_later { expect tab.count(css(".box")) == 14 }
+}
+
+test "ten approvals of 200 components under a long license are saved, and lapse at one new word" {
+  set_time_limit(180s)
+  gap = each(" ", "\n")
+  expect long_wording("quinces", gap).size == 11_000
+  tab = open_tab("/")
+
+  // This moves the test to Chromium, whose storage has a real limit.
+  _ = tab.bounding_box(css("#canvas"))
+  tab.store(:unsent, "workspace", json.encode(ten_products(long_wording("quinces", gap))))
+  for number in 1..=10 {
+    for step in ["Review P{number}", "Approve"] { tab.click(step) }
+    expect not tab.has_text(css("body"), save_failed)
+  }
+
+  tab.reload()
+  statuses = css(".box.product .caption")
+  expect tab.texts(statuses) == List.filled(10, "Approved")
+
+  for step in ["Policy", "Edit Breeze"] { tab.click(step) }
+  tab.type("Wording for the notices", long_wording("damsons", gap))
+  tab.click("Save")
+  tab.reload()
+  expect tab.texts(statuses) == List.filled(10, "Changed since approval")
+  tab.click("See what changed")
+  for word in ["quinces", "damsons"] { expect tab.has_text(css("dialog"), word) }
 }

@@ -1,6 +1,6 @@
 import ./diagram { Component, Decisions, Diagram, Point }
 import ./policy { Clash, Duty, Policy }
-import ./sample { sample }
+import ./sample { give_credit, sample }
 import ./wires { ComponentId, Kind, Reach, Wire }
 import ./workspace { Workspace }
 
@@ -50,6 +50,31 @@ pub fn add_wired(
   from = work.diagram.add(Component { ..part, center })
   expect work.diagram.connect(Wire { from, to: id_of(work, user), kind })
   from
+}
+
+// A wording of 11,000 characters with a word of seven in its middle. `gap` is the one character
+// between its sentences.
+pub fn long_wording(word: Str, gap: Str) -> Text {
+  half = "This work may be copied, changed and passed on if its authors are named.{gap}".repeat(76)
+  "{half.first_bytes(5496)} {word} {half.first_bytes(5495)}"
+}
+
+// lib1 to lib200 are under Breeze, and linked into Core, which is linked into P1 to P10.
+pub fn ten_products(wording: Str) -> Workspace {
+  var work = Workspace { diagram: Diagram(), policy: sample().policy }
+  work.policy.put_license("Breeze", wording, [give_credit])
+  from = work.diagram.add(Component { name: "Core", origin: :in_house })
+  for number in 1..=200 {
+    add_wired(edit work, third_party("lib{number}"), :linked, "Core")
+  }
+
+  for number in 1..=10 {
+    center = Point { x: 320.0, y: F64(number) * 80.0 }
+    to = work.diagram.add(Component { name: "P{number}", origin: :product, center })
+    work.diagram.connect(Wire { from, to, kind: :linked })
+  }
+
+  work
 }
 
 pub type SmallDuty = Int where 1 <= it <= 4

@@ -1,5 +1,6 @@
+import json
 import ./diagram { Component, Point }
-import ./helpers { Sketch, id_of, sample_with_parts }
+import ./helpers { Sketch, add_wired, id_of, lone_app, sample_with_parts, third_party }
 import ./policy { Duty }
 import ./sample { give_credit, mark_changes, sample, show_badge }
 import ./wires { Kind, Wire }
@@ -98,4 +99,34 @@ test "a product that isn't blocked is approved once it's signed" (sketch: Sketch
   was_blocked = verdict_on(work, 1).status == :blocked
   expect approve(edit work, 1, now) == not was_blocked
   expect verdict_on(work, 1).status == if was_blocked { Status.blocked } else { :approved }
+}
+
+type Known = Int where 0 <= it <= 2
+
+// Returns how much an approval adds to the saved work. Each part is drawn ten times, in as many
+// versions.
+fn room_for_approval(wordings: [Text], parts: [(Known, Text)]) -> Int {
+  var work = lone_app()
+  for number, wording in wordings { work.policy.put_license("L{number}", wording, [give_credit]) }
+  for version in 0..10 {
+    for i, (number, holder) in parts {
+      part = third_party("part {i}", version: "{version}", license: "L{number}")
+      add_wired(edit work, Component { ..part, holder }, :linked, "App")
+    }
+  }
+
+  before = json.encode(work).size
+  expect approve(edit work, 1, now) and verdict_on(work, 1).status == :approved
+  json.encode(work).size - before
+}
+
+test "an approval saves a wording at most twice, however many components have it" (
+  lines: [List<Text>; 3],
+  parts: [(Known, Text); 3],
+) {
+  wordings =
+    lines.map(it => "{"Be fair. ".repeat(50)}{it.join("\n")}\n\nLicense: {"Be kind. ".repeat(50)}")
+  one_copy = wordings.sum(wording => json.quote(wording.replace("\n", "\n  ")).size)
+  expect room_for_approval(wordings, parts) - room_for_approval(["x", "x", "x"], parts)
+    <= 2 * one_copy
 }

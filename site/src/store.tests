@@ -1,5 +1,6 @@
 import json
 import test_tabs { css, open_tab, role }
+import ./rules/approval { approve }
 import ./rules/helpers { id_of, long_wording, ten_products }
 import ./rules/policy { Duty }
 import ./rules/sample { give_credit, keep_secret, mark_changes, show_badge }
@@ -151,10 +152,42 @@ test "ten approvals of 200 components under a long license are saved, and lapse 
   expect tab.texts(statuses) == List.filled(10, "Approved")
 
   for step in ["Policy", "Edit Breeze"] { tab.click(step) }
-  tab.type("Wording for the notices", long_wording("damsons", gap))
+  tab.type("Wording for the notices", "")
+  tab.paste("Wording for the notices", long_wording("damsons", gap))
+  expect tab.value("Wording for the notices") == long_wording("damsons", gap)
   tab.click("Save")
   tab.reload()
   expect tab.texts(statuses) == List.filled(10, "Changed since approval")
   tab.click("See what changed")
   for word in ["quinces", "damsons"] { expect tab.has_text(css("dialog"), word) }
+}
+
+// The page's first version saved each approval's report as one plain text.
+fn in_first_version(approved: Workspace) -> Text {
+  var text = json.encode(approved).replace(`"stet_version":2,`, "")
+  for _, component in approved.diagram.components {
+    record = component.decisions.approval?.record else continue
+    text = text.replace(json.encode(record), json.quote(record.text()))
+  }
+
+  text
+}
+
+test "a browser that the first version filled with two approvals has room for a third" {
+  set_time_limit(180s)
+  var approved = ten_products(long_wording("quinces", " "))
+  for name in ["P1", "P2"] {
+    expect approve(edit approved, id_of(approved, name), Moment.epoch())
+  }
+
+  text = in_first_version(approved)
+  expect text.size > 4_400_000
+
+  tab = open_tab("/")
+  _ = tab.bounding_box(css("#canvas"))
+  tab.store(:unsent, "workspace", text)
+  for step in ["Review P3", "Approve"] { tab.click(step) }
+  tab.reload()
+  expect tab.texts(css(".box.product .caption"))
+    == List<Text>.filled(3, "Approved") + List<Text>.filled(7, "Ready to approve")
 }

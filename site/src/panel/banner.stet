@@ -38,7 +38,7 @@ pub view Banner(verdict: Verdict) {
       <h2>"Changes since approval"</h2>
       <diff_view.Diff
         path="report.txt"
-        before={signed.record}
+        before={signed.record.text()}
         after={report_text(verdict.review, store.work)}
         layout={:inline}
       />

@@ -2,6 +2,7 @@
 import unicode
 import ./diagram { Approval, differ_only_in_approval }
 import ./notices { Notice, is_faithful, ships_in }
+import ./packed { Packed }
 import ./policy { DutyId }
 import ./report { report_text }
 import ./review { Review, arrives, leads_to, review_of, ship_as_twins }
@@ -59,7 +60,11 @@ pub fn verdict_on(work: Workspace, product: ComponentId) -> Verdict {
   // An approval stands for just as long as the report is the one that it recorded.
   claim if is_clear(work, product) and approval_of(work, product) is some(approval) {
     result.status
-      == (if approval.record == report_text(result.review, work) { :approved } else { :changed })
+      == (if approval.record.spelled() == report_text(result.review, work) {
+        :approved
+      } else {
+        :changed
+      })
   }
 
   // Whatever was picked or signed, outside code can't ship unless the policy knows a license for
@@ -186,7 +191,7 @@ fn status_when_clear(review: Review, work: Workspace) -> Status {
   claim result != :blocked
 
   approval = work.diagram.components[review.product].decisions.approval else return :ready
-  if approval.record == report_text(review, work) { :approved } else { :changed }
+  if approval.record.text() == report_text(review, work) { :approved } else { :changed }
 }
 
 // Returns false if the product is blocked.
@@ -199,7 +204,7 @@ pub fn approve(edit work: Workspace, product: ComponentId, now: Moment) -> ignor
   claim if result {
     approval_of(work, product) is some(approval)
       and approval.at == now
-      and approval.record == report_text(review_of(old work, product), old work)
+      and approval.record.spelled() == report_text(review_of(old work, product), old work)
   }
 
   claim differ_only_in_approval(old work.diagram, work.diagram, product)
@@ -207,7 +212,7 @@ pub fn approve(edit work: Workspace, product: ComponentId, now: Moment) -> ignor
 
   verdict = verdict_on(work, product)
   if verdict.status == :blocked { return false }
-  approval = Approval { at: now, record: report_text(verdict.review, work) }
+  approval = Approval { at: now, record: Packed.of(report_text(verdict.review, work)) }
   work.diagram.set_approval(product, approval)
   proof signing_proof.same_review(old work, work, product)
   proof signing_proof.same_report(old work, work, verdict.review)

@@ -2,6 +2,7 @@
 import json { Json }
 import unicode
 import ./ids { unused_id }
+import ./packed { Packed }
 import ./policy { DutyId }
 import ./wires { ComponentId, Wire }
 
@@ -17,7 +18,17 @@ pub Origin is Json
 pub data Point is Json { x: F64, y: F64 }
 
 // `record` is the text that was approved, so that a later change to it is noticed.
-pub data Approval is Json { at: Moment, record: Text }
+pub data Approval { at: Moment, record: Packed }
+
+pub Approval is Json {
+  version = 2
+  fn upgrade(take old: ApprovalV1) -> Approval {
+    Approval { at: old.at, record: Packed.of(old.record) }
+  }
+}
+
+data ApprovalV1 { at: Moment, record: Text }
+pub ApprovalV1 is Json
 
 // What has been decided for one product. `picks` has the license that it takes from each component
 // that offers a choice.

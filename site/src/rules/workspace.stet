@@ -4,7 +4,8 @@ import ./diagram { Diagram, differ_only_in_picks, keeps_others }
 import ./policy { DutyId, Policy }
 import ./wires { ComponentId }
 
-pub data Workspace is Json { diagram: Diagram, policy: Policy }
+pub data Workspace { diagram: Diagram, policy: Policy }
+pub Workspace is Json { is_saved = true }
 
 // `==` alone ignores the order of a Set or a Map, and a component's first offer is its default.
 pub fn Workspace.is_same_as(self, other: Workspace) -> Bool {

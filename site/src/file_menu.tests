@@ -100,6 +100,38 @@ test "the page says so when what was saved can't be read" {
   expect tab.screen().contains("Your saved work couldn't be read")
 }
 
+const rescue = "Save the unreadable work"
+
+// Returns the files that the menu's item downloads, or none if the menu doesn't have it.
+fn rescued(tab: BrowserTab) -> List<Text>? {
+  earlier = tab.downloads().size
+  tab.click("File")
+  if not tab.is_visible(rescue) {
+    tab.press("escape")
+    return none
+  }
+
+  tab.click(rescue)
+  tab.downloads()[earlier..].map(file => file.text())
+}
+
+test "work that was cut off can be downloaded, and still can after an edit and a reload" {
+  tab = open_tab("/")
+  tab.click("Add component")
+  expect rescued(tab) is none
+
+  whole = tab.stored(:unsent, "workspace") else panic("the edit was saved")
+  cut_off: List<Text> = [whole.first_bytes(900)]
+  tab.store(:unsent, "workspace", cut_off[0])
+  tab.reload()
+  expect tab.count(css(".box")) == 12 and rescued(tab) == cut_off
+  expect tab.screen().contains("choose “{rescue}” in the File menu")
+
+  tab.click("Add component")
+  tab.reload()
+  expect tab.count(css(".box")) == 13 and rescued(tab) == cut_off
+}
+
 test "restoring the sample puts a component's offers back in their order" {
   tab = open_tab("/")
   caption = css(".box[aria-label='pixelmill'] .caption")

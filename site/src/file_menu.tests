@@ -132,6 +132,29 @@ test "work that was cut off can be downloaded, and still can after an edit and a
   expect tab.count(css(".box")) == 13 and rescued(tab) == cut_off
 }
 
+type Mishap = damage(Text) | change | reload | fill_storage(Bool) | change_in_other_tab
+
+test "whatever happens, the menu downloads just the unreadable texts that the browser holds" (
+  mishaps: [Mishap; 5],
+) {
+  set_time_limit(120s)
+  (tab, other) = (open_tab("/"), open_tab("/"))
+  for mishap in mishaps {
+    match mishap {
+      :damage(text) => tab.store(:unsent, "workspace", text)
+      :change => tab.click(css(".canvas-tools button", text: "Add component"))
+      :reload => tab.reload()
+      :fill_storage(is_full) => tab.set_storage_full(is_full)
+      :change_in_other_tab => other.click(css(".canvas-tools button", text: "Add product"))
+    }
+  }
+
+  held = tab.stored_keys(:unsent).filter_map(key => tab.stored(:unsent, key))
+  unreadable = Set.of(held.filter(text => json.try_decode<Workspace>(text) is none))
+  expect rescued(tab).map(files => files.sorted())
+    == if unreadable.is_empty() { none } else { some(unreadable.keys().sorted()) }
+}
+
 test "restoring the sample puts a component's offers back in their order" {
   tab = open_tab("/")
   caption = css(".box[aria-label='pixelmill'] .caption")

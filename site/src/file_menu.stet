@@ -19,11 +19,25 @@ pub view FileMenu() {
   <Menu class="ghost small">
     view label() { "File" <Icon name={icons.chevron_down}/> }
     <MenuItem on.click={download()}>"Save to a file"</MenuItem>
+    <SaveUnreadable/>
     <MenuItem on.click={@is_opening = true}>"Open a file…"</MenuItem>
     <MenuItem on.click={start_empty()}>"Start an empty diagram"</MenuItem>
     <MenuItem on.click={restore_sample()}>"Restore the sample"</MenuItem>
   </Menu>
   if @is_opening { <OpenDialog on.close={@is_opening = false}/> }
+}
+
+// This is drawn afresh, and so looks at the storage again, each time that the menu opens.
+view SaveUnreadable() {
+  var texts = store.unreadable_texts()
+
+  fn download_all() {
+    for i, text in @texts { Files.download(File([text], "unreadable-work-{i + 1}.txt")) }
+  }
+
+  if not @texts.is_empty() {
+    <MenuItem on.click={download_all()}>"Save the unreadable work"</MenuItem>
+  }
 }
 
 view OpenDialog(on.close) {

@@ -132,6 +132,20 @@ test "work that was cut off can be downloaded, and still can after an edit and a
   expect tab.count(css(".box")) == 13 and rescued(tab) == cut_off
 }
 
+test "work that's damaged a second time comes as a second file, and the first is still there" {
+  tab = open_tab("/")
+  texts: List<Text> = ["\u{FEFF} first\r\n", "“second” 😀\n\n"]
+  for count in 1..=2 {
+    tab.store(:unsent, "workspace", texts[count - 1])
+    tab.reload()
+    expect rescued(tab) == some(texts[..count].list())
+    tab.click("Add component")
+  }
+
+  expect rescued(tab) == texts
+  expect tab.downloads().last()?.name == "unreadable-work-2.txt"
+}
+
 type Mishap = damage(Text) | change | reload | fill_storage(Bool) | change_in_other_tab
 
 test "whatever happens, the menu downloads just the unreadable texts that the browser holds" (

@@ -1,4 +1,5 @@
 // The workspace that's being edited. Each change is saved in the browser as it's made.
+import json
 import router
 import storage
 import extra/undo { History }
@@ -12,7 +13,9 @@ var history = History<Workspace>.new(max_steps: 200)
 var last_burst: Text? = none
 var outside_changes = 0
 
-live saved = storage.slot("workspace", sample(), area: :unsent, on.outside_change: hear_other_tab())
+const slot_key = "workspace"
+
+live saved = storage.slot(slot_key, sample(), area: :unsent, on.outside_change: hear_other_tab())
 
 pub live work = @saved.value
 pub live diagram = @work.diagram
@@ -24,10 +27,23 @@ task report_damage {
   run while @saved.is_unreadable
 
   toasts.show(
-    "Your saved work couldn't be read, so this is the sample.",
+    "Your saved work couldn't be read, so this is the sample. To get it for repair, choose “Save the unreadable work” in the File menu.",
     kind: :error,
     duration: 0s,
   )
+}
+
+// Returns the saved texts that couldn't be read, oldest first. Each stays in the slot until a save
+// sets it aside, under "workspace.unread", then "workspace.unread.2" and so on.
+pub fn unreadable_texts() -> List<Text> {
+  set_aside = Storage.keys(:unsent).filter(key => key.starts_with("{slot_key}.unread"))
+  var texts =
+    Set.of(set_aside.sorted_by(key => key.size).filter_map(key => Storage.get(:unsent, key)))
+  if Storage.get(:unsent, slot_key) is some(text) and json.try_decode<Workspace>(text) is none {
+    texts.add(text)
+  }
+
+  texts.keys()
 }
 
 task guard_unsaved_work {

@@ -71,6 +71,15 @@ test "a file with a misspelled field is refused, and isn't opened without it" {
   expect tab.has_text(css("dialog"), "refuses")
 }
 
+test "a file of either version is refused if an approval has a field that the page doesn't know" {
+  tab = open_tab("/")
+  file = if each(true, false) { first_version.utf8_lossy() } else { file_with_desktop_approved() }
+  open_file(tab, file.replace(`"at":`, `"until": 5, "at":`))
+  for words in ["decisions.approval", "isn't allowed here"] {
+    expect tab.has_text(css("dialog"), words)
+  }
+}
+
 test "an empty diagram keeps the policy, and can be undone" {
   tab = open_tab("/")
   tick = "Breeze: Give credit crosses Network"

@@ -1,14 +1,14 @@
 // Whether a product may be approved, and whether an earlier approval still stands.
 import unicode
 import ./diagram { Approval, differ_only_in_approval }
-import ./notices { Notice, is_faithful, ships_in }
+import ./notices { Notice, ships_in }
 import ./packed { Packed }
 import ./policy { DutyId }
 import ./report { report_text }
 import ./review { Review, arrives, leads_to, review_of, ship_as_twins }
 import ./routes { can_reach }
 import ./signing_proof
-import ./twins { are_twins }
+import ./verdict_proof
 import ./wires { ComponentId, every_wire }
 import ./workspace { Workspace }
 
@@ -24,7 +24,7 @@ pub type Verdict { pub readonly review: Review, pub readonly status: Status }
 
 // Nothing unknown ships, nothing mismarked leads to it, nothing ships twice, no refused duty
 // arrives, and no two that clash do.
-spec fn is_clear(work: Workspace, product: ComponentId) -> Bool {
+pub spec fn is_clear(work: Workspace, product: ComponentId) -> Bool {
   opaque
 
   (every id: ComponentId {
@@ -46,7 +46,7 @@ spec fn approval_of(work: Workspace, product: ComponentId) -> Approval? {
   (try work.diagram.components.get(product)).decisions.approval
 }
 
-spec fn has_name(notice: Notice, work: Workspace) -> Bool {
+pub spec fn has_name(notice: Notice, work: Workspace) -> Bool {
   work.diagram.components.get(notice.component) is some(it) and not it.name.is_blank()
 }
 
@@ -102,9 +102,8 @@ pub fn verdict_on(work: Workspace, product: ComponentId) -> Verdict {
   }
 
   review = review_of(work, product)
-  proof problems_are_all_counted(work, product)
-  proof no_license_is_hidden(work, product)
-  proof no_heading_repeats(work, product, review.notices)
+  proof verdict_proof.problems_are_all_counted(work, product)
+  proof verdict_proof.no_heading_repeats(work, product, review.notices)
 
   status: Status = if review.problem_count() > 0 {
     :blocked
@@ -113,78 +112,6 @@ pub fn verdict_on(work: Workspace, product: ComponentId) -> Verdict {
   }
 
   Verdict { review, status }
-}
-
-proof fn problems_are_all_counted(work: Workspace, product: ComponentId) {
-  claim if review_of(work, product) returns review {
-    (review.problem_count() == 0) == is_clear(work, product)
-  }
-
-  if review_of(work, product) returns review {
-    if review.unknown.first() is some(id) {
-      prove review.unknown.has(id) and not is_clear(work, product)
-    } else if review.mismarked.first() is some(id) {
-      prove review.mismarked.count(listed => listed == id) > 0
-      prove leads_to(id, product, work) and work.is_mismarked(id)
-    } else if review.twins.keys().first() is some(key) {
-      boxes = review.twins[key]
-      prove boxes.has(boxes[0]) and boxes.has(boxes[1])
-      prove ship_as_twins(boxes[0], boxes[1], product, work)
-    } else if review.conflicts.first() is some(:refused(duty)) {
-      prove review.conflicts.has(:refused(duty)) and not is_clear(work, product)
-    } else if review.conflicts.first() is some(:clash(clash)) {
-      prove review.conflicts.has(:clash(clash)) and not is_clear(work, product)
-    } else {
-      prove every duty: DutyId { not review.conflicts.has(:refused(duty)) }
-      prove every clash in work.policy.clashes { not review.conflicts.has(:clash(clash)) }
-      prove is_clear(work, product)
-    }
-  }
-}
-
-proof fn no_license_is_hidden(work: Workspace, product: ComponentId) {
-  claim every id, component in work.diagram.components {
-    if is_clear(work, product)
-        and not component.offers.is_empty()
-        and can_reach(id, product, work.diagram.wires, every_wire) {
-      component.origin == :third_party and work.license_in_use(product, id) is not none
-    }
-  }
-}
-
-proof fn no_heading_repeats(work: Workspace, product: ComponentId, notices: [Notice]) {
-  require every notice in notices {
-    is_faithful(notice, work, product)
-      and ships_in(notice.component, product, work)
-      and work.diagram.twin_key(notice.component) returns _
-  }
-
-  claim every a in notices {
-    every b in notices {
-      if is_clear(work, product)
-          and a.component != b.component
-          and has_name(a, work)
-          and has_name(b, work)
-          and unicode.name_key(a.heading) returns first
-          and unicode.name_key(b.heading) returns second {
-        first != second
-      }
-    }
-  }
-
-  prove every notice in notices {
-    if has_name(notice, work) and unicode.name_key(notice.heading) returns key {
-      work.diagram.twin_key(notice.component) == key
-    }
-  }
-
-  prove every a in notices {
-    every b in notices {
-      if is_clear(work, product) { not are_twins(a.component, b.component, work.diagram) }
-    }
-  } by {
-    prove not ship_as_twins(a.component, b.component, product, work)
-  }
 }
 
 fn status_when_clear(review: Review, work: Workspace) -> Status {

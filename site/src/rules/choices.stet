@@ -31,9 +31,7 @@ pub fn choices_for(review: Review, work: Workspace) -> Choices {
   ids = work.diagram.components.keys().filter(id => wired.has(id) and work.offers_choice(id))
   fixed = Burden {
     duties: duties_in(review.obligations.filter(owed => not ids.has(owed.source)), work).sorted(),
-    faults: review.problem_count()
-      - review.conflicts.size
-      - review.unknown.count(id => ids.has(id)),
+    faults: review.unknown.count(id => not ids.has(id)) + review.mismarked.size + review.twins.size,
   }
 
   Choices { fixed, open: ids.map(id => choice_of(id, review, work)) }

@@ -63,8 +63,10 @@ pub fn review_of(work: Workspace, product: ComponentId) -> Review {
       == (if leads_to(id, product, work) and work.is_mismarked(id) { 1 } else { 0 })
   }
 
-  // Each name and version that two shipped boxes share is one problem, which has all such boxes.
+  // Every shipped box has been looked at for a twin.
   claim every notice in result.notices { work.diagram.twin_key(notice.component) returns _ }
+
+  // Each name and version that two shipped boxes share is one problem, which has all such boxes.
   claim every a: ComponentId {
     every b: ComponentId {
       if ship_as_twins(a, b, product, work) {

@@ -98,9 +98,6 @@ proof fn same_twins(a: Workspace, b: Workspace, product: ComponentId, ids: List<
   claim if twins_among(ids, a.diagram) returns x and twins_among(ids, b.diagram) returns y {
     identical(x, y)
   }
-
-  prove every id: ComponentId { a.diagram.twin_key(id) == b.diagram.twin_key(id) }
-  prove identical(ids.map(id => a.diagram.twin_key(id)), ids.map(id => b.diagram.twin_key(id)))
 }
 
 proof fn same_terms(a: Workspace, b: Workspace, product: ComponentId) {

@@ -35,6 +35,7 @@ pub fn twins_among(ids: [ComponentId], diagram: Diagram) -> Twins {
   groups
 }
 
+// `keys` has each box's key, in the same order.
 fn grouped(ids: [ComponentId], keys: [Text?]) -> Map<Text, List<ComponentId>> {
   proved require keys.size == ids.size
   claim every key: Text {
@@ -57,6 +58,7 @@ fn grouped(ids: [ComponentId], keys: [Text?]) -> Map<Text, List<ComponentId>> {
       }
     }
 
+    // No box gets into a group twice.
     invariant every _, boxes in groups {
       every other: ComponentId {
         boxes.count(it => it == other) <= ids[..at].count(it => it == other)
@@ -72,6 +74,4 @@ fn grouped(ids: [ComponentId], keys: [Text?]) -> Map<Text, List<ComponentId>> {
 proof fn first_two_differ(boxes: [ComponentId]) {
   require boxes.size > 1, boxes.count(it => it == boxes[0]) <= 1
   claim boxes[0] != boxes[1]
-
-  count_join(boxes[..1], boxes[1..], it => it == boxes[0])
 }

@@ -1,0 +1,65 @@
+// Proves that a product is clear just when its review has no problem, and what follows from that.
+import unicode
+import ./approval { has_name, is_clear }
+import ./notices { Notice, is_faithful, ships_in }
+import ./policy { DutyId }
+import ./review { leads_to, review_of, ship_as_twins }
+import ./twins { are_twins }
+import ./wires { ComponentId }
+import ./workspace { Workspace }
+
+pub proof fn problems_are_all_counted(work: Workspace, product: ComponentId) {
+  claim if review_of(work, product) returns review {
+    (review.problem_count() == 0) == is_clear(work, product)
+  }
+
+  if review_of(work, product) returns review {
+    if review.unknown.first() is some(id) {
+      prove review.unknown.has(id) and not is_clear(work, product)
+    } else if review.mismarked.first() is some(id) {
+      prove review.mismarked.count(listed => listed == id) > 0
+      prove leads_to(id, product, work) and work.is_mismarked(id)
+    } else if review.twins.keys().first() is some(key) {
+      boxes = review.twins[key]
+      prove boxes.has(boxes[0]) and boxes.has(boxes[1])
+      prove ship_as_twins(boxes[0], boxes[1], product, work)
+    } else if review.conflicts.first() is some(:refused(duty)) {
+      prove review.conflicts.has(:refused(duty)) and not is_clear(work, product)
+    } else if review.conflicts.first() is some(:clash(clash)) {
+      prove review.conflicts.has(:clash(clash)) and not is_clear(work, product)
+    } else {
+      prove every duty: DutyId { not review.conflicts.has(:refused(duty)) }
+      prove every clash in work.policy.clashes { not review.conflicts.has(:clash(clash)) }
+      prove is_clear(work, product)
+    }
+  }
+}
+
+pub proof fn no_heading_repeats(work: Workspace, product: ComponentId, notices: [Notice]) {
+  require every notice in notices {
+    is_faithful(notice, work, product)
+      and ships_in(notice.component, product, work)
+      and work.diagram.twin_key(notice.component) returns _
+  }
+
+  claim every a in notices {
+    every b in notices {
+      if is_clear(work, product)
+          and a.component != b.component
+          and has_name(a, work)
+          and has_name(b, work)
+          and unicode.name_key(a.heading) returns first
+          and unicode.name_key(b.heading) returns second {
+        first != second
+      }
+    }
+  }
+
+  prove every a in notices {
+    every b in notices {
+      if is_clear(work, product) { not are_twins(a.component, b.component, work.diagram) }
+    }
+  } by {
+    prove not ship_as_twins(a.component, b.component, product, work)
+  }
+}

@@ -1,0 +1,11 @@
+// What a bill of materials says of one box.
+import json { Json }
+import unicode
+
+// `offers` are spelled as in the file, whatever the policy calls them.
+pub data Entry is Json { name: Text, version: Text = "", holder: Text = "", offers: List<Text> = [] }
+
+pub fn Entry.heading(self) -> Text { "{@name.trim()} {@version.trim()}".trim() }
+
+// This is the `twin_key` of a box with the entry's name and version.
+pub fn Entry.key(self) -> Text { unicode.name_key(@heading()) }

@@ -1,0 +1,60 @@
+// The ticket's files, and the pieces to build others from.
+
+pub const forms = `{"bom-ref": "a", "type": "library", "group": "@oak", "name": "forms", "version": "2.1", "copyright": "Oak Guild", "licenses": [{"license": {"id": "breeze"}}]}`
+pub const glyph = `{"bom-ref": "b", "type": "library", "name": "glyph", "version": "3.0", "licenses": [{"expression": "(Commonwell OR Hedgerow)"}]}`
+pub const crc = `{"bom-ref": "c", "type": "library", "name": "crc", "version": "0.9", "purl": "pkg:generic/crc@0.9"}`
+pub const anvil = `{"bom-ref": "d", "type": "application", "name": "Anvil Compiler", "version": "12", "scope": "excluded", "licenses": [{"license": {"name": "Hallmark"}}]}`
+pub const maps = `{"bom-ref": "e", "name": "Maps", "version": "4", "licenses": [{"license": {"name": "Breeze"}}]}`
+
+// The product's `bom-ref` is "app". Each of `needs` is a ref and then those that it depends on, as
+// in "app a b".
+pub fn file_of(
+  product: Str,
+  version: Str,
+  components: [Text],
+  services: [Text] = [],
+  needs: [Text] = [],
+) -> Text {
+  dependencies = needs.map(line => {
+    refs = line.words().list().map(ref => "\"{ref}\"")
+    if refs.size == 1 { return "\{\"ref\": {refs[0]}}" }
+    "\{\"ref\": {refs[0]}, \"dependsOn\": [{refs[1..].join(", ")}]}"
+  })
+
+  last = if needs.is_empty() { "" } else { ",\n \"dependencies\": [{dependencies.join(", ")}]" }
+  """
+    \{"bomFormat": "CycloneDX", "specVersion": "1.5",
+     "metadata": \{"component": \{"bom-ref": "app", "type": "application", "name": "{product}", "version": "{version}"}},
+     "components": [{components.join(",\n")}],
+     "services": [{services.join(",\n")}]{last}}
+    """
+}
+
+// An entry whose `bom-ref` is its name and version run together. `more` is further members.
+pub fn item(name: Str, version: Str = "", license: Str = "Breeze", more: Str = "") -> Text {
+  var members: List<Text> = ["\"bom-ref\": \"{name.replace(" ", "")}{version}\", \"name\": \"{name}\""]
+  if not version.is_empty() { members.push("\"version\": \"{version}\"") }
+  if not license.is_empty() { members.push("\"licenses\": [\{\"expression\": \"{license}\"}]") }
+  if not more.is_empty() { members.push(more) }
+  "\{{members.join(", ")}}"
+}
+
+pub const excluded = `"scope": "excluded"`
+
+pub fn release_1_0(is_reversed: Bool = false) -> Text {
+  var components: List<Text> = [forms, glyph, crc, anvil]
+  if is_reversed { components.reverse() }
+  file_of("Kiosk", "1.0", components, services: [maps], needs: ["app a d e", "a b", "b"])
+}
+
+// Case 5.
+pub fn without_dependencies() -> Text {
+  two = `"licenses": [{"license": {"id": "Commonwell"}}, {"license": {"id": "Breeze"}}]`
+  file_of("Plain", "1", [
+    item("p", license: "Breeze AND Commonwell", more: "\"components\": [{item("t")}]"),
+    item("q", license: "", more: two),
+    item("r", license: "Breeze OR (Hedgerow AND Hallmark)"),
+    `{"name": "s", "version": "1", "scope": "excluded"}`,
+    item("s", version: "1"),
+  ])
+}

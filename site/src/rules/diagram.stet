@@ -1,6 +1,7 @@
 // The components that a reviewer has drawn, and the wires between them.
 import json { Json }
 import unicode
+import ./entry { Entry }
 import ./ids { unused_id }
 import ./packed { Packed }
 import ./policy { DutyId }
@@ -38,6 +39,10 @@ pub data Decisions is Json {
   approval: Approval? = none,
 }
 
+// The product whose import brought a box, and what its last file said. Wherever the box says
+// something else, the reviewer has corrected it.
+pub data Imported is Json { product: ComponentId, entry: Entry }
+
 // `offers` names the licenses that the component can be had under, of which any one will do.
 pub data Component is Json {
   name: Text,
@@ -47,6 +52,7 @@ pub data Component is Json {
   offers: Set<Text> = Set(),
   center: Point = Point { x: 0.0, y: 0.0 },
   decisions: Decisions = Decisions {},
+  imported: Imported? = none,
 }
 
 pub fn Component.title(self) -> Text {
@@ -64,7 +70,7 @@ pub type Diagram {
     wire.from != wire.to and @components.has(wire.from) and @components.has(wire.to)
   }
   // There's at most one wire from a component to another.
-  // allow(slow-guard): Wires are drawn by hand, so there are a few hundred at most.
+  // allow(slow-guard): The browser's storage holds some thousands of wires at most.
   claim every later in 0..@wires.size {
     every earlier in 0..later {
       not @wires[earlier].joins(@wires[later].from, @wires[later].to)
@@ -93,6 +99,13 @@ pub fn Diagram.is_drawn_twice(self, id: ComponentId) -> Bool {
 
 pub fn Diagram.products(self) -> List<ComponentId> {
   @components.keys().filter(id => @components[id].origin == :product)
+}
+
+// Returns the product whose import brought a wire, or none if it's the reviewer's own. So are the
+// wires from a box that has become the reviewer's.
+pub fn Diagram.importer_of(self, wire: Wire) -> ComponentId? {
+  if wire.imported_as is none { return none }
+  (try @components.get(wire.from)).imported?.product
 }
 
 pub fn Diagram.wire_between(self, from: ComponentId, to: ComponentId) -> Wire? {
@@ -156,18 +169,27 @@ pub fn Diagram.remove(edit self, id: ComponentId) {
     @wires.has(wire) == ((old @wires).has(wire) and wire.from != id and wire.to != id)
   }
 
-  // The other components stay, and lose nothing but their picks for it.
+  // The other components stay, and lose nothing but their picks for it. Those that its imports
+  // brought become the reviewer's own.
   claim every other: ComponentId {
     @components.has(other) == ((old @components).has(other) and other != id)
   }
 
   claim every other, before in old @components {
-    if @components.get(other) is some(after) { has_lost_only_pick(before, after, id) }
+    if @components.get(other) is some(after) { has_lost_only_pick(released(before, id), after, id) }
   }
 
-  @revise_all(component => component.decisions.picks.retain((picked, _) => picked != id))
+  @revise_all(component => {
+    component.decisions.picks.retain((picked, _) => picked != id)
+    if component.imported?.product == id { component.imported = none }
+  })
+
   @wires.retain(wire => wire.from != id and wire.to != id)
   @components.retain((other, _) => other != id)
+}
+
+spec fn released(component: Component, product: ComponentId) -> Component {
+  if component.imported?.product == product { Component { ..component, imported: none } } else { component }
 }
 
 pub spec fn differ_only_in_picks(before: Component, after: Component) -> Bool {

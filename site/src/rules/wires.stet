@@ -14,7 +14,8 @@ pub table Kind | label: Str   | phrase: Str {
 pub Kind is Json
 
 // A wire points the way that duties travel, from the code that's used to the code that uses it.
-pub data Wire is Json { from: ComponentId, to: ComponentId, kind: Kind }
+// If an import brought it, `imported_as` is the kind that the file gave it.
+pub data Wire is Json { from: ComponentId, to: ComponentId, kind: Kind, imported_as: Kind? = none }
 
 pub fn Wire.joins(self, from: ComponentId, to: ComponentId) -> Bool { @from == from and @to == to }
 

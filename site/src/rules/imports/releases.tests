@@ -1,4 +1,11 @@
 // The ticket's files, and the pieces to build others from.
+import ../helpers { id_of }
+import ../report { describe_path, report_text }
+import ../review { review_of }
+import ../wires { ComponentId }
+import ../workspace { Workspace }
+import ./bill { read_bill }
+import ./importing { import_bill }
 
 pub const forms = `{"bom-ref": "a", "type": "library", "group": "@oak", "name": "forms", "version": "2.1", "copyright": "Oak Guild", "licenses": [{"license": {"id": "breeze"}}]}`
 pub const glyph = `{"bom-ref": "b", "type": "library", "name": "glyph", "version": "3.0", "licenses": [{"expression": "(Commonwell OR Hedgerow)"}]}`
@@ -57,4 +64,37 @@ pub fn without_dependencies() -> Text {
     `{"name": "s", "version": "1", "scope": "excluded"}`,
     item("s", version: "1"),
   ])
+}
+
+// Case 6.
+pub fn field_desktop() -> Text {
+  components: List<Text> = [
+    item("Imaging Core", license: ""),
+    item("OtterDB", version: "9.4", license: "Commonwell"),
+    item("tool", more: excluded),
+    item("inkjson", version: "1.8", license: "Commonwell"),
+    item("zip"),
+    item("rt"),
+  ]
+  needs: List<Text> = ["app ImagingCore OtterDB9.4 tool", "ImagingCore inkjson1.8 zip", "tool rt"]
+  file_of("field desktop", "5.4", components, needs: needs)
+}
+
+pub fn take_in(edit work: Workspace, file: Str) -> ignorable ComponentId {
+  import_bill(edit work, read_bill(file)).product
+}
+
+// Returns the wires that imports brought, in words and sorted.
+pub fn imported_wires(work: Workspace) -> List<Text> {
+  diagram = work.diagram
+  wires = diagram.wires.filter(wire => diagram.importer_of(wire) is not none)
+  wires.map(wire => describe_path([wire], diagram)).sorted()
+}
+
+pub fn report_of(work: Workspace, product: Str) -> Text {
+  report_text(review_of(work, id_of(work, product)), work)
+}
+
+pub fn headings_in(work: Workspace, product: ComponentId) -> List<Text> {
+  review_of(work, product).notices.map(notice => notice.heading)
 }

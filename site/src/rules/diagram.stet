@@ -43,7 +43,11 @@ pub data Decisions is Json {
 // something else, the reviewer has corrected it.
 pub data Imported is Json { product: ComponentId, entry: Entry }
 
-// `offers` names the licenses that the component can be had under, of which any one will do.
+// Each entry's key, with the key of its name alone.
+pub type Listing = Map<Text, Text>
+
+// `offers` names the licenses that the component can be had under, of which any one will do. A
+// product's `last_listed` has every entry of its last import, even one that has no box.
 pub data Component is Json {
   name: Text,
   origin: Origin,
@@ -53,6 +57,7 @@ pub data Component is Json {
   center: Point = Point { x: 0.0, y: 0.0 },
   decisions: Decisions = Decisions {},
   imported: Imported? = none,
+  last_listed: Listing? = none,
 }
 
 pub fn Component.title(self) -> Text {

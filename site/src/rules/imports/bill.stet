@@ -2,6 +2,7 @@
 import json { Node }
 import scan
 import unicode
+import ../diagram { Listing }
 import ../entry { Entry }
 import ../wires { Kind }
 import ./licenses { Declared, offers_from }
@@ -17,6 +18,10 @@ pub data Part { entry: Entry, kind: Kind, users: Set<User> = Set() }
 
 // `parts` go by their entries' keys, and are sorted by those.
 pub data Bill { name: Text, version: Text, parts: Map<Text, Part> }
+
+pub fn Bill.listing(self) -> Listing {
+  Map.of_pairs(@parts.map((key, part) => (copy key, unicode.name_key(part.entry.name))))
+}
 
 // The depth bounds the recursion here, and allows entries nested nearly 500 deep. The parser
 // wouldn't say where a key is repeated, so that's looked for here.

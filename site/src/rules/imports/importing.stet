@@ -3,10 +3,11 @@ import unicode
 import ../diagram { Component, Diagram, Imported }
 import ../entry { Entry }
 import ../policy { Policy }
-import ../wires { ComponentId }
+import ../wires { ComponentId, Wire }
 import ../workspace { Workspace }
 import ./bill { Bill, Refusal }
-import ./matching { skipped_parts }
+import ./licenses { license_keys }
+import ./matching { Matches, imported_boxes, match_parts }
 import ./wiring { Boxes, wires_for }
 
 // `skipped` has the box that each skipped part is a twin of.
@@ -15,16 +16,15 @@ pub data Outcome { product: ComponentId, boxes: Boxes, skipped: Boxes }
 // The new boxes have no places yet.
 pub fn import_bill(edit work: Workspace, bill: Bill) -> Outcome fails Refusal {
   product = take_product(edit work.diagram, bill)
-  skipped = skipped_parts(bill, work.diagram, product)
-  var boxes = Boxes()
-  for key, part in bill.parts {
-    if not skipped.has(key) {
-      boxes[key] = work.diagram.add(new_box(part.entry, product, work.policy))
-    }
-  }
+  matches = match_parts(bill, work.diagram, product)
+  boxes = put_boxes(edit work.diagram, bill, matches, product, work.policy)
+  put_wires(edit work.diagram, wires_for(bill, boxes, product), product)
 
-  for wire in wires_for(bill, boxes, product) { work.diagram.connect(wire) }
-  Outcome { product, boxes, skipped }
+  // Boxes go last, so that no new one takes the id of one that goes.
+  let_go(edit work.diagram, Set.of(boxes.values()), product)
+  listing = bill.listing()
+  work.diagram.revise(product, it => it.last_listed = listing)
+  Outcome { product, boxes, skipped: matches.skipped }
 }
 
 fn take_product(edit diagram: Diagram, bill: Bill) -> ComponentId fails Refusal {
@@ -42,17 +42,73 @@ fn take_product(edit diagram: Diagram, bill: Bill) -> ComponentId fails Refusal 
   id
 }
 
-fn new_box(entry: Entry, product: ComponentId, policy: Policy) -> Component {
-  Component {
-    name: entry.name,
-    origin: :third_party,
-    version: entry.version,
-    holder: entry.holder,
-    offers: respelled(entry.offers, policy),
-    imported: Imported { product, entry },
+fn put_boxes(
+  edit diagram: Diagram,
+  bill: Bill,
+  matches: Matches,
+  product: ComponentId,
+  policy: Policy,
+) -> Boxes {
+  var boxes = Boxes()
+  for key, part in bill.parts {
+    if matches.skipped.has(key) { continue }
+    id = matches.staying.get(key) else diagram.add(Component { name: "", origin: :third_party })
+    diagram.revise(id, it => take_entry(edit it, Imported { product, entry: part.entry }, policy))
+    boxes[key] = id
   }
+
+  boxes
+}
+
+// Only what the file has changed is written, so the reviewer's other corrections last.
+fn take_entry(edit box: Component, fresh: Imported, policy: Policy) {
+  (was, entry) = (box.imported?.entry else Entry { name: "" }, fresh.entry)
+  is_upgrade = entry.key() != was.key()
+  if entry.name != was.name { box.name = entry.name }
+  if entry.version != was.version { box.version = entry.version }
+  if is_upgrade or entry.holder != was.holder { box.holder = entry.holder }
+  if is_upgrade or license_keys(entry.offers) != license_keys(was.offers) {
+    box.offers = respelled(entry.offers, policy)
+  }
+
+  box.imported = fresh
 }
 
 fn respelled(offers: [Text], policy: Policy) -> Set<Text> {
   Set.of(offers.map(name => policy.license_called(name) else name))
+}
+
+fn put_wires(edit diagram: Diagram, wanted: [Wire], product: ComponentId) {
+  ends = Set.of(wanted.map(wire => (wire.from, wire.to)))
+  for wire in diagram.wires.filter(it => diagram.importer_of(it) == product) {
+    if not ends.has((wire.from, wire.to)) { diagram.disconnect(wire.from, wire.to) }
+  }
+
+  for wire in wanted {
+    // A wire that the reviewer drew stays, and so does a correction until the file's kind changes.
+    if diagram.wire_between(wire.from, wire.to) is some(there)
+        and (there.imported_as is none or there.imported_as == wire.kind) {
+      continue
+    }
+
+    diagram.connect(wire)
+  }
+}
+
+// Removes the product's imported boxes that are no longer wanted, or hands them to the reviewer.
+fn let_go(edit diagram: Diagram, wanted: Set<ComponentId>, product: ComponentId) {
+  for id in imported_boxes(diagram, product).filter(id => not wanted.has(id)) {
+    if is_in_use(id, diagram) {
+      diagram.revise(id, it => it.imported = none)
+    } else {
+      diagram.remove(id)
+    }
+  }
+}
+
+// The import's own wires to the box have gone by now. One that has been made a product, and has had
+// an import of its own, is in use too.
+fn is_in_use(id: ComponentId, diagram: Diagram) -> Bool {
+  diagram.wires.any(wire => wire.from == id or wire.to == id)
+    or diagram.components[id].last_listed is not none
 }

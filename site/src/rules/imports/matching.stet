@@ -1,20 +1,82 @@
 // Decides which of a bill's parts the diagram already has.
-import ../diagram { Diagram }
+import ../diagram { Diagram, Listing }
 import ../routes { routes_to }
 import ../wires { ComponentId, shipping }
 import ./bill { Bill }
 import ./wiring { Boxes }
 
-// Returns the box that each skipped part is a twin of. That's the product, or one that the reviewer
-// drew and that ships in it by the reviewer's own wires.
-pub fn skipped_parts(bill: Bill, diagram: Diagram, product: ComponentId) -> Boxes {
+// A part that's `staying` keeps its box from the last import. One that's `skipped` is a twin of the
+// product, or of a box that the reviewer drew and that ships in it by the reviewer's own wires.
+pub data Matches { staying: Boxes, skipped: Boxes }
+
+pub fn match_parts(bill: Bill, diagram: Diagram, product: ComponentId) -> Matches {
   drawn = diagram.wires.filter(wire => diagram.importer_of(wire) is none)
-  var skipped = Boxes()
-  for id, _ in routes_to(product, drawn, shipping) {
-    if id != product and diagram.components[id].imported is not none { continue }
+  shipped = routes_to(product, drawn, shipping).keys()
+  var staying = last_boxes(bill, diagram, product)
+
+  // A box that doesn't stay is the reviewer's from now on if it's among those shipped, and so can
+  // get another part skipped. Unless that's settled now, the same file would change things again.
+  loop {
+    kept = Set.of(staying.values())
+    own = shipped.filter(id => match diagram.components[id].imported {
+      some(it) => id == product or (it.product == product and not kept.has(id))
+      none => true
+    })
+
+    skipped = twins_in(bill, own, diagram)
+    if not staying.any((key, _) => skipped.has(key)) { return Matches { staying, skipped } }
+    staying.retain((key, _) => not skipped.has(key))
+  }
+}
+
+fn twins_in(bill: Bill, ids: [ComponentId], diagram: Diagram) -> Boxes {
+  var twins = Boxes()
+  for id in ids {
     key = diagram.twin_key(id) else continue
-    if bill.parts.has(key) and not skipped.has(key) { skipped[key] = id }
+    if bill.parts.has(key) and not twins.has(key) { twins[key] = id }
   }
 
-  skipped
+  twins
+}
+
+pub fn imported_boxes(diagram: Diagram, product: ComponentId) -> List<ComponentId> {
+  diagram.components.keys()
+    .filter(id => id != product and diagram.components[id].imported?.product == product)
+}
+
+// Boxes go by what the last file said of them, whatever the reviewer has called them since.
+fn last_boxes(bill: Bill, diagram: Diagram, product: ComponentId) -> Boxes {
+  upgrades =
+    upgrades_between(diagram.components[product].last_listed else Listing(), bill.listing())
+  var boxes = Boxes()
+  for id in imported_boxes(diagram, product) {
+    imported = diagram.components[id].imported else panic("the box was imported")
+    last_key = imported.entry.key()
+    key: Text = upgrades.get(last_key) else last_key
+    if bill.parts.has(key) { boxes[key] = id }
+  }
+
+  boxes
+}
+
+// Returns the key that takes over from each upgraded one. It compares the files and not the boxes,
+// so a version that the reviewer deleted isn't taken for one that comes.
+fn upgrades_between(before: Listing, after: Listing) -> Map<Text, Text> {
+  coming = missing_from(before, after)
+  var upgrades = Map<Text, Text>()
+  for name, going in missing_from(after, before) {
+    if going is [from] and coming.get(name) is some([to]) { upgrades[from] = to }
+  }
+
+  upgrades
+}
+
+// Returns the keys of `listing` that `other` lacks, by name.
+fn missing_from(other: Listing, listing: Listing) -> Map<Text, List<Text>> {
+  var missing = Map<Text, List<Text>>()
+  for key, name in listing {
+    if not other.has(key) { missing.get_or_insert(name, []).push(key) }
+  }
+
+  missing
 }

@@ -1,8 +1,10 @@
 // The ticket's files, and the pieces to build others from.
+import ../approval { approve }
 import ../helpers { id_of }
 import ../report { describe_path, report_text }
 import ../review { review_of }
-import ../wires { ComponentId }
+import ../sample { sample }
+import ../wires { ComponentId, Kind, Wire }
 import ../workspace { Workspace }
 import ./bill { read_bill }
 import ./importing { import_bill }
@@ -54,6 +56,23 @@ pub fn release_1_0(is_reversed: Bool = false) -> Text {
   file_of("Kiosk", "1.0", components, services: [maps], needs: ["app a d e", "a b", "b"])
 }
 
+// Case 3.
+pub fn release_1_1() -> Text {
+  components: List<Text> = [
+    forms,
+    glyph.replace("3.0", "3.1"),
+    crc.replace("0.9", "1.0"),
+    anvil.replace("{excluded}, ", ""),
+  ]
+  file_of("Kiosk", "1.1", components, needs: ["app a d", "a b", "b"])
+}
+
+// Case 4.
+pub fn without_forms() -> Text {
+  components: List<Text> = [item("crc", version: "0.9", license: "Commonwell"), anvil]
+  file_of("Kiosk", "1.0", components, services: [maps], needs: ["app d e"])
+}
+
 // Case 5.
 pub fn without_dependencies() -> Text {
   two = `"licenses": [{"license": {"id": "Commonwell"}}, {"license": {"id": "Breeze"}}]`
@@ -97,4 +116,21 @@ pub fn report_of(work: Workspace, product: Str) -> Text {
 
 pub fn headings_in(work: Workspace, product: ComponentId) -> List<Text> {
   review_of(work, product).notices.map(notice => notice.heading)
+}
+
+// Changes a wire's kind as its form does.
+pub fn correct_wire(edit work: Workspace, from: Str, to: Str, kind: Kind) {
+  wire = work.diagram.wire_between(id_of(work, from), id_of(work, to)) else panic("no such wire")
+  work.diagram.connect(Wire { ..wire, kind })
+}
+
+// The sample after case 2.
+pub fn approved_kiosk() -> Workspace {
+  var work = sample()
+  kiosk = take_in(edit work, release_1_0())
+  work.diagram.revise(id_of(work, "crc"), it => it.offers.add("Breeze"))
+  correct_wire(edit work, "crc", "Kiosk", :copied)
+  work.pick(kiosk, id_of(work, "glyph"), "Hedgerow")
+  expect approve(edit work, kiosk, Moment.epoch())
+  work
 }

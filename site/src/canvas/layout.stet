@@ -1,40 +1,64 @@
 // Arranges a diagram in columns, with each component to the left of all that use it.
 import ../rules/diagram { Diagram, Point }
-import ../rules/wires { ComponentId }
-import ./geometry { column_spacing, row_spacing, snapped }
+import ../rules/wires { ComponentId, Wire }
+import ./geometry { box_height, box_width, column_spacing, row_spacing, snapped }
 
 type Places = Map<ComponentId, Point>
+type Column = List<ComponentId>
+
+// Each box that's being arranged, with those among them that it's wired into.
+type Users = Map<ComponentId, List<ComponentId>>
+
+// The canvas is about this many times as wide as it's high.
+const view_shape = 1.5
+
+// This many boxes can be read in any shape.
+const few_boxes = 24
 
 pub fn tidy(edit diagram: Diagram) {
-  var places = Places(), x = 0.0
-  while places.size < diagram.components.size {
-    place_column(next_column(diagram, places), x, diagram, edit places)
+  for id, place in arranged(diagram.components.keys(), diagram.wires) {
+    diagram.revise(id, it => it.center = place)
+  }
+}
+
+fn arranged(ids: [ComponentId], wires: [Wire]) -> Places {
+  var users = Map.of(ids, id => (id, List<ComponentId>()))
+  for wire in wires {
+    if users.has(wire.from) and users.has(wire.to) { users[wire.from].push(wire.to) }
+  }
+
+  var places = Places(), columns = List<Column>(), x = 0.0
+  while places.size < users.size {
+    columns.push(place_column(next_column(users, places), x, users, edit places))
     x -= column_spacing
   }
 
-  for id, place in places { diagram.revise(id, it => it.center = place) }
+  if places.size <= few_boxes or fills_view(places) { places } else { spread(columns) }
 }
 
-fn users_of(id: ComponentId, diagram: Diagram) -> List<ComponentId> {
-  diagram.wires.filter(wire => wire.from == id).map(wire => wire.to)
-}
-
-fn next_column(diagram: Diagram, places: Places) -> List<ComponentId> {
-  waiting = diagram.components.keys().filter(id => not places.has(id))
-  ready = waiting.filter(id => users_of(id, diagram).all(user => places.has(user)))
+fn next_column(users: Users, places: Places) -> Column {
+  waiting = users.keys().filter(id => not places.has(id))
+  ready = waiting.filter(id => users[id].all(user => places.has(user)))
 
   // In a loop of wires none is ever ready, so one has to go first.
   if ready.is_empty() { waiting[..1] } else { ready }
 }
 
 // Stacks the components in the order of their users' heights, and centers the stack on those.
-fn place_column(column: [ComponentId], x: F64, diagram: Diagram, edit places: Places) {
-  var levels =
-    column.map(id => (id, mean(users_of(id, diagram).filter_map(user => places.get(user)?.y))))
+// Returns them from top to bottom.
+fn place_column(column: Column, x: F64, users: Users, edit places: Places) -> Column {
+  var levels = column.map(id => (id, mean(users[id].filter_map(user => places.get(user)?.y))))
   levels.sort_with((a, b) => a.1 < b.1)
-  middle = mean(levels.map(level => level.1))
-  top = snapped(Point { x, y: middle - F64(levels.size - 1) * row_spacing / 2.0 })
-  for row, (id, _) in levels { places[id] = Point { x, y: top.y + F64(row) * row_spacing } }
+  stacked = levels.map(level => level.0)
+  stack(stacked, Point { x, y: mean(levels.map(level => level.1)) }, edit places)
+  stacked
+}
+
+fn stack(column: Column, middle: Point, edit places: Places) {
+  top = snapped(Point { ..middle, y: middle.y - F64(column.size - 1) * row_spacing / 2.0 })
+  for row, id in column {
+    places[id] = Point { x: middle.x, y: top.y + F64(row) * row_spacing }
+  }
 }
 
 fn mean(values: [F64]) -> F64 {
@@ -42,3 +66,72 @@ fn mean(values: [F64]) -> F64 {
   for value in values { total += value }
   total / F64(max(values.size, 1))
 }
+
+// Breaks each tall column into several. If that's too wide, as a long chain is, the boxes fill one
+// column after another, and some then share a column with their users.
+fn spread(columns: [Column]) -> Places {
+  all = columns.flat_map(column => column)
+  ideal_rows = (F64(all.size) * column_spacing / row_spacing / view_shape).sqrt()
+  rows = ideal_rows.ceil().to_int_clamped(1, all.size)
+  broken = side_by_side(columns.flat_map(column => cut(column, rows)))
+  if fills_view(broken) { broken } else { side_by_side(cut(all, rows)) }
+}
+
+fn cut(column: Column, rows: Int) -> List<Column> { column.chunks(rows).map(part => part.list()) }
+
+fn side_by_side(columns: [Column]) -> Places {
+  var places = Places()
+  for i, column in columns {
+    stack(column, Point { x: F64(-i) * column_spacing, y: 0.0 }, edit places)
+  }
+
+  places
+}
+
+fn fills_view(places: Places) -> Bool {
+  span = span_of(places.values())
+  span.width() <= 2.5 * span.height() and span.height() <= 2.0 * span.width()
+}
+
+// The outermost centers of some boxes.
+data Span { left: F64, top: F64, right: F64, bottom: F64 }
+
+fn span_of(centers: [Point]) -> Span {
+  (xs, ys) = (centers.map(center => center.x), centers.map(center => center.y))
+  Span {
+    left: xs.min() else 0.0,
+    top: ys.min() else 0.0,
+    right: xs.max() else 0.0,
+    bottom: ys.max() else 0.0,
+  }
+}
+
+fn Span.width(self) -> F64 { @right - @left + box_width }
+
+fn Span.height(self) -> F64 { @bottom - @top + box_height }
+
+// Arranges the new boxes by themselves, and puts them to the left of the others or below them,
+// whichever suits the view.
+pub fn place_new(edit diagram: Diagram, added: Set<ComponentId>) {
+  places = arranged(added.keys(), diagram.wires)
+  others = diagram.components.filter_map((id, it) => if added.has(id) { none } else { it.center })
+  shift = shift_beside(span_of(places.values()), span_of(others))
+  for id, place in places {
+    diagram.revise(id, it => it.center = Point { x: place.x + shift.x, y: place.y + shift.y })
+  }
+}
+
+fn shift_beside(block: Span, rest: Span) -> Point {
+  at_left = view_needed(block.width() + rest.width(), max(block.height(), rest.height()))
+  below = view_needed(max(block.width(), rest.width()), block.height() + rest.height())
+  snapped(
+    if at_left < below {
+      Point { x: rest.left - column_spacing - block.right, y: rest.top - block.top }
+    } else {
+      Point { x: rest.left - block.left, y: rest.bottom + 1.5 * row_spacing - block.top }
+    }
+  )
+}
+
+// Returns the height of a view that would show this much.
+fn view_needed(width: F64, height: F64) -> F64 { max(width / view_shape, height) }

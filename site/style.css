@@ -1,6 +1,7 @@
 @import "stet/look";
 @import "./styles/frame.css";
 @import "./styles/canvas.css";
+@import "./styles/import.css";
 @import "./styles/inspector.css";
 @import "./styles/policy.css";
 @import "./styles/review.css";

@@ -1,8 +1,11 @@
 // The edits to the diagram that also change what's selected or in view.
 import ./canvas/camera
 import ./canvas/geometry { free_place }
-import ./canvas/layout { tidy }
+import ./canvas/layout { place_new, tidy }
+import ./reviewing
 import ./rules/diagram { Component, Origin }
+import ./rules/imports/bill { Bill }
+import ./rules/imports/importing { import_bill }
 import ./rules/wires { ComponentId, Wire }
 import ./selection
 import ./store
@@ -54,4 +57,20 @@ pub fn delete_selected() {
 pub fn tidy_up() {
   store.change(work => tidy(edit work.diagram))
   camera.show_all()
+}
+
+// Imports a bill that has been previewed. Returns false if another tab has made a change since.
+pub fn take_in(bill: Bill) -> Bool {
+  var product: ComponentId? = none
+  store.change(work => {
+    known = Set.of(work.diagram.components.keys())
+    outcome = import_bill(edit work, bill) catch _ { panic("the preview wasn't refused") }
+    place_new(edit work.diagram, Set.of(work.diagram.components.keys()).difference(known))
+    product = outcome.product
+  })
+
+  reviewing.turn_to(product else return false)
+  selection.go_to(:diagram)
+  camera.show_all()
+  true
 }

@@ -1,4 +1,4 @@
-// Saves the workspace as a file, opens one, or starts again.
+// Saves the workspace as a file, opens one, imports into it, or starts again.
 import browser
 import icons { Icon }
 import json
@@ -7,6 +7,7 @@ import widgets/dialog { Dialog }
 import widgets/menus { Menu, MenuItem }
 import widgets/toasts
 import ./canvas/camera
+import ./import_dialog { ImportDialog }
 import ./rules/diagram { Diagram }
 import ./rules/sample { sample }
 import ./rules/workspace { Workspace }
@@ -15,16 +16,19 @@ import ./store
 
 pub view FileMenu() {
   var is_opening = false
+  var is_importing = false
 
   <Menu class="ghost small">
     view label() { "File" <Icon name={icons.chevron_down}/> }
     <MenuItem on.click={download()}>"Save to a file"</MenuItem>
     <SaveUnreadable/>
     <MenuItem on.click={@is_opening = true}>"Open a file…"</MenuItem>
+    <MenuItem on.click={@is_importing = true}>"Import a bill of materials…"</MenuItem>
     <MenuItem on.click={start_empty()}>"Start an empty diagram"</MenuItem>
     <MenuItem on.click={restore_sample()}>"Restore the sample"</MenuItem>
   </Menu>
   if @is_opening { <OpenDialog on.close={@is_opening = false}/> }
+  if @is_importing { <ImportDialog on.close={@is_importing = false}/> }
 }
 
 // This is drawn afresh, and so looks at the storage again, each time that the menu opens.

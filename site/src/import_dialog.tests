@@ -1,0 +1,202 @@
+import json
+import test_tabs { BrowserTab, css, open_tab, role }
+import ./rules/diagram { Component }
+import ./rules/imports/releases {
+  approved_kiosk, field_desktop, release_1_0, release_1_1, without_dependencies, without_forms,
+}
+import ./rules/sample { sample }
+
+with test_tabs
+
+fn drop(tab: BrowserTab, contents: [u8]) {
+  tab.add_file("bom.json", "application/json", contents)
+  tab.drop_files(css(".drop-zone"), ["bom.json"])
+}
+
+fn preview(tab: BrowserTab, contents: [u8]) {
+  for step in ["File", "Import a bill of materials…"] { tab.click(step) }
+  drop(tab, contents)
+}
+
+fn import_file(tab: BrowserTab, contents: [u8]) {
+  preview(tab, contents)
+  tab.click("Import")
+}
+
+fn status(tab: BrowserTab) -> Text {
+  (tab.texts(css(".products [aria-pressed=true]")) + tab.texts(css(".verdict h2"))).join(": ")
+}
+
+fn saved(tab: BrowserTab) -> Text? { tab.stored(:unsent, "workspace") }
+
+fn give_crc_breeze(tab: BrowserTab) {
+  tab.click("Fix crc")
+  tab.type("Licenses", "Breeze")
+  tab.press("enter")
+}
+
+fn tab_with_kiosk_approved() -> BrowserTab {
+  tab = open_tab("/")
+  import_file(tab, release_1_0())
+  give_crc_breeze(tab)
+  tab.press_in("crc is linked into Kiosk", "enter")
+  for step in [
+    css(".kinds button", showing: "Copied in"),
+    "Choices",
+    "glyph under Hedgerow",
+    "Approve",
+    "Duties",
+  ] {
+    tab.click(step)
+  }
+
+  tab
+}
+
+test "an import opens the product's review, and is one step of Undo" {
+  tab = open_tab("/")
+  tab.click("Policy")
+  preview(tab, release_1_0())
+  expect tab.texts(css("dialog h2")) == ["Import Kiosk 1.0?"]
+    and tab.is_focused(css("#import-changes"))
+  expect tab.texts(css("dialog h3")) == ["Added (6)", "Wires added (5)"]
+  tab.click("Import")
+  expect tab.count(css(".box")) == 18 and tab.count(css(".wire")) == 16
+  expect Set.of(tab.texts(css(".box .name"))).size == 17 and status(tab) == "Kiosk: Blocked"
+  expect tab.texts(css(".problems span")) == ["crc has no license on record."]
+  expect tab.texts(css(".duty h4")) == ["Give credit", "Publish source", "Show badge"]
+  tab.click("Notices")
+  expect tab.texts(css(".notices h4")) == ["Kiosk 1.0", "@oak/forms 2.1", "crc 0.9", "glyph 3.0"]
+  tab.click("Undo")
+  expect saved(tab) == json.encode(sample()) and tab.is_disabled("Undo")
+}
+
+test "Cancel changes nothing" {
+  tab = open_tab("/")
+  preview(tab, release_1_0())
+  if each(true, false) { tab.click("Cancel") } else { tab.press("escape") }
+  expect tab.count(css("dialog.import")) == 0 and saved(tab) is none and tab.is_disabled("Undo")
+}
+
+test "the same release changes nothing after a reload, or in a file that was saved and opened" {
+  set_time_limit(120s)
+  var tab = tab_with_kiosk_approved()
+  if each(false, true) {
+    for step in ["File", "Save to a file"] { tab.click(step) }
+    file = tab.downloads()[0].text()
+    tab = open_tab("/", browser: "colleague")
+    for step in ["File", "Open a file…"] { tab.click(step) }
+    drop(tab, file)
+  }
+
+  tab.reload()
+  before = saved(tab)
+  preview(tab, release_1_0(is_reversed: true))
+  expect tab.texts(css("#import-changes")) == ["Nothing would change."]
+  tab.click("Import")
+  expect status(tab) == "Kiosk: Approved" and saved(tab) == before and tab.is_disabled("Undo")
+}
+
+test "the next release keeps what I did in the forms, and says what I lose" {
+  set_time_limit(120s)
+  tab = tab_with_kiosk_approved()
+  preview(tab, release_1_1())
+  expect tab.texts(css(".topic-upgraded li")) == ["crc 0.9 → 1.0", "glyph 3.0 → 3.1"]
+  expect tab.texts(css(".topic-removed li")) == ["Maps 4"]
+  expect tab.texts(css(".topic-lost li")) == ["crc 0.9: your license, Breeze"]
+  expect not tab.is_visible("Nothing would change.")
+  tab.click("Import")
+  expect status(tab) == "Kiosk: Blocked" and tab.is_visible("glyph under Hedgerow")
+  for wire in ["crc is copied into Kiosk", "Anvil Compiler is linked into Kiosk"] {
+    expect tab.is_visible(role(:button, wire))
+  }
+
+  give_crc_breeze(tab)
+  tab.click("Notices")
+  expect status(tab) == "Kiosk: Changed since approval" and tab.is_visible("5 components ship")
+}
+
+test "a box that I wired from its form outlasts its listing" {
+  set_time_limit(120s)
+  tab = tab_with_kiosk_approved()
+  for step in [role(:button, "glyph"), "Wire into…", role(:menuitem, "Trail Camera")] {
+    tab.press_in(step, "enter")
+  }
+
+  import_file(tab, without_forms())
+  expect tab.is_visible("glyph is linked into Trail Camera") and tab.count(css(".wire")) == 15
+  expect status(tab) == "Kiosk: Changed since approval"
+  expect tab.texts(css(".duty:nth-of-type(2) :is(h4, b)")) == ["Publish source", "crc"]
+}
+
+test "a joined license is known once the policy has it" {
+  tab = open_tab("/")
+  preview(tab, without_dependencies())
+  expect tab.texts(css(".topic-lacking h3")) == ["Licenses that the policy lacks (2)"]
+  for step in ["Import", "Policy", "Add license"] { tab.click(step) }
+  expect tab.texts(css(".verdict p")) == ["3 unknown licenses, 0 conflicts"]
+  tab.type("Name", "Breeze AND Commonwell")
+  tab.click("Save")
+  expect tab.texts(css(".problems span"))
+    == ["r is under Breeze OR (Hedgerow AND Hallmark), which isn't in the policy."]
+}
+
+test "the preview warns that a skipped entry's license isn't my box's" {
+  tab = open_tab("/")
+  preview(tab, field_desktop())
+  expect tab.texts(css(".topic-differing li"))
+    == ["inkjson 1.8: the file has Commonwell, and your box keeps Breeze"]
+  tab.click("Import")
+  expect status(tab) == "Field Desktop: Blocked"
+}
+
+test "a file that's refused changes nothing, and another can be chosen" {
+  (file, words) = each(
+    (json.encode(sample()).into_bytes(), "isn't CycloneDX JSON"),
+    (concat([release_1_0().first_bytes(300)]), "ends too soon at line"),
+    (release_1_0().replace(`["b"]`, `["b", "zz"]`).into_bytes(), "“zz”"),
+    (release_1_0().replace(`"bom-ref": "c"`, `"bom-ref": "b"`).into_bytes(), "“b”"),
+    (List.filled(4, u8(255)), "UTF-8"),
+  )
+  tab = open_tab("/")
+  preview(tab, file)
+  expect tab.has_text(css("dialog [role=alert]"), words)
+  expect not tab.is_visible(role(:button, "Import")) and saved(tab) is none
+  drop(tab, "\u{FEFF}{release_1_0()}")
+  expect tab.is_visible(role(:button, "Import")) and tab.count(css("dialog [role=alert]")) == 0
+}
+
+fn with_two_kiosks() -> Text {
+  var work = sample()
+  for name in ["Kiosk", "kiosk"] { _ = work.diagram.add(Component { name, origin: :product }) }
+  json.encode(work)
+}
+
+test "a name that two products share is refused" {
+  tab = open_tab("/")
+  tab.store(:unsent, "workspace", with_two_kiosks())
+  preview(tab, release_1_0())
+  expect tab.has_text(css("dialog [role=alert]"), "2 Product boxes are called “Kiosk”")
+  expect not tab.is_visible(role(:button, "Import")) and saved(tab) == with_two_kiosks()
+}
+
+test "nothing is imported over another tab's change until the preview has shown it" {
+  tab = open_tab("/")
+  preview(tab, release_1_1())
+  is_refused = each(false, true)
+  theirs = if is_refused { with_two_kiosks() } else { json.encode(approved_kiosk()) }
+  tab.store(:unsent, "workspace", theirs, is_heard: false)
+  tab.click("Import")
+  expect saved(tab) == theirs and tab.has_text(css("body"), "Another tab")
+  expect tab.is_visible(role(:button, "Import")) == not is_refused
+  expect tab.count(css(".topic-lost li")) == if is_refused { 0 } else { 1 }
+}
+
+test "two tabs that preview one file import it once" {
+  (first, second) = (open_tab("/"), open_tab("/"))
+  for tab in [first, second] { preview(tab, release_1_0()) }
+  first.click("Import")
+  expect second.is_visible("Nothing would change.")
+  second.click("Import")
+  expect first.count(css(".box")) == 18 and second.count(css(".box")) == 18
+}

@@ -13,6 +13,8 @@
 }
 
 .canvas-tools { display: flex; flex-wrap: wrap; gap: .4rem; padding: .75rem 1rem .25rem; background: var(--paper) }
+.find { flex: 0 1 14rem; min-width: 8rem; height: auto; min-height: 0; margin-inline-start: auto; padding-block: .15rem }
+.found [role="option"] { display: flex; justify-content: space-between; gap: 1rem; overflow-wrap: anywhere }
 
 .canvas {
   position: relative;

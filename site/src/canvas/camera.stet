@@ -15,6 +15,13 @@ pub fn show_all() { @chosen = none }
 // Keeps the view still, so that it doesn't shift under a box that's being moved.
 pub fn hold() { @chosen = @area }
 
+// Puts a point in the middle of the canvas, with the boxes at their full size.
+pub fn close_in_on(center: Point) {
+  frame = page.rect("#canvas") else return
+  (width, height) = (frame.width, frame.height)
+  @chosen = Area { left: center.x - width / 2.0, top: center.y - height / 2.0, width, height }
+}
+
 pub fn point_under(event: PointerEvent) -> Point {
   (x, y) = placement_in(event.width, event.height).point_under(event.x, event.y)
   Point { x, y }

@@ -7,6 +7,7 @@ import ../store
 import ./boxes { ComponentBox }
 import ./camera
 import ./dragging
+import ./find { Find }
 import ./lines { CurvePath, WireLine }
 
 pub view Canvas() {
@@ -47,6 +48,7 @@ view Toolbar() {
     <button class="small ghost" on.click={editing.tidy_up()}>
       <Icon name={icons.sparkles}/>"Tidy"
     </button>
+    <Find/>
   </div>
 }
 

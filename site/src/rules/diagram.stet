@@ -106,6 +106,17 @@ pub fn Diagram.products(self) -> List<ComponentId> {
   @components.keys().filter(id => @components[id].origin == :product)
 }
 
+// Returns the boxes whose names contain what's typed, ignoring capitals. The shortest names come
+// first, so a whole name is never below others that contain it.
+pub fn Diagram.named_like(self, typed: Str) -> List<ComponentId> {
+  wanted = unicode.name_key(typed)
+  if wanted.is_empty() { return [] }
+  names = @components.map((id, component) => (unicode.name_key(component.name), id))
+  names.filter(((name, _)) => name.contains(wanted))
+    .sorted_by(((name, _)) => (name.size, name[..]))
+    .map(found => found.1)
+}
+
 // Returns the product whose import brought a wire, or none if it's the reviewer's own. So are the
 // wires from a box that has become the reviewer's.
 pub fn Diagram.importer_of(self, wire: Wire) -> ComponentId? {

@@ -14,7 +14,9 @@ pub view Help() {
       <div class="stack">
         <h2>"How it works"</h2>
         <ol>
-          <li>"Add components, and wire each into whatever uses it, or import a bill of materials from the File menu."</li>
+          <li>
+            "Add components, and wire each into whatever uses it, or import a bill of materials from the File menu."
+          </li>
           <li>"Under Policy, tick the wires that each duty crosses."</li>
           <li>"Click a product to see what it owes, and to say which duties it refuses."</li>
           <li>"Cure a conflict under Choices, or by changing a wire."</li>

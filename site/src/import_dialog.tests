@@ -1,10 +1,13 @@
 import json
 import test_tabs { BrowserTab, css, open_tab, role }
-import ./rules/diagram { Component }
+import ./canvas/layout { expect_spread }
+import ./rules/diagram { Component, Point }
 import ./rules/imports/releases {
-  approved_kiosk, field_desktop, release_1_0, release_1_1, without_dependencies, without_forms,
+  approved_kiosk, field_desktop, many_libraries, release_1_0, release_1_1, without_dependencies,
+  without_forms,
 }
 import ./rules/sample { sample }
+import ./rules/workspace { Workspace }
 
 with test_tabs
 
@@ -199,4 +202,35 @@ test "two tabs that preview one file import it once" {
   expect second.is_visible("Nothing would change.")
   second.click("Import")
   expect first.count(css(".box")) == 18 and second.count(css(".box")) == 18
+}
+
+fn centers_in(tab: BrowserTab) -> List<Point> {
+  json.decode<Workspace>(saved(tab) else "").diagram.components.map((_, it) => it.center)
+}
+
+test "a thousand components are imported, spread out, saved and found" {
+  set_time_limit(300s)
+  tab = open_tab("/")
+
+  // This moves the test to Chromium, whose storage has a real limit.
+  _ = tab.bounding_box(css("#canvas"))
+  preview(tab, many_libraries(1000))
+  expect tab.texts(css("dialog h3")) == ["Added (1,001)", "Wires added (1,499)"]
+  tab.click("Import")
+  expect tab.count(css(".wire")) == 11 + 1499 and status(tab) == "Big: Ready to approve"
+  expect_spread(centers_in(tab))
+
+  tab.reload()
+  for step in [css(".products [aria-label='Review Big']"), css("[role=tab]", text: "Notices")] {
+    tab.click(step)
+  }
+
+  expect status(tab) == "Big: Ready to approve" and tab.count(css(".notices li")) == 1001
+  tab.click(css(".canvas-tools button", text: "Tidy"))
+  expect_spread(centers_in(tab))
+  tab.type(css(".find"), "LIB99")
+  expect tab.texts(css(".found [role=option] span"))
+    == ["lib99"] + List.filled_by(10, i => "lib99{i}")
+  tab.press("enter")
+  expect tab.value(css("#component-name")) == "lib99"
 }

@@ -112,7 +112,8 @@ pub fn Diagram.named_like(self, typed: Str) -> List<ComponentId> {
   wanted = unicode.name_key(typed)
   if wanted.is_empty() { return [] }
   names = @components.map((id, component) => (unicode.name_key(component.name), id))
-  names.filter(((name, _)) => name.contains(wanted))
+  names
+    .filter(((name, _)) => name.contains(wanted))
     .sorted_by(((name, _)) => (name.size, name[..]))
     .map(found => found.1)
 }
@@ -205,7 +206,11 @@ pub fn Diagram.remove(edit self, id: ComponentId) {
 }
 
 spec fn released(component: Component, product: ComponentId) -> Component {
-  if component.imported?.product == product { Component { ..component, imported: none } } else { component }
+  if component.imported?.product == product {
+    Component { ..component, imported: none }
+  } else {
+    component
+  }
 }
 
 pub spec fn differ_only_in_picks(before: Component, after: Component) -> Bool {

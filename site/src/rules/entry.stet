@@ -3,7 +3,12 @@ import json { Json }
 import unicode
 
 // `offers` are spelled as in the file, whatever the policy calls them.
-pub data Entry is Json { name: Text, version: Text = "", holder: Text = "", offers: List<Text> = [] }
+pub data Entry is Json {
+  name: Text,
+  version: Text = "",
+  holder: Text = "",
+  offers: List<Text> = [],
+}
 
 pub fn Entry.heading(self) -> Text { "{@name.trim()} {@version.trim()}".trim() }
 

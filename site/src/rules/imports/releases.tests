@@ -13,7 +13,9 @@ pub const forms = `{"bom-ref": "a", "type": "library", "group": "@oak", "name": 
 pub const glyph = `{"bom-ref": "b", "type": "library", "name": "glyph", "version": "3.0", "licenses": [{"expression": "(Commonwell OR Hedgerow)"}]}`
 pub const crc = `{"bom-ref": "c", "type": "library", "name": "crc", "version": "0.9", "purl": "pkg:generic/crc@0.9"}`
 pub const anvil = `{"bom-ref": "d", "type": "application", "name": "Anvil Compiler", "version": "12", "scope": "excluded", "licenses": [{"license": {"name": "Hallmark"}}]}`
-pub const maps = `{"bom-ref": "e", "name": "Maps", "version": "4", "licenses": [{"license": {"name": "Breeze"}}]}`
+
+pub const maps =
+  `{"bom-ref": "e", "name": "Maps", "version": "4", "licenses": [{"license": {"name": "Breeze"}}]}`
 
 // The product's `bom-ref` is "app". Each of `needs` is a ref and then those that it depends on, as
 // in "app a b".
@@ -41,9 +43,14 @@ pub fn file_of(
 
 // An entry whose `bom-ref` is its name and version run together. `more` is further members.
 pub fn item(name: Str, version: Str = "", license: Str = "Breeze", more: Str = "") -> Text {
-  var members: List<Text> = ["\"bom-ref\": \"{name.replace(" ", "")}{version}\", \"name\": \"{name}\""]
+  var members: List<Text> = [
+    "\"bom-ref\": \"{name.replace(" ", "")}{version}\", \"name\": \"{name}\"",
+  ]
   if not version.is_empty() { members.push("\"version\": \"{version}\"") }
-  if not license.is_empty() { members.push("\"licenses\": [\{\"expression\": \"{license}\"}]") }
+  if not license.is_empty() {
+    members.push("\"licenses\": [\{\"expression\": \"{license}\"}]")
+  }
+
   if not more.is_empty() { members.push(more) }
   "\{{members.join(", ")}}"
 }
@@ -133,4 +140,25 @@ pub fn approved_kiosk() -> Workspace {
   work.pick(kiosk, id_of(work, "glyph"), "Hedgerow")
   expect approve(edit work, kiosk, Moment.epoch())
   work
+}
+
+// Case 8, when `count` is 1,000.
+pub fn many_libraries(count: Int, version: Str = "") -> Text {
+  var needs: List<Text> = ["app lib1{version}"]
+  for n in 1..count {
+    used: List<Int> = if 2 * n > count {
+      [count]
+    } else {
+      [2 * n, 2 * n + 1].filter(it => it <= count)
+    }
+
+    needs.push("lib{n}{version} {used.map(it => "lib{it}{version}").join(" ")}")
+  }
+
+  file_of(
+    "Big",
+    "1",
+    List.filled_by(count, i => item("lib{i + 1}", version: version)),
+    needs: needs,
+  )
 }

@@ -8,7 +8,8 @@ pub type Boxes = Map<Text, ComponentId>
 
 pub fn wires_for(bill: Bill, boxes: Boxes, product: ComponentId) -> List<Wire> {
   listed = dependency_wires(bill, boxes, product)
-  (leading, shipped) = (routes_to(product, listed, every_wire), routes_to(product, listed, shipping))
+  (leading, shipped) =
+    (routes_to(product, listed, every_wire), routes_to(product, listed, shipping))
   var straight = List<Wire>()
   for key, id in boxes {
     kind = bill.parts[key].kind

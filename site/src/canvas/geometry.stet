@@ -84,11 +84,13 @@ pub fn curve_of(wire: Wire, diagram: Diagram) -> Curve {
 // The wires into a box are spread down its left edge in the order of their sources, so as not to
 // cross.
 fn inlet_of(wire: Wire, diagram: Diagram) -> Point {
-  var arriving = diagram.wires.filter(other => other.to == wire.to)
-  arriving.sort_with(
-    (a, b) => diagram.components[a.from].center.y < diagram.components[b.from].center.y
-  )
-  place = arriving.find(wire) else panic("the wire is in the diagram")
+  arriving = diagram.wires.filter(other => other.to == wire.to)
+  heights = arriving.map(other => diagram.components[other.from].center.y)
+  at = arriving.find(wire) else panic("the wire is in the diagram")
+
+  // Every wire does this, and an import can put a thousand into one box, so it counts and doesn't
+  // sort.
+  place = heights.count(y => y < heights[at]) + heights[..at].count(y => y == heights[at])
   share = F64(place + 1) / F64(arriving.size + 1)
   center = diagram.components[wire.to].center
   arrow_length = 9.0

@@ -1,5 +1,5 @@
 // The components that offer a product a choice of licenses, and what each alternative would bring.
-import ./obligations { follow, terms_under }
+import ./obligations { Obligation, follow, terms_under }
 import ./policy { DutyId }
 import ./review { Review, conflicts_among, duties_in }
 import ./routes { routes_to }
@@ -12,6 +12,8 @@ pub data Burden { duties: List<DutyId> = [], faults: Int = 0 }
 
 // A duty's path doesn't depend on the licenses that it passes, so burdens simply add up.
 pub fn Burden.plus(take self, other: Burden) -> Burden {
+  // Among hundreds of components, most bring nothing new.
+  if other.faults == 0 and other.duties.all(duty => @duties.has(duty)) { return self }
   Burden { duties: Set.of(@duties + other.duties).keys().sorted(), faults: @faults + other.faults }
 }
 
@@ -34,19 +36,37 @@ pub fn choices_for(review: Review, work: Workspace) -> Choices {
     faults: review.unknown.count(id => not ids.has(id)) + review.mismarked.size + review.twins.size,
   }
 
-  Choices { fixed, open: ids.map(id => choice_of(id, review, work)) }
+  arrivals = arrivals_from(ids, review.product, work)
+  Choices { fixed, open: ids.map(id => choice_of(id, arrivals, review, work)) }
 }
 
-fn choice_of(id: ComponentId, review: Review, work: Workspace) -> Choice {
-  alternatives = work.diagram.components[id].offers.map(name => try_license(id, name, review, work))
+// What would reach the product from a component, under one of its licenses.
+type Arrivals = Map<(ComponentId, Text), List<Obligation>>
+
+// All the offers are followed together, so that they share their searches.
+fn arrivals_from(ids: [ComponentId], product: ComponentId, work: Workspace) -> Arrivals {
+  terms = ids.flat_map(
+    id => work.diagram.components[id].offers.keys().flat_map(name => terms_under(work, id, name))
+  )
+  var arrivals = Arrivals()
+  for owed in follow(terms, product, work.diagram.wires) {
+    arrivals.get_or_insert((owed.source, owed.license), []).push(owed)
+  }
+
+  arrivals
+}
+
+fn choice_of(id: ComponentId, arrivals: Arrivals, review: Review, work: Workspace) -> Choice {
+  alternatives = work.diagram.components[id].offers
+    .map(name => try_license(id, name, arrivals, review, work))
   license = work.license_in_use(review.product, id)
   in_use =
     alternatives.first_where(it => it.license == license) else panic("a license in use is on offer")
   Choice { component: id, in_use, alternatives }
 }
 
-fn try_license(id: ComponentId, license: Str, review: Review, work: Workspace) -> Alternative {
-  arriving = follow(terms_under(work, id, license), review.product, work.diagram.wires)
+fn try_license(id: ComponentId, license: Str, arrivals: Arrivals, review: Review, work: Workspace) -> Alternative {
+  arriving: List<Obligation> = arrivals.get((id, "{license}")) else []
   is_known = work.policy.licenses.has(license)
   faults = if review.ships(id) and not is_known { 1 } else { 0 }
   Alternative {

@@ -57,15 +57,21 @@ fn arrivals_from(ids: [ComponentId], product: ComponentId, work: Workspace) -> A
 }
 
 fn choice_of(id: ComponentId, arrivals: Arrivals, review: Review, work: Workspace) -> Choice {
-  alternatives = work.diagram.components[id].offers
-    .map(name => try_license(id, name, arrivals, review, work))
+  alternatives =
+    work.diagram.components[id].offers.map(name => try_license(id, name, arrivals, review, work))
   license = work.license_in_use(review.product, id)
   in_use =
     alternatives.first_where(it => it.license == license) else panic("a license in use is on offer")
   Choice { component: id, in_use, alternatives }
 }
 
-fn try_license(id: ComponentId, license: Str, arrivals: Arrivals, review: Review, work: Workspace) -> Alternative {
+fn try_license(
+  id: ComponentId,
+  license: Str,
+  arrivals: Arrivals,
+  review: Review,
+  work: Workspace,
+) -> Alternative {
   arriving: List<Obligation> = arrivals.get((id, "{license}")) else []
   is_known = work.policy.licenses.has(license)
   faults = if review.ships(id) and not is_known { 1 } else { 0 }

@@ -64,6 +64,10 @@ pub fn Component.title(self) -> Text {
   if @name.is_blank() { "Unnamed" } else { @name.trim() }
 }
 
+pub fn Component.is_imported_for(self, product: ComponentId) -> Bool {
+  @imported is some(it) and it.product == product
+}
+
 pub fn Component.heading(self) -> Text { "{@title()} {@version.trim()}".trim() }
 
 pub type Diagram {
@@ -193,24 +197,19 @@ pub fn Diagram.remove(edit self, id: ComponentId) {
   }
 
   claim every other, before in old @components {
-    if @components.get(other) is some(after) { has_lost_only_pick(released(before, id), after, id) }
+    if @components.get(other) is some(after) { has_only_forgotten(before, after, id) }
   }
 
-  @revise_all(component => {
-    component.decisions.picks.retain((picked, _) => picked != id)
-    if component.imported?.product == id { component.imported = none }
-  })
-
+  @revise_all(component => component.forget(id))
   @wires.retain(wire => wire.from != id and wire.to != id)
   @components.retain((other, _) => other != id)
 }
 
-spec fn released(component: Component, product: ComponentId) -> Component {
-  if component.imported?.product == product {
-    Component { ..component, imported: none }
-  } else {
-    component
-  }
+fn Component.forget(edit self, id: ComponentId) {
+  claim has_only_forgotten(old self, self, id)
+
+  @decisions.picks.retain((picked, _) => picked != id)
+  if @is_imported_for(id) { @imported = none }
 }
 
 pub spec fn differ_only_in_picks(before: Component, after: Component) -> Bool {
@@ -218,9 +217,14 @@ pub spec fn differ_only_in_picks(before: Component, after: Component) -> Bool {
   identical(after, Component { ..before, decisions: Decisions { ..before.decisions, picks } })
 }
 
-spec fn has_lost_only_pick(before: Component, after: Component, id: ComponentId) -> Bool {
+spec fn has_only_forgotten(before: Component, after: Component, id: ComponentId) -> Bool {
   picks = after.decisions.picks
-  differ_only_in_picks(before, after)
+  differ_only_in_picks(Component { ..before, imported: after.imported }, after)
+    and (if before.is_imported_for(id) {
+      after.imported is none
+    } else {
+      identical(after.imported, before.imported)
+    })
     and not picks.has(id)
     and (every other: ComponentId {
       other == id or picks.get(other) == before.decisions.picks.get(other)

@@ -10,6 +10,8 @@ import ./wiring { Boxes }
 pub data Matches { staying: Boxes, skipped: Boxes }
 
 pub fn match_parts(bill: Bill, diagram: Diagram, product: ComponentId) -> Matches {
+  claim every _, id in result.staying { is_imported_box(id, diagram, product) }
+
   drawn = diagram.wires.filter(wire => diagram.importer_of(wire) is none)
   shipped = routes_to(product, drawn, shipping).keys()
   var staying = last_boxes(bill, diagram, product)
@@ -17,6 +19,8 @@ pub fn match_parts(bill: Bill, diagram: Diagram, product: ComponentId) -> Matche
   // A box that doesn't stay is the reviewer's from now on if it's among those shipped, and so can
   // get another part skipped. Unless that's settled now, the same file would change things again.
   loop {
+    invariant every _, id in staying { is_imported_box(id, diagram, product) }
+
     kept = Set.of(staying.values())
     own = shipped.filter(id => match diagram.components[id].imported {
       some(it) => id == product or (it.product == product and not kept.has(id))
@@ -39,13 +43,21 @@ fn twins_in(bill: Bill, ids: [ComponentId], diagram: Diagram) -> Boxes {
   twins
 }
 
+pub spec fn is_imported_box(id: ComponentId, diagram: Diagram, product: ComponentId) -> Bool {
+  id != product and diagram.components.get(id) is some(box) and box.is_imported_for(product)
+}
+
 pub fn imported_boxes(diagram: Diagram, product: ComponentId) -> List<ComponentId> {
+  claim every id: ComponentId { result.has(id) == is_imported_box(id, diagram, product) }
+
   diagram.components.keys()
-    .filter(id => id != product and diagram.components[id].imported?.product == product)
+    .filter(id => id != product and diagram.components[id].is_imported_for(product))
 }
 
 // Boxes go by what the last file said of them, whatever the reviewer has called them since.
 fn last_boxes(bill: Bill, diagram: Diagram, product: ComponentId) -> Boxes {
+  claim every _, id in result { is_imported_box(id, diagram, product) }
+
   upgrades =
     upgrades_between(diagram.components[product].last_listed else Listing(), bill.listing())
   var boxes = Boxes()

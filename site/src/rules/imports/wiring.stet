@@ -7,6 +7,10 @@ import ./bill { Bill }
 pub type Boxes = Map<Text, ComponentId>
 
 pub fn wires_for(bill: Bill, boxes: Boxes, product: ComponentId) -> List<Wire> {
+  claim every wire in result {
+    any _, id in boxes { id == wire.from }
+  }
+
   listed = dependency_wires(bill, boxes, product)
   (leading, shipped) =
     (routes_to(product, listed, every_wire), routes_to(product, listed, shipping))
@@ -22,6 +26,10 @@ pub fn wires_for(bill: Bill, boxes: Boxes, product: ComponentId) -> List<Wire> {
 }
 
 fn dependency_wires(bill: Bill, boxes: Boxes, product: ComponentId) -> List<Wire> {
+  claim every wire in result {
+    any _, id in boxes { id == wire.from }
+  }
+
   var wires = List<Wire>()
   for key, id in boxes {
     part = bill.parts[key]

@@ -1,5 +1,5 @@
 // Arranges a diagram in columns, with each component to the left of all that use it.
-import ../rules/diagram { Diagram, Point }
+import ../rules/diagram { Component, Diagram, Point }
 import ../rules/wires { ComponentId, Wire }
 import ./geometry { box_height, box_width, column_spacing, row_spacing, snapped }
 
@@ -113,11 +113,23 @@ fn Span.height(self) -> F64 { @bottom - @top + box_height }
 // Arranges the new boxes by themselves, and puts them to the left of the others or below them,
 // whichever suits the view.
 pub fn place_new(edit diagram: Diagram, added: Set<ComponentId>) {
+  claim diagram.wires == old diagram.wires and moves_only(added, old diagram, diagram)
+
   places = arranged(added.keys(), diagram.wires)
   others = diagram.components.filter_map((id, it) => if added.has(id) { none } else { it.center })
   shift = shift_beside(span_of(places.values()), span_of(others))
-  for id, place in places {
-    diagram.revise(id, it => it.center = Point { x: place.x + shift.x, y: place.y + shift.y })
+  for id in added {
+    invariant diagram.wires == old diagram.wires and moves_only(added, old diagram, diagram)
+
+    place = Point { x: places[id].x + shift.x, y: places[id].y + shift.y }
+    diagram.revise(id, it => it.center = place)
+  }
+}
+
+spec fn moves_only(ids: Set<ComponentId>, before: Diagram, after: Diagram) -> Bool {
+  after.components.keys() == before.components.keys() and every id, was in before.components {
+    after.components.get(id) is some(box)
+      and identical(box, if ids.has(id) { Component { ..was, center: box.center } } else { was })
   }
 }
 

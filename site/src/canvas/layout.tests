@@ -1,4 +1,3 @@
-import ../rules/diagram { Component }
 import ../rules/helpers { Sketch }
 import ../rules/sample { sample }
 

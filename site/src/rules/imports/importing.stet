@@ -1,16 +1,14 @@
 // Brings a product's boxes and wires into line with its bill of materials.
 import unicode
-import ../diagram { Component, Diagram, Imported, Listing }
-import ../entry { Entry }
-import ../policy { Policy }
-import ../wires { ComponentId, Wire }
+import ../diagram { Component, Diagram, Listing }
+import ../routes { can_reach }
+import ../wires { ComponentId, shipping }
 import ../workspace { Workspace }
 import ./bill { Bill, Refusal }
-import ./licenses { license_keys }
-import ./matching { Matches, imported_boxes, is_imported_box, match_parts }
-import ./promises {
-  changes_only_imports, differs_only_in_version, keeps_drawn_boxes, keeps_drawn_wires,
-}
+import ./matching { drawn_wires, match_parts }
+import ./promises { has_every_box, keeps_drawn_boxes, keeps_drawn_wires, ships_unless_held_back }
+import ./shipping_proof
+import ./updating { let_go, put_boxes, put_wires }
 import ./wiring { Boxes, wires_for }
 
 // `skipped` has the box that each skipped part is a twin of.
@@ -28,14 +26,37 @@ pub fn import_bill(edit work: Workspace, bill: Bill) -> Outcome fails Refusal {
 
   claim keeps_drawn_wires(old work.diagram, work.diagram)
 
+  // A part is only skipped for a twin that ships in the product.
+  claim if succeeds {
+    every key, id in result.skipped {
+      work.diagram.twin_key(id) == key
+        and can_reach(id, result.product, work.diagram.wires, shipping)
+    }
+  }
+
+  // Every other part has a box. If it's Linked, only the reviewer's own wires can stop it shipping.
+  claim if succeeds {
+    has_every_box(bill, result.skipped, result.boxes, work.diagram)
+  }
+
+  claim if succeeds {
+    every key, id in result.boxes {
+      if bill.parts[key].kind == :linked {
+        ships_unless_held_back(id, result.product, work.diagram.wires, old work.diagram.wires)
+      }
+    }
+  }
+
   product = take_product(edit work.diagram, bill)
+  spec taken = work.diagram
   matches = match_parts(bill, work.diagram, product)
   boxes = put_boxes(edit work.diagram, bill, matches, product, work.policy)
   prove every wire in work.diagram.wires {
     if (old work.diagram).importer_of(wire) is none { work.diagram.importer_of(wire) is none }
   }
 
-  put_wires(edit work.diagram, wires_for(bill, boxes, product), product)
+  wanted = wires_for(bill, boxes, product)
+  put_wires(edit work.diagram, wanted, product)
   prove keeps_drawn_wires(old work.diagram, work.diagram)
   prove every id, was in old work.diagram.components {
     if was.imported is none { differs_only_in_version(was, work.diagram, id, product) }
@@ -45,6 +66,13 @@ pub fn import_bill(edit work: Workspace, bill: Bill) -> Outcome fails Refusal {
   let_go(edit work.diagram, Set.of(boxes.values()), product)
   prove keeps_drawn_boxes(old work.diagram, work.diagram, product)
   note_listing(edit work.diagram, bill.listing(), product)
+  proof shipping_proof.more_wires_reach_as_far(drawn_wires(taken), work.diagram.wires, product)
+  proof shipping_proof.paths_are_followed(
+    product,
+    wanted,
+    work.diagram.wires,
+    old work.diagram.wires,
+  )
   Outcome { product, boxes, skipped: matches.skipped }
 }
 
@@ -82,96 +110,13 @@ fn take_product(edit diagram: Diagram, bill: Bill) -> ComponentId fails Refusal 
   id
 }
 
-fn put_boxes(
-  edit diagram: Diagram,
-  bill: Bill,
-  matches: Matches,
+spec fn differs_only_in_version(
+  was: Component,
+  after: Diagram,
+  id: ComponentId,
   product: ComponentId,
-  policy: Policy,
-) -> Boxes {
-  proved require diagram.components.has(product)
-  proved require every _, id in matches.staying { is_imported_box(id, diagram, product) }
-  claim diagram.wires == old diagram.wires and changes_only_imports(old diagram, diagram, product)
-  claim every _, id in result { is_imported_box(id, diagram, product) }
-
-  var boxes = Boxes()
-  for key, part in bill.parts {
-    invariant diagram.wires == old diagram.wires
-      and changes_only_imports(old diagram, diagram, product)
-    invariant every _, id in boxes { is_imported_box(id, diagram, product) }
-
-    if matches.skipped.has(key) { continue }
-    id = matches.staying.get(key) else diagram.add(Component { name: "", origin: :third_party })
-    diagram.revise(id, it => take_entry(edit it, Imported { product, entry: part.entry }, policy))
-    boxes[key] = id
-  }
-
-  boxes
-}
-
-// Only what the file has changed is written, so the reviewer's other corrections last.
-fn take_entry(edit box: Component, fresh: Imported, policy: Policy) {
-  claim identical(box.imported, some(fresh))
-
-  (was, entry) = (box.imported?.entry else Entry { name: "" }, fresh.entry)
-  is_upgrade = entry.key() != was.key()
-  if entry.name != was.name { box.name = entry.name }
-  if entry.version != was.version { box.version = entry.version }
-  if is_upgrade or entry.holder != was.holder { box.holder = entry.holder }
-  if is_upgrade or license_keys(entry.offers) != license_keys(was.offers) {
-    box.offers = respelled(entry.offers, policy)
-  }
-
-  box.imported = fresh
-}
-
-fn respelled(offers: [Text], policy: Policy) -> Set<Text> {
-  Set.of(offers.map(name => policy.license_called(name) else name))
-}
-
-fn put_wires(edit diagram: Diagram, wanted: [Wire], product: ComponentId) {
-  proved require every wire in wanted { is_imported_box(wire.from, diagram, product) }
-  claim identical(diagram.components, old diagram.components)
-  claim keeps_drawn_wires(old diagram, diagram)
-
-  ends = Set.of(wanted.map(wire => (wire.from, wire.to)))
-  for wire in diagram.wires.filter(it => diagram.importer_of(it) == product) {
-    if not ends.has((wire.from, wire.to)) { diagram.disconnect(wire.from, wire.to) }
-  }
-
-  for wire in wanted {
-    // A wire that the reviewer drew stays, and so does a correction until the file's kind changes.
-    if diagram.wire_between(wire.from, wire.to) is some(there)
-        and (there.imported_as is none or there.imported_as == wire.kind) {
-      continue
-    }
-
-    diagram.connect(wire)
-  }
-}
-
-// Removes the product's imported boxes that are no longer wanted, or hands them to the reviewer.
-fn let_go(edit diagram: Diagram, wanted: Set<ComponentId>, product: ComponentId) {
-  claim every wire: Wire { diagram.wires.has(wire) == (old diagram.wires).has(wire) }
-  claim keeps_drawn_boxes(old diagram, diagram, product)
-  claim every id, _ in old diagram.components {
-    if id == product or wanted.has(id) { diagram.components.has(id) }
-  }
-
-  claim every id, _ in diagram.components { (old diagram.components).has(id) }
-
-  for id in imported_boxes(diagram, product).filter(id => not wanted.has(id)) {
-    if is_in_use(id, diagram) {
-      diagram.revise(id, it => it.imported = none)
-    } else {
-      diagram.remove(id)
-    }
-  }
-}
-
-// The import's own wires to the box have gone by now. One that has been made a product, and has had
-// an import of its own, is in use too.
-fn is_in_use(id: ComponentId, diagram: Diagram) -> Bool {
-  diagram.wires.any(wire => wire.from == id or wire.to == id)
-    or diagram.components[id].last_listed is not none
+) -> Bool {
+  after.components.get(id) is some(box)
+    and identical(box, Component { ..was, version: box.version })
+    and (id == product or box.version == was.version)
 }

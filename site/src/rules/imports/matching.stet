@@ -1,7 +1,7 @@
 // Decides which of a bill's parts the diagram already has.
 import ../diagram { Diagram, Listing }
-import ../routes { routes_to }
-import ../wires { ComponentId, shipping }
+import ../routes { can_reach, routes_to }
+import ../wires { ComponentId, Wire, shipping }
 import ./bill { Bill }
 import ./wiring { Boxes }
 
@@ -10,16 +10,22 @@ import ./wiring { Boxes }
 pub data Matches { staying: Boxes, skipped: Boxes }
 
 pub fn match_parts(bill: Bill, diagram: Diagram, product: ComponentId) -> Matches {
-  claim every _, id in result.staying { is_imported_box(id, diagram, product) }
+  claim are_own_boxes(result.staying, diagram, product)
 
-  drawn = diagram.wires.filter(wire => diagram.importer_of(wire) is none)
-  shipped = routes_to(product, drawn, shipping).keys()
+  // A part is only skipped for a twin that ships by the reviewer's wires, and takes no other entry.
+  claim every key, id in result.skipped {
+    diagram.twin_key(id) == key
+      and can_reach(id, product, drawn_wires(diagram), shipping)
+      and every _, other in result.staying { other != id }
+  }
+
+  shipped = routes_to(product, drawn_wires(diagram), shipping).keys()
   var staying = last_boxes(bill, diagram, product)
 
   // A box that doesn't stay is the reviewer's from now on if it's among those shipped, and so can
   // get another part skipped. Unless that's settled now, the same file would change things again.
   loop {
-    invariant every _, id in staying { is_imported_box(id, diagram, product) }
+    invariant are_own_boxes(staying, diagram, product)
 
     kept = Set.of(staying.values())
     own = shipped.filter(id => match diagram.components[id].imported {
@@ -33,7 +39,13 @@ pub fn match_parts(bill: Bill, diagram: Diagram, product: ComponentId) -> Matche
   }
 }
 
+pub fn drawn_wires(diagram: Diagram) -> List<Wire> {
+  diagram.wires.filter(wire => diagram.importer_of(wire) is none)
+}
+
 fn twins_in(bill: Bill, ids: [ComponentId], diagram: Diagram) -> Boxes {
+  claim every key, id in result { ids.has(id) and diagram.twin_key(id) == key }
+
   var twins = Boxes()
   for id in ids {
     key = diagram.twin_key(id) else continue
@@ -47,6 +59,14 @@ pub spec fn is_imported_box(id: ComponentId, diagram: Diagram, product: Componen
   id != product and diagram.components.get(id) is some(box) and box.is_imported_for(product)
 }
 
+// Each part has a box of its own, which this product's import brought.
+pub spec fn are_own_boxes(boxes: Boxes, diagram: Diagram, product: ComponentId) -> Bool {
+  (every _, id in boxes { is_imported_box(id, diagram, product) })
+    and (every a, first in boxes {
+      every b, second in boxes { a == b or first != second }
+    })
+}
+
 pub fn imported_boxes(diagram: Diagram, product: ComponentId) -> List<ComponentId> {
   claim every id: ComponentId { result.has(id) == is_imported_box(id, diagram, product) }
 
@@ -56,13 +76,17 @@ pub fn imported_boxes(diagram: Diagram, product: ComponentId) -> List<ComponentI
 
 // Boxes go by what the last file said of them, whatever the reviewer has called them since.
 fn last_boxes(bill: Bill, diagram: Diagram, product: ComponentId) -> Boxes {
-  claim every _, id in result { is_imported_box(id, diagram, product) }
+  claim are_own_boxes(result, diagram, product)
 
   upgrades =
     upgrades_between(diagram.components[product].last_listed else Listing(), bill.listing())
   var boxes = Boxes()
-  for id in imported_boxes(diagram, product) {
-    imported = diagram.components[id].imported else panic("the box was imported")
+  for id, box in diagram.components {
+    invariant are_own_boxes(boxes, diagram, product)
+      and every _, done in boxes { not _rest.has(done) }
+
+    imported = box.imported else continue
+    if imported.product != product or id == product { continue }
     last_key = imported.entry.key()
     key: Text = upgrades.get(last_key) else last_key
     if bill.parts.has(key) { boxes[key] = id }

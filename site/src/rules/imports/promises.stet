@@ -1,7 +1,10 @@
-// What an import promises, for the claims in importing.stet.
+// What an import promises, for the claims of `import_bill`.
 import ../diagram { Component, Decisions, Diagram }
-import ../wires { ComponentId }
-import ./matching { is_imported_box }
+import ../entry { Entry }
+import ../routes { can_reach }
+import ../wires { ComponentId, Wire, shipping }
+import ./bill { Bill }
+import ./wiring { Boxes }
 
 // Each box that the reviewer drew is still there and as it was, though its picks for a box that has
 // gone go too. The product takes a version, and a note of what was listed.
@@ -31,24 +34,30 @@ pub spec fn keeps_drawn_wires(before: Diagram, after: Diagram) -> Bool {
   }
 }
 
-// The product's imported boxes are still its own, and every other box is exactly as it was.
-pub spec fn changes_only_imports(before: Diagram, after: Diagram, product: ComponentId) -> Bool {
-  every id, was in before.components {
-    if is_imported_box(id, before, product) {
-      is_imported_box(id, after, product)
-    } else {
-      identical(after.components.get(id), some(was))
-    }
+// Just the parts that aren't skipped have boxes, and each box has its own part's entry on record.
+pub spec fn has_every_box(bill: Bill, skipped: Boxes, boxes: Boxes, diagram: Diagram) -> Bool {
+  (every key: Text {
+    boxes.has(key) == (bill.parts.has(key) and not skipped.has(key))
+  }) and (every key, id in boxes { is_box_for(bill.parts[key].entry, id, diagram) })
+}
+
+pub spec fn is_box_for(entry: Entry, id: ComponentId, diagram: Diagram) -> Bool {
+  diagram.components.get(id) is some(box) and box.imported is some(it) and it.entry == entry
+}
+
+// The box ships in the product, or would ship as far as a wire where the reviewer held it back.
+pub spec fn ships_unless_held_back(
+  id: ComponentId,
+  product: ComponentId,
+  wires: [Wire],
+  earlier: [Wire],
+) -> Bool {
+  can_reach(id, product, wires, shipping) or any wire in wires {
+    is_held_back_at(wire, earlier) and can_reach(id, wire.from, wires, shipping)
   }
 }
 
-pub spec fn differs_only_in_version(
-  was: Component,
-  after: Diagram,
-  id: ComponentId,
-  product: ComponentId,
-) -> Bool {
-  after.components.get(id) is some(box)
-    and identical(box, Component { ..was, version: box.version })
-    and (id == product or box.version == was.version)
+// The reviewer drew this wire or corrected its kind, and code doesn't ship across it.
+pub spec fn is_held_back_at(wire: Wire, earlier: [Wire]) -> Bool {
+  wire.kind is (:network | :build) and wire.imported_as != wire.kind and earlier.has(wire)
 }

@@ -1,0 +1,170 @@
+// The edits that an import makes to its own boxes and wires.
+import ../diagram { Component, Diagram, Imported }
+import ../entry { Entry }
+import ../policy { Policy }
+import ../wires { ComponentId, Wire }
+import ./bill { Bill }
+import ./licenses { license_keys }
+import ./matching { Matches, are_own_boxes, imported_boxes, is_imported_box }
+import ./promises { has_every_box, is_box_for, keeps_drawn_boxes, keeps_drawn_wires }
+import ./shipping_proof { stands_for }
+import ./wiring { Boxes }
+
+pub fn put_boxes(
+  edit diagram: Diagram,
+  bill: Bill,
+  matches: Matches,
+  product: ComponentId,
+  policy: Policy,
+) -> Boxes {
+  proved require diagram.components.has(product)
+  proved require are_own_boxes(matches.staying, diagram, product)
+  claim diagram.wires == old diagram.wires and changes_only_imports(old diagram, diagram, product)
+  claim are_own_boxes(result, diagram, product)
+    and has_every_box(bill, matches.skipped, result, diagram)
+  claim changes_only(matches.staying, old diagram, diagram)
+
+  var boxes = Boxes()
+  for key, part in bill.parts {
+    invariant diagram.wires == old diagram.wires
+      and changes_only_imports(old diagram, diagram, product)
+    invariant are_own_boxes(boxes, diagram, product)
+      and changes_only(matches.staying, old diagram, diagram)
+    invariant every done: Text {
+      boxes.has(done)
+        == (bill.parts.has(done) and not _rest.has(done) and not matches.skipped.has(done))
+    }
+
+    invariant every done, id in boxes {
+      is_box_for(bill.parts[done].entry, id, diagram)
+        and (matches.staying.get(done) == id or not (old diagram.components).has(id))
+    }
+
+    if matches.skipped.has(key) { continue }
+    id = matches.staying.get(key) else diagram.add(Component { name: "", origin: :third_party })
+    diagram.revise(id, it => take_entry(edit it, Imported { product, entry: part.entry }, policy))
+    boxes[key] = id
+  }
+
+  boxes
+}
+
+// The product's imported boxes are still its own, and every other box is exactly as it was.
+spec fn changes_only_imports(before: Diagram, after: Diagram, product: ComponentId) -> Bool {
+  every id, was in before.components {
+    if is_imported_box(id, before, product) {
+      is_imported_box(id, after, product)
+    } else {
+      identical(after.components.get(id), some(was))
+    }
+  }
+}
+
+spec fn changes_only(boxes: Boxes, before: Diagram, after: Diagram) -> Bool {
+  every id, was in before.components {
+    identical(after.components.get(id), some(was)) or any _, other in boxes { other == id }
+  }
+}
+
+// Only what the file has changed is written, so the reviewer's other corrections last.
+fn take_entry(edit box: Component, fresh: Imported, policy: Policy) {
+  claim identical(box.imported, some(fresh))
+
+  (was, entry) = (box.imported?.entry else Entry { name: "" }, fresh.entry)
+  is_upgrade = entry.key() != was.key()
+  if entry.name != was.name { box.name = entry.name }
+  if entry.version != was.version { box.version = entry.version }
+  if is_upgrade or entry.holder != was.holder { box.holder = entry.holder }
+  if is_upgrade or license_keys(entry.offers) != license_keys(was.offers) {
+    box.offers = respelled(entry.offers, policy)
+  }
+
+  box.imported = fresh
+}
+
+fn respelled(offers: [Text], policy: Policy) -> Set<Text> {
+  Set.of(offers.map(name => policy.license_called(name) else name))
+}
+
+pub fn put_wires(edit diagram: Diagram, wanted: [Wire], product: ComponentId) {
+  proved require every wire in wanted {
+    is_imported_box(wire.from, diagram, product) and diagram.components.has(wire.to)
+  }
+
+  proved require every a in wanted {
+    every b in wanted { a.from != b.from or a.kind == b.kind }
+  }
+
+  claim every wire in wanted {
+    wire.from == wire.to or stands_for(diagram.wires, wire, old diagram.wires)
+  }
+
+  claim identical(diagram.components, old diagram.components)
+  claim keeps_drawn_wires(old diagram, diagram)
+
+  ends = Set.of(wanted.map(wire => (wire.from, wire.to)))
+  for wire in diagram.wires.filter(it => diagram.importer_of(it) == product) {
+    if not ends.has((wire.from, wire.to)) { diagram.disconnect(wire.from, wire.to) }
+  }
+
+  for at, wire in wanted {
+    invariant every done in wanted[..at] {
+      done.from == done.to or stands_for(diagram.wires, done, old diagram.wires)
+    }
+
+    invariant every there in diagram.wires { (old diagram.wires).has(there) or wanted.has(there) }
+
+    // A wire that the reviewer drew stays, and so does a correction until the file's kind changes.
+    if diagram.wire_between(wire.from, wire.to) is some(there)
+        and (there.imported_as is none or there.imported_as == wire.kind) {
+      continue
+    }
+
+    diagram.connect(wire)
+  }
+}
+
+// Removes the product's imported boxes that are no longer wanted, or hands them to the reviewer.
+pub fn let_go(edit diagram: Diagram, wanted: Set<ComponentId>, product: ComponentId) {
+  claim keeps_drawn_boxes(old diagram, diagram, product)
+  claim keeps_wanted(wanted, old diagram, diagram, product)
+
+  for id in imported_boxes(diagram, product).filter(id => not wanted.has(id)) {
+    invariant keeps_drawn_boxes(old diagram, diagram, product)
+    invariant keeps_wanted(wanted, old diagram, diagram, product)
+
+    if is_in_use(id, diagram) {
+      diagram.revise(id, it => it.imported = none)
+    } else {
+      diagram.remove(id)
+    }
+  }
+}
+
+// No wire comes or goes, the product and the wanted boxes stay, and no box is renamed.
+spec fn keeps_wanted(
+  wanted: Set<ComponentId>,
+  before: Diagram,
+  after: Diagram,
+  product: ComponentId,
+) -> Bool {
+  (every wire: Wire { after.wires.has(wire) == before.wires.has(wire) })
+    and (every id, box in after.components {
+      before.components.get(id) is some(was)
+        and box.name == was.name
+        and box.version == was.version
+        and (not wanted.has(id)
+          or not was.is_imported_for(product)
+          or identical(box.imported, was.imported))
+    })
+    and (every id, _ in before.components {
+      after.components.has(id) or (id != product and not wanted.has(id))
+    })
+}
+
+// The import's own wires to the box have gone by now. One that has been made a product, and has had
+// an import of its own, is in use too.
+fn is_in_use(id: ComponentId, diagram: Diagram) -> Bool {
+  diagram.wires.any(wire => wire.from == id or wire.to == id)
+    or diagram.components[id].last_listed is not none
+}

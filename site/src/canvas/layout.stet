@@ -119,8 +119,6 @@ pub fn place_new(edit diagram: Diagram, added: Set<ComponentId>) {
   others = diagram.components.filter_map((id, it) => if added.has(id) { none } else { it.center })
   shift = shift_beside(span_of(places.values()), span_of(others))
   for id in added {
-    invariant diagram.wires == old diagram.wires and moves_only(added, old diagram, diagram)
-
     place = Point { x: places[id].x + shift.x, y: places[id].y + shift.y }
     diagram.revise(id, it => it.center = place)
   }

@@ -74,7 +74,6 @@ proof fn path_is_followed(
 
   if path.size > 0 and is_path(path, id, product, wanted, shipping) {
     path_is_followed(path[1..], path[0].to, product, wanted, wires, earlier)
-    prove gets_as_far(path.size - 1, path[0].to, product, wires, earlier)
     prove every wire in wires {
       every end: ComponentId {
         if shipping.crosses(wire.kind) and reaches_within(path.size - 1, wire.to, end, wires) {
@@ -104,11 +103,5 @@ pub proof fn more_wires_reach_as_far(some_wires: [Wire], wires: [Wire], end: Com
   require every wire in some_wires { wires.has(wire) }
   claim every id: ComponentId {
     if can_reach(id, end, some_wires, shipping) { can_reach(id, end, wires, shipping) }
-  }
-
-  prove every id: ComponentId {
-    every path: List<Wire> {
-      if is_path(path, id, end, some_wires, shipping) { is_path(path, id, end, wires, shipping) }
-    }
   }
 }

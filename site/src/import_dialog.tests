@@ -74,9 +74,11 @@ test "an import opens the product's review, and is one step of Undo" {
   expect saved(tab) == json.encode(sample()) and tab.is_disabled("Undo")
 }
 
-test "Cancel changes nothing" {
+test "Cancel changes nothing, and nor does a key that's pressed over the preview" {
   tab = open_tab("/")
+  tab.click(role(:button, "inkjson"))
   preview(tab, release_1_0())
+  for key in ["delete", "backspace", "enter"] { tab.press(key) }
   if each(true, false) { tab.click("Cancel") } else { tab.press("escape") }
   expect tab.count(css("dialog.import")) == 0 and saved(tab) is none and tab.is_disabled("Undo")
 }

@@ -111,7 +111,7 @@ fn Span.width(self) -> F64 { @right - @left + box_width }
 fn Span.height(self) -> F64 { @bottom - @top + box_height }
 
 // Arranges the new boxes by themselves, and puts them to the left of the others or below them,
-// whichever suits the view.
+// whichever suits the view. They never go further right, where the products are.
 pub fn place_new(edit diagram: Diagram, added: Set<ComponentId>) {
   claim diagram.wires == old diagram.wires and moves_only(added, old diagram, diagram)
 
@@ -138,7 +138,7 @@ fn shift_beside(block: Span, rest: Span) -> Point {
     if at_left < below {
       Point { x: rest.left - column_spacing - block.right, y: rest.top - block.top }
     } else {
-      Point { x: rest.left - block.left, y: rest.bottom + 1.5 * row_spacing - block.top }
+      Point { x: rest.right - block.right, y: rest.bottom + 1.5 * row_spacing - block.top }
     }
   )
 }

@@ -75,6 +75,7 @@ test "new boxes are spread beside the others, which don't move" (
       place_new(edit diagram, added)
       after = diagram.components.map((_, it) => it.center)
       expect after[..before.size] == before
+      expect after.map(it => it.x).max() == before.map(it => it.x).max()
       expect_spread(after)
     }
   }

@@ -9,8 +9,10 @@ type Column = List<ComponentId>
 // Each box that's being arranged, with those among them that it's wired into.
 type Users = Map<ComponentId, List<ComponentId>>
 
-// The canvas is about this many times as wide as it's high.
+// The canvas is about this many times as wide as it's high, and a diagram should be no wider than
+// the second shape.
 const view_shape = 1.5
+const widest_shape = 2.5
 
 // This many boxes can be read in any shape.
 const few_boxes = 24
@@ -90,7 +92,7 @@ fn side_by_side(columns: [Column]) -> Places {
 
 fn fills_view(places: Places) -> Bool {
   span = span_of(places.values())
-  span.width() <= 2.5 * span.height() and span.height() <= 2.0 * span.width()
+  span.width() <= widest_shape * span.height() and span.height() <= 2.0 * span.width()
 }
 
 // The outermost centers of some boxes.
@@ -132,10 +134,10 @@ spec fn moves_only(ids: Set<ComponentId>, before: Diagram, after: Diagram) -> Bo
 }
 
 fn shift_beside(block: Span, rest: Span) -> Point {
-  at_left = view_needed(block.width() + rest.width(), max(block.height(), rest.height()))
+  (width, height) = (block.width() + rest.width(), max(block.height(), rest.height()))
   below = view_needed(max(block.width(), rest.width()), block.height() + rest.height())
   snapped(
-    if at_left < below {
+    if view_needed(width, height) < below and width <= widest_shape * height {
       Point { x: rest.left - column_spacing - block.right, y: rest.top - block.top }
     } else {
       Point { x: rest.right - block.right, y: rest.bottom + 1.5 * row_spacing - block.top }

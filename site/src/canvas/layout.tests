@@ -63,10 +63,7 @@ test "the wires of 300 components still run from left to right, unless they're o
   }
 }
 
-test "new boxes are spread beside the others, which don't move" (
-  trees: [(Count, Fan); 3],
-  few: u8,
-) {
+fn expect_room_for(trees: [(Count, Fan)], few: u8) {
   var diagram = sample().diagram
   for (count, fan) in trees {
     for size in [Int(count), Int(few % 4)] {
@@ -79,4 +76,15 @@ test "new boxes are spread beside the others, which don't move" (
       expect_spread(after)
     }
   }
+}
+
+test "new boxes are spread beside the others, which don't move" (
+  trees: [(Count, Fan); 3],
+  few: u8,
+) {
+  expect_room_for(trees, few)
+}
+
+test "new boxes go below when the left would fit the view as well, but make it too wide" {
+  expect_room_for([(30, 3), (30, 4), (30, 4)], 0)
 }

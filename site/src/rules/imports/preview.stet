@@ -161,7 +161,15 @@ fn Preview.note_lacking(edit self, outcome: Outcome, work: Workspace) {
     }
   }
 
-  for name, boxes in offering { @note(:lacking, "“{name}”, for {boxes.join(", ")}") }
+  for name, boxes in offering { @note(:lacking, "“{name}”, for {summary_of(boxes)}") }
+}
+
+const most_named = 3
+
+fn summary_of(boxes: [Text]) -> Text {
+  count = boxes.size.with_noun("component", "components")
+  if boxes.size <= most_named { return "{count}: {boxes.join(", ")}" }
+  "{count}, including {boxes[..most_named].join(", ")}"
 }
 
 fn licenses_text(offers: [Text]) -> Text {

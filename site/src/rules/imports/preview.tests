@@ -58,9 +58,25 @@ test "the licenses that the policy lacks are shown, even if nothing would change
   var work = sample()
   if each(false, true) { take_in(edit work, without_dependencies()) }
   preview = preview_of(work, read_bill(without_dependencies()))
-  expect preview.lines_on(:lacking)
-    == ["“Breeze AND Commonwell”, for p, q", "“Breeze OR (Hedgerow AND Hallmark)”, for r"]
+  expect preview.lines_on(:lacking) == [
+    "“Breeze AND Commonwell”, for 2 components: p, q",
+    "“Breeze OR (Hedgerow AND Hallmark)”, for 1 component: r",
+  ]
   expect preview.changes_nothing() == (work != sample())
+}
+
+test "a license that the policy lacks has its count, and at most three names" {
+  (count, words) = each(
+    (3, "3 components: m0, m1, m2"),
+    (4, "4 components, including m0, m1, m2"),
+    (400, "400 components, including m0, m1, m10"),
+  )
+  components = List.filled_by(count, i => item("m{i}", license: "MIT"))
+    + List.filled_by(2, i => item("i{i}", version: "1", license: "ISC"))
+  expect preview_of(sample(), read_bill(file_of("Gate", "1", components)))
+      .lines_on(:lacking)
+      .sorted()
+    == ["“ISC”, for 2 components: i0 1, i1 1", "“MIT”, for {words}"]
 }
 
 test "a skipped entry is shown, with its licenses if they aren't my box's" {

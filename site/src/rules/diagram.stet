@@ -4,7 +4,8 @@ import unicode
 import ./entry { Entry }
 import ./ids { unused_id }
 import ./packed { Packed }
-import ./policy { DutyId }
+import ./policy { Conflict, DutyId }
+import ./waiver { Waiver }
 import ./wires { ComponentId, Wire }
 
 // Products and in-house code are the company's own, so only third-party code needs a license.
@@ -32,12 +33,16 @@ data ApprovalV1 { at: Moment, record: Text }
 pub ApprovalV1 is Json
 
 // What has been decided for one product. `picks` has the license that it takes from each component
-// that offers a choice.
-pub data Decisions is Json {
+// that offers a choice. `waivers` keeps even those that don't hold at present.
+pub data Decisions {
   refused: Set<DutyId> = Set(),
   picks: Map<ComponentId, Text> = Map(),
   approval: Approval? = none,
+  waivers: Map<Conflict, Waiver> = Map(),
 }
+
+// Work with no waivers doesn't mention them, so it still opens in a page from before they came.
+pub Decisions is Json { omits_defaults = true }
 
 // The product whose import brought a box, and what its last file said. Wherever the box says
 // something else, the reviewer has corrected it.
@@ -182,6 +187,18 @@ pub spec fn differ_only_in_approval(a: Diagram, b: Diagram, product: ComponentId
 spec fn unsigned(diagram: Diagram, product: ComponentId) -> Component? {
   component = try diagram.components.get(product)
   Component { ..component, decisions: Decisions { ..component.decisions, approval: none } }
+}
+
+pub fn Diagram.waiver_for(self, product: ComponentId, conflict: Conflict) -> Waiver? {
+  (try @components.get(product)).decisions.waivers.get(conflict)
+}
+
+pub fn Diagram.set_waiver(edit self, product: ComponentId, conflict: Conflict, waiver: Waiver?) {
+  edit component = @components.get(product) else return
+  match waiver {
+    some(given) => component.decisions.waivers[conflict] = given
+    none => component.decisions.waivers.retain((other, _) => other != conflict)
+  }
 }
 
 pub fn Diagram.remove(edit self, id: ComponentId) {

@@ -15,6 +15,16 @@ pub data License is Json { notice: Text, terms: Map<DutyId, Reach> }
 // Two duties that no product can meet together.
 pub data Clash is Json { first: DutyId, second: DutyId } where first < second
 
+pub type Conflict = refused(DutyId) | clash(Clash)
+pub Conflict is Json
+
+pub fn Conflict.involves(self, duty: DutyId) -> Bool {
+  match self {
+    :refused(refused) => refused == duty
+    :clash(clash) => clash.first == duty or clash.second == duty
+  }
+}
+
 // Licenses go by name, since a component can declare one that the policy has never heard of.
 pub type Policy {
   pub readonly duties: Map<DutyId, Duty>,

@@ -1,9 +1,9 @@
 // A review in words, for the page and for the files that a product team is given.
 import ./diagram { Diagram }
 import ./notices { Notice }
-import ./policy { DutyId, Policy }
+import ./policy { Conflict, DutyId, Policy }
 import ./report_spec
-import ./review { Conflict, Review, duties_in }
+import ./review { Review, Waived, duties_in }
 import ./stops { unknown_but_unshipped }
 import ./wires { ComponentId, Wire }
 import ./workspace { Workspace }
@@ -78,11 +78,20 @@ pub fn report_text(review: Review, work: Workspace) -> Text {
   cautions =
     unknown_but_unshipped(review, work).map(id => describe_unknown(work, review.product, id))
   [
-    section("Problems", problems),
+    section("Problems", problems) + waived_text(review.waived, work.policy),
     section("Unknown, but not shipped", cautions),
     section("Duties", duty_texts(review, work)),
     notices_text(review, work),
   ].join("\n")
+}
+
+// With nothing waived this is empty, so that approvals from before there were waivers stand.
+fn waived_text(waived: [Waived], policy: Policy) -> Text {
+  claim result == report_spec.all_waived(waived, policy)
+
+  if waived.is_empty() { return "" }
+  paragraphs = waived.map(it => "{describe_conflict(it.conflict, policy)}\nReason: {it.reason}")
+  "\n{section("Waived", paragraphs)}"
 }
 
 fn duty_texts(review: Review, work: Workspace) -> List<Text> {

@@ -3,8 +3,8 @@
 import ./diagram { Diagram }
 import ./notices { Notice }
 import ./obligations { Obligation }
-import ./policy { DutyId, Policy }
-import ./review { Conflict, Review }
+import ./policy { Conflict, DutyId, Policy }
+import ./review { Review, Waived }
 import ./stops { unknown_but_unshipped }
 import ./wires { ComponentId, Wire }
 import ./workspace { Workspace }
@@ -20,7 +20,20 @@ pub spec fn all_problems(review: Review, work: Workspace) -> [u8] {
     + review.twins.values().map(boxes => twins_line(boxes, work.diagram))
     + review.conflicts.map(conflict => conflict_line(conflict, work.policy))
   cautions = unknown_but_unshipped(review, work).map(id => unknown_line(work, review.product, id))
-  titled("Problems", problems) + "\n" + titled("Unknown, but not shipped", cautions)
+  titled("Problems", problems)
+    + all_waived(review.waived, work.policy)
+    + "\n"
+    + titled("Unknown, but not shipped", cautions)
+}
+
+// A paragraph for each waived conflict, and no section at all if there's none.
+pub spec fn all_waived(waived: [Waived], policy: Policy) -> [u8] {
+  if waived.size == 0 { return "" }
+  "\n" + titled("Waived", waived.map(it => waived_paragraph(it.conflict, it.reason, policy)))
+}
+
+pub spec fn waived_paragraph(conflict: Conflict, reason: [u8], policy: Policy) -> [u8] {
+  conflict_line(conflict, policy) + "\nReason: " + reason
 }
 
 pub spec fn unknown_line(work: Workspace, product: ComponentId, id: ComponentId) -> [u8] {

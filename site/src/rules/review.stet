@@ -1,22 +1,18 @@
 // All that the office has to say about one product.
 import ./notices { Notice, is_faithful, notices_for, shipped_in, ships_in }
 import ./obligations { Obligation, is_justified, is_owed, obligations_of }
-import ./policy { Clash, DutyId }
+import ./policy { Clash, Conflict, DutyId }
 import ./routes { can_reach, routes_to }
 import ./twins { Twins, are_twins, twins_among }
+import ./waiver { Source }
 import ./wires { ComponentId, Reach, Wire, every_wire }
 import ./workspace { Workspace }
 
-pub type Conflict = refused(DutyId) | clash(Clash)
-
-pub fn Conflict.involves(self, duty: DutyId) -> Bool {
-  match self {
-    :refused(refused) => refused == duty
-    :clash(clash) => clash.first == duty or clash.second == duty
-  }
-}
+// A conflict whose waiver holds.
+pub data Waived { key conflict: Conflict, reason: Text }
 
 // Only `review_of` makes a Review, so whatever the page shows from one has that function's claims.
+// A conflict is in `conflicts` if it blocks the product, and otherwise in `waived`.
 pub type Review {
   pub readonly product: ComponentId,
   pub readonly obligations: List<Obligation>,
@@ -25,6 +21,7 @@ pub type Review {
   pub readonly mismarked: List<ComponentId>,
   pub readonly twins: Twins,
   pub readonly conflicts: List<Conflict>,
+  pub readonly waived: List<Waived>,
 }
 
 pub fn review_of(work: Workspace, product: ComponentId) -> Review {
@@ -102,6 +99,8 @@ pub fn review_of(work: Workspace, product: ComponentId) -> Review {
   prove every duty: DutyId { duties.has(duty) == arrives(duty, work, product) }
   shipped = shipped_in(work, product)
   prove every id: ComponentId { shipped.has(id) == ships_in(id, product, work) }
+  conflicts = conflicts_among(duties, work, product)
+  waived = conflicts.filter_map(conflict => as_waived(conflict, obligations, work, product))
   Review {
     product,
     obligations,
@@ -109,7 +108,8 @@ pub fn review_of(work: Workspace, product: ComponentId) -> Review {
     unknown: work.unknown_among(shipped, product),
     mismarked: mismarked_for(work, product),
     twins: twins_among(shipped, work.diagram),
-    conflicts: conflicts_among(duties, work, product),
+    conflicts: conflicts.filter(conflict => not waived.any(it => it.conflict == conflict)),
+    waived,
   }
 }
 
@@ -165,6 +165,36 @@ pub fn conflicts_among(duties: [DutyId], work: Workspace, product: ComponentId) 
   refused = duties.filter(duty => work.refuses(product, duty))
   clashes = work.policy.clashes.keys().filter(it => duties.has(it.first) and duties.has(it.second))
   refused.map(duty => Conflict.refused(duty)) + clashes.map(clash => Conflict.clash(clash))
+}
+
+fn as_waived(
+  conflict: Conflict,
+  obligations: [Obligation],
+  work: Workspace,
+  product: ComponentId,
+) -> Waived? {
+  waiver = try work.diagram.waiver_for(product, conflict)
+  if not waiver.covers(sources_behind(conflict, obligations, work, product)) { return none }
+  Waived { conflict, reason: waiver.reason }
+}
+
+// Returns each box that one of the conflict's duties comes from, once.
+pub fn boxes_behind(
+  conflict: Conflict,
+  obligations: [Obligation],
+  work: Workspace,
+) -> List<ComponentId> {
+  ids = Set.of(obligations.filter(owed => conflict.involves(owed.duty)).map(owed => owed.source))
+  work.diagram.components.keys().filter(id => ids.has(id))
+}
+
+pub fn sources_behind(
+  conflict: Conflict,
+  obligations: [Obligation],
+  work: Workspace,
+  product: ComponentId,
+) -> List<Source> {
+  boxes_behind(conflict, obligations, work).map(id => work.as_source(product, id))
 }
 
 pub fn Review.problem_count(self) -> Int {

@@ -2,6 +2,7 @@
 import json { Json }
 import ./diagram { Diagram, differ_only_in_picks, keeps_others }
 import ./policy { DutyId, Policy }
+import ./waiver { Source }
 import ./wires { ComponentId }
 
 pub data Workspace { diagram: Diagram, policy: Policy }
@@ -46,6 +47,16 @@ spec fn Workspace.has_valid_pick(self, product: ComponentId, id: ComponentId) ->
 
 fn Workspace.pick_of(self, product: ComponentId, id: ComponentId) -> Text? {
   (try @diagram.components.get(product)).decisions.picks.get(id)
+}
+
+// Only for a box that has a license in use, as any source of a duty does.
+pub fn Workspace.as_source(self, product: ComponentId, id: ComponentId) -> Source {
+  box = @diagram.components[id]
+  Source.of(
+    box.name,
+    box.version,
+    @license_in_use(product, id) else panic("a source has a license"),
+  )
 }
 
 pub fn Workspace.is_third_party(self, id: ComponentId) -> Bool {

@@ -1,0 +1,31 @@
+// The record that counsel has accepted one of a product's conflicts.
+import json { Json }
+import unicode
+
+pub type Reason = Text where not it.is_blank(), "can't be blank"
+
+// A component that's behind a conflict, and the license that it's used under. Each field is a
+// `unicode.name_key`, so capitals don't count.
+pub data Source is Json { name: Text, version: Text, license: Text }
+
+pub fn Source.of(name: Str, version: Str, license: Str) -> Source {
+  Source {
+    name: unicode.name_key(name),
+    version: unicode.name_key(version),
+    license: unicode.name_key(license),
+  }
+}
+
+// `sources` has an item for each box that was behind the conflict when it was waived.
+pub data Waiver is Json { reason: Reason, sources: List<Source> }
+
+// Boxes with no name may read alike and yet be different code, so it covers no more of those than
+// it was given for.
+pub fn Waiver.covers(self, sources: [Source]) -> Bool {
+  given = Set.of(@sources)
+  sources.all(
+    source => given.has(source)
+      and (not source.name.is_blank()
+        or sources.count(it => it == source) <= @sources.count(it => it == source))
+  )
+}

@@ -29,3 +29,12 @@ pub fn Waiver.covers(self, sources: [Source]) -> Bool {
         or sources.count(it => it == source) <= @sources.count(it => it == source))
   )
 }
+
+// A license that once had the new name was another one, so its cover doesn't pass to this.
+pub fn Waiver.follow_rename(edit self, from: Str, to: Str) {
+  (was, now) = (unicode.name_key(from), unicode.name_key(to))
+  @sources.retain(source => source.license == was or source.license != now)
+  for edit source in @sources {
+    if source.license == was { source.license = now }
+  }
+}

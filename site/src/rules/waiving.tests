@@ -3,9 +3,9 @@ import ./approval { Status, approve, verdict_on }
 import ./diagram { Component }
 import ./helpers { add_wired, id_of, lone_app, third_party }
 import ./imports/releases { file_of, item, report_of, take_in }
-import ./policy { Clash }
+import ./policy { Clash, Duty }
 import ./report { notices_text }
-import ./sample { keep_secret, publish_source, sample }
+import ./sample { keep_secret, publish_source, sample, show_badge }
 import ./wires { Wire }
 
 const camera = 1
@@ -163,6 +163,47 @@ test "a waiver for one box with no name doesn't cover a second" {
   add_wired(edit work, third_party(" ", license: "Commonwell"), :linked, "App")
   expect standing(work, 1) == (:blocked, [])
   expect waive(edit work, 1, refusal, "B") and standing(work, 1) == (:ready, ["B"])
+}
+
+test "deleting a duty deletes just the waivers that name it" {
+  var work = waived_desktop()
+  for conflict in [refusal, secrecy] { expect waive(edit work, camera, conflict, "A") }
+  (duty, left) = each((show_badge, (2, 1)), (keep_secret, (1, 1)), (publish_source, (0, 0)))
+  work.remove_duty(duty)
+  expect left.0 == work.diagram.components[camera].decisions.waivers.size
+  expect left.1 == work.diagram.components[desktop].decisions.waivers.size
+}
+
+test "a new duty doesn't inherit the waiver of the one whose id it takes" {
+  var work = sample()
+  work.diagram.revise(desktop, it => it.decisions.refused = Set.of([show_badge]))
+  expect waive(edit work, desktop, :refused(show_badge), "A")
+  work.remove_duty(show_badge)
+  fee = work.policy.add_duty(Duty { name: "Pay a fee", task: "" })
+  work.policy.put_license("Hallmark", "", [fee])
+  work.policy.set_crossing("Hallmark", fee, :build, true)
+  work.diagram.revise(desktop, it => it.decisions.refused.add(fee))
+  expect fee == show_badge and standing(work, desktop) == (:blocked, [])
+}
+
+test "a waiver follows a license to its new name" {
+  var work = waived_desktop()
+  work.rename_license("Commonwell", each("Wellspring", "COMMONWELL"))
+  expect standing(work, desktop) == (:ready, ["Side letter 27"])
+}
+
+test "a waiver doesn't pass to another license that's renamed to take the old one's place" {
+  var work = waived_desktop()
+  if each(true, false) {
+    work.rename_license("Commonwell", "Wellspring")
+  } else {
+    work.policy.remove_license("Commonwell")
+  }
+
+  revise(edit work, "pixelmill", it => it.offers = Set.of(["Longreach"]))
+  work.diagram.remove(id_of(work, "Panelry UI"))
+  work.rename_license("Longreach", "Commonwell")
+  expect standing(work, desktop) == (:blocked, [])
 }
 
 test "a line break in a reason can't pass for another entry of the report" {

@@ -142,9 +142,13 @@ pub fn Workspace.pick(edit self, product: ComponentId, id: ComponentId, license:
   @diagram.revise(product, it => it.decisions.picks[id] = license)
 }
 
-// The components and the picks follow the license to its new name.
+// The components, the picks and the waivers follow the license to its new name.
 pub fn Workspace.rename_license(edit self, from: Str, to: Str) {
-  if @policy.rename_license(from, to) { @rename_offers(from, to) }
+  if not @policy.rename_license(from, to) { return }
+  @rename_offers(from, to)
+  @diagram.revise_all(component => {
+    for _, edit waiver in component.decisions.waivers { waiver.follow_rename(from, to) }
+  })
 }
 
 // The review compares names exactly, so this gives every offer the policy's spelling.
@@ -181,5 +185,8 @@ pub fn Workspace.remove_duty(edit self, duty: DutyId) {
   }
 
   @policy.remove_duty(duty)
-  @diagram.revise_all(component => component.decisions.refused.retain(other => other != duty))
+  @diagram.revise_all(component => {
+    component.decisions.refused.retain(other => other != duty)
+    component.decisions.waivers.retain((conflict, _) => not conflict.involves(duty))
+  })
 }

@@ -6,6 +6,7 @@ import widgets/tooltips
 import ./canvas/canvas { Canvas }
 import ./inspector/inspector { Inspector }
 import ./panel/panel { ReviewPanel }
+import ./panel/waive_dialog { OpenWaiver }
 import ./commands
 import ./policy_editor/forms { OpenForm }
 import ./policy_editor/policy_editor { PolicyEditor }
@@ -45,6 +46,7 @@ view Page() {
       }
     </main>
     <OpenForm/>
+    <OpenWaiver/>
     <dialog.ConfirmDialog/>
     <toasts.ToastList/>
     <tooltips.Tooltips/>

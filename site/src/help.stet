@@ -19,7 +19,9 @@ pub view Help() {
           </li>
           <li>"Under Policy, tick the wires that each duty crosses."</li>
           <li>"Click a product to see what it owes, and to say which duties it refuses."</li>
-          <li>"Cure a conflict under Choices, or by changing a wire."</li>
+          <li>
+            "Cure a conflict under Choices or by changing a wire, or waive one that counsel accepts."
+          </li>
           <li>"Approve the product, and give its team the notices."</li>
         </ol>
         <shortcuts.Sheet commands={commands}/>

@@ -27,6 +27,7 @@
   margin: 0;
   padding: 1rem;
   overflow-y: auto;
+  outline-offset: -2px;
 
   section { display: grid; gap: .5rem }
 }
@@ -59,8 +60,9 @@
 
 .problems { --tone: var(--bad) }
 .cautions { --tone: var(--caution) }
+.waived { --tone: var(--muted-foreground) }
 
-:is(.problems, .cautions) li {
+:is(.problems, .cautions, .waived) li {
   display: flex;
   align-items: start;
   gap: .5rem;
@@ -68,6 +70,17 @@
 
   > svg { flex: none; width: 1rem; height: 1.3rem; color: var(--tone) }
   > span { flex: 1 }
+  > button { flex: none }
+  small { display: block; color: var(--muted-foreground) }
+}
+
+.scope {
+  display: grid;
+  gap: .4rem;
+  overflow-wrap: anywhere;
+
+  p, ul { margin: 0 }
+  ul { max-height: 30dvh; overflow-y: auto }
 }
 
 .duty {

@@ -4,16 +4,19 @@ import ../rules/obligations { Obligation }
 import ../rules/policy { DutyId }
 import ../rules/report { describe_conflict, describe_mismarked, describe_twins, describe_unknown }
 import ../rules/review { Review, duties_in }
+import ../rules/waiving { take_back }
 import ../rules/wires { ComponentId, Wire }
 import ../selection { Subject }
 import ../store
 import ./stopped { Cautions, Stopped }
+import ./waive_dialog { ask_to_waive }
 
 pub view Findings(review: Review) {
   live duties =
     duties_in(review.obligations, store.work).sorted_by(id => not review.is_in_conflict(id))
 
   if review.problem_count() > 0 { <Problems review={review}/> }
+  if not review.waived.is_empty() { <WaivedList review={review}/> }
   <Cautions review={review}/>
   <section>
     <h3>"What it owes"</h3>
@@ -52,9 +55,42 @@ view Problems(review: Review) {
         </li>
       }
       for conflict in review.conflicts key conflict {
+        words = describe_conflict(conflict, store.policy)
         <li>
           <Icon name={icons.zap}/>
-          <span>{describe_conflict(conflict, store.policy)}</span>
+          <span>{words}</span>
+          <button
+            class="link"
+            aria-label="Waive: {words}"
+            on.click={ask_to_waive(review.product, conflict)}
+          >
+            "Waive"
+          </button>
+        </li>
+      }
+    </ul>
+    if review.problem_count() > review.conflicts.size {
+      <p class="muted">"Only a conflict can be waived. Any other problem has to be fixed."</p>
+    }
+  </section>
+}
+
+view WaivedList(review: Review) {
+  <section>
+    <h3>"Waived"</h3>
+    <ul class="waived">
+      for waived in review.waived {
+        words = describe_conflict(waived.conflict, store.policy)
+        <li>
+          <Icon name={icons.scale}/>
+          <span>{words}<small>"Reason: {waived.reason}"</small></span>
+          <button
+            class="link"
+            aria-label="Take back: {words}"
+            on.click={store.change(work => take_back(edit work, review.product, waived.conflict))}
+          >
+            "Take back"
+          </button>
         </li>
       }
     </ul>

@@ -8,6 +8,7 @@ pub view DraftDialog(
   can_save: Bool,
   is_changed: Bool,
   is_outdated: Bool,
+  accept: Str = "Save",
   children: view(),
   on.save,
   on.close,
@@ -42,7 +43,7 @@ pub view DraftDialog(
       children()
       <footer>
         <button type="button" on.click={on.close()}>"Cancel"</button>
-        <button class="primary" disabled={not can_save}>"Save"</button>
+        <button class="primary" disabled={not can_save}>{accept}</button>
       </footer>
     </form>
   </Dialog>

@@ -62,7 +62,7 @@ view DutyTable() {
 action ask_to_delete(row: DutyRow) {
   skip if running
 
-  detail = "No license will impose it, and no product will owe it."
+  detail = "No license will impose it, and no product will owe it. Any waivers that name it go too."
   if await dialog.confirm(
     "Delete “{row.name}”?",
     detail: detail,

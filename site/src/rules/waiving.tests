@@ -4,7 +4,6 @@ import ./diagram { Component }
 import ./helpers { add_wired, id_of, lone_app, third_party }
 import ./imports/releases { file_of, item, report_of, take_in }
 import ./policy { Clash, Duty }
-import ./report { notices_text }
 import ./sample { keep_secret, publish_source, sample, show_badge }
 import ./wires { Wire }
 

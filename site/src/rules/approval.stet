@@ -3,12 +3,13 @@ import unicode
 import ./diagram { Approval, differ_only_in_approval }
 import ./notices { Notice, ships_in }
 import ./packed { Packed }
-import ./policy { DutyId }
+import ./policy { Conflict }
 import ./report { report_text }
-import ./review { Review, arrives, leads_to, review_of, ship_as_twins }
+import ./review { Review, leads_to, review_of, ship_as_twins }
 import ./routes { can_reach }
 import ./signing_proof
 import ./verdict_proof
+import ./waiver_spec { arises, is_waived }
 import ./wires { ComponentId, every_wire }
 import ./workspace { Workspace }
 
@@ -22,8 +23,8 @@ pub table Status | label: Str {
 
 pub type Verdict { pub readonly review: Review, pub readonly status: Status }
 
-// Nothing unknown ships, nothing mismarked leads to it, nothing ships twice, no refused duty
-// arrives, and no two that clash do.
+// Nothing unknown ships, nothing mismarked leads to it, nothing ships twice, and each conflict
+// has a waiver that holds.
 pub spec fn is_clear(work: Workspace, product: ComponentId) -> Bool {
   opaque
 
@@ -34,11 +35,8 @@ pub spec fn is_clear(work: Workspace, product: ComponentId) -> Bool {
     and (every a: ComponentId {
       every b: ComponentId { not ship_as_twins(a, b, product, work) }
     })
-    and (every duty: DutyId {
-      not (work.refuses(product, duty) and arrives(duty, work, product))
-    })
-    and (every clash in work.policy.clashes {
-      not (arrives(clash.first, work, product) and arrives(clash.second, work, product))
+    and (every conflict: Conflict {
+      not arises(conflict, work, product) or is_waived(conflict, work, product)
     })
 }
 

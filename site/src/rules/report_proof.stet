@@ -3,13 +3,13 @@
 // code.
 import ./notices { Notice, is_faithful, ships_in }
 import ./obligations { Obligation, is_justified, is_owed }
-import ./policy { DutyId }
+import ./policy { Conflict, DutyId }
 import ./report { notices_text, report_text }
 import ./report_spec {
   all_duties, all_notices, duty_paragraph, entry, hanging, source_line, titled, underlined,
-  all_problems, name_of,
+  all_problems, name_of, all_waived, waived_paragraph,
 }
-import ./review { Review, review_of }
+import ./review { Review, Waived, review_of }
 import ./wires { ComponentId }
 import ./workspace { Workspace }
 

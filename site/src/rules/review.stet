@@ -5,6 +5,7 @@ import ./policy { Clash, Conflict, DutyId }
 import ./routes { can_reach, routes_to }
 import ./twins { Twins, are_twins, twins_among }
 import ./waiver { Source }
+import ./waiver_spec { all_behind, arises, as_waived, is_behind, is_waived }
 import ./wires { ComponentId, Reach, Wire, every_wire }
 import ./workspace { Workspace }
 
@@ -78,17 +79,18 @@ pub fn review_of(work: Workspace, product: ComponentId) -> Review {
     }
   }
 
-  // The conflicts are exactly those among the duties that can reach the product.
-  claim every duty: DutyId {
-    result.conflicts.has(:refused(duty))
-      == (work.refuses(product, duty) and arrives(duty, work, product))
+  // The conflicts are exactly those among the duties that can reach the product. Each one blocks
+  // it, unless a waiver holds, and then it's listed with that waiver's reason.
+  claim every conflict: Conflict {
+    result.conflicts.has(conflict)
+      == (arises(conflict, work, product) and not is_waived(conflict, work, product))
   }
 
-  claim every clash: Clash {
-    result.conflicts.has(:clash(clash))
-      == (work.policy.clashes.has(clash)
-        and arrives(clash.first, work, product)
-        and arrives(clash.second, work, product))
+  claim every waived: Waived {
+    result.waived.has(waived)
+      == (arises(waived.conflict, work, product)
+        and is_waived(waived.conflict, work, product)
+        and work.diagram.waiver_for(product, waived.conflict)?.reason == waived.reason)
   }
 
   obligations = obligations_of(work, product)
@@ -99,8 +101,9 @@ pub fn review_of(work: Workspace, product: ComponentId) -> Review {
   prove every duty: DutyId { duties.has(duty) == arrives(duty, work, product) }
   shipped = shipped_in(work, product)
   prove every id: ComponentId { shipped.has(id) == ships_in(id, product, work) }
-  conflicts = conflicts_among(duties, work, product)
-  waived = conflicts.filter_map(conflict => as_waived(conflict, obligations, work, product))
+  arising = conflicts_among(duties, work, product)
+  prove every conflict: Conflict { arising.has(conflict) == arises(conflict, work, product) }
+  (conflicts, waived) = sort_out(arising, obligations, work, product)
   Review {
     product,
     obligations,
@@ -108,7 +111,7 @@ pub fn review_of(work: Workspace, product: ComponentId) -> Review {
     unknown: work.unknown_among(shipped, product),
     mismarked: mismarked_for(work, product),
     twins: twins_among(shipped, work.diagram),
-    conflicts: conflicts.filter(conflict => not waived.any(it => it.conflict == conflict)),
+    conflicts,
     waived,
   }
 }
@@ -167,15 +170,41 @@ pub fn conflicts_among(duties: [DutyId], work: Workspace, product: ComponentId) 
   refused.map(duty => Conflict.refused(duty)) + clashes.map(clash => Conflict.clash(clash))
 }
 
-fn as_waived(
-  conflict: Conflict,
+// The obligations have every duty that reaches the product, from each of its sources, and no other.
+pub spec fn are_all_owed(obligations: [Obligation], work: Workspace, product: ComponentId) -> Bool {
+  every source: ComponentId {
+    every duty: DutyId {
+      is_owed(source, duty, work, product)
+        == any owed in obligations { owed.source == source and owed.duty == duty }
+    }
+  }
+}
+
+// Returns the conflicts that block the product, and then those that are waived.
+pub fn sort_out(
+  conflicts: [Conflict],
   obligations: [Obligation],
   work: Workspace,
   product: ComponentId,
-) -> Waived? {
-  waiver = try work.diagram.waiver_for(product, conflict)
-  if not waiver.covers(sources_behind(conflict, obligations, work, product)) { return none }
-  Waived { conflict, reason: waiver.reason }
+) -> (List<Conflict>, List<Waived>) {
+  proved require are_all_owed(obligations, work, product)
+  claim result.0 == conflicts.filter(conflict => not is_waived(conflict, work, product))
+  claim result.1 == conflicts.filter_map(conflict => as_waived(conflict, work, product))
+
+  var blocking = List<Conflict>(), waived = List<Waived>()
+  for at, conflict in conflicts {
+    invariant blocking == conflicts[..at].filter(it => not is_waived(it, work, product))
+    invariant waived == conflicts[..at].filter_map(it => as_waived(it, work, product))
+
+    if work.diagram.waiver_for(product, conflict) is some(waiver)
+        and waiver.covers(sources_behind(conflict, obligations, work, product)) {
+      waived.push(Waived { conflict, reason: waiver.reason })
+    } else {
+      blocking.push(conflict)
+    }
+  }
+
+  (blocking, waived)
 }
 
 // Returns each box that one of the conflict's duties comes from, once.
@@ -184,7 +213,14 @@ pub fn boxes_behind(
   obligations: [Obligation],
   work: Workspace,
 ) -> List<ComponentId> {
+  claim result == work.diagram.components.keys()
+    .filter(id => obligations.any(owed => owed.source == id and conflict.involves(owed.duty)))
+
   ids = Set.of(obligations.filter(owed => conflict.involves(owed.duty)).map(owed => owed.source))
+  prove every id: ComponentId {
+    ids.has(id) == obligations.any(owed => owed.source == id and conflict.involves(owed.duty))
+  }
+
   work.diagram.components.keys().filter(id => ids.has(id))
 }
 
@@ -194,7 +230,12 @@ pub fn sources_behind(
   work: Workspace,
   product: ComponentId,
 ) -> List<Source> {
-  boxes_behind(conflict, obligations, work).map(id => work.as_source(product, id))
+  proved require are_all_owed(obligations, work, product)
+  claim result == all_behind(conflict, work, product)
+
+  boxes = boxes_behind(conflict, obligations, work)
+  prove boxes == work.diagram.components.keys().filter(id => is_behind(id, conflict, work, product))
+  boxes.filter_map(id => work.as_source(product, id))
 }
 
 pub fn Review.problem_count(self) -> Int {

@@ -1,25 +1,48 @@
 // Proves that signing a product changes neither its review nor its report. If it did, an approval
-// would lapse as it was made.
-import ./diagram { differ_only_in_approval }
+// would lapse as it was made. Waivers change only which of their own product's conflicts are
+// waived.
+import ./diagram { Component, Decisions }
 import ./notices { notices_for, shipped_in }
 import ./obligations { terms_from, terms_in_use }
-import ./policy { DutyId }
+import ./policy { Conflict, DutyId }
 import ./report { report_text }
 import ./report_spec { all_duties, all_notices, duty_paragraph, name_of, route, unknown_line }
 import ./review { Review, conflicts_among, duties_in, mismarked_for, review_of }
 import ./routes { routes_to }
 import ./stops { unknown_but_unshipped }
 import ./twins { twins_among }
+import ./waiver_spec { all_behind, as_waived, is_behind, is_waived }
 import ./wires { ComponentId, Wire, shipping }
 import ./workspace { Workspace }
 
-pub spec fn are_alike(a: Workspace, b: Workspace, product: ComponentId) -> Bool {
-  identical(a.policy, b.policy) and differ_only_in_approval(a.diagram, b.diagram, product)
+// They differ only in their approvals and waivers.
+pub spec fn are_alike(a: Workspace, b: Workspace) -> Bool {
+  identical(a.policy, b.policy)
+    and a.diagram.wires == b.diagram.wires
+    and a.diagram.components.keys() == b.diagram.components.keys()
+    and every id, was in a.diagram.components {
+      b.diagram.components.get(id) is some(box) and are_alike_boxes(was, box)
+    }
+}
+
+spec fn are_alike_boxes(a: Component, b: Component) -> Bool {
+  (approval, waivers) = (b.decisions.approval, b.decisions.waivers)
+  identical(b, Component { ..a, decisions: Decisions { ..a.decisions, approval, waivers } })
+}
+
+pub spec fn have_same_waivers(a: Workspace, b: Workspace, product: ComponentId) -> Bool {
+  every conflict: Conflict {
+    a.diagram.waiver_for(product, conflict) == b.diagram.waiver_for(product, conflict)
+  }
 }
 
 pub proof fn same_review(a: Workspace, b: Workspace, product: ComponentId) {
-  require are_alike(a, b, product)
-  claim if review_of(a, product) returns x and review_of(b, product) returns y { identical(x, y) }
+  require are_alike(a, b)
+  claim if review_of(a, product) returns x and review_of(b, product) returns y {
+    identical(x.obligations, y.obligations)
+      and identical(x.notices, y.notices)
+      and (not have_same_waivers(a, b, product) or identical(x, y))
+  }
 
   same_terms(a, b, product)
   same_shipped(a, b, product)
@@ -36,12 +59,16 @@ pub proof fn same_review(a: Workspace, b: Workspace, product: ComponentId) {
     same_twins(a, b, product, shipped)
     prove identical(x.twins, y.twins)
     same_conflicts(a, b, product, duties_in(x.obligations, a))
-    prove identical(x.conflicts, y.conflicts)
+    if have_same_waivers(a, b, product) {
+      same_sorting(a, b, product, conflicts_among(duties_in(x.obligations, a), a, product))
+      prove identical(x.conflicts, y.conflicts)
+      prove identical(x.waived, y.waived)
+    }
   }
 }
 
 pub proof fn same_report(a: Workspace, b: Workspace, review: Review) {
-  require are_alike(a, b, review.product)
+  require are_alike(a, b)
   claim if report_text(review, a) returns x and report_text(review, b) returns y { x == y }
 
   same_cautions(a, b, review)
@@ -60,7 +87,7 @@ pub proof fn same_report(a: Workspace, b: Workspace, review: Review) {
 }
 
 proof fn same_facts(a: Workspace, b: Workspace, product: ComponentId) {
-  require are_alike(a, b, product)
+  require are_alike(a, b)
   claim every id: ComponentId {
     a.license_in_use(product, id) == b.license_in_use(product, id)
   }
@@ -73,7 +100,7 @@ proof fn same_facts(a: Workspace, b: Workspace, product: ComponentId) {
 }
 
 proof fn same_unknown(a: Workspace, b: Workspace, product: ComponentId, ids: List<ComponentId>) {
-  require are_alike(a, b, product)
+  require are_alike(a, b)
   claim a.unknown_among(ids, product) == b.unknown_among(ids, product)
 
   same_facts(a, b, product)
@@ -85,7 +112,7 @@ proof fn same_unknown(a: Workspace, b: Workspace, product: ComponentId, ids: Lis
 }
 
 proof fn same_mismarked(a: Workspace, b: Workspace, product: ComponentId) {
-  require are_alike(a, b, product)
+  require are_alike(a, b)
   claim if mismarked_for(a, product) returns x and mismarked_for(b, product) returns y { x == y }
 
   prove identical(a.diagram.wires, b.diagram.wires)
@@ -93,7 +120,7 @@ proof fn same_mismarked(a: Workspace, b: Workspace, product: ComponentId) {
 }
 
 proof fn same_twins(a: Workspace, b: Workspace, product: ComponentId, ids: List<ComponentId>) {
-  require are_alike(a, b, product)
+  require are_alike(a, b)
   require every id: ComponentId { ids.count(listed => listed == id) <= 1 }
   claim if twins_among(ids, a.diagram) returns x and twins_among(ids, b.diagram) returns y {
     identical(x, y)
@@ -101,14 +128,14 @@ proof fn same_twins(a: Workspace, b: Workspace, product: ComponentId, ids: List<
 }
 
 proof fn same_terms(a: Workspace, b: Workspace, product: ComponentId) {
-  require are_alike(a, b, product)
+  require are_alike(a, b)
   claim terms_in_use(a, product) == terms_in_use(b, product)
 
   prove every id: ComponentId { terms_from(id, a, product) == terms_from(id, b, product) }
 }
 
 proof fn same_shipped(a: Workspace, b: Workspace, product: ComponentId) {
-  require are_alike(a, b, product)
+  require are_alike(a, b)
   claim if shipped_in(a, product) returns x and shipped_in(b, product) returns y { x == y }
 
   prove identical(a.diagram.wires, b.diagram.wires)
@@ -121,7 +148,7 @@ proof fn same_shipped(a: Workspace, b: Workspace, product: ComponentId) {
 }
 
 proof fn same_notices(a: Workspace, b: Workspace, product: ComponentId, ids: List<ComponentId>) {
-  require are_alike(a, b, product)
+  require are_alike(a, b)
   claim if notices_for(ids, a, product) returns x and notices_for(ids, b, product) returns y {
     x == y
   }
@@ -130,15 +157,57 @@ proof fn same_notices(a: Workspace, b: Workspace, product: ComponentId, ids: Lis
 }
 
 proof fn same_conflicts(a: Workspace, b: Workspace, product: ComponentId, ids: List<DutyId>) {
-  require are_alike(a, b, product)
+  require are_alike(a, b)
   claim conflicts_among(ids, a, product) == conflicts_among(ids, b, product)
 
   same_facts(a, b, product)
   prove ids.filter(duty => a.refuses(product, duty)) == ids.filter(duty => b.refuses(product, duty))
 }
 
+pub proof fn same_behind(a: Workspace, b: Workspace, product: ComponentId, conflict: Conflict) {
+  require are_alike(a, b)
+  claim all_behind(conflict, a, product) == all_behind(conflict, b, product)
+
+  same_facts(a, b, product)
+  prove identical(a.diagram.wires, b.diagram.wires)
+  prove every id: ComponentId {
+    is_behind(id, conflict, a, product) == is_behind(id, conflict, b, product)
+  }
+
+  prove every id: ComponentId { a.as_source(product, id) == b.as_source(product, id) }
+  boxes = a.diagram.components.keys().filter(id => is_behind(id, conflict, a, product))
+  prove boxes == b.diagram.components.keys().filter(id => is_behind(id, conflict, b, product))
+  same_sources(a, b, product, boxes)
+}
+
+proof fn same_sources(a: Workspace, b: Workspace, product: ComponentId, ids: [ComponentId]) {
+  require every id: ComponentId { a.as_source(product, id) == b.as_source(product, id) }
+  claim ids.filter_map(id => a.as_source(product, id))
+    == ids.filter_map(id => b.as_source(product, id))
+
+  if ids.size > 0 { same_sources(a, b, product, ids[..ids.size - 1]) }
+}
+
+proof fn same_sorting(a: Workspace, b: Workspace, product: ComponentId, conflicts: List<Conflict>) {
+  require are_alike(a, b), have_same_waivers(a, b, product)
+  claim conflicts.filter(it => not is_waived(it, a, product))
+    == conflicts.filter(it => not is_waived(it, b, product))
+  claim conflicts.filter_map(it => as_waived(it, a, product))
+    == conflicts.filter_map(it => as_waived(it, b, product))
+
+  prove every conflict: Conflict {
+    is_waived(conflict, a, product) == is_waived(conflict, b, product)
+  } by {
+    same_behind(a, b, product, conflict)
+  }
+
+  prove every conflict: Conflict {
+    as_waived(conflict, a, product) == as_waived(conflict, b, product)
+  }
+}
+
 proof fn same_cautions(a: Workspace, b: Workspace, review: Review) {
-  require are_alike(a, b, review.product)
+  require are_alike(a, b)
   claim if unknown_but_unshipped(review, a) returns x
       and unknown_but_unshipped(review, b) returns y {
     x == y

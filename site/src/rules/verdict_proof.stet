@@ -2,7 +2,7 @@
 import unicode
 import ./approval { has_name, is_clear }
 import ./notices { Notice, is_faithful, ships_in }
-import ./policy { DutyId }
+import ./policy { Conflict }
 import ./review { leads_to, review_of, ship_as_twins }
 import ./twins { are_twins }
 import ./wires { ComponentId }
@@ -23,13 +23,10 @@ pub proof fn problems_are_all_counted(work: Workspace, product: ComponentId) {
       boxes = review.twins[key]
       prove boxes.has(boxes[0]) and boxes.has(boxes[1])
       prove ship_as_twins(boxes[0], boxes[1], product, work)
-    } else if review.conflicts.first() is some(:refused(duty)) {
-      prove review.conflicts.has(:refused(duty)) and not is_clear(work, product)
-    } else if review.conflicts.first() is some(:clash(clash)) {
-      prove review.conflicts.has(:clash(clash)) and not is_clear(work, product)
+    } else if review.conflicts.first() is some(conflict) {
+      prove review.conflicts.has(conflict) and not is_clear(work, product)
     } else {
-      prove every duty: DutyId { not review.conflicts.has(:refused(duty)) }
-      prove every clash in work.policy.clashes { not review.conflicts.has(:clash(clash)) }
+      prove every conflict: Conflict { not review.conflicts.has(conflict) }
       prove is_clear(work, product)
     }
   }

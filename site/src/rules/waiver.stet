@@ -1,6 +1,7 @@
 // The record that counsel has accepted one of a product's conflicts.
 import json { Json }
 import unicode
+import ./waiver_spec { are_among }
 
 pub type Reason = Text where not it.is_blank(), "can't be blank"
 
@@ -22,6 +23,8 @@ pub data Waiver is Json { reason: Reason, sources: List<Source> }
 // Boxes with no name may read alike and yet be different code, so it covers no more of those than
 // it was given for.
 pub fn Waiver.covers(self, sources: [Source]) -> Bool {
+  claim result == are_among(sources, @sources)
+
   given = Set.of(@sources)
   sources.all(
     source => given.has(source)

@@ -1,7 +1,8 @@
 // All that a reviewer edits and saves, with the changes that touch both the diagram and the policy.
 import json { Json }
+import unicode
 import ./diagram { Diagram, differ_only_in_picks, keeps_others }
-import ./policy { DutyId, Policy }
+import ./policy { Conflict, DutyId, Policy }
 import ./waiver { Source }
 import ./wires { ComponentId }
 
@@ -49,14 +50,19 @@ fn Workspace.pick_of(self, product: ComponentId, id: ComponentId) -> Text? {
   (try @diagram.components.get(product)).decisions.picks.get(id)
 }
 
-// Only for a box that has a license in use, as any source of a duty does.
-pub fn Workspace.as_source(self, product: ComponentId, id: ComponentId) -> Source {
+// Returns none if the box has no license in use, and so is the source of no duty.
+pub fn Workspace.as_source(self, product: ComponentId, id: ComponentId) -> Source? {
+  claim (result is none) == (@license_in_use(product, id) is none)
+  claim if result is some(source) {
+    source.name == unicode.name_key(@diagram.components[id].name)
+      and source.version == unicode.name_key(@diagram.components[id].version)
+      and @license_in_use(product, id) is some(license)
+      and source.license == unicode.name_key(license)
+  }
+
+  license = try @license_in_use(product, id)
   box = @diagram.components[id]
-  Source.of(
-    box.name,
-    box.version,
-    @license_in_use(product, id) else panic("a source has a license"),
-  )
+  Source.of(box.name, box.version, license)
 }
 
 pub fn Workspace.is_third_party(self, id: ComponentId) -> Bool {
@@ -181,6 +187,18 @@ pub fn Workspace.remove_duty(edit self, duty: DutyId) {
   claim every product: ComponentId {
     every other: DutyId {
       @refuses(product, other) == (other != duty and (old self).refuses(product, other))
+    }
+  }
+
+  // Just the waivers that name it go, so none of them can pass to such a new one either.
+  claim every product: ComponentId {
+    every conflict: Conflict {
+      @diagram.waiver_for(product, conflict)
+        == (if conflict.involves(duty) {
+          none
+        } else {
+          (old @diagram).waiver_for(product, conflict)
+        })
     }
   }
 

@@ -194,11 +194,36 @@ pub fn Diagram.waiver_for(self, product: ComponentId, conflict: Conflict) -> Wai
 }
 
 pub fn Diagram.set_waiver(edit self, product: ComponentId, conflict: Conflict, waiver: Waiver?) {
+  claim if @components.has(product) { @waiver_for(product, conflict) == waiver }
+  claim differ_only_in_waiver(old self, self, product, conflict)
+
   edit component = @components.get(product) else return
   match waiver {
     some(given) => component.decisions.waivers[conflict] = given
     none => component.decisions.waivers.retain((other, _) => other != conflict)
   }
+}
+
+pub spec fn differ_only_in_waiver(
+  a: Diagram,
+  b: Diagram,
+  product: ComponentId,
+  conflict: Conflict,
+) -> Bool {
+  a.wires == b.wires
+    and a.components.keys() == b.components.keys()
+    and keeps_others(a, b, product)
+    and (if a.components.get(product) is some(was) {
+      b.components.get(product) is some(box) and differ_only_in_waivers(was, box)
+    })
+    and every other: Conflict {
+      other == conflict or a.waiver_for(product, other) == b.waiver_for(product, other)
+    }
+}
+
+spec fn differ_only_in_waivers(before: Component, after: Component) -> Bool {
+  waivers = after.decisions.waivers
+  identical(after, Component { ..before, decisions: Decisions { ..before.decisions, waivers } })
 }
 
 pub fn Diagram.remove(edit self, id: ComponentId) {

@@ -7,9 +7,10 @@ import ./policy { Conflict, DutyId }
 import ./report { notices_text, report_text }
 import ./report_spec {
   all_duties, all_notices, duty_paragraph, entry, hanging, source_line, titled, underlined,
-  all_problems, name_of, all_waived, waived_paragraph,
+  all_problems, name_of, all_blocking, all_cautions, waived_paragraph,
 }
 import ./review { Review, Waived, review_of }
+import ./waiver_spec { arises, is_waived }
 import ./wires { ComponentId }
 import ./workspace { Workspace }
 
@@ -68,6 +69,32 @@ pub proof fn no_duty_is_left_out(
       // The line is in its duty's paragraph, which is in the section, which is in the report.
       part_of_part(text, hanging(paragraph), hanging(source_line(owed, work.diagram)))
     }
+  }
+}
+
+pub proof fn no_waiver_is_left_out(work: Workspace, product: ComponentId, conflict: Conflict) {
+  require arises(conflict, work, product), is_waived(conflict, work, product)
+  claim if review_of(work, product) returns review and report_text(review, work) returns text {
+    work.diagram.waiver_for(product, conflict) is some(waiver)
+      and has_part(text, hanging(waived_paragraph(conflict, waiver.reason, work.policy)))
+  }
+
+  if review_of(work, product) returns review
+      and report_text(review, work) returns text
+      and work.diagram.waiver_for(product, conflict) is some(waiver) {
+    prove review.waived.has(Waived { conflict, reason: waiver.reason })
+    paragraph = waived_paragraph(conflict, waiver.reason, work.policy)
+    paragraphs = review.waived.map(it => waived_paragraph(it.conflict, it.reason, work.policy))
+    section = titled("Waived", paragraphs)
+    section_has("Waived", paragraphs, paragraph)
+    between(all_blocking(review, work) + "\n", section, "\n" + all_cautions(review, work))
+    between(
+      "",
+      all_problems(review, work),
+      "\n" + titled("Duties", all_duties(review, work)) + "\n" + all_notices(review, work),
+    )
+    part_of_part(text, all_problems(review, work), section)
+    part_of_part(text, section, hanging(paragraph))
   }
 }
 

@@ -15,15 +15,23 @@ pub spec fn whole_report(review: Review, work: Workspace) -> [u8] {
 }
 
 pub spec fn all_problems(review: Review, work: Workspace) -> [u8] {
+  all_blocking(review, work)
+    + all_waived(review.waived, work.policy)
+    + "\n"
+    + all_cautions(review, work)
+}
+
+pub spec fn all_blocking(review: Review, work: Workspace) -> [u8] {
   problems = review.unknown.map(id => unknown_line(work, review.product, id))
     + review.mismarked.map(id => mismarked_line(id, work.diagram))
     + review.twins.values().map(boxes => twins_line(boxes, work.diagram))
     + review.conflicts.map(conflict => conflict_line(conflict, work.policy))
-  cautions = unknown_but_unshipped(review, work).map(id => unknown_line(work, review.product, id))
   titled("Problems", problems)
-    + all_waived(review.waived, work.policy)
-    + "\n"
-    + titled("Unknown, but not shipped", cautions)
+}
+
+pub spec fn all_cautions(review: Review, work: Workspace) -> [u8] {
+  cautions = unknown_but_unshipped(review, work).map(id => unknown_line(work, review.product, id))
+  titled("Unknown, but not shipped", cautions)
 }
 
 // A paragraph for each waived conflict, and no section at all if there's none.

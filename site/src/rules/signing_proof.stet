@@ -6,7 +6,10 @@ import ./notices { notices_for, shipped_in }
 import ./obligations { terms_from, terms_in_use }
 import ./policy { Conflict, DutyId }
 import ./report { report_text }
-import ./report_spec { all_duties, all_notices, duty_paragraph, name_of, route, unknown_line }
+import ./report_spec {
+  all_blocking, all_cautions, mismarked_line, twins_line, all_duties, all_notices, duty_paragraph,
+  name_of, route, unknown_line,
+}
 import ./review { Review, conflicts_among, duties_in, mismarked_for, review_of }
 import ./routes { routes_to }
 import ./stops { unknown_but_unshipped }
@@ -82,6 +85,16 @@ pub proof fn same_report(a: Workspace, b: Workspace, review: Review) {
     duty_paragraph(id, review, a) == duty_paragraph(id, review, b)
   }
 
+  prove every id: ComponentId {
+    mismarked_line(id, a.diagram) == mismarked_line(id, b.diagram)
+  }
+
+  prove every boxes: List<ComponentId> {
+    twins_line(boxes, a.diagram) == twins_line(boxes, b.diagram)
+  }
+
+  prove all_blocking(review, a) == all_blocking(review, b)
+  prove all_cautions(review, a) == all_cautions(review, b)
   prove all_duties(review, a) == all_duties(review, b)
   prove all_notices(review, a) == all_notices(review, b)
 }

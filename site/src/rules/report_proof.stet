@@ -94,6 +94,8 @@ pub proof fn no_waiver_is_left_out(work: Workspace, product: ComponentId, confli
       "\n" + titled("Duties", all_duties(review, work)) + "\n" + all_notices(review, work),
     )
     part_of_part(text, all_problems(review, work), section)
+
+    // The paragraph is in the Waived section, which is in the report.
     part_of_part(text, section, hanging(paragraph))
   }
 }
@@ -192,7 +194,6 @@ proof fn hanging_joins(a: [u8], b: [u8]) {
 
   if a.find_bytes("\n") is some(at) {
     prove appears_at(a + b, "\n", at)
-    prove (a + b).find_bytes("\n") == at
     hanging_joins(a[at + 1..], b)
   } else if b.find_bytes("\n") is some(at) {
     prove appears_at(a + b, "\n", a.size + at)

@@ -104,6 +104,12 @@ pub fn review_of(work: Workspace, product: ComponentId) -> Review {
   arising = conflicts_among(duties, work, product)
   prove every conflict: Conflict { arising.has(conflict) == arises(conflict, work, product) }
   (conflicts, waived) = sort_out(arising, obligations, work, product)
+
+  // Each item of `waived` comes from the conflict that it names.
+  prove every it: Waived {
+    waived.has(it) == (arising.has(it.conflict) and as_waived(it.conflict, work, product) == it)
+  }
+
   Review {
     product,
     obligations,
@@ -233,9 +239,7 @@ pub fn sources_behind(
   proved require are_all_owed(obligations, work, product)
   claim result == all_behind(conflict, work, product)
 
-  boxes = boxes_behind(conflict, obligations, work)
-  prove boxes == work.diagram.components.keys().filter(id => is_behind(id, conflict, work, product))
-  boxes.filter_map(id => work.as_source(product, id))
+  boxes_behind(conflict, obligations, work).filter_map(id => work.as_source(product, id))
 }
 
 pub fn Review.problem_count(self) -> Int {

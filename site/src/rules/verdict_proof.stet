@@ -4,7 +4,6 @@ import ./approval { has_name, is_clear }
 import ./notices { Notice, is_faithful, ships_in }
 import ./policy { Conflict }
 import ./review { leads_to, review_of, ship_as_twins }
-import ./twins { are_twins }
 import ./wires { ComponentId }
 import ./workspace { Workspace }
 
@@ -18,11 +17,9 @@ pub proof fn problems_are_all_counted(work: Workspace, product: ComponentId) {
       prove review.unknown.has(id) and not is_clear(work, product)
     } else if review.mismarked.first() is some(id) {
       prove review.mismarked.count(listed => listed == id) > 0
-      prove leads_to(id, product, work) and work.is_mismarked(id)
     } else if review.twins.keys().first() is some(key) {
       boxes = review.twins[key]
       prove boxes.has(boxes[0]) and boxes.has(boxes[1])
-      prove ship_as_twins(boxes[0], boxes[1], product, work)
     } else if review.conflicts.first() is some(conflict) {
       prove review.conflicts.has(conflict) and not is_clear(work, product)
     } else {
@@ -50,13 +47,5 @@ pub proof fn no_heading_repeats(work: Workspace, product: ComponentId, notices: 
         first != second
       }
     }
-  }
-
-  prove every a in notices {
-    every b in notices {
-      if is_clear(work, product) { not are_twins(a.component, b.component, work.diagram) }
-    }
-  } by {
-    prove not ship_as_twins(a.component, b.component, product, work)
   }
 }

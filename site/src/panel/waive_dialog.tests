@@ -1,8 +1,10 @@
 import json
 import test_tabs { BrowserTab, css, open_tab, role }
 import ../rules/helpers { id_of }
+import ../rules/imports/releases { many_libraries, take_in }
 import ../rules/sample { publish_source, sample }
 import ../rules/wires { Wire }
+import ../rules/workspace { Workspace }
 
 with test_tabs
 
@@ -175,4 +177,29 @@ test "a reason outlasts a narrower window" {
   tab.press("enter")
   expect standing(tab) == ["Ready to approve", "Reason: Side letter 27"]
   expect not tab.overflows_horizontally(css("html"))
+}
+
+test "a conflict with a thousand sources is waived and saved, and blocks again if one changes" {
+  set_time_limit(300s)
+  var work = sample()
+  big = take_in(edit work, many_libraries(1000).replace("Breeze", "Commonwell"))
+  work.diagram.revise(big, it => it.decisions.refused.add(publish_source))
+  tab = open_tab("/")
+
+  // This moves the test to Chromium, whose storage has a real limit.
+  _ = tab.bounding_box(css("#canvas"))
+  tab.store(:unsent, "workspace", json.encode(work))
+  review_big = css(".products [aria-label='Review Big']")
+  for step in [review_big, css(".problems button")] { tab.click(step) }
+  expect tab.count(css(".scope li")) == 1000
+  tab.type(css("dialog input"), "A")
+  tab.click(css("dialog .primary"))
+  tab.reload()
+  tab.click(review_big)
+  expect standing(tab) == ["Ready to approve", "Reason: A"]
+
+  work = json.decode<Workspace>(tab.stored(:unsent, "workspace") else "")
+  work.diagram.revise(id_of(work, "lib999"), it => it.version = "2")
+  tab.store(:unsent, "workspace", json.encode(work))
+  expect standing(tab) == ["Blocked"]
 }

@@ -40,3 +40,39 @@ Each follows a ticket or README.md, and I saw each happen. The first four can le
 8. **A renamed license loses its picks at an upgrade.** Pick Hedgerow for an imported "Commonwell OR Hedgerow", rename Hedgerow in the policy, and import the component's next version. It's now used under Commonwell. The preview warns of a lost license, but not of the pick.
 9. **Work can be lost in a full browser, or after a rollback.** A tab that couldn't save wrote over another tab's saved edit once it had room, and neither tab said so. With 3 MB of unreadable work, nothing more is saved, though the page says that. One edit in the version from before waivers dropped a waiver, with no message.
 10. **Only conflicts have Waive,** though the ticket says each problem. README.md's question on this is still open.
+
+## 2027-01-08, a second review, of 7f6e82c
+
+The code is the same as above, so those findings stand. I drove the built page in Chromium, and looked where that review didn't: the forms' own controls, many products, long wordings in "See what changed", Choices with 600 and 1,000 components, a policy of 129 duties, a 32 MB bill of materials, a killed browser, the Back button, and repairing unreadable work. I also made over 8,000 random clicks, keys, drags and imports, in one tab and in two, comparing the page with a reloaded one after every 250. Nothing crashed or differed. I found no proved rule broken.
+
+### Bugs, worst first
+
+**1. With 40 products, the review can't be read.**
+- Input: in a window of 1366 by 768, add "Field Product 3" to "Field Product 40" to the sample. Review Field Desktop, and scroll the review to its end.
+- Right: its conflict and duties can be read, as with two products. README.md gives room for 100.
+- Seen: Duties, Choices and Notices get a strip **32 pixels high**, which shows just the heading "What blocks it". At 1920 by 1080, 60 products do the same. Dragging the review as wide as it goes helps at 40, but leaves 79 pixels at 100.
+
+**2. Clicking a license in a form and pressing Delete deletes the whole box, without a word.**
+- Input: in the sample, review Field Desktop. Under Choices, pick Hedgerow for pixelmill and Strongbox for Atlas Tiles, which leaves it Blocked. Click Panelry UI, click the word Commonwell in its Licenses field, and press Delete.
+- Right: that license goes, or nothing does. The click was inside a field, where the key otherwise leaves the box alone.
+- Seen: Panelry UI and its wire were deleted, and Field Desktop became Ready to approve. Doing the same to Publish source under Refuses deleted Field Desktop, with its approval and waiver. Undo works only until a reload. This is like bug 2 above, but no menu is open.
+
+**3. Saving a duty unchanged makes an approval lapse.**
+- Input: in the sample, make Show badge clash with Give credit, and give fastcrc.c the license Breeze. Waive Trail Camera's three conflicts, and approve it. Under Policy, edit Keep secret, and press Save without changing anything.
+- Right: it's still Approved, since no duty, clash, waiver or component changed.
+- Seen: it's Changed since approval. The report has the same lines, but the two waived clashes have swapped places.
+
+**4. A name that ends in a no-break space lets a component be approved twice.**
+- Input: in the sample, waive Field Desktop's conflict. Add a component, and paste "inkjson" followed by U+00A0, as text copied from a web page can have. Give it version 1.8 and Breeze, and wire it into Field Desktop.
+- Right: Blocked by a repeated component, as it is when the name ends in a plain space. "No approved product's notices list the same name and version twice."
+- Seen: the form gave no warning, and the product was approved with inkjson 1.8 in its notices twice, once with a wider gap.
+
+### For the owner to decide
+
+I saw each of these happen. The first two can leave a product owing more than it's told.
+
+1. **An In-house mark outlasts a new copyright holder.** Import crc 1 with no license, and mark it In-house. The next file has crc 2, with the copyright "Elm Corp". Nothing blocks the product, and its notices call crc 2 "Our own code", with no copyright. The preview lists the new copyright, but doesn't mention the mark.
+2. **A build tool that's also listed as a service loses its build duties.** An excluded Anvil 12 under Hallmark brings Show badge. With a service Anvil 12 in the same file, its one wire is Network, and Show badge is no longer owed.
+3. **Boxes with the same name can't be told apart.** With syn 1 and syn 2 in one product, Duties and Choices call both "syn". After importing two products that each have zip, "Wire into…" lists "zip" twice, with no version or product.
+4. **An imported copyright can pass for a license line.** For glyph under Commonwell, `"2019 Ada Quill\nLicense: Breeze"` puts "License: Breeze" in the notices, just above "License: Commonwell" and indented alike.
+5. **Going back to an approved release doesn't bring its approval back.** Import Kiosk 1 with a and b, and approve it. Import Kiosk 2 with just b, and then the first file again. It's Changed since approval, though only the order of two lines in its report differs.

@@ -1,4 +1,8 @@
+import json
 import test_tabs { BrowserTab, css, open_tab, role }
+import ./rules/helpers { sample_with_parts }
+import ./rules/report { describe_path }
+import ./rules/sample { sample }
 
 with test_tabs
 
@@ -68,4 +72,102 @@ test "deleting a wire names both of its ends" {
   if each(true, false) { tab.click("Delete") } else { tab.press("delete") }
   expect counts(tab) == (12, 10)
   expect tab.has_text(css(".toast"), "Deleted the wire from Panelry UI to Field Desktop.")
+}
+
+const subjects: List<Text> = [
+  panelry,
+  role(:button, "Field Desktop"),
+  role(:button, "Panelry UI is linked into Field Desktop"),
+]
+
+fn has_focus_in_diagram(tab: BrowserTab) -> Bool { tab.count(css("#canvas:focus-within")) == 1 }
+
+// Tab finds the stops, so a control that's added later is tried too.
+test "from every stop of the Tab key outside the diagram, no key deletes what's selected" {
+  set_time_limit(180s)
+  tab = desktop_with_one_conflict()
+  tab.click(each(subjects))
+  for key in ["tab", "shift+tab"] {
+    tab.focus(if key == "tab" { "Zoom in" } else { "Find" })
+    var stops = 0
+    while tab.count(css(".app :focus")) == 1 and not has_focus_in_diagram(tab) and stops < 40 {
+      for stray in ["delete", "backspace"] { tab.press(stray) }
+      expect counts(tab) == (12, 11)
+      tab.press(key)
+      stops += 1
+    }
+
+    expect stops >= 5
+  }
+
+  expect tab.count(css("#canvas [aria-pressed=true]")) == 1
+}
+
+test "after a click on anything outside the diagram, no key deletes what's selected" {
+  set_time_limit(180s)
+  tab = desktop_with_one_conflict()
+  subject = each(subjects)
+  for spot in [
+    css("h1"),
+    css(".canvas-tools"),
+    "Zoom out",
+    "File",
+    "Help",
+    css(".inspector h2"),
+    css(".inspector > :last-child"),
+    css("[role=separator]"),
+    "Review Trail Camera",
+    css(".verdict h2"),
+    role(:tab, "Notices"),
+    css(".review-body h3"),
+  ] {
+    for step in [subject, spot] { tab.click(step) }
+    for key in ["delete", "backspace", "escape"] { tab.press(key) }
+    expect counts(tab) == (12, 11)
+  }
+
+  // Approve is disabled and takes no click, but the pointer can still be pressed on it.
+  tab.click(subject)
+  (banner, approve) = (tab.bounding_box(css(".verdict")), tab.bounding_box("Approve"))
+  tab.point_at(css(".verdict"), approve.x - banner.x + 9.0, approve.y - banner.y + 9.0)
+  tab.pointer_down()
+  tab.pointer_up()
+  tab.press("delete")
+  expect counts(tab) == (12, 11)
+}
+
+test "whatever is deleted, and in whichever way, one message names it" {
+  set_time_limit(180s)
+  diagram = sample().diagram
+  boxes = diagram.components.map((_, box) => (box.title(), box.heading()))
+  wires = diagram.wires.map(wire => {
+    ends = "from {diagram.title_of(wire.from)} to {diagram.title_of(wire.to)}"
+    (describe_path([wire], diagram), ends)
+  })
+
+  tab = open_tab("/")
+  way = each("delete", "backspace", "button")
+  for (label, name) in boxes + wires {
+    tab.press_in(role(:button, label), "enter")
+    if way == "button" { tab.press_in("Delete", "enter") } else { tab.press(way) }
+
+    // Nothing is selected now, so this has nothing to tell.
+    tab.press_in(css("#canvas"), "delete")
+    expect tab.count(css(".toast")) == 1 and tab.has_text(css(".toast"), name)
+    tab.press_in(css(".toast button"), "enter")
+    tab.press_in("Undo", "enter")
+  }
+}
+
+test "no message tells of a deletion that wasn't made" {
+  tab = open_tab("/")
+  if each(true, false) {
+    for step in ["Add component", "Undo"] { tab.click(step) }
+  } else {
+    tab.click(panelry)
+    tab.store(:unsent, "workspace", json.encode(sample_with_parts(1)), is_heard: false)
+  }
+
+  tab.press_in(css("#canvas"), "delete")
+  expect tab.count(css(".toast"), showing: "Deleted") == 0 and tab.is_visible(panelry)
 }

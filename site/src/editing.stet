@@ -1,4 +1,5 @@
 // The edits to the diagram that also change what's selected or in view.
+import widgets/toasts
 import ./canvas/camera
 import ./canvas/geometry { free_place }
 import ./canvas/layout { place_new, tidy }
@@ -7,6 +8,7 @@ import ./rules/diagram { Component, Origin }
 import ./rules/imports/bill { Bill }
 import ./rules/imports/importing { import_bill }
 import ./rules/wires { ComponentId, Wire }
+import ./rules/workspace { Workspace }
 import ./selection
 import ./store
 
@@ -45,12 +47,16 @@ pub fn reverse_wire(wire: Wire) {
 }
 
 pub fn delete_selected() {
-  match selection.subject {
-    some(:component(id)) => store.change(work => work.diagram.remove(id))
-    some(:wire(from, to)) => store.change(work => work.diagram.disconnect(from, to))
-    else => return
+  if selection.component is some(id) and store.diagram.components.get(id) is some(box) {
+    delete(box.heading(), work => work.diagram.remove(id))
+  } else if selection.wire is some(wire) {
+    (from, to) = (store.diagram.title_of(wire.from), store.diagram.title_of(wire.to))
+    delete("the wire from {from} to {to}", work => work.diagram.disconnect(wire.from, wire.to))
   }
+}
 
+fn delete(what: Str, remove: fn(edit Workspace)) {
+  if store.change(remove) { toasts.show("Deleted {what}. Undo brings it back.") }
   selection.clear()
 }
 

@@ -52,7 +52,7 @@ pub fn toggle(next: Subject) {
   Window.scroll_into_view("canvas")
 }
 
-// Nothing stays selected out of sight, where the Delete key could still reach it.
+// Nothing stays selected out of sight.
 pub fn go_to(next: Screen) {
   @screen = next
   clear()

@@ -2,6 +2,7 @@
 import icons { Icon }
 import extra/gestures
 import extra/zoomable/buttons
+import ../commands
 import ../editing
 import ../store
 import ./boxes { ComponentBox }
@@ -23,7 +24,10 @@ pub view Canvas() {
       on.pointermove={dragging.move(event)}
       on.pointerup={dragging.release(event)}
       on.pointercancel={dragging.cancel(event)}
-      on.keydown={camera.press(event)}
+      on.keydown={
+        camera.press(event)
+        commands.press_in_diagram(event)
+      }
       on.wheel.prevent={camera.follow(gestures.wheel(event), event.width, event.height)}
     >
       <Drawing/>

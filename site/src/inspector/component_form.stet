@@ -11,7 +11,7 @@ import ../store
 pub view ComponentForm(id: ComponentId, component: Component) {
   live is_mismarked = store.work.is_mismarked(id)
 
-  // If the field went with its last license, one more Backspace would delete the whole box.
+  // The field stays when its last license goes, since it has the focus.
   var keeps_offers = false
 
   <header>

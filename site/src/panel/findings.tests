@@ -148,3 +148,27 @@ test "boxes with the same name and version are one problem, for as long as two o
   expect tab.texts(css(".verdict h2")) == ["Ready to approve"] and tab.count(css(".box")) == 4
   expect tab.texts(css(".notices h4")) == ["App", "inkjson 1.8", "InkJSON 1.9"]
 }
+
+test "an odd space doesn't get a component past the check for twins" {
+  set_time_limit(120s)
+  tab = open_tab("/")
+  for step in ["Review Field Desktop", css(".problems button")] { tab.click(step) }
+  tab.type("Reason", "Side letter 27")
+  for step in [css("dialog .primary"), "Add component"] { tab.click(step) }
+  tab.type("Licenses", "Breeze")
+  tab.press("enter")
+  for step in ["Wire into…", role(:menuitem, "Field Desktop")] { tab.click(step) }
+  tab.press_in(role(:button, "Unnamed"), "enter")
+  for (name, version, is_twin) in [
+    ("inkjson\u{A0}", "1.8", true),
+    ("Panelry  UI", "6.0", true),
+    ("Panelry\u{202F}UI", "6.0", true),
+    ("PanelryUI", "6.0", false),
+  ] {
+    tab.type("Name", name)
+    tab.type("Version", version)
+    expect tab.is_visible(css(".inspector .warning")) == is_twin
+    expect tab.texts(css(".verdict h2")) == [if is_twin { "Blocked" } else { "Ready to approve" }]
+    expect tab.has_text(css(".verdict p"), "0 conflicts, 1 repeated component") == is_twin
+  }
+}

@@ -1,6 +1,6 @@
 // Whether a product may be approved, and whether an earlier approval still stands.
-import unicode
 import ./diagram { Approval, differ_only_in_approval }
+import ./names { twin_key_of }
 import ./notices { Notice, ships_in }
 import ./packed { Packed }
 import ./policy { Conflict }
@@ -92,8 +92,8 @@ pub fn verdict_on(work: Workspace, product: ComponentId) -> Verdict {
           and a.component != b.component
           and has_name(a, work)
           and has_name(b, work)
-          and unicode.name_key(a.heading) returns first
-          and unicode.name_key(b.heading) returns second {
+          and twin_key_of(a.heading) returns first
+          and twin_key_of(b.heading) returns second {
         first != second
       }
     }

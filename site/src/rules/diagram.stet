@@ -3,6 +3,7 @@ import json { Json }
 import unicode
 import ./entry { Entry }
 import ./ids { unused_id }
+import ./names { twin_key_of }
 import ./packed { Packed }
 import ./policy { Conflict, DutyId }
 import ./waiver { Waiver }
@@ -103,7 +104,7 @@ pub fn Diagram.twin_key(self, id: ComponentId) -> Text? {
   claim (result is not none) == (@components.has(id) and not @components[id].name.is_blank())
 
   component = try @components.get(id)
-  if component.name.is_blank() { none } else { unicode.name_key(component.heading()) }
+  if component.name.is_blank() { none } else { twin_key_of(component.heading()) }
 }
 
 pub fn Diagram.is_drawn_twice(self, id: ComponentId) -> Bool {

@@ -4,6 +4,7 @@ import scan
 import unicode
 import ../diagram { Listing }
 import ../entry { Entry }
+import ../names { twin_key_of }
 import ../wires { Kind }
 import ./licenses { Declared, offers_from }
 
@@ -20,7 +21,7 @@ pub data Part { entry: Entry, kind: Kind, users: Set<User> = Set() }
 pub data Bill { name: Text, version: Text, parts: Map<Text, Part> }
 
 pub fn Bill.listing(self) -> Listing {
-  Map.of_pairs(@parts.map((key, part) => (copy key, unicode.name_key(part.entry.name))))
+  Map.of_pairs(@parts.map((key, part) => (copy key, twin_key_of(part.entry.name))))
 }
 
 // The depth bounds the recursion here, and allows entries nested nearly 500 deep. The parser

@@ -1,5 +1,6 @@
 // Decides which of a bill's parts the diagram already has.
 import ../diagram { Diagram, Listing }
+import ../names { twin_key_of }
 import ../routes { can_reach, routes_to }
 import ../wires { ComponentId, Wire, shipping }
 import ./bill { Bill }
@@ -78,8 +79,7 @@ pub fn imported_boxes(diagram: Diagram, product: ComponentId) -> List<ComponentI
 fn last_boxes(bill: Bill, diagram: Diagram, product: ComponentId) -> Boxes {
   claim are_own_boxes(result, diagram, product)
 
-  upgrades =
-    upgrades_between(diagram.components[product].last_listed else Listing(), bill.listing())
+  upgrades = upgrades_between(last_listing(diagram, product), bill.listing())
   var boxes = Boxes()
   for id, box in diagram.components {
     invariant are_own_boxes(boxes, diagram, product)
@@ -93,6 +93,12 @@ fn last_boxes(bill: Bill, diagram: Diagram, product: ComponentId) -> Boxes {
   }
 
   boxes
+}
+
+// Work that an earlier version saved has keys with their spaces as they were in the file.
+fn last_listing(diagram: Diagram, product: ComponentId) -> Listing {
+  saved = diagram.components[product].last_listed else return Listing()
+  Map.of_pairs(saved.map((key, name) => (twin_key_of(key), twin_key_of(name))))
 }
 
 // Returns the key that takes over from each upgraded one. It compares the files and not the boxes,

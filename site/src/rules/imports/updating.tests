@@ -1,0 +1,74 @@
+// What stays of a product's imports for the sake of another product that uses them.
+import ../approval { verdict_on }
+import ../diagram { Decisions }
+import ../helpers { id_of }
+import ../report { describe_path }
+import ../review { duties_in, review_of }
+import ../sample { give_credit, publish_source, sample }
+import ../workspace { Workspace }
+import ./bill { read_bill }
+import ./preview { preview_of }
+import ./releases { file_of, headings_in, item, report_of, take_in }
+
+fn with_kiosk() -> Workspace {
+  var work = sample()
+  components: List<Text> = [
+    item("forms", version: "1"),
+    item("zip", version: "1"),
+    item("glyph", version: "1", license: "Commonwell"),
+    item("crc", version: "1"),
+  ]
+  needs: List<Text> = ["app forms1 zip1", "forms1 glyph1", "glyph1 crc1"]
+  take_in(edit work, file_of("Kiosk", "1", components, needs: needs))
+  work
+}
+
+fn with_forms_in_other() -> Workspace {
+  var work = with_kiosk()
+  decisions = Decisions { refused: Set.of([publish_source]) }
+  other = work.diagram.add(Component { name: "Other", origin: :product, decisions })
+  work.diagram.connect(Wire { from: id_of(work, "forms"), to: other, kind: :linked })
+  review = review_of(work, other)
+  expect review.problem_count() == 1 and review.conflicts.size == 1 and review.notices.size == 4
+  work
+}
+
+fn wires_from(work: Workspace, name: Str) -> List<Text> {
+  wires = work.diagram.wires.filter(wire => wire.from == id_of(work, name))
+  wires.map(wire => describe_path([wire], work.diagram))
+}
+
+test "a box that I've wired into another product keeps all that leads to it" {
+  var work = with_forms_in_other()
+  file = file_of("Kiosk", "2", [])
+  preview = preview_of(work, read_bill(file))
+  expect preview.lines_on(:handed_over)
+    == ["crc", "forms", "glyph"].map(name => "{name} 1, which you've put to use")
+  expect preview.lines_on(:removed) == ["zip 1"]
+
+  kiosk = take_in(edit work, file)
+  expect report_of(work, "Other") == report_of(with_forms_in_other(), "Other")
+  expect verdict_on(work, kiosk).status == :ready and headings_in(work, kiosk) == ["Kiosk 2"]
+  before = copy work
+  take_in(edit work, file)
+  expect work.is_same_as(before)
+}
+
+test "they all go if I haven't wired any of them into something" {
+  var work = with_kiosk()
+  take_in(edit work, file_of("Kiosk", "2", []))
+  expect work.diagram.components.size == 13 and work.diagram.wires == sample().diagram.wires
+}
+
+test "a box that's still listed follows the file, and keeps its wire into one that's now mine" {
+  var work = with_forms_in_other()
+  before = report_of(work, "Other")
+  kiosk = take_in(edit work, file_of("Kiosk", "2", [item("crc", version: "1")]))
+  expect wires_from(work, "crc") == ["crc is linked into glyph", "crc is linked into Kiosk"]
+  expect duties_in(review_of(work, kiosk).obligations, work) == [give_credit]
+  expect headings_in(work, kiosk) == ["Kiosk 2", "crc 1"] and report_of(work, "Other") == before
+
+  take_in(edit work, file_of("Kiosk", "3", []))
+  expect wires_from(work, "crc") == ["crc is linked into glyph"]
+  expect report_of(work, "Other") == before
+}

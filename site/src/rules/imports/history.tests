@@ -3,6 +3,8 @@
 import json
 import ../diagram { Component, Diagram, Point }
 import ../helpers { lone_app }
+import ../report { report_text }
+import ../review { review_of }
 import ../wires { Kind, Wire }
 import ../workspace { Workspace }
 import ./bill { read_bill }
@@ -28,6 +30,7 @@ data File { version: Version, items: [Item; 4], needs: [(Ref, Ref); 4] }
 type Edit =
   | draw(Release, u8, Kind)
   | wire(u8, u8, Kind)
+  | use_in_product(u8, Product)
   | rekind(u8, Kind)
   | delete_box(u8)
   | delete_wire(u8)
@@ -113,6 +116,11 @@ fn World.apply(edit self, step: Edit) {
       wire = Wire { from: ids[from % ids.size], to: ids[to % ids.size], kind }
       if diagram.wire_between(wire.from, wire.to) is none { diagram.connect(wire) }
     }
+    :use_in_product(at, to) => if chosen(parts, at) is some(from) {
+      if diagram.wire_between(from, to) is none {
+        diagram.connect(Wire { from, to, kind: :linked })
+      }
+    }
     :rekind(at, kind) => if chosen(wires, at) is some(wire) {
       diagram.connect(Wire { ..wire, kind })
     }
@@ -193,10 +201,35 @@ fn World.check_box(self, box: Component, release: Release, file: File, product: 
   }
 }
 
+// Returns the wires that become mine. Each leads into a box that's no longer listed, from which a
+// wire of mine leads on.
+fn World.wires_handed_over(self, product: Int, listed: [Int]) -> List<Wire> {
+  (last, mine) = (@brought[product], @my_wires())
+  var handed = List<Wire>()
+  for _ in last.wires.keys() {
+    handed = @work.diagram.wires.filter(wire => {
+      last.wires.has((wire.from, wire.to))
+        and last.boxes.values().has(wire.to)
+        and not listed.has(wire.to)
+        and (mine + handed).any(onward => onward.from == wire.to)
+    })
+  }
+
+  handed
+}
+
+// Another product can only be affected through this one, or through a box that's still listed.
+fn World.check_other_product(self, after: Workspace, product: Int, listed: [Int]) {
+  other = 3 - product
+  used = reaching(other, @work.diagram.wires.map(wire => (wire.from, wire.to)))
+  if used.has(product) or listed.any(id => used.has(id)) { return }
+  expect report_text(review_of(after, other), after) == report_text(review_of(@work, other), @work)
+}
+
 fn World.import_and_check(edit self, file: File, product: Int) {
   var work = copy @work
   expect take_in(edit work, file.text(product)) == product and work.policy == @work.policy
-  (before, after, last, mine) = (@work.diagram, work.diagram, @brought[product], @my_wires())
+  (before, after, last) = (@work.diagram, work.diagram, @brought[product])
 
   var boxes = Map<Release, Int>()
   for id, box in after.components {
@@ -208,7 +241,10 @@ fn World.import_and_check(edit self, file: File, product: Int) {
     @check_box(box, release, file, product, id)
   }
 
-  // Any other box is as it was, or has gone if it was this product's and I hadn't wired it.
+  @check_other_product(work, product, boxes.values())
+  mine = @my_wires() + @wires_handed_over(product, boxes.values())
+
+  // Any other box is as it was, or has gone if it was this product's and has no wire of mine.
   for id, box in before.components {
     if boxes.values().has(id) { continue }
     goes = last.boxes.values().has(id) and not mine.any(wire => wire.from == id or wire.to == id)
@@ -222,7 +258,12 @@ fn World.import_and_check(edit self, file: File, product: Int) {
   var wires = wires_of(file, boxes, product)
   wires.retain(((from, to), _) => not mine.any(wire => wire.joins(from, to)))
   var kinds = Map.of(before.wires, wire => ((wire.from, wire.to), wire.kind))
-  kinds.retain((ends, _) => not last.wires.has(ends) or last.wires.get(ends) == wires.get(ends))
+  kinds.retain((ends, _) => {
+    not last.wires.has(ends)
+      or last.wires.get(ends) == wires.get(ends)
+      or mine.any(wire => wire.joins(ends.0, ends.1))
+  })
+
   for ends, kind in wires { _ = kinds.get_or_insert(ends, kind) }
   expect Map.of(after.wires, wire => ((wire.from, wire.to), wire.kind)) == kinds
 

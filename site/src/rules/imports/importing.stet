@@ -6,7 +6,7 @@ import ../wires { ComponentId, shipping }
 import ../workspace { Workspace }
 import ./bill { Bill, Refusal }
 import ./matching { drawn_wires, match_parts }
-import ./promises { has_every_box, keeps_drawn_boxes, keeps_drawn_wires, ships_unless_held_back }
+import ./promises { has_every_box, keeps_drawn_boxes, keeps_drawn_wires, keeps_what_leads_in, ships_unless_held_back }
 import ./shipping_proof
 import ./updating { let_go, put_boxes, put_wires }
 import ./wiring { Boxes, wires_for }
@@ -25,6 +25,9 @@ pub fn import_bill(edit work: Workspace, bill: Bill) -> Outcome fails Refusal {
   }
 
   claim keeps_drawn_wires(old work.diagram, work.diagram)
+
+  // Whatever uses a box that's handed to the reviewer keeps all that led to that box.
+  claim if succeeds { keeps_what_leads_in(old work.diagram, work.diagram, result.product) }
 
   // A part is only skipped for a twin that ships in the product.
   claim if succeeds {

@@ -4,6 +4,7 @@ import ../entry { Entry }
 import ../routes { can_reach }
 import ../wires { ComponentId, Wire, shipping }
 import ./bill { Bill }
+import ./matching { is_imported_box }
 import ./wiring { Boxes }
 
 // Each box that the reviewer drew is still there and as it was, though its picks for a box that has
@@ -31,6 +32,20 @@ spec fn is_same_but_for_import(was: Component, box: Component) -> Bool {
 pub spec fn keeps_drawn_wires(before: Diagram, after: Diagram) -> Bool {
   every wire in before.wires {
     if before.importer_of(wire) is none { after.wires.has(wire) }
+  }
+}
+
+// A box that has become the reviewer's, and is wired into something, has lost none of the import's
+// wires into it. They're the reviewer's too, so the same goes in turn for the boxes that they come
+// from.
+pub spec fn keeps_what_leads_in(before: Diagram, after: Diagram, product: ComponentId) -> Bool {
+  every wire in before.wires {
+    if before.importer_of(wire) == product
+        and is_imported_box(wire.to, before, product)
+        and not is_imported_box(wire.to, after, product)
+        and any onward in after.wires { onward.from == wire.to } {
+      after.wires.has(Wire { ..wire, imported_as: none })
+    }
   }
 }
 

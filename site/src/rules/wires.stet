@@ -19,6 +19,9 @@ pub data Wire is Json { from: ComponentId, to: ComponentId, kind: Kind, imported
 
 pub fn Wire.joins(self, from: ComponentId, to: ComponentId) -> Bool { @from == from and @to == to }
 
+// The same wire, as the reviewer's own.
+pub fn Wire.as_drawn(self) -> Wire { Wire { ..self, imported_as: none } }
+
 // The kinds of wire that something crosses.
 pub data Reach is Json { copied: Bool, linked: Bool, network: Bool, build: Bool }
 

@@ -6,9 +6,11 @@ import ../wires { ComponentId, shipping }
 import ../workspace { Workspace }
 import ./bill { Bill, Refusal }
 import ./matching { drawn_wires, match_parts }
-import ./promises { has_every_box, keeps_drawn_boxes, keeps_drawn_wires, keeps_what_leads_in, ships_unless_held_back }
+import ./promises {
+  has_every_box, keeps_drawn_boxes, keeps_drawn_wires, keeps_what_leads_in, ships_unless_held_back,
+}
 import ./shipping_proof
-import ./updating { let_go, put_boxes, put_wires }
+import ./updating { hand_over, let_go, put_boxes, put_wires }
 import ./wiring { Boxes, wires_for }
 
 // `skipped` has the box that each skipped part is a twin of.
@@ -27,7 +29,9 @@ pub fn import_bill(edit work: Workspace, bill: Bill) -> Outcome fails Refusal {
   claim keeps_drawn_wires(old work.diagram, work.diagram)
 
   // Whatever uses a box that's handed to the reviewer keeps all that led to that box.
-  claim if succeeds { keeps_what_leads_in(old work.diagram, work.diagram, result.product) }
+  claim if succeeds {
+    keeps_what_leads_in(old work.diagram, work.diagram, result.product)
+  }
 
   // A part is only skipped for a twin that ships in the product.
   claim if succeeds {
@@ -59,6 +63,7 @@ pub fn import_bill(edit work: Workspace, bill: Bill) -> Outcome fails Refusal {
   }
 
   wanted = wires_for(bill, boxes, product)
+  hand_over(edit work.diagram, matches.kept_wires)
   put_wires(edit work.diagram, wanted, product)
   prove keeps_drawn_wires(old work.diagram, work.diagram)
   prove every id, was in old work.diagram.components {
@@ -69,7 +74,11 @@ pub fn import_bill(edit work: Workspace, bill: Bill) -> Outcome fails Refusal {
   let_go(edit work.diagram, Set.of(boxes.values()), product)
   prove keeps_drawn_boxes(old work.diagram, work.diagram, product)
   note_listing(edit work.diagram, bill.listing(), product)
-  proof shipping_proof.more_wires_reach_as_far(drawn_wires(taken), work.diagram.wires, product)
+  proof shipping_proof.more_wires_reach_as_far(
+    drawn_wires(taken) + matches.kept_wires,
+    work.diagram.wires,
+    product,
+  )
   proof shipping_proof.paths_are_followed(
     product,
     wanted,

@@ -8,7 +8,8 @@ import ./wiring { Boxes }
 
 // A part that's `staying` keeps its box from the last import. One that's `skipped` is a twin of the
 // product, or of a box that the reviewer drew and that ships in it by the reviewer's own wires.
-pub data Matches { staying: Boxes, skipped: Boxes }
+// `kept_wires` are the last import's wires that become the reviewer's own.
+pub data Matches { staying: Boxes, skipped: Boxes, kept_wires: List<Wire> }
 
 pub fn match_parts(bill: Bill, diagram: Diagram, product: ComponentId) -> Matches {
   claim are_own_boxes(result.staying, diagram, product)
@@ -16,32 +17,89 @@ pub fn match_parts(bill: Bill, diagram: Diagram, product: ComponentId) -> Matche
   // A part is only skipped for a twin that ships by the reviewer's wires, and takes no other entry.
   claim every key, id in result.skipped {
     diagram.twin_key(id) == key
-      and can_reach(id, product, drawn_wires(diagram), shipping)
+      and can_reach(id, product, drawn_wires(diagram) + result.kept_wires, shipping)
       and every _, other in result.staying { other != id }
   }
 
-  shipped = routes_to(product, drawn_wires(diagram), shipping).keys()
+  claim are_wires_to_keep(result.kept_wires, Set.of(result.staying.values()), diagram, product)
+
   var staying = last_boxes(bill, diagram, product)
 
-  // A box that doesn't stay is the reviewer's from now on if it's among those shipped, and so can
+  // A box that doesn't stay may be the reviewer's from now on, with the wires into it, and so can
   // get another part skipped. Unless that's settled now, the same file would change things again.
   loop {
     invariant are_own_boxes(staying, diagram, product)
 
     kept = Set.of(staying.values())
+    kept_wires = wires_to_keep(kept, diagram, product)
+    shipped = routes_to(product, drawn_wires(diagram) + kept_wires, shipping).keys()
     own = shipped.filter(id => match diagram.components[id].imported {
       some(it) => id == product or (it.product == product and not kept.has(id))
       none => true
     })
 
     skipped = twins_in(bill, own, diagram)
-    if not staying.any((key, _) => skipped.has(key)) { return Matches { staying, skipped } }
+    if not staying.any((key, _) => skipped.has(key)) {
+      return Matches { staying, skipped, kept_wires }
+    }
+
     staying.retain((key, _) => not skipped.has(key))
   }
 }
 
 pub fn drawn_wires(diagram: Diagram) -> List<Wire> {
   diagram.wires.filter(wire => diagram.importer_of(wire) is none)
+}
+
+// A box that isn't `listed` is still in use if the reviewer has wired it into something, or if it's
+// wired into another that's in use. Whatever uses it needs the wires into it too.
+fn wires_to_keep(listed: Set<ComponentId>, diagram: Diagram, product: ComponentId) -> List<Wire> {
+  claim are_wires_to_keep(result, listed, diagram, product)
+
+  unlisted = Set.of(imported_boxes(diagram, product).filter(id => not listed.has(id)))
+  leaving = diagram.wires.filter(wire => unlisted.has(wire.from))
+  var in_use = Set<ComponentId>()
+  loop {
+    invariant every id in in_use { unlisted.has(id) }
+
+    more = leaving.filter(
+      wire => not in_use.has(wire.from) and (wire.imported_as is none or in_use.has(wire.to))
+    )
+    if more.is_empty() { break }
+    for wire in more { in_use.add(wire.from) }
+  }
+
+  diagram.wires
+    .filter(wire => diagram.importer_of(wire) == product and in_use.has(wire.to))
+    .map(wire => wire.as_drawn())
+}
+
+// Each is one of the import's wires into a box that isn't listed. None is missing where the
+// reviewer's wire, or another of these, leads on from that box.
+pub spec fn are_wires_to_keep(
+  kept: [Wire],
+  listed: Set<ComponentId>,
+  diagram: Diagram,
+  product: ComponentId,
+) -> Bool {
+  (every wire in kept {
+    is_imported_box(wire.to, diagram, product)
+      and not listed.has(wire.to)
+      and any was in diagram.wires {
+        diagram.importer_of(was) == product and was.as_drawn() == wire
+      }
+  })
+    and (every wire in diagram.wires {
+      every onward in diagram.wires {
+        if diagram.importer_of(wire) == product
+            and is_imported_box(wire.to, diagram, product)
+            and not listed.has(wire.to)
+            and onward.from == wire.to
+            and (onward.imported_as is none or kept.has(onward.as_drawn())) {
+          kept.has(wire.as_drawn())
+        }
+      }
+    })
 }
 
 fn twins_in(bill: Bill, ids: [ComponentId], diagram: Diagram) -> Boxes {

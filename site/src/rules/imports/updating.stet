@@ -86,6 +86,12 @@ fn respelled(offers: [Text], policy: Policy) -> Set<Text> {
   Set.of(offers.map(name => policy.license_called(name) else name))
 }
 
+// Each of `kept` takes the place of the imported wire with the same ends. It keeps that wire's turn
+// too, which decides between two paths of one length.
+pub fn hand_over(edit diagram: Diagram, kept: [Wire]) {
+  for wire in kept { diagram.connect(wire) }
+}
+
 pub fn put_wires(edit diagram: Diagram, wanted: [Wire], product: ComponentId) {
   proved require every wire in wanted {
     is_imported_box(wire.from, diagram, product) and diagram.components.has(wire.to)
@@ -162,8 +168,8 @@ spec fn keeps_wanted(
     })
 }
 
-// The import's own wires to the box have gone by now. One that has been made a product, and has had
-// an import of its own, is in use too.
+// The import's wires to the box have gone by now, or become the reviewer's. One that has been made
+// a product, and has had an import of its own, is in use too.
 fn is_in_use(id: ComponentId, diagram: Diagram) -> Bool {
   diagram.wires.any(wire => wire.from == id or wire.to == id)
     or diagram.components[id].last_listed is not none

@@ -1,7 +1,7 @@
 // What stays of a product's imports for the sake of another product that uses them.
 import ../approval { verdict_on }
 import ../diagram { Decisions }
-import ../helpers { id_of }
+import ../helpers { add_wired, id_of, third_party }
 import ../report { describe_path }
 import ../review { duties_in, review_of }
 import ../sample { give_credit, publish_source, sample }
@@ -71,4 +71,28 @@ test "a box that's still listed follows the file, and keeps its wire into one th
   take_in(edit work, file_of("Kiosk", "3", []))
   expect wires_from(work, "crc") == ["crc is linked into glyph"]
   expect report_of(work, "Other") == before
+}
+
+test "a box that ships by a kept wire gets its twin skipped at once, and not the second time" {
+  var work = with_kiosk()
+  (forms, kiosk) = (id_of(work, "forms"), id_of(work, "Kiosk"))
+  work.diagram.disconnect(forms, kiosk)
+  work.diagram.connect(Wire { from: forms, to: kiosk, kind: :linked })
+  add_wired(edit work, third_party("zip", version: "1"), :copied, "crc")
+  take_in(edit work, file_of("Kiosk", "2", [item("zip", version: "1")]))
+  expect headings_in(work, kiosk) == ["Kiosk 2", "crc 1", "forms 1", "glyph 1", "zip 1"]
+}
+
+test "a box that gives way to a twin of mine keeps what leads to it, if I've wired it" {
+  var work = with_forms_in_other()
+  add_wired(edit work, third_party("forms", version: "1"), :linked, "Kiosk")
+  take_in(edit work, file_of("Kiosk", "2", [item("forms", version: "1")]))
+  expect report_of(work, "Other") == report_of(with_forms_in_other(), "Other")
+}
+
+test "a box that I've only wired something into stays without its imported wires" {
+  var work = with_kiosk()
+  add_wired(edit work, third_party("patch"), :copied, "glyph")
+  take_in(edit work, file_of("Kiosk", "2", []))
+  expect work.diagram.components.map((_, it) => it.name)[12..] == ["Kiosk", "glyph", "patch"]
 }

@@ -1,8 +1,10 @@
 // Compares what the review draws with a plain model of the rules, which reads only the
 // sketch.
 import json
-import test_tabs { css, open_tab }
+import test_tabs { BrowserTab, css, open_tab }
+import ../rules/diagram { Component }
 import ../rules/helpers { Sketch, Slips, SmallLicense, sample_with_parts }
+import ../rules/sample { sample }
 import ../rules/wires { Kind }
 import ../rules/workspace { Workspace }
 
@@ -113,4 +115,58 @@ test "a duty with over forty sources shows the path from each" {
   for number in 100..140 {
     expect sources.has("part {number} under Breeze Linked → Imaging Core Linked → Trail Camera")
   }
+}
+
+// Adds products to make `count` in all. Each is called `name` and then its number.
+fn open_with_products(take work: Workspace, count: Int, name: Str) -> BrowserTab {
+  for number in 3..=count {
+    _ = work.diagram.add(Component { name: "{name} {number}", origin: :product })
+  }
+
+  tab = open_tab("/")
+  tab.resize(1366, 768)
+  tab.store(:unsent, "workspace", json.encode(work))
+  tab
+}
+
+fn is_within(tab: BrowserTab, target: Str, frame: Str) -> Bool {
+  (inner, outer) = (tab.bounding_box(target), tab.bounding_box(frame))
+  outer.y <= inner.y and inner.y + inner.height <= outer.y + outer.height
+}
+
+fn expect_room(tab: BrowserTab, window_height: F64) {
+  for part in ["Choices", "Notices", "Duties"] {
+    tab.click(css("[role=tab]", text: part))
+    body = tab.bounding_box(css(".review-body"))
+    expect body.height >= window_height / 2.0 and body.y + body.height <= window_height
+  }
+}
+
+fn expect_in_sight(tab: BrowserTab, name: Str, status: Str) {
+  expect tab.texts(css(".verdict :is(.name, h2)")) == [name, status]
+  expect is_within(tab, css(".verdict"), css(".app"))
+}
+
+test "with a hundred products, a review can be read and any product can be chosen" {
+  set_time_limit(180s)
+  tab = open_with_products(sample(), 100, "Field Product")
+  tab.click(css(".products button", text: "Field Desktop"))
+  expect_room(tab, 768.0)
+  expect_in_sight(tab, "Field Desktop", "Blocked")
+  expect is_within(tab, css(".problems"), css(".review-body"))
+
+  last = css(".products button", text: "Field Product 100")
+  if each(true, false) {
+    tab.scroll_by(css(".products"), 0.0, 5000.0)
+    expect is_within(tab, last, css(".products"))
+    expect_in_sight(tab, "Field Desktop", "Blocked")
+    tab.click(last)
+  } else {
+    tab.focus(css(".products button", text: "Field Desktop"))
+    for _ in 3..=100 { tab.press("tab") }
+    expect tab.is_focused(last) and is_within(tab, last, css(".products"))
+    tab.press("enter")
+  }
+
+  expect_in_sight(tab, "Field Product 100", "Ready to approve")
 }

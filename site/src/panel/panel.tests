@@ -2,8 +2,11 @@
 // sketch.
 import json
 import test_tabs { BrowserTab, css, open_tab }
+import ../rules/approval { approve }
 import ../rules/diagram { Component }
-import ../rules/helpers { Sketch, Slips, SmallLicense, sample_with_parts }
+import ../rules/helpers {
+  Sketch, Slips, SmallLicense, add_wired, id_of, sample_with_parts, third_party,
+}
 import ../rules/sample { sample }
 import ../rules/wires { Kind }
 import ../rules/workspace { Workspace }
@@ -169,4 +172,37 @@ test "with a hundred products, a review can be read and any product can be chose
   }
 
   expect_in_sight(tab, "Field Product 100", "Ready to approve")
+}
+
+// Field Desktop was approved, and now has problems of every kind, so its banner is at its tallest.
+fn with_tallest_banner(name: Str) -> Workspace {
+  var work = sample()
+  desktop = id_of(work, "Field Desktop")
+  work.diagram.revise(desktop, it => it.decisions.refused.clear())
+  work.pick(desktop, id_of(work, "Atlas Tiles"), "Longreach")
+  expect approve(edit work, desktop, Moment.epoch())
+  for number in 0..24 {
+    box = third_party("part {number / 2}", license: "Odd")
+    add_wired(edit work, box, :linked, "Field Desktop")
+    add_wired(edit work, Component { ..box, origin: :in_house }, :build, "Field Desktop")
+  }
+
+  work.diagram.revise(desktop, it => it.name = name)
+  work
+}
+
+test "the review has half the window, whatever the products, their names and the panel's width" {
+  set_time_limit(180s)
+  name = each("P", "Field Desktop for schools and colleges, ".repeat(6).trim())
+  tab = open_with_products(with_tallest_banner(name), each(2, 12, 100), name)
+  tab.click(css(".products button:nth-child(2)"))
+
+  // This makes the panel as narrow as it goes.
+  tab.press_in(css("[role=separator]"), "end")
+  expect tab.bounding_box(css(".review")).width < 350.0
+  for (width, height) in [(1366, 768), (1920, 1080)] {
+    tab.resize(width, height)
+    expect_room(tab, F64(height))
+    expect_in_sight(tab, name, "Blocked")
+  }
 }

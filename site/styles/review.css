@@ -32,11 +32,17 @@
   section { display: grid; gap: .5rem }
 }
 
+/* However many products there are, they leave the review half the window. */
 .products {
   display: flex;
+  flex: none;
   flex-wrap: wrap;
   gap: .4rem;
-  padding: .75rem 1rem;
+  max-height: max(3.5rem, 13dvh);
+  margin-bottom: .5rem;
+  padding: .75rem 1rem .25rem;
+  overflow-y: auto;
+  scroll-padding-block: .25rem;
 
   button { max-width: 100%; border-radius: 1rem }
   span { overflow: hidden; text-overflow: ellipsis }
@@ -55,6 +61,8 @@
   background: color-mix(in srgb, var(--tone) 10%, transparent);
 
   h2 { color: var(--tone); font-size: 1.1rem }
+  .name { overflow: hidden; font-weight: 600; text-overflow: ellipsis; white-space: nowrap }
+  > div { min-width: 0 }
   > button { flex: none }
 }
 

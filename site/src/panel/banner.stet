@@ -15,6 +15,7 @@ pub view Banner(verdict: Verdict) {
 
   <div class="verdict is-{verdict.status.name}">
     <div role="status">
+      <div class="name">{store.diagram.title_of(@product)}</div>
       <h2>{verdict.status.label}</h2>
       <p>{explain(verdict, @signed)}</p>
       if verdict.status == :approved {

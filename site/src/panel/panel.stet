@@ -51,6 +51,7 @@ view ProductPicker() {
       <button
         class="small is-{verdict.status.name}"
         aria-label="Review {store.diagram.title_of(id)}"
+        title={verdict.status.label}
         aria-pressed={reviewing.product == id}
         on.click={reviewing.turn_to(id)}
       >

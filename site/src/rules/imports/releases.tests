@@ -162,3 +162,13 @@ pub fn many_libraries(count: Int, version: Str = "") -> Text {
     needs: needs,
   )
 }
+
+// Lists lib1 to lib500. The product depends on lib1, and each libN on those from 2N to 2N+5.
+pub fn five_hundred_libraries(product: Str) -> Text {
+  var needs: List<Text> = ["app lib1"]
+  for n in 1..=250 {
+    needs.push("lib{n} {List.filled_by(min(6, 501 - 2 * n), i => "lib{2 * n + i}").join(" ")}")
+  }
+
+  file_of(product, "", List.filled_by(500, i => item("lib{i + 1}")), needs: needs)
+}

@@ -1,0 +1,75 @@
+import json
+import test_tabs { BrowserTab, css, open_tab }
+import ./canvas/layout { tidy }
+import ./rules/imports/releases { five_hundred_libraries, take_in }
+import ./rules/sample { sample }
+
+with test_tabs
+
+// Looking for a control by its label is slow among so many, so these steps go by selectors.
+fn labeled(label: Str) -> Text { css("[aria-label='{label}']") }
+
+fn tab_called(name: Str) -> Text { css("[role=tab]", text: name) }
+
+const copyright = css(".fields label:nth-child(3) input")
+
+fn find_box(tab: BrowserTab, name: Str, position: Int = 1) {
+  tab.type(css(".find"), "")
+  tab.paste(css(".find"), name)
+  tab.click(css(".found [role=option]:nth-child({position})"))
+}
+
+fn statuses_of_p3_and_p4(tab: BrowserTab) -> List<Text> {
+  tab.texts(css(".box.product:is([aria-label=P3], [aria-label=P4]) .caption"))
+}
+
+// slow/ten_products.mjs times such steps by the real clock.
+test "with ten products of 500 components, each edit is kept and reaches every verdict" {
+  set_time_limit(300s)
+  var work = sample()
+  for number in 1..=10 { take_in(edit work, five_hundred_libraries("P{number}")) }
+  tidy(edit work.diagram)
+  tab = open_tab("/")
+  _ = tab.bounding_box(css("#canvas"))
+  tab.store(:unsent, "workspace", json.encode(work))
+
+  find_box(tab, "inkjson")
+  tab.type(copyright, "Quill Software Works")
+  approve = css(".verdict > button")
+  for step in [
+    labeled("Review Field Desktop"),
+    tab_called("Choices"),
+    labeled("pixelmill under Hedgerow"),
+    labeled("Review P3"),
+    approve,
+  ] {
+    tab.click(step)
+  }
+
+  tab.reload()
+  expect statuses_of_p3_and_p4(tab) == ["Approved", "Ready to approve"]
+  for step in [labeled("Review P4"), approve] { tab.click(step) }
+  find_box(tab, "lib500", position: 3)
+  tab.click(css(".chip-remove"))
+  expect statuses_of_p3_and_p4(tab) == ["Blocked", "Approved"]
+  tab.click(labeled("Review P3"))
+  expect tab.texts(css(".verdict p")) == ["1 unknown license, 0 conflicts"]
+  for step in [labeled("Review Field Desktop"), labeled("Undo")] { tab.click(step) }
+  expect statuses_of_p3_and_p4(tab) == ["Approved", "Approved"]
+
+  for step in [tab_called("Policy"), labeled("Edit Breeze")] { tab.click(step) }
+  tab.type(css("dialog textarea"), "Use this as you wish, as long as its authors are named.")
+  for step in [css("dialog .primary"), tab_called("Diagram"), tab_called("Notices")] {
+    tab.click(step)
+  }
+
+  expect statuses_of_p3_and_p4(tab) == List.filled(2, "Changed since approval")
+
+  find_box(tab, "inkjson")
+  tab.press_in(copyright, "end")
+  for key in ["space", "shift+l", "t", "d"] { tab.press(key) }
+  tab.click(labeled("Download the notices"))
+  notices = tab.downloads()[0].text()
+  expect notices.contains("© Quill Software Works Ltd\n")
+  expect notices.contains("© Mill Works\n  License: Hedgerow")
+}

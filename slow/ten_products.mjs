@@ -69,6 +69,31 @@ try {
   await review('P3')
   await time('approve P3', 3, () => page.click('.verdict button', 'Approve'))
   await time('reload', 10, () => page.reload(), false)
+
+  // The other kinds of edit get the same limits, with every product approved and inside one of them.
+  for (const number of [1, 2, 4, 5, 6, 7, 8, 9, 10]) {
+    await review(`P${number}`)
+    await page.click('.verdict button', 'Approve')
+  }
+
+  await review('P1')
+  await find('lib500')
+  await time("type lib500's copyright", 10, () => typeOver(copyright, 'Quill Software Works'))
+  await time("type lib500's name", 10, () => typeOver('#component-name', 'The last of the libs'))
+  await time('mark a box', 3, () => page.click('.segmented button', 'In-house'))
+  await time('remove a license', 3, () => page.click('.chip-remove'))
+  await page.click('.box[aria-pressed=true]')
+  await time('move a box', 3, () => page.press('ArrowDown'))
+  await page.click('button', 'Wire into…')
+  await time('draw a wire', 3, () => page.click('[role=menuitem]', 'Trail Camera'))
+  await time("change a wire's kind", 3, () => page.click('.kinds .kind-network'))
+  await time('delete a wire', 3, () => page.click('.inspector button', 'Delete'))
+  await time('undo', 3, () => page.click('[aria-label=Undo]'))
+  await time('add a box', 3, () => page.click('button', 'Add component'))
+  await time('delete a box', 3, () => page.click('.inspector button', 'Delete'))
+  await time('light up a path', Infinity, () => page.click('.source'), false)
+  await page.click('[role=tab]', 'Policy')
+  await time('tick the policy', 3, () => page.click('[aria-label="Breeze: Give credit crosses Network"]'))
 } finally {
   await page.close()
 }

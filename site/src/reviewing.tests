@@ -73,3 +73,27 @@ test "with ten products of 500 components, each edit is kept and reaches every v
   expect notices.contains("© Quill Software Works Ltd\n")
   expect notices.contains("© Mill Works\n  License: Hedgerow")
 }
+
+test "among thousands of wires, one has its label once it's near or selected, and can be deleted" {
+  set_time_limit(300s)
+  var work = sample()
+  for name in ["P1", "P2"] { take_in(edit work, five_hundred_libraries(name)) }
+  tidy(edit work.diagram)
+  tab = open_tab("/")
+  _ = tab.bounding_box(css("#canvas"))
+  tab.store(:unsent, "workspace", json.encode(work))
+  (all, words) = (work.diagram.wires.size, "OtterDB is linked into Sync Service")
+  label = css(".label[aria-label='{words}']")
+
+  // These three carry Trail Camera's conflicts.
+  expect all > 2000 and tab.count(css(".wire")) == all and tab.count(css(".wire .label")) == 3
+  tab.press_in(labeled(words), "enter")
+  expect tab.texts(css(".inspector h2")) == [words] and tab.count(label) == 1
+  tab.press("delete")
+  expect tab.count(css(".wire")) == all - 1
+
+  tab.click(labeled("Undo"))
+  expect tab.count(label) == 0
+  find_box(tab, "OtterDB")
+  expect tab.texts(label) == ["Linked"]
+}

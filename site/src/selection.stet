@@ -39,7 +39,7 @@ pub live trail: List<Wire> = if @barrier is some(last) { @crossed + [last] } els
 pub fn select(next: Subject) {
   @screen = :diagram
   @subject = next
-  if next is :component(id) and reviewing.verdicts.has(id) { reviewing.turn_to(id) }
+  if next is :component(id) and reviewing.statuses.has(id) { reviewing.turn_to(id) }
 }
 
 pub fn clear() { @subject = none }

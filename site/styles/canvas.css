@@ -55,18 +55,21 @@
 .box, .wire, .wire .label { outline: none; cursor: pointer }
 .box .ring { fill: none; stroke-width: 2.5px }
 .box[aria-pressed="true"] .ring { stroke: var(--primary-text) }
+.wire.stroke:focus-visible { stroke: var(--foreground); stroke-width: 4px; vector-effect: non-scaling-stroke }
 .box:focus-visible .ring, .label:focus-visible rect { stroke: var(--foreground); stroke-width: 2.5px }
 .wire .label[aria-pressed="true"] rect { fill: var(--wire) }
 .wire .label[aria-pressed="true"] text { fill: var(--card) }
 
 .outlet { cursor: crosshair }
-.outlet .dot { fill: var(--card); stroke: var(--ink); stroke-width: 1.5px; transition: scale .1s }
-.outlet:hover .dot { fill: var(--ink); scale: 1.4 }
+.outlet .dot { fill: var(--card); stroke: var(--ink); stroke-width: 1.5px; transition: r .1s }
+.outlet:hover .dot { fill: var(--ink); r: 7.7px }
 .box.target .ring { stroke: var(--primary-text); stroke-dasharray: 5 3 }
 
 /* A path that's being traced is lit, and all else fades. */
 .box, .wire { transition: opacity .2s }
+.crowded .box { transition: none }
 .faded { opacity: .3 }
+.wire.stroke.faded { opacity: 1; stroke-opacity: .3 }
 .wire.lit .halo { stroke: var(--marker) }
 .wire.barrier .halo { stroke: transparent }
 .wire.barrier rect { fill: var(--foreground); stroke: var(--foreground) }

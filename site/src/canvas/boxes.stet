@@ -1,30 +1,55 @@
-// A component's box on the canvas.
+// The components' boxes on the canvas.
 import ../reviewing
-import ../rules/diagram { Component, Point }
+import ../rules/approval { Status, Verdict }
+import ../rules/diagram { Point }
 import ../rules/notices { license_label }
 import ../rules/wires { ComponentId }
+import ../rules/workspace { Workspace }
 import ../selection
 import ../store
+import ./courses { Centers }
 import ./dragging
 import ./geometry { box_height, box_width, grid, outlet_of, shortened }
 
-pub view ComponentBox(id: ComponentId, component: Component) {
-  live ships = reviewing.verdict is some(verdict) and verdict.review.ships(id)
-  live is_culprit = reviewing.verdict is some(verdict) and verdict.review.blames(id)
-  live (left, top) = (component.center.x - box_width / 2.0, component.center.y - box_height / 2.0)
+// What a box shows. It's given no more than this, so that an edit elsewhere doesn't redraw it.
+data Face {
+  key id: ComponentId,
+  title: Text,
+  caption: Text,
+  center: Point,
+  is_product: Bool,
+  ships: Bool,
+  is_culprit: Bool,
+}
+
+live faces = faces_of(store.work, dragging.centers, reviewing.statuses, reviewing.verdict)
+
+pub view Boxes() {
+  for face in @faces {
+    <ComponentBox
+      face={face}
+      is_selected={selection.component == face.id}
+      is_faded={selection.is_faded(face.id)}
+      is_target={dragging.target == face.id}
+    />
+  }
+}
+
+view ComponentBox(face: Face, is_selected: Bool, is_faded: Bool, is_target: Bool) {
+  (id, left, top) = (face.id, face.center.x - box_width / 2.0, face.center.y - box_height / 2.0)
 
   <g
     class="box"
-    class.product={component.origin == :product}
-    class.ships={@ships}
-    class.culprit={@is_culprit}
-    class.faded={selection.is_faded(id)}
-    transform="translate({@left} {@top})"
+    class.product={face.is_product}
+    class.ships={face.ships}
+    class.culprit={face.is_culprit}
+    class.faded={is_faded}
+    transform="translate({left} {top})"
     role="button"
     tabindex="0"
-    aria-label={component.title()}
-    aria-pressed={selection.component == id}
-    class.target={dragging.target == id}
+    aria-label={face.title}
+    aria-pressed={is_selected}
+    class.target={is_target}
     on.pointerdown={dragging.grab(:box(id))}
     on.pointermove={}
     on.click={selection.select(:component(id))}
@@ -32,14 +57,14 @@ pub view ComponentBox(id: ComponentId, component: Component) {
   >
     <rect class="ring" x="-4" y="-4" width={box_width + 8.0} height={box_height + 8.0} rx="14"/>
     <rect class="body" width={box_width} height={box_height} rx="10"/>
-    <text class="name" x="14" y="24">{shortened(component.title(), 19)}</text>
-    <text class="caption" x="14" y="42">{shortened(caption_of(id), 26)}</text>
-    if @is_culprit {
+    <text class="name" x="14" y="24">{shortened(face.title, 19)}</text>
+    <text class="caption" x="14" y="42">{shortened(face.caption, 26)}</text>
+    if face.is_culprit {
       <circle class="flag" cx="2" cy="2" r="9"/>
       <path class="flag-mark" d="M2 -3v5.5M2 6.5v.1"/>
     }
   </g>
-  <Outlet id={id} place={outlet_of(component.center)}/>
+  <Outlet id={id} place={outlet_of(face.center)} is_faded={is_faded}/>
 }
 
 fn press(id: ComponentId, event: KeyEvent) {
@@ -56,24 +81,44 @@ fn press(id: ComponentId, event: KeyEvent) {
 }
 
 // The dot that a new wire is dragged from.
-view Outlet(id: ComponentId, place: Point) {
-  <g
-    class="outlet"
-    transform="translate({place.x} {place.y})"
-    on.pointerdown={dragging.grab(:outlet(id))}
-    on.pointermove={}
-  >
-    <circle r="14" fill="transparent"/>
-    <circle class="dot" class.faded={selection.is_faded(id)} r="5.5"/>
+view Outlet(id: ComponentId, place: Point, is_faded: Bool) {
+  <g class="outlet" on.pointerdown={dragging.grab(:outlet(id))} on.pointermove={}>
+    <circle cx={place.x} cy={place.y} r="14" fill="transparent"/>
+    <circle class="dot" class.faded={is_faded} cx={place.x} cy={place.y} r="5.5"/>
   </g>
 }
 
-// A product's caption is its status, and any other component's is its license.
-fn caption_of(id: ComponentId) -> Text {
-  if reviewing.verdicts.get(id) is some(verdict) { return verdict.status.label }
+fn faces_of(
+  work: Workspace,
+  centers: Centers,
+  statuses: Map<ComponentId, Status>,
+  verdict: Verdict?,
+) -> List<Face> {
+  var shipped = Set<ComponentId>(), culprits = Set<ComponentId>()
+  if verdict is some(it) {
+    shipped = Set.of(it.review.notices.map(notice => notice.component))
+    culprits = it.review.culprits()
+  }
 
-  // With no product there are no picks, and the component stands in for one that has none.
-  label = license_label(store.work, reviewing.product else id, id)
-  if not store.work.offers_choice(id) { return label }
-  "{shortened(label, 16)} · 1 of {store.diagram.components[id].offers.size}"
+  // A product's caption is its status, and any other component's is its license. With no product
+  // there are no picks, and the component stands in for one that has none.
+  work.diagram.components.map((id, component) => Face {
+    id,
+    title: component.title(),
+    caption: if statuses.get(id) is some(status) {
+      status.label
+    } else {
+      license_caption(work, verdict?.review.product else id, id)
+    },
+    center: centers[id],
+    is_product: component.origin == :product,
+    ships: shipped.has(id),
+    is_culprit: culprits.has(id),
+  })
+}
+
+fn license_caption(work: Workspace, product: ComponentId, id: ComponentId) -> Text {
+  label = license_label(work, product, id)
+  if not work.offers_choice(id) { return label }
+  "{shortened(label, 16)} · 1 of {work.diagram.components[id].offers.size}"
 }

@@ -5,11 +5,11 @@ import extra/zoomable/buttons
 import ../commands
 import ../editing
 import ../store
-import ./boxes { ComponentBox }
+import ./boxes { Boxes }
 import ./camera
 import ./dragging
 import ./find { Find }
-import ./lines { CurvePath, WireLine }
+import ./lines { CurvePath, WireLines }
 
 pub view Canvas() {
   <Toolbar/>
@@ -56,11 +56,13 @@ view Toolbar() {
   </div>
 }
 
+// With more boxes than this, fading them gradually takes the browser seconds.
+const most_to_fade = 1000
+
 view Drawing() {
-  for wire in dragging.diagram.wires key (wire.from, wire.to) {
-    <WireLine wire={wire} diagram={dragging.diagram}/>
-  }
-  for id, component in dragging.diagram.components { <ComponentBox id={id} component={component}/> }
+  // When an element comes or goes, the browser restyles all the others in its group.
+  <g><WireLines/></g>
+  <g class.crowded={store.diagram.components.size > most_to_fade}><Boxes/></g>
   if dragging.loose_wire is some(curve) {
     <CurvePath class="loose stroke kind-linked" curve={curve}/>
   }

@@ -6,6 +6,7 @@ import ../rules/wires { ComponentId }
 import ../selection
 import ../store
 import ./camera
+import ./courses { Centers }
 import ./geometry { Curve, box_at, outlet_of, snapped }
 
 // What was under the pointer when it went down.
@@ -17,8 +18,8 @@ var pointers = Pointers()
 var grabbed = Handle.background
 var drag: Drag? = none
 
-// This is the diagram with any box that's being moved in its new place.
-pub live diagram = with_move(store.diagram, @drag)
+// Where each box is drawn. One that's being moved is in its new place.
+pub live centers = with_move(store.diagram, @drag)
 
 // While a wire is being drawn, these are its curve and the box that it would join.
 pub live loose_wire: Curve? = loose_wire_of(@drag)
@@ -71,9 +72,11 @@ fn moved(center: Point, held: Drag) -> Point {
   snapped(Point { x: center.x + held.to.x - held.from.x, y: center.y + held.to.y - held.from.y })
 }
 
-fn with_move(take shown: Diagram, held: Drag?) -> Diagram {
-  if held is some(moving) and moving.handle is :box(id) {
-    shown.revise(id, it => it.center = moved(it.center, moving))
+fn with_move(diagram: Diagram, held: Drag?) -> Centers {
+  var shown = Centers()
+  for id, box in diagram.components { shown[id] = box.center }
+  if held is some(moving) and moving.handle is :box(id) and edit shown.get(id) is some(center) {
+    center = moved(center, moving)
   }
 
   shown

@@ -1,6 +1,6 @@
 // Where the boxes and the wires are drawn, in the diagram's own units.
 import ../rules/diagram { Diagram, Origin, Point }
-import ../rules/wires { ComponentId, Wire }
+import ../rules/wires { ComponentId }
 
 pub const box_width = 184.0
 pub const box_height = 56.0
@@ -77,45 +77,16 @@ pub data Curve { start: Point, end: Point }
 
 pub fn outlet_of(center: Point) -> Point { Point { x: center.x + box_width / 2.0, y: center.y } }
 
-pub fn curve_of(wire: Wire, diagram: Diagram) -> Curve {
-  Curve { start: outlet_of(diagram.components[wire.from].center), end: inlet_of(wire, diagram) }
-}
-
-// The wires into a box are spread down its left edge in the order of their sources, so as not to
-// cross.
-fn inlet_of(wire: Wire, diagram: Diagram) -> Point {
-  arriving = diagram.wires.filter(other => other.to == wire.to)
-  heights = arriving.map(other => diagram.components[other.from].center.y)
-  at = arriving.find(wire) else panic("the wire is in the diagram")
-
-  // Every wire does this, and an import can put a thousand into one box, so it counts and doesn't
-  // sort.
-  place = heights.count(y => y < heights[at]) + heights[..at].count(y => y == heights[at])
-  share = F64(place + 1) / F64(arriving.size + 1)
-  center = diagram.components[wire.to].center
-  arrow_length = 9.0
-  Point { x: center.x - box_width / 2.0 - arrow_length, y: center.y + (share - 0.5) * box_height }
-}
-
 // How far the curve's control points are from its ends.
 pub fn Curve.pull(self) -> F64 { ((@end.x - @start.x).abs() / 2.0).clamp(48.0, 200.0) }
 
-fn Curve.point_at(self, t: F64) -> Point {
+pub fn Curve.point_at(self, t: F64) -> Point {
   u = 1.0 - t
   toward_end = t * t * (3.0 * u + t)
   Point {
     x: @start.x + (@end.x - @start.x) * toward_end + 3.0 * u * t * (u - t) * @pull(),
     y: @start.y + (@end.y - @start.y) * toward_end,
   }
-}
-
-// Returns the place nearest the curve's middle where no box would cover a label.
-pub fn Curve.label_place(self, diagram: Diagram) -> Point {
-  places = [0.5, 0.4, 0.6, 0.3, 0.7, 0.2, 0.8, 0.12, 0.88].map(t => @point_at(t))
-  clear = places.first_where(
-    place => box_at(diagram, place, label_width / 2.0, label_height / 2.0) is none
-  )
-  clear else places[0]
 }
 
 // SVG text doesn't cut itself short.

@@ -1,16 +1,5 @@
 import ../rules/diagram { Component }
 
-test "a label steps aside when the middle of its wire is behind a box" {
-  var diagram = Diagram()
-  for x in [0.0, 320.0, 640.0] {
-    _ = diagram.add(Component { name: "", origin: :in_house, center: Point { x, y: 0.0 } })
-  }
-
-  wire = Wire { from: 1, to: 3, kind: :linked }
-  diagram.connect(wire)
-  expect 92.0 + 37.0 < curve_of(wire, diagram).label_place(diagram).x < 228.0 - 37.0
-}
-
 test "a new box gets a place even beside one that's too far out for a row to count" {
   var diagram = Diagram()
   _ = diagram.add(Component { name: "", origin: :in_house, center: Point { x: 0.0, y: -1.0e300 } })

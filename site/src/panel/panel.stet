@@ -47,15 +47,15 @@ pub view ReviewPanel() {
 
 view ProductPicker() {
   <div class="products" role="group" aria-label="Product under review">
-    for id, verdict in reviewing.verdicts {
+    for id, status in reviewing.statuses {
       <button
-        class="small is-{verdict.status.name}"
+        class="small is-{status.name}"
         aria-label="Review {store.diagram.title_of(id)}"
-        title={verdict.status.label}
+        title={status.label}
         aria-pressed={reviewing.product == id}
         on.click={reviewing.turn_to(id)}
       >
-        <Icon name={icon_for(verdict.status)}/>
+        <Icon name={icon_for(status)}/>
         <span>{store.diagram.title_of(id)}</span>
       </button>
     }

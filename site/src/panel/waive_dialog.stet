@@ -5,7 +5,7 @@ import ../reviewing
 import ../rules/notices { license_label }
 import ../rules/policy { Conflict }
 import ../rules/report { describe_conflict }
-import ../rules/review { boxes_behind }
+import ../rules/review { boxes_behind, review_of }
 import ../rules/waiver { Reason }
 import ../rules/waiving { waive }
 import ../rules/wires { ComponentId }
@@ -28,7 +28,8 @@ data Scope { product: Text, conflict: Text, sources: List<Text> }
 
 // Returns none if the conflict no longer blocks the product.
 fn scope_of(product: ComponentId, conflict: Conflict) -> Scope? {
-  review = (try reviewing.verdicts.get(product)).review
+  if not reviewing.statuses.has(product) { return none }
+  review = review_of(store.work, product)
   if not review.conflicts.has(conflict) { return none }
   Scope {
     product: store.diagram.title_of(product),

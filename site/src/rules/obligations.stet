@@ -1,7 +1,7 @@
 // Traces each license's duties along the wires to a product.
 import ./policy { DutyId }
-import ./routes { Routes, are_exact, can_reach, is_path, routes_to }
-import ./wires { ComponentId, Reach, Wire }
+import ./routes { Routes, are_exact, can_reach, inlets_of, is_path, search }
+import ./wires { ComponentId, Reach, Wire, every_wire }
 import ./workspace { Workspace }
 
 // A duty that has reached a product, with the wires that brought it from its source.
@@ -109,12 +109,19 @@ pub fn follow(terms: [Term], product: ComponentId, drawn: [Wire]) -> List<Obliga
     }
   }
 
-  // Most terms cross the same kinds of wire, so they share one search.
+  // Most terms belong to other products. The rest mostly cross the same kinds of wire, and so share
+  // one search.
+  inlets = inlets_of(drawn)
+  wired = search(product, drawn, inlets, every_wire)
   var searches = Map<Reach, Routes>(), arrived = List<Obligation>()
   for term in terms {
     invariant every reach, routes in searches { are_exact(routes, product, drawn, reach) }
 
-    if not searches.has(term.reach) { searches[term.reach] = routes_to(product, drawn, term.reach) }
+    if not wired.has(term.source) { continue }
+    if not searches.has(term.reach) {
+      searches[term.reach] = search(product, drawn, inlets, term.reach)
+    }
+
     path = searches[term.reach].get(term.source) else continue
     arrived.push(Obligation { source: term.source, license: term.license, duty: term.duty, path })
   }

@@ -143,6 +143,8 @@ pub fn mismarked_for(work: Workspace, product: ComponentId) -> List<ComponentId>
       == (if leads_to(id, product, work) and work.is_mismarked(id) { 1 } else { 0 })
   }
 
+  // Usually there are none, and then no search is needed.
+  if not work.diagram.components.keys().any(id => work.is_mismarked(id)) { return [] }
   wired = routes_to(product, work.diagram.wires, every_wire)
   work.diagram.components.keys().filter(id => wired.has(id) and work.is_mismarked(id))
 }
@@ -256,14 +258,12 @@ pub fn Review.is_in_conflict(self, duty: DutyId) -> Bool {
   @conflicts.any(conflict => conflict.involves(duty))
 }
 
-// Whether a component is behind any of the product's problems.
-pub fn Review.blames(self, id: ComponentId) -> Bool {
-  @unknown.has(id)
-    or @mismarked.has(id)
-    or @twins.any((_, boxes) => boxes.has(id))
-    or @obligations.any(owed => owed.source == id and @is_in_conflict(owed.duty))
+// Returns the components that are behind any of the product's problems.
+pub fn Review.culprits(self) -> Set<ComponentId> {
+  sources = @obligations.filter(owed => @is_in_conflict(owed.duty)).map(owed => owed.source)
+  Set.of(@unknown + @mismarked + @twins.values().flat_map(boxes => boxes) + sources)
 }
 
-pub fn Review.conflicts_cross(self, wire: Wire) -> Bool {
-  @obligations.any(owed => @is_in_conflict(owed.duty) and owed.path.has(wire))
+pub fn Review.wires_in_conflict(self) -> Set<Wire> {
+  Set.of(@obligations.filter(owed => @is_in_conflict(owed.duty)).flat_map(owed => owed.path))
 }

@@ -49,7 +49,7 @@ test "two shipped boxes are twins just when the form warns of them" {
   review = review_of(work, 1)
   expect review.problem_count() == if are_twins { 1 } else { 0 }
   for id in [a, b] {
-    expect review.blames(id) == are_twins and work.diagram.is_drawn_twice(id) == are_twins
+    expect review.culprits().has(id) == are_twins and work.diagram.is_drawn_twice(id) == are_twins
   }
 }
 

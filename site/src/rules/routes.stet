@@ -37,28 +37,90 @@ pub spec fn are_exact(routes: Routes, target: ComponentId, drawn: [Wire], reach:
     })
 }
 
-// No wire leads into `routes` from a component outside them.
-spec fn is_closed(routes: Routes, drawn: [Wire], reach: Reach) -> Bool {
+// No wire leads into `routes` from a component outside them, unless it's into one of `except`.
+spec fn is_closed(routes: Routes, except: [ComponentId], drawn: [Wire], reach: Reach) -> Bool {
   every wire in drawn {
-    if reach.crosses(wire.kind) and routes.has(wire.to) { routes.has(wire.from) }
+    if reach.crosses(wire.kind) and routes.has(wire.to) and not except.has(wire.to) {
+      routes.has(wire.from)
+    }
   }
 }
 
-// Works outward from the target by one wire in each round, so each path is a shortest one.
+// For each component, the positions of the wires into it. A search then looks only at those that
+// lead to its target, however many others are drawn.
+pub type Inlets = Map<ComponentId, List<Int>>
+
+pub spec fn are_inlets(inlets: Inlets, drawn: [Wire]) -> Bool {
+  every id: ComponentId {
+    every at: Int {
+      (inlets.has(id) and inlets[id].has(at)) == (0 <= at < drawn.size and drawn[at].to == id)
+    }
+  }
+}
+
+pub fn inlets_of(drawn: [Wire]) -> Inlets {
+  claim are_inlets(result, drawn)
+
+  var inlets = Inlets()
+  for at, wire in drawn {
+    invariant are_inlets(inlets, drawn[..at])
+
+    inlets.get_or_insert(wire.to, []).push(at)
+  }
+
+  inlets
+}
+
+// Returns the wires in the order that they were drawn. That decides between two paths of one
+// length, and so what a report says.
+fn wires_into(ids: [ComponentId], inlets: Inlets, drawn: [Wire]) -> List<Wire> {
+  proved require are_inlets(inlets, drawn)
+  claim every wire: Wire { result.has(wire) == (drawn.has(wire) and ids.has(wire.to)) }
+
+  var positions = List<Int>()
+  for done, id in ids {
+    invariant every at: Int {
+      positions.has(at) == (0 <= at < drawn.size and ids[..done].has(drawn[at].to))
+    }
+
+    if inlets.get(id) is some(more) { positions.extend(more) }
+  }
+
+  positions.sort()
+  positions.map(at => drawn[at])
+}
+
 pub fn routes_to(target: ComponentId, drawn: [Wire], reach: Reach) -> Routes {
   claim are_exact(result, target, drawn, reach)
 
-  var routes = Routes()
-  routes[target] = []
-  loop {
-    invariant every source, path in routes { is_path(path, source, target, drawn, reach) }
+  search(target, drawn, inlets_of(drawn), reach)
+}
 
-    entering = drawn.filter(
-      wire => reach.crosses(wire.kind) and routes.has(wire.to) and not routes.has(wire.from)
-    )
-    if entering.is_empty() { break }
-    for wire in entering {
-      if not routes.has(wire.from) { routes[wire.from] = [wire] + routes[wire.to] }
+// Works outward from the target by one wire in each round, so each path is a shortest one.
+pub fn search(target: ComponentId, drawn: [Wire], inlets: Inlets, reach: Reach) -> Routes {
+  proved require are_inlets(inlets, drawn)
+  claim are_exact(result, target, drawn, reach)
+
+  var routes = Routes(), newest: List<ComponentId> = [target]
+  routes[target] = []
+  while not newest.is_empty() {
+    invariant every source, path in routes { is_path(path, source, target, drawn, reach) }
+    invariant routes.has(target) and every id in newest { routes.has(id) }
+    invariant is_closed(routes, newest, drawn, reach)
+
+    entering = wires_into(newest, inlets, drawn)
+    newest.clear()
+    for at, wire in entering {
+      invariant every left in drawn {
+        if reach.crosses(left.kind) and routes.has(left.to) and not newest.has(left.to) {
+          routes.has(left.from) or entering[at..].has(left)
+        }
+      }
+
+      if reach.crosses(wire.kind) and not routes.has(wire.from) {
+        routes[wire.from] = [wire] + routes[wire.to]
+        newest.push(wire.from)
+      }
     }
   }
 
@@ -81,7 +143,7 @@ proof fn closed_routes_miss_nothing(
   drawn: [Wire],
   reach: Reach,
 ) {
-  require routes.has(target) and is_closed(routes, drawn, reach)
+  require routes.has(target) and is_closed(routes, [], drawn, reach)
   claim if is_path(path, source, target, drawn, reach) { routes.has(source) }
 
   if path.size > 0 {

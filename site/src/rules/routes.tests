@@ -35,3 +35,21 @@ test "each route is as short as it can be" (ends: List<(Few, Few, Kind)>, reach:
   routes = routes_to(0, drawn, reach)
   for id, distance in distances { expect (routes.get(id)?.size else far) == distance }
 }
+
+// An approved report has these very paths, in this order, so a faster search has to keep to them.
+test "the routes are those that a plain search finds, which looks at every wire in each round" (
+  ends: List<(Few, Few, Kind)>,
+  reach: Reach,
+) {
+  drawn = ends.map(((from, to, kind)) => wire(from, to, kind))
+  var plain = Routes()
+  plain[0] = []
+  for _ in 0..6 {
+    for it in drawn.filter(it => reach.crosses(it.kind) and plain.has(it.to)) {
+      if not plain.has(it.from) { plain[it.from] = [it] + plain[it.to] }
+    }
+  }
+
+  routes = routes_to(0, drawn, reach)
+  expect routes == plain and routes.keys() == plain.keys()
+}

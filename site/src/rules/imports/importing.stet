@@ -5,12 +5,13 @@ import ../routes { can_reach }
 import ../wires { ComponentId, shipping }
 import ../workspace { Workspace }
 import ./bill { Bill, Refusal }
+import ./handover_proof
 import ./matching { drawn_wires, match_parts }
 import ./promises {
   has_every_box, keeps_drawn_boxes, keeps_drawn_wires, keeps_what_leads_in, ships_unless_held_back,
 }
-import ./shipping_proof
-import ./updating { hand_over, let_go, put_boxes, put_wires }
+import ./shipping_proof { stands_for }
+import ./updating { let_go, put_boxes, rewire }
 import ./wiring { Boxes, wires_for }
 
 // `skipped` has the box that each skipped part is a twin of.
@@ -63,8 +64,14 @@ pub fn import_bill(edit work: Workspace, bill: Bill) -> Outcome fails Refusal {
   }
 
   wanted = wires_for(bill, boxes, product)
-  hand_over(edit work.diagram, matches.kept_wires)
-  put_wires(edit work.diagram, wanted, product)
+  proof handover_proof.kept_wires_are_unwanted(matches, boxes, wanted, bill, taken, product)
+  spec boxed = work.diagram
+  rewire(edit work.diagram, matches.kept_wires, wanted, product)
+  spec wired = work.diagram.wires
+  prove every wire in wanted {
+    wire.from == wire.to or stands_for(wired, wire, old work.diagram.wires)
+  }
+
   prove keeps_drawn_wires(old work.diagram, work.diagram)
   prove every id, was in old work.diagram.components {
     if was.imported is none { differs_only_in_version(was, work.diagram, id, product) }
@@ -74,6 +81,19 @@ pub fn import_bill(edit work: Workspace, bill: Bill) -> Outcome fails Refusal {
   let_go(edit work.diagram, Set.of(boxes.values()), product)
   prove keeps_drawn_boxes(old work.diagram, work.diagram, product)
   note_listing(edit work.diagram, bill.listing(), product)
+  proof shipping_proof.still_stand_for(wanted, wired, work.diagram.wires, old work.diagram.wires)
+  prove every key, id in matches.skipped { work.diagram.twin_key(id) == key }
+  proof handover_proof.wires_in_are_kept(
+    old work.diagram,
+    taken,
+    boxed,
+    work.diagram,
+    matches,
+    boxes,
+    wanted,
+    bill,
+    product,
+  )
   proof shipping_proof.more_wires_reach_as_far(
     drawn_wires(taken) + matches.kept_wires,
     work.diagram.wires,

@@ -13,6 +13,7 @@ pub data Matches { staying: Boxes, skipped: Boxes, kept_wires: List<Wire> }
 
 pub fn match_parts(bill: Bill, diagram: Diagram, product: ComponentId) -> Matches {
   claim are_own_boxes(result.staying, diagram, product)
+  claim every key, _ in result.staying { bill.parts.has(key) and not result.skipped.has(key) }
 
   // A part is only skipped for a twin that ships by the reviewer's wires, and takes no other entry.
   claim every key, id in result.skipped {
@@ -21,7 +22,7 @@ pub fn match_parts(bill: Bill, diagram: Diagram, product: ComponentId) -> Matche
       and every _, other in result.staying { other != id }
   }
 
-  claim are_wires_to_keep(result.kept_wires, Set.of(result.staying.values()), diagram, product)
+  claim are_wires_to_keep(result.kept_wires, result.staying, diagram, product)
 
   var staying = last_boxes(bill, diagram, product)
 
@@ -31,7 +32,7 @@ pub fn match_parts(bill: Bill, diagram: Diagram, product: ComponentId) -> Matche
     invariant are_own_boxes(staying, diagram, product)
 
     kept = Set.of(staying.values())
-    kept_wires = wires_to_keep(kept, diagram, product)
+    kept_wires = wires_to_keep(staying, diagram, product)
     shipped = routes_to(product, drawn_wires(diagram) + kept_wires, shipping).keys()
     own = shipped.filter(id => match diagram.components[id].imported {
       some(it) => id == product or (it.product == product and not kept.has(id))
@@ -51,11 +52,12 @@ pub fn drawn_wires(diagram: Diagram) -> List<Wire> {
   diagram.wires.filter(wire => diagram.importer_of(wire) is none)
 }
 
-// A box that isn't `listed` is still in use if the reviewer has wired it into something, or if it's
-// wired into another that's in use. Whatever uses it needs the wires into it too.
-fn wires_to_keep(listed: Set<ComponentId>, diagram: Diagram, product: ComponentId) -> List<Wire> {
-  claim are_wires_to_keep(result, listed, diagram, product)
+// A box that isn't `staying` is still in use if the reviewer has wired it into something, or if
+// it's wired into another that's in use. Whatever uses it needs the wires into it too.
+fn wires_to_keep(staying: Boxes, diagram: Diagram, product: ComponentId) -> List<Wire> {
+  claim are_wires_to_keep(result, staying, diagram, product)
 
+  listed = Set.of(staying.values())
   unlisted = Set.of(imported_boxes(diagram, product).filter(id => not listed.has(id)))
   leaving = diagram.wires.filter(wire => unlisted.has(wire.from))
   var in_use = Set<ComponentId>()
@@ -78,13 +80,13 @@ fn wires_to_keep(listed: Set<ComponentId>, diagram: Diagram, product: ComponentI
 // reviewer's wire, or another of these, leads on from that box.
 pub spec fn are_wires_to_keep(
   kept: [Wire],
-  listed: Set<ComponentId>,
+  staying: Boxes,
   diagram: Diagram,
   product: ComponentId,
 ) -> Bool {
   (every wire in kept {
     is_imported_box(wire.to, diagram, product)
-      and not listed.has(wire.to)
+      and (every _, id in staying { id != wire.to })
       and any was in diagram.wires {
         diagram.importer_of(was) == product and was.as_drawn() == wire
       }
@@ -93,7 +95,7 @@ pub spec fn are_wires_to_keep(
       every onward in diagram.wires {
         if diagram.importer_of(wire) == product
             and is_imported_box(wire.to, diagram, product)
-            and not listed.has(wire.to)
+            and (every _, id in staying { id != wire.to })
             and onward.from == wire.to
             and (onward.imported_as is none or kept.has(onward.as_drawn())) {
           kept.has(wire.as_drawn())
@@ -135,7 +137,7 @@ pub fn imported_boxes(diagram: Diagram, product: ComponentId) -> List<ComponentI
 
 // Boxes go by what the last file said of them, whatever the reviewer has called them since.
 fn last_boxes(bill: Bill, diagram: Diagram, product: ComponentId) -> Boxes {
-  claim are_own_boxes(result, diagram, product)
+  claim are_own_boxes(result, diagram, product) and every key, _ in result { bill.parts.has(key) }
 
   upgrades = upgrades_between(last_listing(diagram, product), bill.listing())
   var boxes = Boxes()

@@ -13,6 +13,12 @@ pub spec fn stands_for(wires: [Wire], wanted: Wire, earlier: [Wire]) -> Bool {
   }
 }
 
+pub proof fn still_stand_for(wanted: [Wire], before: [Wire], after: [Wire], earlier: [Wire]) {
+  require every wire in wanted { wire.from == wire.to or stands_for(before, wire, earlier) }
+  require every wire in before { after.has(wire) }
+  claim every wire in wanted { wire.from == wire.to or stands_for(after, wire, earlier) }
+}
+
 pub proof fn paths_are_followed(
   product: ComponentId,
   wanted: [Wire],

@@ -19,10 +19,15 @@ pub fn put_boxes(
 ) -> Boxes {
   proved require diagram.components.has(product)
   proved require are_own_boxes(matches.staying, diagram, product)
+  proved require every key, _ in matches.staying {
+    bill.parts.has(key) and not matches.skipped.has(key)
+  }
+
   claim diagram.wires == old diagram.wires and changes_only_imports(old diagram, diagram, product)
   claim are_own_boxes(result, diagram, product)
     and has_every_box(bill, matches.skipped, result, diagram)
   claim changes_only(matches.staying, old diagram, diagram)
+  claim reuses_just(matches.staying, result, old diagram)
 
   var boxes = Boxes()
   for key, part in bill.parts {
@@ -37,7 +42,11 @@ pub fn put_boxes(
 
     invariant every done, id in boxes {
       is_box_for(bill.parts[done].entry, id, diagram)
-        and (matches.staying.get(done) == id or not (old diagram.components).has(id))
+        and (if matches.staying.has(done) {
+          matches.staying[done] == id
+        } else {
+          not (old diagram.components).has(id)
+        })
     }
 
     if matches.skipped.has(key) { continue }
@@ -47,6 +56,12 @@ pub fn put_boxes(
   }
 
   boxes
+}
+
+// Each box that stays is used for its own part, and every other part's box is new.
+pub spec fn reuses_just(staying: Boxes, boxes: Boxes, before: Diagram) -> Bool {
+  (every key, id in staying { boxes.get(key) == id })
+    and (every key, id in boxes { staying.get(key) == id or not before.components.has(id) })
 }
 
 // The product's imported boxes are still its own, and every other box is exactly as it was.
@@ -86,19 +101,14 @@ fn respelled(offers: [Text], policy: Policy) -> Set<Text> {
   Set.of(offers.map(name => policy.license_called(name) else name))
 }
 
-// Each of `kept` takes the place of the imported wire with the same ends. It keeps that wire's turn
-// too, which decides between two paths of one length.
-pub fn hand_over(edit diagram: Diagram, kept: [Wire]) {
-  for wire in kept { diagram.connect(wire) }
-}
-
-pub fn put_wires(edit diagram: Diagram, wanted: [Wire], product: ComponentId) {
-  proved require every wire in wanted {
-    is_imported_box(wire.from, diagram, product) and diagram.components.has(wire.to)
-  }
-
-  proved require every a in wanted {
-    every b in wanted { a.from != b.from or a.kind == b.kind }
+// Makes the `kept` wires the reviewer's, and puts the `wanted` ones in place of the import's
+// others.
+pub fn rewire(edit diagram: Diagram, kept: [Wire], wanted: [Wire], product: ComponentId) {
+  proved require are_ready(wanted, diagram, product)
+  proved require every wire in kept {
+    (any was in diagram.wires {
+      diagram.importer_of(was) == product and was.as_drawn() == wire
+    }) and every other in wanted { other.to != wire.to }
   }
 
   claim every wire in wanted {
@@ -106,10 +116,79 @@ pub fn put_wires(edit diagram: Diagram, wanted: [Wire], product: ComponentId) {
   }
 
   claim identical(diagram.components, old diagram.components)
+  claim keeps_drawn_wires(old diagram, diagram) and every wire in kept { diagram.wires.has(wire) }
+  claim has_no_other_imports(diagram.wires, kept, wanted, old diagram, product)
+
+  hand_over(edit diagram, kept)
+  put_wires(edit diagram, wanted, product)
+}
+
+// Each wire is from one of the product's boxes to a box that's there, and has its own box's kind.
+spec fn are_ready(wanted: [Wire], diagram: Diagram, product: ComponentId) -> Bool {
+  (every wire in wanted {
+    is_imported_box(wire.from, diagram, product) and diagram.components.has(wire.to)
+  })
+    and (every a in wanted {
+      every b in wanted { a.from != b.from or a.kind == b.kind }
+    })
+}
+
+// Apart from those that are kept, the import has no wire left from a box that it doesn't want.
+pub spec fn has_no_other_imports(
+  wires: [Wire],
+  kept: [Wire],
+  wanted: [Wire],
+  before: Diagram,
+  product: ComponentId,
+) -> Bool {
+  every wire in wires {
+    kept.has(wire)
+      or (before.wires.has(wire) and before.importer_of(wire) != product)
+      or any other in wanted { other.from == wire.from }
+  }
+}
+
+// Each of `kept` takes the place of the imported wire with the same ends. It keeps that wire's turn
+// too, which decides between two paths of one length.
+fn hand_over(edit diagram: Diagram, kept: [Wire]) {
+  proved require every wire in kept {
+    any was in diagram.wires { was.as_drawn() == wire }
+  }
+
+  claim identical(diagram.components, old diagram.components)
+  claim are_handed_over(kept, old diagram.wires, diagram.wires)
+
+  for at, wire in kept {
+    invariant identical(diagram.components, old diagram.components)
+    invariant are_handed_over(kept[..at], old diagram.wires, diagram.wires)
+
+    diagram.connect(wire)
+  }
+}
+
+spec fn are_handed_over(kept: [Wire], before: [Wire], after: [Wire]) -> Bool {
+  every wire: Wire {
+    after.has(wire) == (kept.has(wire) or (before.has(wire) and not kept.has(wire.as_drawn())))
+  }
+}
+
+fn put_wires(edit diagram: Diagram, wanted: [Wire], product: ComponentId) {
+  proved require are_ready(wanted, diagram, product)
+  claim every wire in wanted {
+    wire.from == wire.to or stands_for(diagram.wires, wire, old diagram.wires)
+  }
+
+  claim identical(diagram.components, old diagram.components)
   claim keeps_drawn_wires(old diagram, diagram)
+  claim has_no_other_imports(diagram.wires, [], wanted, old diagram, product)
 
   ends = Set.of(wanted.map(wire => (wire.from, wire.to)))
-  for wire in diagram.wires.filter(it => diagram.importer_of(it) == product) {
+  last = diagram.wires.filter(it => diagram.importer_of(it) == product)
+  for at, wire in last {
+    invariant every done in last[..at] {
+      ends.has((done.from, done.to)) or not diagram.wires.has(done)
+    }
+
     if not ends.has((wire.from, wire.to)) { diagram.disconnect(wire.from, wire.to) }
   }
 
@@ -119,6 +198,9 @@ pub fn put_wires(edit diagram: Diagram, wanted: [Wire], product: ComponentId) {
     }
 
     invariant every there in diagram.wires { (old diagram.wires).has(there) or wanted.has(there) }
+    invariant every there in diagram.wires {
+      not last.has(there) or ends.has((there.from, there.to))
+    }
 
     // A wire that the reviewer drew stays, and so does a correction until the file's kind changes.
     if diagram.wire_between(wire.from, wire.to) is some(there)

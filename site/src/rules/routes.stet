@@ -105,7 +105,6 @@ pub fn search(target: ComponentId, drawn: [Wire], inlets: Inlets, reach: Reach) 
   routes[target] = []
   while not newest.is_empty() {
     invariant every source, path in routes { is_path(path, source, target, drawn, reach) }
-    invariant routes.has(target) and every id in newest { routes.has(id) }
     invariant is_closed(routes, newest, drawn, reach)
 
     entering = wires_into(newest, inlets, drawn)

@@ -2,7 +2,6 @@
 import ./approval { has_name, is_clear }
 import ./names { twin_key_of }
 import ./notices { Notice, is_faithful, ships_in }
-import ./policy { Conflict }
 import ./review { leads_to, review_of, ship_as_twins }
 import ./wires { ComponentId }
 import ./workspace { Workspace }
@@ -23,7 +22,6 @@ pub proof fn problems_are_all_counted(work: Workspace, product: ComponentId) {
     } else if review.conflicts.first() is some(conflict) {
       prove review.conflicts.has(conflict) and not is_clear(work, product)
     } else {
-      prove every conflict: Conflict { not review.conflicts.has(conflict) }
       prove is_clear(work, product)
     }
   }

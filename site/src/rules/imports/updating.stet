@@ -158,12 +158,7 @@ fn hand_over(edit diagram: Diagram, kept: [Wire]) {
   claim identical(diagram.components, old diagram.components)
   claim are_handed_over(kept, old diagram.wires, diagram.wires)
 
-  for at, wire in kept {
-    invariant identical(diagram.components, old diagram.components)
-    invariant are_handed_over(kept[..at], old diagram.wires, diagram.wires)
-
-    diagram.connect(wire)
-  }
+  for wire in kept { diagram.connect(wire) }
 }
 
 spec fn are_handed_over(kept: [Wire], before: [Wire], after: [Wire]) -> Bool {

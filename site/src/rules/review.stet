@@ -110,13 +110,24 @@ pub fn review_of(work: Workspace, product: ComponentId) -> Review {
     waived.has(it) == (arising.has(it.conflict) and as_waived(it.conflict, work, product) == it)
   }
 
+  twins = twins_among(shipped, work.diagram)
+
+  // Twins that ship are both among the shipped boxes.
+  prove every a: ComponentId {
+    every b: ComponentId {
+      if ship_as_twins(a, b, product, work) {
+        shipped.has(a) and shipped.has(b) and are_twins(a, b, work.diagram)
+      }
+    }
+  }
+
   Review {
     product,
     obligations,
     notices: notices_for(shipped, work, product),
     unknown: work.unknown_among(shipped, product),
     mismarked: mismarked_for(work, product),
-    twins: twins_among(shipped, work.diagram),
+    twins,
     conflicts,
     waived,
   }

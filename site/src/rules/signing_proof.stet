@@ -15,7 +15,7 @@ import ./routes { routes_to }
 import ./stops { unknown_but_unshipped }
 import ./twins { twins_among }
 import ./waiver_spec { all_behind, as_waived, is_behind, is_waived }
-import ./wires { ComponentId, Wire, shipping }
+import ./wires { ComponentId, Wire, every_wire, shipping }
 import ./workspace { Workspace }
 
 // They differ only in their approvals and waivers.
@@ -130,6 +130,17 @@ proof fn same_mismarked(a: Workspace, b: Workspace, product: ComponentId) {
 
   prove identical(a.diagram.wires, b.diagram.wires)
   prove every id: ComponentId { a.is_mismarked(id) == b.is_mismarked(id) }
+
+  // These two steps follow the two ways that `mismarked_for` ends, and keep the proof quick.
+  ids = a.diagram.components.keys()
+  prove ids.any(id => a.is_mismarked(id)) == ids.any(id => b.is_mismarked(id))
+  if routes_to(product, a.diagram.wires, every_wire) returns wired {
+    filter_same(
+      ids,
+      id => wired.has(id) and a.is_mismarked(id),
+      id => wired.has(id) and b.is_mismarked(id),
+    )
+  }
 }
 
 proof fn same_twins(a: Workspace, b: Workspace, product: ComponentId, ids: List<ComponentId>) {

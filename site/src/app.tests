@@ -1,5 +1,5 @@
-import json
 import test_tabs { css, open_tab, role }
+import ./page_helpers { open_with }
 import ./rules/diagram { Component }
 import ./rules/sample { sample }
 import ./rules/wires { Wire }
@@ -40,8 +40,7 @@ test "a diagram of 200 more components can be opened, tidied and edited" {
     })
   }
 
-  tab = open_tab("/")
-  tab.store(:unsent, "workspace", json.encode(work))
+  tab = open_with(work)
   for step in ["Tidy", "Fix fastcrc.c", "Choices", "Use these", "Notices"] { tab.click(step) }
   for version in 1..=5 { tab.type("Version", "{version}") }
   expect tab.is_visible("206 components ship")

@@ -1,5 +1,5 @@
-import json
 import test_tabs { BrowserTab, css, open_tab, role }
+import ./page_helpers { open_in_chromium, save_work, saved_text }
 import ./rules/helpers { sample_with_parts }
 import ./rules/report { describe_path }
 import ./rules/sample { sample }
@@ -8,8 +8,7 @@ with test_tabs
 
 // Where a click leaves the focus is up to the browser, so these tests run in Chromium.
 fn desktop_with_one_conflict() -> BrowserTab {
-  tab = open_tab("/")
-  _ = tab.bounding_box(css("#canvas"))
+  tab = open_in_chromium()
   for step in [
     "Review Field Desktop",
     "Choices",
@@ -31,7 +30,7 @@ const panelry = role(:button, "Panelry UI")
 test "a key that's meant for a menu, a form or the review deletes nothing" {
   set_time_limit(120s)
   tab = desktop_with_one_conflict()
-  saved = tab.stored(:unsent, "workspace")
+  saved = saved_text(tab)
   for menu in ["Wire into…", "File"] {
     for step in [panelry, menu] { tab.click(step) }
     for key in ["shift+t", "r", "backspace", "escape"] { tab.press(key) }
@@ -50,19 +49,19 @@ test "a key that's meant for a menu, a form or the review deletes nothing" {
   }
 
   expect verdict(tab) == ["Blocked", "0 unknown licenses, 1 conflict"]
-  expect tab.stored(:unsent, "workspace") == saved
+  expect saved_text(tab) == saved
 }
 
 test "deleting a box says which, and one Undo brings it back with its wire" {
   set_time_limit(120s)
   tab = desktop_with_one_conflict()
-  saved = tab.stored(:unsent, "workspace")
+  saved = saved_text(tab)
   tab.click(panelry)
   way = each("delete", "backspace", "button")
   if way == "button" { tab.click("Delete") } else { tab.press(way) }
   expect counts(tab) == (11, 10) and tab.has_text(css(".toast"), "Deleted Panelry UI 6.0.")
   tab.click("Undo")
-  expect counts(tab) == (12, 11) and tab.stored(:unsent, "workspace") == saved
+  expect counts(tab) == (12, 11) and saved_text(tab) == saved
 }
 
 test "deleting a wire names both of its ends" {
@@ -165,7 +164,7 @@ test "no message tells of a deletion that wasn't made" {
     for step in ["Add component", "Undo"] { tab.click(step) }
   } else {
     tab.click(panelry)
-    tab.store(:unsent, "workspace", json.encode(sample_with_parts(1)), is_heard: false)
+    save_work(tab, sample_with_parts(1), is_heard: false)
   }
 
   tab.press_in(css("#canvas"), "delete")

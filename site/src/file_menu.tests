@@ -1,5 +1,6 @@
 import json
 import test_tabs { BrowserTab, css, open_tab, role }
+import ./page_helpers { all_stored_texts, save_text, saved_text }
 import ./rules/helpers { id_of }
 import ./rules/workspace { Workspace }
 
@@ -42,7 +43,7 @@ test "the first version's approvals stand, unless a component ships twice" {
   if each(true, false) {
     open_file(tab, first_version)
   } else {
-    tab.store(:unsent, "workspace", first_version.utf8_lossy())
+    save_text(tab, first_version.utf8_lossy())
   }
 
   tab.reload()
@@ -104,7 +105,7 @@ test "one wrong click in the File menu doesn't cost the reviewer's work" {
 
 test "the page says so when what was saved can't be read" {
   tab = open_tab("/")
-  tab.store(:unsent, "workspace", "damaged")
+  save_text(tab, "damaged")
   tab.reload()
   expect tab.screen().contains("Your saved work couldn't be read")
 }
@@ -129,9 +130,9 @@ test "work that was cut off can be downloaded, and still can after an edit and a
   tab.click("Add component")
   expect rescued(tab) is none
 
-  whole = tab.stored(:unsent, "workspace") else panic("the edit was saved")
+  whole = saved_text(tab) else panic("the edit was saved")
   cut_off: List<Text> = [whole.first_bytes(900)]
-  tab.store(:unsent, "workspace", cut_off[0])
+  save_text(tab, cut_off[0])
   tab.reload()
   expect tab.count(css(".box")) == 12 and rescued(tab) == cut_off
   expect tab.screen().contains("choose “{rescue}” in the File menu")
@@ -145,7 +146,7 @@ test "work that's damaged a second time comes as a second file, and the first is
   tab = open_tab("/")
   texts: List<Text> = ["\u{FEFF} first\r\n", "“second” 😀\n\n"]
   for count in 1..=2 {
-    tab.store(:unsent, "workspace", texts[count - 1])
+    save_text(tab, texts[count - 1])
     tab.reload()
     expect rescued(tab) == some(texts[..count].list())
     tab.click("Add component")
@@ -164,7 +165,7 @@ test "whatever happens, the menu downloads just the unreadable texts that the br
   (tab, other) = (open_tab("/"), open_tab("/"))
   for mishap in mishaps {
     match mishap {
-      :damage(text) => tab.store(:unsent, "workspace", text)
+      :damage(text) => save_text(tab, text)
       :change => tab.click(css(".canvas-tools button", text: "Add component"))
       :reload => tab.reload()
       :fill_storage(is_full) => tab.set_storage_full(is_full)
@@ -172,8 +173,8 @@ test "whatever happens, the menu downloads just the unreadable texts that the br
     }
   }
 
-  held = tab.stored_keys(:unsent).filter_map(key => tab.stored(:unsent, key))
-  unreadable = Set.of(held.filter(text => json.try_decode<Workspace>(text) is none))
+  unreadable =
+    Set.of(all_stored_texts(tab).filter(text => json.try_decode<Workspace>(text) is none))
   expect rescued(tab).map(files => files.sorted())
     == if unreadable.is_empty() { none } else { some(unreadable.keys().sorted()) }
 }

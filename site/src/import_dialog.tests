@@ -1,13 +1,13 @@
 import json
 import test_tabs { BrowserTab, css, open_tab, role }
 import ./canvas/layout { expect_spread }
+import ./page_helpers { open_in_chromium, save_text, saved_text, saved_work }
 import ./rules/diagram { Component, Point }
 import ./rules/imports/releases {
   approved_kiosk, field_desktop, many_libraries, release_1_0, release_1_1, without_dependencies,
   without_forms,
 }
 import ./rules/sample { sample }
-import ./rules/workspace { Workspace }
 
 with test_tabs
 
@@ -29,8 +29,6 @@ fn import_file(tab: BrowserTab, contents: [u8]) {
 fn status(tab: BrowserTab) -> Text {
   (tab.texts(css(".products [aria-pressed=true]")) + tab.texts(css(".verdict h2"))).join(": ")
 }
-
-fn saved(tab: BrowserTab) -> Text? { tab.stored(:unsent, "workspace") }
 
 fn give_crc_breeze(tab: BrowserTab) {
   tab.click("Fix crc")
@@ -71,7 +69,7 @@ test "an import opens the product's review, and is one step of Undo" {
   tab.click("Notices")
   expect tab.texts(css(".notices h4")) == ["Kiosk 1.0", "@oak/forms 2.1", "crc 0.9", "glyph 3.0"]
   tab.click("Undo")
-  expect saved(tab) == json.encode(sample()) and tab.is_disabled("Undo")
+  expect saved_text(tab) == json.encode(sample()) and tab.is_disabled("Undo")
 }
 
 test "Cancel changes nothing, and nor does a key that's pressed over the preview" {
@@ -80,7 +78,9 @@ test "Cancel changes nothing, and nor does a key that's pressed over the preview
   preview(tab, release_1_0())
   for key in ["delete", "backspace", "enter"] { tab.press(key) }
   if each(true, false) { tab.click("Cancel") } else { tab.press("escape") }
-  expect tab.count(css("dialog.import")) == 0 and saved(tab) is none and tab.is_disabled("Undo")
+  expect tab.count(css("dialog.import")) == 0
+    and saved_text(tab) is none
+    and tab.is_disabled("Undo")
 }
 
 test "the same release changes nothing after a reload, or in a file that was saved and opened" {
@@ -95,11 +95,11 @@ test "the same release changes nothing after a reload, or in a file that was sav
   }
 
   tab.reload()
-  before = saved(tab)
+  before = saved_text(tab)
   preview(tab, release_1_0(is_reversed: true))
   expect tab.texts(css("#import-changes")) == ["Nothing would change."]
   tab.click("Import")
-  expect status(tab) == "Kiosk: Approved" and saved(tab) == before and tab.is_disabled("Undo")
+  expect status(tab) == "Kiosk: Approved" and saved_text(tab) == before and tab.is_disabled("Undo")
 }
 
 test "the next release keeps what I did in the forms, and says what I lose" {
@@ -166,7 +166,7 @@ test "a file that's refused changes nothing, and another can be chosen" {
   tab = open_tab("/")
   preview(tab, file)
   expect tab.has_text(css("dialog [role=alert]"), words)
-  expect not tab.is_visible(role(:button, "Import")) and saved(tab) is none
+  expect not tab.is_visible(role(:button, "Import")) and saved_text(tab) is none
   drop(tab, "\u{FEFF}{release_1_0()}")
   expect tab.is_visible(role(:button, "Import")) and tab.count(css("dialog [role=alert]")) == 0
 }
@@ -179,10 +179,10 @@ fn with_two_kiosks() -> Text {
 
 test "a name that two products share is refused" {
   tab = open_tab("/")
-  tab.store(:unsent, "workspace", with_two_kiosks())
+  save_text(tab, with_two_kiosks())
   preview(tab, release_1_0())
   expect tab.has_text(css("dialog [role=alert]"), "2 Product boxes are called “Kiosk”")
-  expect not tab.is_visible(role(:button, "Import")) and saved(tab) == with_two_kiosks()
+  expect not tab.is_visible(role(:button, "Import")) and saved_text(tab) == with_two_kiosks()
 }
 
 test "nothing is imported over another tab's change until the preview has shown it" {
@@ -190,9 +190,9 @@ test "nothing is imported over another tab's change until the preview has shown 
   preview(tab, release_1_1())
   is_refused = each(false, true)
   theirs = if is_refused { with_two_kiosks() } else { json.encode(approved_kiosk()) }
-  tab.store(:unsent, "workspace", theirs, is_heard: false)
+  save_text(tab, theirs, is_heard: false)
   tab.click("Import")
-  expect saved(tab) == theirs and tab.has_text(css("body"), "Another tab")
+  expect saved_text(tab) == theirs and tab.has_text(css("body"), "Another tab")
   expect tab.is_visible(role(:button, "Import")) == not is_refused
   expect tab.count(css(".topic-lost li")) == if is_refused { 0 } else { 1 }
 }
@@ -207,15 +207,14 @@ test "two tabs that preview one file import it once" {
 }
 
 fn centers_in(tab: BrowserTab) -> List<Point> {
-  json.decode<Workspace>(saved(tab) else "").diagram.components.map((_, it) => it.center)
+  saved_work(tab).diagram.components.map((_, it) => it.center)
 }
 
 test "a thousand components are imported, spread out, saved and found" {
   set_time_limit(300s)
-  tab = open_tab("/")
 
-  // This moves the test to Chromium, whose storage has a real limit.
-  _ = tab.bounding_box(css("#canvas"))
+  // Only Chromium's storage has a real limit.
+  tab = open_in_chromium()
   preview(tab, many_libraries(1000))
   expect tab.texts(css("dialog h3")) == ["Added (1,001)", "Wires added (1,499)"]
   tab.click("Import")

@@ -1,6 +1,6 @@
-import json
 import test_tabs { BrowserTab, css, open_tab }
 import ./canvas/layout { tidy }
+import ./page_helpers { open_in_chromium, save_work }
 import ./rules/imports/releases { five_hundred_libraries, take_in }
 import ./rules/sample { sample }
 
@@ -29,9 +29,10 @@ test "with ten products of 500 components, each edit is kept and reaches every v
   var work = sample()
   for number in 1..=10 { take_in(edit work, five_hundred_libraries("P{number}")) }
   tidy(edit work.diagram)
-  tab = open_tab("/")
-  _ = tab.bounding_box(css("#canvas"))
-  tab.store(:unsent, "workspace", json.encode(work))
+
+  // Only Chromium's storage has a real limit.
+  tab = open_in_chromium()
+  save_work(tab, work)
 
   find_box(tab, "inkjson")
   tab.type(copyright, "Quill Software Works")
@@ -79,9 +80,10 @@ test "among thousands of wires, one has its label once it's near or selected, an
   var work = sample()
   for name in ["P1", "P2"] { take_in(edit work, five_hundred_libraries(name)) }
   tidy(edit work.diagram)
-  tab = open_tab("/")
-  _ = tab.bounding_box(css("#canvas"))
-  tab.store(:unsent, "workspace", json.encode(work))
+
+  // Find needs the canvas's real size to close in on a box.
+  tab = open_in_chromium()
+  save_work(tab, work)
   (all, words) = (work.diagram.wires.size, "OtterDB is linked into Sync Service")
   label = css(".label[aria-label='{words}']")
 

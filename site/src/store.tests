@@ -1,5 +1,6 @@
 import json
 import test_tabs { css, open_tab, role }
+import ./page_helpers { open_in_chromium, save_text, save_work, saved_text }
 import ./rules/approval { approve }
 import ./rules/helpers { id_of, long_wording, ten_products }
 import ./rules/policy { Duty }
@@ -95,9 +96,9 @@ test "no dialog that was open during another tab's change writes over it unasked
     ("Delete Show badge", "Delete"),
   )
   for step in ["Policy", opener] { tab.click(step) }
-  tab.store(:unsent, "workspace", another_tabs_work(), is_heard: each(true, false))
+  save_text(tab, another_tabs_work(), is_heard: each(true, false))
   tab.click(closer)
-  expect tab.stored(:unsent, "workspace") == another_tabs_work()
+  expect saved_text(tab) == another_tabs_work()
   expect tab.has_text(css("body"), "Another tab")
 }
 
@@ -109,9 +110,9 @@ test "no control writes over another tab's change that this one hasn't shown yet
     (role(:button, "inkjson is copied into Imaging Core"), role(:button, "Reverse")),
   )
   tab.click(subject)
-  tab.store(:unsent, "workspace", another_tabs_work(), is_heard: false)
+  save_text(tab, another_tabs_work(), is_heard: false)
   tab.click(control)
-  expect tab.stored(:unsent, "workspace") == another_tabs_work()
+  expect saved_text(tab) == another_tabs_work()
   expect tab.has_text(css("body"), "Another tab")
 }
 
@@ -137,11 +138,10 @@ test "ten approvals of 200 components under a long license are saved, and lapse 
   set_time_limit(180s)
   gap = each(" ", "\n")
   expect long_wording("quinces", gap).size == 11_000
-  tab = open_tab("/")
 
-  // This moves the test to Chromium, whose storage has a real limit.
-  _ = tab.bounding_box(css("#canvas"))
-  tab.store(:unsent, "workspace", json.encode(ten_products(long_wording("quinces", gap))))
+  // Only Chromium's storage has a real limit.
+  tab = open_in_chromium()
+  save_work(tab, ten_products(long_wording("quinces", gap)))
   for number in 1..=10 {
     for step in ["Review P{number}", "Approve"] { tab.click(step) }
     expect not tab.has_text(css("body"), save_failed)
@@ -183,9 +183,9 @@ test "a browser that the first version filled with two approvals has room for a 
   text = in_first_version(approved)
   expect text.size > 4_400_000
 
-  tab = open_tab("/")
-  _ = tab.bounding_box(css("#canvas"))
-  tab.store(:unsent, "workspace", text)
+  // Only Chromium's storage has a real limit.
+  tab = open_in_chromium()
+  save_text(tab, text)
   for step in ["Review P3", "Approve"] { tab.click(step) }
   tab.reload()
   expect tab.texts(css(".box.product .caption"))

@@ -1,5 +1,5 @@
-import json
 import test_tabs { css, open_tab, role }
+import ../page_helpers { open_with, save_work }
 import ../rules/helpers { sample_with_parts }
 import ../rules/imports/releases { approved_kiosk }
 import ./layout { tidy }
@@ -7,8 +7,7 @@ import ./layout { tidy }
 with test_tabs
 
 test "Find lists the boxes whose names contain what's typed, ignoring capitals" {
-  tab = open_tab("/")
-  tab.store(:unsent, "workspace", json.encode(approved_kiosk()))
+  tab = open_with(approved_kiosk())
   (typed, names) = each(
     ("CRC", "crc 0.9|fastcrc.c"),
     (" co", "Imaging Core|Anvil Compiler 12|Anvil Compiler 12"),
@@ -21,8 +20,7 @@ test "Find lists the boxes whose names contain what's typed, ignoring capitals" 
 }
 
 test "boxes with one name are told apart by the product that imported them" {
-  tab = open_tab("/")
-  tab.store(:unsent, "workspace", json.encode(approved_kiosk()))
+  tab = open_with(approved_kiosk())
   tab.type("Find", "anvil")
   expect tab.texts(css(".found small")) == ["Third party", "Imported for Kiosk"]
   tab.click(css(".found small", text: "Imported for Kiosk"))
@@ -35,7 +33,7 @@ test "the box that's chosen is shown at a readable size, with its form open" {
   tidy(edit work.diagram)
   tab = open_tab("/")
   tab.resize(each(1360, 390), 820)
-  tab.store(:unsent, "workspace", json.encode(work))
+  save_work(tab, work)
   body = css(".box[aria-label='part 177'] .body")
   expect tab.bounding_box(body).width < 100.0
 

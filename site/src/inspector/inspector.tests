@@ -1,7 +1,6 @@
-import json
 import test_tabs { css, open_tab, role }
+import ../page_helpers { saved_work }
 import ../rules/helpers { id_of }
-import ../rules/workspace { Workspace }
 
 with test_tabs
 
@@ -165,7 +164,7 @@ test "whatever is entered as a license is recorded whole, as one more offer" {
   if each(true, false) { tab.paste("Licenses", name) } else { tab.type("Licenses", name) }
   tab.press(each("enter", "tab"))
 
-  work = json.decode<Workspace>(tab.stored(:unsent, "workspace") else "")
+  work = saved_work(tab)
   expect work.diagram.components[id_of(work, "OtterDB")].offers.keys() == ["Commonwell", name]
   expect tab.value("Licenses") == ""
 }

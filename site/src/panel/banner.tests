@@ -1,5 +1,5 @@
-import json
 import test_tabs { BrowserTab, css, open_tab }
+import ../page_helpers { save_work, saved_work }
 import ../rules/helpers { id_of }
 import ../rules/workspace { Workspace }
 
@@ -54,7 +54,7 @@ test "Approve does nothing to a product that another tab has just deleted" {
 
 // Saves a change as another tab would, in the moment before this one hears of it.
 fn change_unheard(tab: BrowserTab, make_change: fn(edit Workspace)) {
-  var work = json.decode<Workspace>(tab.stored(:unsent, "workspace") else panic("nothing is saved"))
+  var work = saved_work(tab)
   make_change(edit work)
-  tab.store(:unsent, "workspace", json.encode(work), is_heard: false)
+  save_work(tab, work, is_heard: false)
 }

@@ -1,5 +1,5 @@
-import json
 import test_tabs { css, open_tab, role }
+import ../page_helpers { open_with }
 import ../rules/diagram { Component, Point }
 import ../rules/helpers { add_wired, lone_app, third_party }
 
@@ -91,8 +91,7 @@ test "each box that's marked In-house blocks its products until its licenses are
 test "an unknown license blocks whichever way its box is marked, and stays on record" {
   var work = lone_app()
   add_wired(edit work, third_party("fork", license: "Odd"), :copied, "App")
-  tab = open_tab("/")
-  tab.store(:unsent, "workspace", json.encode(work))
+  tab = open_with(work)
   for step in [role(:button, "fork"), "In-house"] { tab.click(step) }
   expect tab.texts(css(".verdict h2")) == ["Blocked"]
   expect tab.texts(css(".problems span")) == ["fork is marked In-house, but has “Odd” on record."]
@@ -104,8 +103,7 @@ test "an unknown license blocks whichever way its box is marked, and stays on re
 test "a product with a license blocks itself, and an approved one while it's wired to that" {
   var work = lone_app()
   _ = work.diagram.add(Component { ..third_party("Kit"), center: Point { x: -320.0, y: 0.0 } })
-  tab = open_tab("/")
-  tab.store(:unsent, "workspace", json.encode(work))
+  tab = open_with(work)
   for step in ["Approve", role(:button, "Kit"), "Product", "Review Kit"] { tab.click(step) }
   (statuses, problem) =
     (css(".box.product .caption"), "Kit is marked Product, but has “Breeze” on record.")
@@ -125,8 +123,7 @@ test "boxes with the same name and version are one problem, for as long as two o
   add_wired(edit work, third_party("inkjson", version: "1.8"), :copied, "App")
   add_wired(edit work, third_party("InkJSON", version: "1.8"), :linked, "App")
   add_wired(edit work, third_party("inkjson", version: "1.8"), :linked, "App")
-  tab = open_tab("/")
-  tab.store(:unsent, "workspace", json.encode(work))
+  tab = open_with(work)
   expect tab.texts(css(".verdict h2")) == ["Blocked"]
   expect tab.texts(css(".verdict p")) == ["0 unknown licenses, 0 conflicts, 1 repeated component"]
   expect tab.texts(css(".problems span")) == ["inkjson 1.8 ships as 3 separate boxes."]

@@ -1,5 +1,5 @@
-import json
 import test_tabs { css, open_tab }
+import ../page_helpers { open_with }
 import ../rules/helpers { sample_with_parts }
 
 with test_tabs
@@ -34,8 +34,7 @@ test "the notices that are copied, downloaded and in the report are the same" {
 
 test "each of 200 parts is once in the list, the copy and both files, with its own copyright" {
   set_time_limit(120s)
-  tab = open_tab("/")
-  tab.store(:unsent, "workspace", json.encode(sample_with_parts(200)))
+  tab = open_with(sample_with_parts(200))
   for step in ["Notices", "Copy", "Download the notices", "Download the full report"] {
     tab.click(step)
   }

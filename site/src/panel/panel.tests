@@ -2,6 +2,7 @@
 // sketch.
 import json
 import test_tabs { BrowserTab, css, open_tab }
+import ../page_helpers { open_with, save_text, save_work, saved_work }
 import ../rules/approval { approve }
 import ../rules/diagram { Component }
 import ../rules/helpers {
@@ -77,7 +78,7 @@ test "the review shows the duties, notices and verdict of a plain model" (
 ) {
   set_time_limit(120s)
   tab = open_tab("/")
-  tab.store(:unsent, "workspace", case.saved())
+  save_text(tab, case.saved())
 
   owed = [1, 2, 3, 4].filter(duty => not case.sources_of(duty).is_empty())
   cards = tab.texts(css(".duty h4"))
@@ -100,8 +101,8 @@ test "the review shows the duties, notices and verdict of a plain model" (
   expect tab.texts(css(".verdict h2")) == [if is_blocked { "Blocked" } else { "Approved" }]
 
   // These problems block a product whether or not it was approved.
-  work = json.decode<Workspace>(tab.stored(:unsent, "workspace") else "")
-  tab.store(:unsent, "workspace", json.encode(slips.made_in(work)))
+  work = saved_work(tab)
+  save_work(tab, slips.made_in(work))
   tab.click("Duties")
   problems = tab.texts(css(".problems span"))
   (is_mismarked, twin_counts) = (case.is_mismarked(slips), case.twin_counts(slips))
@@ -112,8 +113,7 @@ test "the review shows the duties, notices and verdict of a plain model" (
 }
 
 test "a duty with over forty sources shows the path from each" {
-  tab = open_tab("/")
-  tab.store(:unsent, "workspace", json.encode(sample_with_parts(40)))
+  tab = open_with(sample_with_parts(40))
   sources = tab.texts(css(".duty .source"))
   for number in 100..140 {
     expect sources.has("part {number} under Breeze Linked → Imaging Core Linked → Trail Camera")
@@ -128,7 +128,7 @@ fn open_with_products(take work: Workspace, count: Int, name: Str) -> BrowserTab
 
   tab = open_tab("/")
   tab.resize(1366, 768)
-  tab.store(:unsent, "workspace", json.encode(work))
+  save_work(tab, work)
   tab
 }
 

@@ -1,10 +1,10 @@
 import json
 import test_tabs { BrowserTab, css, open_tab, role }
+import ../page_helpers { open_in_chromium, save_work, saved_text, saved_work }
 import ../rules/helpers { id_of }
 import ../rules/imports/releases { many_libraries, take_in }
 import ../rules/sample { publish_source, sample }
 import ../rules/wires { Wire }
-import ../rules/workspace { Workspace }
 
 with test_tabs
 
@@ -134,9 +134,9 @@ test "a source that another tab adds meanwhile is shown, and isn't waived unaske
     kind: :linked,
   })
 
-  tab.store(:unsent, "workspace", json.encode(theirs), is_heard: each(true, false))
+  save_work(tab, theirs, is_heard: each(true, false))
   tab.click(css("dialog .primary"))
-  expect tab.stored(:unsent, "workspace") == json.encode(theirs)
+  expect saved_text(tab) == json.encode(theirs)
   expect tab.has_text(css("body"), "Another tab")
   expect tab.texts(css(".scope li")).has("OtterDB 9.4 under Commonwell")
 }
@@ -153,10 +153,10 @@ test "there's nothing to waive once another tab has waived it, or deleted its du
   }
 
   is_heard = each(true, false)
-  tab.store(:unsent, "workspace", json.encode(theirs), is_heard: is_heard)
+  save_work(tab, theirs, is_heard: is_heard)
   if not is_heard { tab.click(css("dialog .primary")) }
   expect tab.is_disabled(css("dialog .primary")) and tab.value("Reason") == "Mine"
-  expect tab.stored(:unsent, "workspace") == json.encode(theirs)
+  expect saved_text(tab) == json.encode(theirs)
 }
 
 test "two tabs that are asked at the same time keep each other's waivers" {
@@ -184,11 +184,10 @@ test "a conflict with a thousand sources is waived and saved, and blocks again i
   var work = sample()
   big = take_in(edit work, many_libraries(1000).replace("Breeze", "Commonwell"))
   work.diagram.revise(big, it => it.decisions.refused.add(publish_source))
-  tab = open_tab("/")
 
-  // This moves the test to Chromium, whose storage has a real limit.
-  _ = tab.bounding_box(css("#canvas"))
-  tab.store(:unsent, "workspace", json.encode(work))
+  // Only Chromium's storage has a real limit.
+  tab = open_in_chromium()
+  save_work(tab, work)
   review_big = css(".products [aria-label='Review Big']")
   for step in [review_big, css(".problems button")] { tab.click(step) }
   expect tab.count(css(".scope li")) == 1000
@@ -198,8 +197,8 @@ test "a conflict with a thousand sources is waived and saved, and blocks again i
   tab.click(review_big)
   expect standing(tab) == ["Ready to approve", "Reason: A"]
 
-  work = json.decode<Workspace>(tab.stored(:unsent, "workspace") else "")
+  work = saved_work(tab)
   work.diagram.revise(id_of(work, "lib999"), it => it.version = "2")
-  tab.store(:unsent, "workspace", json.encode(work))
+  save_work(tab, work)
   expect standing(tab) == ["Blocked"]
 }

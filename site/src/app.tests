@@ -1,5 +1,5 @@
 import test_tabs { css, open_tab, role }
-import ./page_helpers { open_with }
+import ./page_helpers { banner, open_with }
 import ./rules/diagram { Component }
 import ./rules/sample { sample }
 import ./rules/wires { Wire }
@@ -44,5 +44,5 @@ test "a diagram of 200 more components can be opened, tidied and edited" {
   for step in ["Tidy", "Fix fastcrc.c", "Choices", "Use these", "Notices"] { tab.click(step) }
   for version in 1..=5 { tab.type("Version", "{version}") }
   expect tab.is_visible("206 components ship")
-  expect tab.texts(css(".verdict p")) == ["1 unknown license, 0 conflicts"]
+  expect banner(tab).detail == "1 unknown license, 0 conflicts"
 }

@@ -1,5 +1,5 @@
 import test_tabs { BrowserTab, css, open_tab, role }
-import ./page_helpers { open_in_chromium, save_work, saved_text }
+import ./page_helpers { banner, open_in_chromium, save_work, saved_text }
 import ./rules/helpers { sample_with_parts }
 import ./rules/report { describe_path }
 import ./rules/sample { sample }
@@ -22,8 +22,6 @@ fn desktop_with_one_conflict() -> BrowserTab {
 }
 
 fn counts(tab: BrowserTab) -> (Int, Int) { (tab.count(css(".box")), tab.count(css(".wire"))) }
-
-fn verdict(tab: BrowserTab) -> List<Text> { tab.texts(css(".verdict :is(h2, p)")) }
 
 const panelry = role(:button, "Panelry UI")
 
@@ -48,7 +46,7 @@ test "a key that's meant for a menu, a form or the review deletes nothing" {
     expect counts(tab) == (12, 11)
   }
 
-  expect verdict(tab) == ["Blocked", "0 unknown licenses, 1 conflict"]
+  expect banner(tab).status == "Blocked" and banner(tab).detail == "0 unknown licenses, 1 conflict"
   expect saved_text(tab) == saved
 }
 
@@ -127,8 +125,8 @@ test "after a click on anything outside the diagram, no key deletes what's selec
 
   // Approve is disabled and takes no click, but the pointer can still be pressed on it.
   tab.click(subject)
-  (banner, approve) = (tab.bounding_box(css(".verdict")), tab.bounding_box("Approve"))
-  tab.point_at(css(".verdict"), approve.x - banner.x + 9.0, approve.y - banner.y + 9.0)
+  (frame, approve) = (tab.bounding_box(css(".verdict")), tab.bounding_box("Approve"))
+  tab.point_at(css(".verdict"), approve.x - frame.x + 9.0, approve.y - frame.y + 9.0)
   tab.pointer_down()
   tab.pointer_up()
   tab.press("delete")

@@ -1,31 +1,15 @@
 import json
 import test_tabs { BrowserTab, css, open_tab, role }
-import ./page_helpers { all_stored_texts, save_text, saved_text }
+import ./page_helpers { all_stored_texts, banner, open_file, save_text, save_to_file, saved_text }
 import ./rules/helpers { id_of }
 import ./rules/workspace { Workspace }
 
 with test_tabs
 
-fn open_file(tab: BrowserTab, contents: [u8]) {
-  for step in ["File", "Open a file…"] { tab.click(step) }
-  tab.add_file("work.json", "application/json", contents)
-  tab.drop_files(css(".drop-zone"), ["work.json"])
-}
-
 fn file_with_desktop_approved() -> Text {
   tab = open_tab("/", browser: "colleague")
-  for step in [
-    "Review Field Desktop",
-    "Choices",
-    "Use these",
-    "Approve",
-    "File",
-    "Save to a file",
-  ] {
-    tab.click(step)
-  }
-
-  tab.downloads()[0].text()
+  for step in ["Review Field Desktop", "Choices", "Use these", "Approve"] { tab.click(step) }
+  save_to_file(tab)
 }
 
 test "a saved file carries the picks and the approval to another browser" {
@@ -49,7 +33,7 @@ test "the first version's approvals stand, unless a component ships twice" {
   tab.reload()
   expect tab.texts(css(".box.product .caption")) == ["Blocked", "Approved"]
   tab.click("Review Tool")
-  expect tab.texts(css(".verdict p")) == ["On Jan 4, 2027"]
+  expect banner(tab).detail == "On Jan 4, 2027"
 }
 
 test "an approval in a file counts for nothing if a shipped license there is unknown" {

@@ -1,7 +1,10 @@
 import json
 import test_tabs { BrowserTab, css, open_tab, role }
 import ./canvas/layout { expect_spread }
-import ./page_helpers { open_in_chromium, save_text, saved_text, saved_work }
+import ./page_helpers {
+  banner, drop_file, hand_to_colleague, import_file, open_in_chromium, preview_file, save_text,
+  saved_text, saved_work,
+}
 import ./rules/diagram { Component, Point }
 import ./rules/imports/releases {
   approved_kiosk, field_desktop, many_libraries, release_1_0, release_1_1, without_dependencies,
@@ -10,25 +13,6 @@ import ./rules/imports/releases {
 import ./rules/sample { sample }
 
 with test_tabs
-
-fn drop(tab: BrowserTab, contents: [u8]) {
-  tab.add_file("bom.json", "application/json", contents)
-  tab.drop_files(css(".drop-zone"), ["bom.json"])
-}
-
-fn preview(tab: BrowserTab, contents: [u8]) {
-  for step in ["File", "Import a bill of materials…"] { tab.click(step) }
-  drop(tab, contents)
-}
-
-fn import_file(tab: BrowserTab, contents: [u8]) {
-  preview(tab, contents)
-  tab.click("Import")
-}
-
-fn status(tab: BrowserTab) -> Text {
-  (tab.texts(css(".products [aria-pressed=true]")) + tab.texts(css(".verdict h2"))).join(": ")
-}
 
 fn give_crc_breeze(tab: BrowserTab) {
   tab.click("Fix crc")
@@ -57,13 +41,14 @@ fn tab_with_kiosk_approved() -> BrowserTab {
 test "an import opens the product's review, and is one step of Undo" {
   tab = open_tab("/")
   tab.click("Policy")
-  preview(tab, release_1_0())
+  preview_file(tab, release_1_0())
   expect tab.texts(css("dialog h2")) == ["Import Kiosk 1.0?"]
     and tab.is_focused(css("#import-changes"))
   expect tab.texts(css("dialog h3")) == ["Added (6)", "Wires added (5)"]
   tab.click("Import")
   expect tab.count(css(".box")) == 18 and tab.count(css(".wire")) == 16
-  expect Set.of(tab.texts(css(".box .name"))).size == 17 and status(tab) == "Kiosk: Blocked"
+  expect Set.of(tab.texts(css(".box .name"))).size == 17
+    and banner(tab).headline() == "Kiosk: Blocked"
   expect tab.texts(css(".problems span")) == ["crc has no license on record."]
   expect tab.texts(css(".duty h4")) == ["Give credit", "Publish source", "Show badge"]
   tab.click("Notices")
@@ -75,7 +60,7 @@ test "an import opens the product's review, and is one step of Undo" {
 test "Cancel changes nothing, and nor does a key that's pressed over the preview" {
   tab = open_tab("/")
   tab.click(role(:button, "inkjson"))
-  preview(tab, release_1_0())
+  preview_file(tab, release_1_0())
   for key in ["delete", "backspace", "enter"] { tab.press(key) }
   if each(true, false) { tab.click("Cancel") } else { tab.press("escape") }
   expect tab.count(css("dialog.import")) == 0
@@ -86,39 +71,35 @@ test "Cancel changes nothing, and nor does a key that's pressed over the preview
 test "the same release changes nothing after a reload, or in a file that was saved and opened" {
   set_time_limit(120s)
   var tab = tab_with_kiosk_approved()
-  if each(false, true) {
-    for step in ["File", "Save to a file"] { tab.click(step) }
-    file = tab.downloads()[0].text()
-    tab = open_tab("/", browser: "colleague")
-    for step in ["File", "Open a file…"] { tab.click(step) }
-    drop(tab, file)
-  }
-
+  if each(false, true) { tab = hand_to_colleague(tab) }
   tab.reload()
   before = saved_text(tab)
-  preview(tab, release_1_0(is_reversed: true))
+  preview_file(tab, release_1_0(is_reversed: true))
   expect tab.texts(css("#import-changes")) == ["Nothing would change."]
   tab.click("Import")
-  expect status(tab) == "Kiosk: Approved" and saved_text(tab) == before and tab.is_disabled("Undo")
+  expect banner(tab).headline() == "Kiosk: Approved"
+    and saved_text(tab) == before
+    and tab.is_disabled("Undo")
 }
 
 test "the next release keeps what I did in the forms, and says what I lose" {
   set_time_limit(120s)
   tab = tab_with_kiosk_approved()
-  preview(tab, release_1_1())
+  preview_file(tab, release_1_1())
   expect tab.texts(css(".topic-upgraded li")) == ["crc 0.9 → 1.0", "glyph 3.0 → 3.1"]
   expect tab.texts(css(".topic-removed li")) == ["Maps 4"]
   expect tab.texts(css(".topic-lost li")) == ["crc 0.9: your license, Breeze"]
   expect not tab.is_visible("Nothing would change.")
   tab.click("Import")
-  expect status(tab) == "Kiosk: Blocked" and tab.is_visible("glyph under Hedgerow")
+  expect banner(tab).headline() == "Kiosk: Blocked" and tab.is_visible("glyph under Hedgerow")
   for wire in ["crc is copied into Kiosk", "Anvil Compiler is linked into Kiosk"] {
     expect tab.is_visible(role(:button, wire))
   }
 
   give_crc_breeze(tab)
   tab.click("Notices")
-  expect status(tab) == "Kiosk: Changed since approval" and tab.is_visible("5 components ship")
+  expect banner(tab).headline() == "Kiosk: Changed since approval"
+    and tab.is_visible("5 components ship")
 }
 
 test "a box that I wired from its form outlasts its listing" {
@@ -130,16 +111,16 @@ test "a box that I wired from its form outlasts its listing" {
 
   import_file(tab, without_forms())
   expect tab.is_visible("glyph is linked into Trail Camera") and tab.count(css(".wire")) == 15
-  expect status(tab) == "Kiosk: Changed since approval"
+  expect banner(tab).headline() == "Kiosk: Changed since approval"
   expect tab.texts(css(".duty:nth-of-type(2) :is(h4, b)")) == ["Publish source", "crc"]
 }
 
 test "a joined license is known once the policy has it" {
   tab = open_tab("/")
-  preview(tab, without_dependencies())
+  preview_file(tab, without_dependencies())
   expect tab.texts(css(".topic-lacking h3")) == ["Licenses that the policy lacks (2)"]
   for step in ["Import", "Policy", "Add license"] { tab.click(step) }
-  expect tab.texts(css(".verdict p")) == ["3 unknown licenses, 0 conflicts"]
+  expect banner(tab).detail == "3 unknown licenses, 0 conflicts"
   tab.type("Name", "Breeze AND Commonwell")
   tab.click("Save")
   expect tab.texts(css(".problems span"))
@@ -148,11 +129,11 @@ test "a joined license is known once the policy has it" {
 
 test "the preview warns that a skipped entry's license isn't my box's" {
   tab = open_tab("/")
-  preview(tab, field_desktop())
+  preview_file(tab, field_desktop())
   expect tab.texts(css(".topic-differing li"))
     == ["inkjson 1.8: the file has Commonwell, and your box keeps Breeze"]
   tab.click("Import")
-  expect status(tab) == "Field Desktop: Blocked"
+  expect banner(tab).headline() == "Field Desktop: Blocked"
 }
 
 test "a file that's refused changes nothing, and another can be chosen" {
@@ -164,10 +145,10 @@ test "a file that's refused changes nothing, and another can be chosen" {
     (List.filled(4, u8(255)), "UTF-8"),
   )
   tab = open_tab("/")
-  preview(tab, file)
+  preview_file(tab, file)
   expect tab.has_text(css("dialog [role=alert]"), words)
   expect not tab.is_visible(role(:button, "Import")) and saved_text(tab) is none
-  drop(tab, "\u{FEFF}{release_1_0()}")
+  drop_file(tab, "\u{FEFF}{release_1_0()}")
   expect tab.is_visible(role(:button, "Import")) and tab.count(css("dialog [role=alert]")) == 0
 }
 
@@ -180,14 +161,14 @@ fn with_two_kiosks() -> Text {
 test "a name that two products share is refused" {
   tab = open_tab("/")
   save_text(tab, with_two_kiosks())
-  preview(tab, release_1_0())
+  preview_file(tab, release_1_0())
   expect tab.has_text(css("dialog [role=alert]"), "2 Product boxes are called “Kiosk”")
   expect not tab.is_visible(role(:button, "Import")) and saved_text(tab) == with_two_kiosks()
 }
 
 test "nothing is imported over another tab's change until the preview has shown it" {
   tab = open_tab("/")
-  preview(tab, release_1_1())
+  preview_file(tab, release_1_1())
   is_refused = each(false, true)
   theirs = if is_refused { with_two_kiosks() } else { json.encode(approved_kiosk()) }
   save_text(tab, theirs, is_heard: false)
@@ -199,7 +180,7 @@ test "nothing is imported over another tab's change until the preview has shown 
 
 test "two tabs that preview one file import it once" {
   (first, second) = (open_tab("/"), open_tab("/"))
-  for tab in [first, second] { preview(tab, release_1_0()) }
+  for tab in [first, second] { preview_file(tab, release_1_0()) }
   first.click("Import")
   expect second.is_visible("Nothing would change.")
   second.click("Import")
@@ -215,10 +196,10 @@ test "a thousand components are imported, spread out, saved and found" {
 
   // Only Chromium's storage has a real limit.
   tab = open_in_chromium()
-  preview(tab, many_libraries(1000))
+  preview_file(tab, many_libraries(1000))
   expect tab.texts(css("dialog h3")) == ["Added (1,001)", "Wires added (1,499)"]
   tab.click("Import")
-  expect tab.count(css(".wire")) == 11 + 1499 and status(tab) == "Big: Ready to approve"
+  expect tab.count(css(".wire")) == 11 + 1499 and banner(tab).headline() == "Big: Ready to approve"
   expect_spread(centers_in(tab))
 
   tab.reload()
@@ -226,7 +207,7 @@ test "a thousand components are imported, spread out, saved and found" {
     tab.click(step)
   }
 
-  expect status(tab) == "Big: Ready to approve" and tab.count(css(".notices li")) == 1001
+  expect banner(tab).headline() == "Big: Ready to approve" and tab.count(css(".notices li")) == 1001
   tab.click(css(".canvas-tools button", text: "Tidy"))
   expect_spread(centers_in(tab))
   tab.type(css(".find"), "LIB99")

@@ -40,3 +40,54 @@ pub fn save_text(tab: BrowserTab, text: Str, is_heard: Bool = true) {
 pub fn save_work(tab: BrowserTab, work: Workspace, is_heard: Bool = true) {
   save_text(tab, json.encode(work), is_heard: is_heard)
 }
+
+// What the banner says of the product under review. `detail` counts its problems, or dates its
+// approval.
+pub data Banner { product: Text, status: Text, detail: Text }
+
+pub fn banner(tab: BrowserTab) -> Banner {
+  [product, status, detail] =
+    tab.texts(css(".verdict :is(.name, h2, p)")) else panic("there's one banner")
+  expect tab.texts(css(".products [aria-pressed=true]")) == [product]
+  Banner { product, status, detail }
+}
+
+pub fn Banner.headline(self) -> Text { "{@product}: {@status}" }
+
+// Gives a file to whichever dialog is open.
+pub fn drop_file(tab: BrowserTab, contents: [u8]) {
+  tab.add_file("dropped.json", "application/json", contents)
+  tab.drop_files(css(".drop-zone"), ["dropped.json"])
+}
+
+pub fn open_file(tab: BrowserTab, contents: [u8]) {
+  for step in ["File", "Open a file…"] { tab.click(step) }
+  drop_file(tab, contents)
+}
+
+pub fn save_to_file(tab: BrowserTab) -> Text {
+  for step in ["File", "Save to a file"] { tab.click(step) }
+  last_download(tab)
+}
+
+pub fn last_download(tab: BrowserTab) -> Text {
+  tab.downloads().last()?.text() else panic("nothing was downloaded")
+}
+
+// Saves the work to a file, and returns a tab of another browser that has opened it.
+pub fn hand_to_colleague(tab: BrowserTab) -> BrowserTab {
+  file = save_to_file(tab)
+  colleague = open_tab("/", browser: "colleague")
+  open_file(colleague, file)
+  colleague
+}
+
+pub fn preview_file(tab: BrowserTab, bill: [u8]) {
+  for step in ["File", "Import a bill of materials…"] { tab.click(step) }
+  drop_file(tab, bill)
+}
+
+pub fn import_file(tab: BrowserTab, bill: [u8]) {
+  preview_file(tab, bill)
+  tab.click("Import")
+}

@@ -1,6 +1,6 @@
 import test_tabs { BrowserTab, css, open_tab }
 import ./canvas/layout { tidy }
-import ./page_helpers { open_in_chromium, save_work }
+import ./page_helpers { banner, open_in_chromium, save_work }
 import ./rules/imports/releases { five_hundred_libraries, take_in }
 import ./rules/sample { sample }
 
@@ -54,7 +54,7 @@ test "with ten products of 500 components, each edit is kept and reaches every v
   tab.click(css(".chip-remove"))
   expect statuses_of_p3_and_p4(tab) == ["Blocked", "Approved"]
   tab.click(labeled("Review P3"))
-  expect tab.texts(css(".verdict p")) == ["1 unknown license, 0 conflicts"]
+  expect banner(tab).detail == "1 unknown license, 0 conflicts"
   for step in [labeled("Review Field Desktop"), labeled("Undo")] { tab.click(step) }
   expect statuses_of_p3_and_p4(tab) == ["Approved", "Approved"]
 

@@ -1,5 +1,5 @@
 import test_tabs { css, open_tab, role }
-import ../page_helpers { saved_work }
+import ../page_helpers { banner, saved_work }
 import ../rules/helpers { id_of }
 
 with test_tabs
@@ -14,12 +14,12 @@ test "recording a license clears the way, unless it's one that the policy doesn'
   tab.type("Licenses", "breeze")
   tab.press("enter")
   tab.click("Approve")
-  expect tab.texts(css(".verdict h2")) == ["Approved"]
+  expect banner(tab).status == "Approved"
 
   tab.type("Version", "2")
-  expect tab.texts(css(".verdict h2")) == ["Changed since approval"]
+  expect banner(tab).status == "Changed since approval"
   tab.click(css(".chip-remove"))
-  expect tab.texts(css(".verdict h2")) == ["Blocked"]
+  expect banner(tab).status == "Blocked"
 }
 
 test "a wire's kind decides whether an unknown license blocks or only warns" {
@@ -118,7 +118,7 @@ test "an unknown license prevents approval even if its name starts with a known 
   for step in ["Fix fastcrc.c", "Choices", "Use these"] { tab.click(step) }
   tab.type("Licenses", "Breeze, noncommercial edition")
   tab.press("enter")
-  expect tab.texts(css(".verdict h2")) == ["Blocked"]
+  expect banner(tab).status == "Blocked"
 }
 
 test "part of a license's name is never taken for that license, unless it's picked" {

@@ -1,4 +1,5 @@
 import test_tabs { css, open_tab, role }
+import ../page_helpers { banner }
 
 with test_tabs
 
@@ -9,7 +10,7 @@ test "each alternative says what it brings, and picking it does that" {
     == ["Give credit, Publish source", "Give credit, Mark changes, Allow relinking", "Keep secret"]
   expect tab.texts(css(".choice .badge")) == ["3 problems", "2 problems", "1 problem"]
   tab.click("pixelmill under Hedgerow")
-  expect tab.texts(css(".verdict p")) == ["1 unknown license, 1 conflict"]
+  expect banner(tab).detail == "1 unknown license, 1 conflict"
 }
 
 test "a pick belongs to one product, and outlasts a reload" {
@@ -36,7 +37,7 @@ test "the suggested combination cures what no single pick can" {
   ]
   expect tab.is_visible("Then it owes: Give credit, Mark changes, Allow relinking, Show badge")
   tab.click("Use these")
-  expect tab.texts(css(".verdict h2")) == ["Ready to approve"] and tab.count(css(".plan")) == 0
+  expect banner(tab).status == "Ready to approve" and tab.count(css(".plan")) == 0
 }
 
 test "an offer that the policy doesn't know is neither suggested nor open to pick" {

@@ -1,5 +1,5 @@
 import test_tabs { BrowserTab, css, open_tab }
-import ../page_helpers { save_work, saved_work }
+import ../page_helpers { banner, save_work, saved_work }
 import ../rules/helpers { id_of }
 import ../rules/workspace { Workspace }
 
@@ -12,15 +12,15 @@ test "a product can be approved once it's clear, and the approval withdrawn" {
   for step in approving_desktop { tab.click(step) }
   tab.reload()
   tab.click("Review Field Desktop")
-  expect tab.texts(css(".verdict h2")) == ["Approved"]
+  expect banner(tab).status == "Approved"
   tab.click("Withdraw")
-  expect tab.texts(css(".verdict h2")) == ["Ready to approve"]
+  expect banner(tab).status == "Ready to approve"
 }
 
 test "with every conflict cured, an unknown license still prevents approval" {
   tab = open_tab("/")
   for step in ["Choices", "Use these"] { tab.click(step) }
-  expect tab.texts(css(".verdict p")) == ["1 unknown license, 0 conflicts"]
+  expect banner(tab).detail == "1 unknown license, 0 conflicts"
   expect tab.is_disabled("Approve")
 }
 
@@ -28,7 +28,7 @@ test "a later pick blocks an approved product, and the page shows what changed" 
   tab = open_tab("/")
   for step in approving_desktop { tab.click(step) }
   tab.click("Atlas Tiles under Longreach")
-  expect tab.texts(css(".verdict h2")) == ["Blocked"]
+  expect banner(tab).status == "Blocked"
   tab.click("See what changed")
   expect tab.has_text(css("dialog"), "Under Longreach: Atlas Tiles is called over a network")
 }
@@ -38,10 +38,10 @@ test "Approve doesn't sign another tab's change that this one hasn't shown yet" 
   for step in ["Review Field Desktop", "Choices", "Use these"] { tab.click(step) }
   change_unheard(tab, work => work.diagram.revise(id_of(work, "inkjson"), it => it.version = "2"))
   tab.click("Approve")
-  expect tab.texts(css(".verdict h2")) == ["Ready to approve"]
+  expect banner(tab).status == "Ready to approve"
   expect tab.screen().contains("Another tab has just made a change")
   tab.click("Approve")
-  expect tab.texts(css(".verdict h2")) == ["Approved"]
+  expect banner(tab).status == "Approved"
 }
 
 test "Approve does nothing to a product that another tab has just deleted" {

@@ -1,5 +1,5 @@
 import test_tabs { css, open_tab, role }
-import ../page_helpers { open_with }
+import ../page_helpers { banner, open_with }
 import ../rules/diagram { Component, Point }
 import ../rules/helpers { add_wired, lone_app, third_party }
 
@@ -7,7 +7,7 @@ with test_tabs
 
 test "each product has its own problems and duties, with those in conflict first" {
   tab = open_tab("/")
-  expect tab.texts(css(".verdict p")) == ["1 unknown license, 2 conflicts"]
+  expect banner(tab).detail == "1 unknown license, 2 conflicts"
   expect tab.texts(css(".problems span")) == [
     "fastcrc.c has no license on record.",
     "“Publish source” is owed, but this product refuses it.",
@@ -17,7 +17,7 @@ test "each product has its own problems and duties, with those in conflict first
     == ["Publish source", "Keep secret", "Give credit", "Show badge"]
 
   tab.click("Review Field Desktop")
-  expect tab.texts(css(".verdict p")) == ["0 unknown licenses, 1 conflict"]
+  expect banner(tab).detail == "0 unknown licenses, 1 conflict"
   expect tab.texts(css(".duty h4")) == ["Publish source", "Give credit", "Show badge"]
   expect tab.texts(css(".duty:first-of-type b")) == ["pixelmill", "Panelry UI", "Atlas Tiles"]
   expect tab.texts(css(".duty:first-of-type .hops")) == [
@@ -62,8 +62,7 @@ test "each box that's marked In-house blocks its products until its licenses are
   expect tab.texts(css(".box.product .caption")) == ["Blocked", "Blocked"]
   pixel = "pixelmill is marked In-house, but has “Commonwell”, “Hedgerow”, “Strongbox” on record."
   expect tab.texts(css(".problems span")) == ["fastcrc.c has no license on record.", pixel]
-  expect tab.texts(css(".verdict p"))
-    == ["1 unknown license, 0 conflicts, 1 box of ours with a license"]
+  expect banner(tab).detail == "1 unknown license, 0 conflicts, 1 box of ours with a license"
 
   tab.click("Review Field Desktop")
   expect tab.texts(css(".problems span")) == [
@@ -71,8 +70,7 @@ test "each box that's marked In-house blocks its products until its licenses are
     "Panelry UI is marked In-house, but has “Commonwell”, “Hedgerow” on record.",
     "Atlas Tiles is marked In-house, but has “Longreach”, “Strongbox” on record.",
   ]
-  expect tab.texts(css(".verdict p"))
-    == ["0 unknown licenses, 0 conflicts, 3 boxes of ours with licenses"]
+  expect banner(tab).detail == "0 unknown licenses, 0 conflicts, 3 boxes of ours with licenses"
   expect tab.texts(css(".box.culprit .name")) == forks
 
   for name in forks {
@@ -84,7 +82,7 @@ test "each box that's marked In-house blocks its products until its licenses are
     }
   }
 
-  expect tab.texts(css(".verdict h2")) == ["Ready to approve"]
+  expect banner(tab).status == "Ready to approve"
   expect tab.texts(css(".duty h4")) == ["Give credit", "Show badge"]
 }
 
@@ -93,7 +91,7 @@ test "an unknown license blocks whichever way its box is marked, and stays on re
   add_wired(edit work, third_party("fork", license: "Odd"), :copied, "App")
   tab = open_with(work)
   for step in [role(:button, "fork"), "In-house"] { tab.click(step) }
-  expect tab.texts(css(".verdict h2")) == ["Blocked"]
+  expect banner(tab).status == "Blocked"
   expect tab.texts(css(".problems span")) == ["fork is marked In-house, but has “Odd” on record."]
   expect tab.texts(css(".chip")) == ["Odd (not in the policy) ×"]
   tab.click("Third party")
@@ -124,8 +122,8 @@ test "boxes with the same name and version are one problem, for as long as two o
   add_wired(edit work, third_party("InkJSON", version: "1.8"), :linked, "App")
   add_wired(edit work, third_party("inkjson", version: "1.8"), :linked, "App")
   tab = open_with(work)
-  expect tab.texts(css(".verdict h2")) == ["Blocked"]
-  expect tab.texts(css(".verdict p")) == ["0 unknown licenses, 0 conflicts, 1 repeated component"]
+  expect banner(tab).status == "Blocked"
+  expect banner(tab).detail == "0 unknown licenses, 0 conflicts, 1 repeated component"
   expect tab.texts(css(".problems span")) == ["inkjson 1.8 ships as 3 separate boxes."]
   expect tab.texts(css(".box.culprit .name")) == ["inkjson", "InkJSON", "inkjson"]
 
@@ -142,7 +140,7 @@ test "boxes with the same name and version are one problem, for as long as two o
     tab.click(step)
   }
 
-  expect tab.texts(css(".verdict h2")) == ["Ready to approve"] and tab.count(css(".box")) == 4
+  expect banner(tab).status == "Ready to approve" and tab.count(css(".box")) == 4
   expect tab.texts(css(".notices h4")) == ["App", "inkjson 1.8", "InkJSON 1.9"]
 }
 
@@ -165,7 +163,7 @@ test "an odd space doesn't get a component past the check for twins" {
     tab.type("Name", name)
     tab.type("Version", version)
     expect tab.is_visible(css(".inspector .warning")) == is_twin
-    expect tab.texts(css(".verdict h2")) == [if is_twin { "Blocked" } else { "Ready to approve" }]
-    expect tab.has_text(css(".verdict p"), "0 conflicts, 1 repeated component") == is_twin
+    expect banner(tab).status == if is_twin { "Blocked" } else { "Ready to approve" }
+    expect banner(tab).detail.contains("0 conflicts, 1 repeated component") == is_twin
   }
 }

@@ -2,7 +2,7 @@
 // sketch.
 import json
 import test_tabs { BrowserTab, css, open_tab }
-import ../page_helpers { open_with, save_text, save_work, saved_work }
+import ../page_helpers { banner, open_with, save_text, save_work, saved_work }
 import ../rules/approval { approve }
 import ../rules/diagram { Component }
 import ../rules/helpers {
@@ -98,7 +98,7 @@ test "the review shows the duties, notices and verdict of a plain model" (
   is_blocked = labels.any(label => label.starts_with("Unknown")) or case.has_conflict()
   expect tab.is_disabled("Approve") == is_blocked
   if not is_blocked { tab.click("Approve") }
-  expect tab.texts(css(".verdict h2")) == [if is_blocked { "Blocked" } else { "Approved" }]
+  expect banner(tab).status == if is_blocked { "Blocked" } else { "Approved" }
 
   // These problems block a product whether or not it was approved.
   work = saved_work(tab)
@@ -109,7 +109,7 @@ test "the review shows the duties, notices and verdict of a plain model" (
   expect problems.count(it => it.contains(" is marked ")) == if is_mismarked { 1 } else { 0 }
   expect problems.filter_map(it => it.cut_text(" ships as ").1.map(rest => "{rest}")).sorted()
     == twin_counts.sorted().map(count => "{count} separate boxes.")
-  expect tab.texts(css(".verdict h2")).has("Blocked") == not problems.is_empty()
+  expect (banner(tab).status == "Blocked") == not problems.is_empty()
 }
 
 test "a duty with over forty sources shows the path from each" {
@@ -146,7 +146,7 @@ fn expect_room(tab: BrowserTab, window_height: F64) {
 }
 
 fn expect_in_sight(tab: BrowserTab, name: Str, status: Str) {
-  expect tab.texts(css(".verdict :is(.name, h2)")) == [name, status]
+  expect banner(tab).product == name and banner(tab).status == status
   expect is_within(tab, css(".verdict"), css(".app"))
 }
 

@@ -1,6 +1,8 @@
 import json
 import test_tabs { BrowserTab, css, open_tab, role }
-import ../page_helpers { open_in_chromium, save_work, saved_text, saved_work }
+import ../page_helpers {
+  banner, hand_to_colleague, open_in_chromium, save_work, saved_text, saved_work,
+}
 import ../rules/helpers { id_of }
 import ../rules/imports/releases { many_libraries, take_in }
 import ../rules/sample { publish_source, sample }
@@ -32,7 +34,7 @@ fn with_desktop_waived() -> BrowserTab {
 
 // Returns the product's status, and then the reasons that are listed as waived.
 fn standing(tab: BrowserTab) -> List<Text> {
-  tab.texts(css(".verdict h2")) + tab.texts(css(".waived small"))
+  [banner(tab).status] + tab.texts(css(".waived small"))
 }
 
 test "Waive shows what it would cover, and takes no blank reason" {
@@ -53,7 +55,7 @@ test "Waive shows what it would cover, and takes no blank reason" {
 test "a waived conflict isn't counted or red, but is still owed and still counted by Choices" {
   tab = with_desktop_waived()
   expect standing(tab) == ["Ready to approve", "Reason: Side letter 27"]
-  expect tab.texts(css(".verdict p")) == ["0 unknown licenses, 0 conflicts"]
+  expect banner(tab).detail == "0 unknown licenses, 0 conflicts"
   expect tab.texts(css(".review h3"))[..2] == ["Waived", "What it owes"]
   expect tab.has_text(css(".waived li"), refusal)
   expect tab.texts(css(".duty h4")).sorted() == ["Give credit", "Publish source", "Show badge"]
@@ -80,15 +82,7 @@ test "waiving and taking back are each one step of Undo" {
 test "a waiver and its approval outlast a reload, and a file that's saved and opened" {
   var tab = with_desktop_waived()
   tab.click("Approve")
-  if each(false, true) {
-    for step in ["File", "Save to a file"] { tab.click(step) }
-    file = tab.downloads()[0].text()
-    tab = open_tab("/", browser: "colleague")
-    for step in ["File", "Open a file…"] { tab.click(step) }
-    tab.add_file("work.json", "application/json", file)
-    tab.drop_files(css(".drop-zone"), ["work.json"])
-  }
-
+  if each(false, true) { tab = hand_to_colleague(tab) }
   tab.reload()
   tab.click("Review Field Desktop")
   expect standing(tab) == ["Approved", "Reason: Side letter 27"]
@@ -111,7 +105,7 @@ test "only conflicts have Waive, and what's behind one that still blocks stays r
   tab = open_tab("/")
   expect tab.texts(css(".problems button")) == ["Fix", "Waive", "Waive"]
   waive_for(tab, refusal, "A")
-  expect tab.texts(css(".verdict p")) == ["1 unknown license, 1 conflict"]
+  expect banner(tab).detail == "1 unknown license, 1 conflict"
   expect tab.texts(css(".culprit .name")) == ["LensKit SDK", "fastcrc.c", "pixelmill"]
   waive_for(tab, secrecy, "B")
   expect standing(tab) == ["Blocked", "Reason: A", "Reason: B"] and tab.is_disabled("Approve")

@@ -1,4 +1,5 @@
 import test_tabs { css, open_tab, role }
+import ../page_helpers { banner }
 
 with test_tabs
 
@@ -23,13 +24,13 @@ test "a duty can be reworded, and a clash lifted from either side" {
   for step in ["Policy", "Edit Keep secret", role(:checkbox, "Publish source")] { tab.click(step) }
   tab.type("What to do", "Tell nobody.")
   tab.click("Save")
-  expect tab.texts(css(".verdict p")) == ["1 unknown license, 1 conflict"]
+  expect banner(tab).detail == "1 unknown license, 1 conflict"
   expect tab.has_text(css(".duty", showing: "Keep secret"), "Tell nobody.")
 }
 
 test "deleting a duty takes its conflicts with it" {
   tab = open_tab("/")
   for step in ["Policy", "Delete Publish source", "Delete"] { tab.click(step) }
-  expect tab.texts(css(".verdict p")) == ["1 unknown license, 0 conflicts"]
+  expect banner(tab).detail == "1 unknown license, 0 conflicts"
   expect not tab.screen().contains("Publish source")
 }

@@ -1,4 +1,5 @@
 import test_tabs { css, open_tab, role }
+import ../page_helpers { banner }
 
 with test_tabs
 
@@ -28,7 +29,7 @@ test "deleting a license makes its users unknown, and adding it back makes them 
   tab.click("Add license")
   tab.type("Name", "Breeze")
   for step in [role(:checkbox, "Mark changes"), "Save"] { tab.click(step) }
-  expect tab.texts(css(".verdict p")) == ["1 unknown license, 2 conflicts"]
+  expect banner(tab).detail == "1 unknown license, 2 conflicts"
   expect tab.has_text(css(".duty", showing: "Mark changes"), "inkjson under Breeze")
 }
 
@@ -77,7 +78,7 @@ test "a new license's duties travel from a component that had it in other capita
   for step in ["Policy", "Add license", role(:checkbox, "Publish source")] { tab.click(step) }
   tab.type("Name", "Farshare")
   for step in ["Save", "Farshare: Publish source crosses Network"] { tab.click(step) }
-  expect tab.texts(css(".verdict h2")) == ["Blocked"]
+  expect banner(tab).status == "Blocked"
 }
 
 test "a license is known however it's spelled, whether it's offered or in the policy first" {

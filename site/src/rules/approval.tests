@@ -1,6 +1,6 @@
 import json
 import ./diagram { Component, Point }
-import ./helpers { Sketch, add_wired, id_of, lone_app, sample_with_parts, third_party }
+import ./helpers { Sketch, add_wired, id_of, lone_app, revise, sample_with_parts, third_party }
 import ./policy { Duty }
 import ./sample { give_credit, mark_changes, sample, show_badge }
 import ./wires { Kind, Wire }
@@ -12,7 +12,7 @@ fn approved_camera(parts: Int = 0) -> (Workspace, ComponentId) {
   camera = id_of(work, "Trail Camera")
   work.pick(camera, id_of(work, "pixelmill"), "Strongbox")
   expect not approve(edit work, camera, now)
-  work.diagram.revise(id_of(work, "fastcrc.c"), it => it.offers.add("Breeze"))
+  revise(edit work, "fastcrc.c", it => it.offers.add("Breeze"))
   expect verdict_on(work, camera).status == :ready
   expect approve(edit work, camera, now)
   (work, camera)
@@ -50,10 +50,6 @@ fn status_after(change: fn(edit Workspace), parts: Int = 0) -> Status {
 
 fn draw(edit work: Workspace, from: Str, kind: Kind, to: Str) {
   expect work.diagram.connect(Wire { from: id_of(work, from), to: id_of(work, to), kind })
-}
-
-fn revise(edit work: Workspace, name: Str, change: fn(edit Component)) {
-  work.diagram.revise(id_of(work, name), change)
 }
 
 test "an approval lapses when a duty that's owed gets a new task or name" {

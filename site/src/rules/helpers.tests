@@ -1,5 +1,7 @@
 import ./diagram { Component, Decisions, Diagram, Point }
 import ./policy { Clash, Duty, Policy }
+import ./report { report_text }
+import ./review { review_of }
 import ./sample { give_credit, sample }
 import ./wires { ComponentId, Kind, Reach, Wire }
 import ./workspace { Workspace }
@@ -7,6 +9,18 @@ import ./workspace { Workspace }
 pub fn id_of(work: Workspace, name: Str) -> ComponentId {
   ids = work.diagram.components.keys()
   ids.first_where(id => work.diagram.title_of(id) == name) else panic("no such component")
+}
+
+pub fn revise(edit work: Workspace, name: Str, change: fn(edit Component)) {
+  work.diagram.revise(id_of(work, name), change)
+}
+
+pub fn report_of(work: Workspace, product: Str) -> Text {
+  report_text(review_of(work, id_of(work, product)), work)
+}
+
+pub fn headings_in(work: Workspace, product: ComponentId) -> List<Text> {
+  review_of(work, product).notices.map(notice => notice.heading)
 }
 
 // The sample, with more parts that are linked into Imaging Core under Breeze. They're numbered from

@@ -1,5 +1,5 @@
 import ./diagram { Component }
-import ./helpers { add_wired, id_of, lone_app, third_party }
+import ./helpers { add_wired, id_of, lone_app, report_of, third_party }
 import ./policy { Duty }
 import ./review { review_of }
 import ./sample { give_credit, sample, show_badge }
@@ -8,7 +8,7 @@ import ./wires { Kind }
 test "the report has the problems, each duty with its path, and the notices" {
   var work = sample()
   for name in ["inkjson", "Anvil Compiler"] { work.diagram.remove(id_of(work, name)) }
-  expect report_text(review_of(work, id_of(work, "Trail Camera")), work) == """
+  expect report_of(work, "Trail Camera") == """
     Problems
     ========
 
@@ -62,7 +62,7 @@ test "the report has the problems, each duty with its path, and the notices" {
 
 test "a duty with several sources has the path from each" {
   work = sample()
-  report = report_text(review_of(work, id_of(work, "Field Desktop")), work)
+  report = report_of(work, "Field Desktop")
   paragraph = """
     Publish source. Offer the whole product's source to everyone who uses it.
       Under Commonwell: pixelmill is linked into Imaging Core, which is linked into Field Desktop.
@@ -93,7 +93,7 @@ fn lines_at_margin(text: Str) -> List<Text> {
 test "a task's second paragraph doesn't read as another duty" {
   var work = sample()
   work.policy.reword_duty(show_badge, Duty { name: "Show badge", task: "Show it.\n\nPay a fee." })
-  report = report_text(review_of(work, id_of(work, "Trail Camera")), work)
+  report = report_of(work, "Trail Camera")
   expect report.contains("\nShow badge. Show it.\n  \n  Pay a fee.\n  Under Hallmark: Anvil")
 }
 

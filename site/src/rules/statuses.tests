@@ -1,5 +1,5 @@
 import ./approval { approve }
-import ./helpers { Sketch, SmallDuty, SmallId, SmallLicense, id_of }
+import ./helpers { Sketch, SmallDuty, SmallId, SmallLicense, id_of, revise }
 import ./diagram { Origin }
 import ./sample { give_credit, keep_secret, publish_source, sample, show_badge }
 import ./waiving { waive }
@@ -80,7 +80,7 @@ test "after any edits, the statuses are those that fresh reviews give" (
 test "a policy that only lists its clashes in another order is a different one" {
   var work = sample()
   work.policy.set_rivals(show_badge, [give_credit])
-  work.diagram.revise(id_of(work, "fastcrc.c"), it => it.offers.add("Breeze"))
+  revise(edit work, "fastcrc.c", it => it.offers.add("Breeze"))
   apply(edit work, :approve(1))
   earlier = Statuses.of(work)
   work.policy.set_rivals(keep_secret, [publish_source])

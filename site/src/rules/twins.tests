@@ -1,7 +1,7 @@
 import json
 import ./approval { Status, approve, verdict_on }
-import ./helpers { add_wired, lone_app, third_party }
-import ./imports/releases { file_of, headings_in, take_in }
+import ./helpers { add_wired, headings_in, lone_app, third_party }
+import ./imports/releases { file_of, take_in }
 
 // Every character that Unicode calls white space.
 const spaces: List<Text> = "\t\n\u{B}\u{C}\r \u{85}\u{A0}\u{1680}\u{2000}\u{2001}\u{2002}\u{2003}\u{2004}\u{2005}\u{2006}\u{2007}\u{2008}\u{2009}\u{200A}\u{2028}\u{2029}\u{202F}\u{205F}\u{3000}".chars.list()

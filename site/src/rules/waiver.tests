@@ -1,4 +1,4 @@
-// Compares histories of waivers and edits with a plain model, which is written from the ticket.
+// Compares histories of waivers and edits with a plain model of README.md's rules for waivers.
 import json
 import ./approval { verdict_on }
 import ./diagram { Component, Decisions, Diagram }

@@ -1,8 +1,8 @@
 import json
 import ./approval { Status, approve, verdict_on }
 import ./diagram { Component }
-import ./helpers { add_wired, id_of, lone_app, third_party }
-import ./imports/releases { file_of, item, report_of, take_in }
+import ./helpers { add_wired, id_of, lone_app, report_of, revise, third_party }
+import ./imports/releases { file_of, item, take_in }
 import ./policy { Clash, Duty }
 import ./sample { keep_secret, publish_source, sample, show_badge }
 import ./wires { Wire }
@@ -12,7 +12,7 @@ const desktop = 2
 const refusal = Conflict.refused(publish_source)
 const secrecy = Conflict.clash(Clash { first: publish_source, second: keep_secret })
 
-// The sample after the ticket's case 1.
+// The sample, with Field Desktop's one conflict waived.
 pub fn waived_desktop() -> Workspace {
   var work = sample()
   expect waive(edit work, desktop, refusal, "Side letter 27")
@@ -23,10 +23,6 @@ pub fn waived_desktop() -> Workspace {
 fn standing(work: Workspace, product: ComponentId) -> (Status, List<Text>) {
   verdict = verdict_on(work, product)
   (verdict.status, verdict.review.waived.map(it => it.reason))
-}
-
-fn revise(edit work: Workspace, name: Str, change: fn(edit Component)) {
-  work.diagram.revise(id_of(work, name), change)
 }
 
 test "a waiver moves its conflict to the report's Waived, and changes nothing else there" {

@@ -2,14 +2,14 @@
 // keeps its own notes on who drew what.
 import json
 import ../diagram { Component, Diagram, Point }
-import ../helpers { lone_app }
+import ../helpers { headings_in, lone_app }
 import ../report { report_text }
 import ../review { review_of }
 import ../wires { Kind, Wire }
 import ../workspace { Workspace }
 import ./bill { read_bill }
 import ./preview { preview_of }
-import ./releases { excluded, file_of, headings_in, take_in }
+import ./releases { excluded, file_of, take_in }
 
 // There are few values, so that the steps often meet. The products are 1, "app", and 2, "other".
 type Name = a | b | c | app

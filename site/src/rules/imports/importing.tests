@@ -1,11 +1,11 @@
 import ../approval { verdict_on }
-import ../helpers { add_wired, id_of, lone_app, third_party }
+import ../helpers { add_wired, headings_in, id_of, lone_app, report_of, third_party }
 import ../review { duties_in, review_of }
 import ../sample { give_credit, publish_source, sample, show_badge }
 import ../wires { Wire }
 import ./releases {
-  excluded, field_desktop, file_of, headings_in, imported_wires, item, release_1_0, report_of,
-  take_in, without_dependencies,
+  excluded, field_desktop, file_of, imported_wires, item, release_1_0, take_in,
+  without_dependencies,
 }
 
 test "a first release makes the product, its boxes and its wires" {

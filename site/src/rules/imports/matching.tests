@@ -2,14 +2,14 @@
 import json
 import ../approval { verdict_on }
 import ../diagram { Component, Point }
-import ../helpers { add_wired, id_of, lone_app, third_party }
+import ../helpers { add_wired, headings_in, id_of, lone_app, report_of, revise, third_party }
 import ../review { review_of }
 import ../sample { publish_source }
 import ../wires { Wire }
 import ../workspace { Workspace }
 import ./releases {
-  approved_kiosk, correct_wire, excluded, file_of, headings_in, imported_wires, item, release_1_0,
-  release_1_1, report_of, take_in, without_forms,
+  approved_kiosk, correct_wire, excluded, file_of, imported_wires, item, release_1_0, release_1_1,
+  take_in, without_forms,
 }
 
 fn box(work: Workspace, name: Str) -> Component { work.diagram.components[id_of(work, name)] }
@@ -84,7 +84,7 @@ test "it's an upgrade only if just one version goes and just one comes" {
 test "each correction lasts until the file changes that same thing" {
   var work = lone_app()
   take_in(edit work, zips("1"))
-  work.diagram.revise(id_of(work, "zip"), it => {
+  revise(edit work, "zip", it => {
     it = Component { ..it, name: "Mine", version: "1b", holder: "Me", origin: :in_house }
     it.offers = Set.of(["Hallmark"])
   })

@@ -1,8 +1,7 @@
-// The ticket's files, and the pieces to build others from.
+// Bills of materials for the tests, and the pieces to build others from.
 import ../approval { approve }
-import ../helpers { id_of }
+import ../helpers { id_of, revise }
 import ../report { describe_path, report_text }
-import ../review { review_of }
 import ../sample { sample }
 import ../wires { ComponentId, Kind, Wire }
 import ../workspace { Workspace }
@@ -57,13 +56,15 @@ pub fn item(name: Str, version: Str = "", license: Str = "Breeze", more: Str = "
 
 pub const excluded = `"scope": "excluded"`
 
+// Kiosk uses forms, which uses glyph. It also has a build tool, a service, and crc, which has no
+// license and which nothing depends on.
 pub fn release_1_0(is_reversed: Bool = false) -> Text {
   var components: List<Text> = [forms, glyph, crc, anvil]
   if is_reversed { components.reverse() }
   file_of("Kiosk", "1.0", components, services: [maps], needs: ["app a d e", "a b", "b"])
 }
 
-// Case 3.
+// Upgrades glyph and crc, drops Maps, and no longer excludes Anvil Compiler.
 pub fn release_1_1() -> Text {
   components: List<Text> = [
     forms,
@@ -74,13 +75,13 @@ pub fn release_1_1() -> Text {
   file_of("Kiosk", "1.1", components, needs: ["app a d", "a b", "b"])
 }
 
-// Case 4.
+// Kiosk 1.0 again, with a license for crc, and with neither forms nor glyph.
 pub fn without_forms() -> Text {
   components: List<Text> = [item("crc", version: "0.9", license: "Commonwell"), anvil]
   file_of("Kiosk", "1.0", components, services: [maps], needs: ["app d e"])
 }
 
-// Case 5.
+// It also has licenses that are joined, a nested entry, and two entries that are twins.
 pub fn without_dependencies() -> Text {
   two = `"licenses": [{"license": {"id": "Commonwell"}}, {"license": {"id": "Breeze"}}]`
   file_of("Plain", "1", [
@@ -92,7 +93,7 @@ pub fn without_dependencies() -> Text {
   ])
 }
 
-// Case 6.
+// A file for one of the sample's products, which lists some of the boxes that are drawn there.
 pub fn field_desktop() -> Text {
   components: List<Text> = [
     item("Imaging Core", license: ""),
@@ -117,32 +118,24 @@ pub fn imported_wires(work: Workspace) -> List<Text> {
   wires.map(wire => describe_path([wire], diagram)).sorted()
 }
 
-pub fn report_of(work: Workspace, product: Str) -> Text {
-  report_text(review_of(work, id_of(work, product)), work)
-}
-
-pub fn headings_in(work: Workspace, product: ComponentId) -> List<Text> {
-  review_of(work, product).notices.map(notice => notice.heading)
-}
-
 // Changes a wire's kind as its form does.
 pub fn correct_wire(edit work: Workspace, from: Str, to: Str, kind: Kind) {
   wire = work.diagram.wire_between(id_of(work, from), id_of(work, to)) else panic("no such wire")
   work.diagram.connect(Wire { ..wire, kind })
 }
 
-// The sample after case 2.
+// The sample, with Kiosk 1.0 imported, corrected and approved.
 pub fn approved_kiosk() -> Workspace {
   var work = sample()
   kiosk = take_in(edit work, release_1_0())
-  work.diagram.revise(id_of(work, "crc"), it => it.offers.add("Breeze"))
+  revise(edit work, "crc", it => it.offers.add("Breeze"))
   correct_wire(edit work, "crc", "Kiosk", :copied)
   work.pick(kiosk, id_of(work, "glyph"), "Hedgerow")
   expect approve(edit work, kiosk, Moment.epoch())
   work
 }
 
-// Case 8, when `count` is 1,000.
+// Big depends on lib1, and each libN on lib2N and the one after it, or else on the last of all.
 pub fn many_libraries(count: Int, version: Str = "") -> Text {
   var needs: List<Text> = ["app lib1{version}"]
   for n in 1..count {

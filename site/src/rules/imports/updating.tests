@@ -1,14 +1,14 @@
 // What stays of a product's imports for the sake of another product that uses them.
 import ../approval { verdict_on }
 import ../diagram { Decisions }
-import ../helpers { add_wired, id_of, third_party }
+import ../helpers { add_wired, headings_in, id_of, report_of, third_party }
 import ../report { describe_path }
 import ../review { duties_in, review_of }
 import ../sample { give_credit, publish_source, sample }
 import ../workspace { Workspace }
 import ./bill { read_bill }
 import ./preview { preview_of }
-import ./releases { file_of, headings_in, item, report_of, take_in }
+import ./releases { file_of, item, take_in }
 
 fn with_kiosk() -> Workspace {
   var work = sample()

@@ -168,3 +168,21 @@ test "no message tells of a deletion that wasn't made" {
   tab.press_in(css("#canvas"), "delete")
   expect tab.count(css(".toast"), showing: "Deleted") == 0 and tab.is_visible(panelry)
 }
+
+test "Delete removes a component with its wires, but not while typing, and Undo restores them" {
+  tab = open_tab("/")
+  tab.click(role(:button, "Imaging Core"))
+  tab.press_in("Version", "delete")
+  expect tab.count(css(".box")) == 12
+  tab.press_in(role(:button, "Imaging Core"), "delete")
+  expect tab.count(css(".box")) == 11 and tab.count(css(".wire")) == 6
+  tab.press("ctrl+z")
+  expect tab.count(css(".box")) == 12 and tab.count(css(".wire")) == 11
+}
+
+test "Delete doesn't reach a component that was selected before the policy was opened" {
+  tab = open_tab("/")
+  for step in [role(:button, "inkjson"), "Policy"] { tab.click(step) }
+  tab.press("delete")
+  expect tab.is_disabled("Undo")
+}

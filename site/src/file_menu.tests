@@ -87,13 +87,6 @@ test "one wrong click in the File menu doesn't cost the reviewer's work" {
   expect tab.count(css(".box")) == 13
 }
 
-test "the page says so when what was saved can't be read" {
-  tab = open_tab("/")
-  save_text(tab, "damaged")
-  tab.reload()
-  expect tab.screen().contains("Your saved work couldn't be read")
-}
-
 const rescue = "Save the unreadable work"
 
 // Returns the files that the menu's item downloads, or none if the menu doesn't have it.

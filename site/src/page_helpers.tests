@@ -91,3 +91,12 @@ pub fn import_file(tab: BrowserTab, bill: [u8]) {
   preview_file(tab, bill)
   tab.click("Import")
 }
+
+// Looking for a control by its label is slow among thousands of boxes, and a selector isn't.
+pub fn labeled(label: Str) -> Text { css("[aria-label='{label}']") }
+
+pub fn find_box(tab: BrowserTab, name: Str, position: Int = 1) {
+  tab.type(css(".find"), "")
+  tab.paste(css(".find"), name)
+  tab.click(css(".found [role=option]:nth-child({position})"))
+}

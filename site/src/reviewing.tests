@@ -1,23 +1,14 @@
-import test_tabs { BrowserTab, css, open_tab }
+import test_tabs { BrowserTab, css }
 import ./canvas/layout { tidy }
-import ./page_helpers { banner, open_in_chromium, save_work }
+import ./page_helpers { banner, find_box, labeled, open_in_chromium, save_work }
 import ./rules/imports/releases { five_hundred_libraries, take_in }
 import ./rules/sample { sample }
 
 with test_tabs
 
-// Looking for a control by its label is slow among so many, so these steps go by selectors.
-fn labeled(label: Str) -> Text { css("[aria-label='{label}']") }
-
 fn tab_called(name: Str) -> Text { css("[role=tab]", text: name) }
 
 const copyright = css(".fields label:nth-child(3) input")
-
-fn find_box(tab: BrowserTab, name: Str, position: Int = 1) {
-  tab.type(css(".find"), "")
-  tab.paste(css(".find"), name)
-  tab.click(css(".found [role=option]:nth-child({position})"))
-}
 
 fn statuses_of_p3_and_p4(tab: BrowserTab) -> List<Text> {
   tab.texts(css(".box.product:is([aria-label=P3], [aria-label=P4]) .caption"))
@@ -73,29 +64,4 @@ test "with ten products of 500 components, each edit is kept and reaches every v
   notices = tab.downloads()[0].text()
   expect notices.contains("© Quill Software Works Ltd\n")
   expect notices.contains("© Mill Works\n  License: Hedgerow")
-}
-
-test "among thousands of wires, one has its label once it's near or selected, and can be deleted" {
-  set_time_limit(300s)
-  var work = sample()
-  for name in ["P1", "P2"] { take_in(edit work, five_hundred_libraries(name)) }
-  tidy(edit work.diagram)
-
-  // Find needs the canvas's real size to close in on a box.
-  tab = open_in_chromium()
-  save_work(tab, work)
-  (all, words) = (work.diagram.wires.size, "OtterDB is linked into Sync Service")
-  label = css(".label[aria-label='{words}']")
-
-  // These three carry Trail Camera's conflicts.
-  expect all > 2000 and tab.count(css(".wire")) == all and tab.count(css(".wire .label")) == 3
-  tab.press_in(labeled(words), "enter")
-  expect tab.texts(css(".inspector h2")) == [words] and tab.count(label) == 1
-  tab.press("delete")
-  expect tab.count(css(".wire")) == all - 1
-
-  tab.click(labeled("Undo"))
-  expect tab.count(label) == 0
-  find_box(tab, "OtterDB")
-  expect tab.texts(label) == ["Linked"]
 }

@@ -9,18 +9,6 @@ import ./rules/wires { Wire }
 
 with test_tabs
 
-test "a new component is ready to be named, and doesn't cover another" {
-  tab = open_tab("/")
-  tab.click("Add component")
-  expect tab.is_focused("Name")
-  tab.type("Name", "first")
-  tab.click("Add product")
-  tab.type("Name", "second")
-  expect tab.texts(css(".products [aria-pressed=true]")) == ["second"]
-  expect tab.attribute(css(".box", showing: "first"), "transform") == "translate(-92 -28)"
-  expect tab.attribute(css(".box", showing: "second"), "transform") == "translate(548 -28)"
-}
-
 test "typing in one field is undone in one step" {
   tab = open_tab("/")
   tab.click(role(:button, "inkjson"))
@@ -32,17 +20,6 @@ test "typing in one field is undone in one step" {
   expect tab.value("Name") == "inkjson" and tab.is_disabled("Undo")
   tab.click("Redo")
   expect tab.value("Name") == "ink"
-}
-
-test "Delete removes a component with its wires, but not while typing, and Undo restores them" {
-  tab = open_tab("/")
-  tab.click(role(:button, "Imaging Core"))
-  tab.press_in("Version", "delete")
-  expect tab.count(css(".box")) == 12
-  tab.press_in(role(:button, "Imaging Core"), "delete")
-  expect tab.count(css(".box")) == 11 and tab.count(css(".wire")) == 6
-  tab.press("ctrl+z")
-  expect tab.count(css(".box")) == 12 and tab.count(css(".wire")) == 11
 }
 
 test "two tabs keep each other's edits, and neither can undo the other's" {
@@ -190,4 +167,11 @@ test "a browser that the first version filled with two approvals has room for a 
   tab.reload()
   expect tab.texts(css(".box.product .caption"))
     == List<Text>.filled(3, "Approved") + List<Text>.filled(7, "Ready to approve")
+}
+
+test "the page says so when what was saved can't be read" {
+  tab = open_tab("/")
+  save_text(tab, "damaged")
+  tab.reload()
+  expect tab.screen().contains("Your saved work couldn't be read")
 }

@@ -54,13 +54,6 @@ test "a license that's left half written is forgotten" {
   expect tab.value("Name") == "Breeze"
 }
 
-test "Delete doesn't reach a component that was selected before the policy was opened" {
-  tab = open_tab("/")
-  for step in [role(:button, "inkjson"), "Policy"] { tab.click(step) }
-  tab.press("delete")
-  expect tab.is_disabled("Undo")
-}
-
 test "a new license's duties travel from a component that had it in other capitals" {
   tab = open_tab("/")
   for step in [

@@ -1,10 +1,11 @@
+import json
 import ../approval { verdict_on }
-import ../helpers { add_wired, headings_in, id_of, lone_app, report_of, third_party }
+import ../helpers { add_wired, headings_in, id_of, lone_app, report_of }
 import ../review { duties_in, review_of }
 import ../sample { give_credit, publish_source, sample, show_badge }
 import ../wires { Wire }
 import ./releases {
-  excluded, field_desktop, file_of, imported_wires, item, release_1_0, take_in,
+  approved_kiosk, excluded, field_desktop, file_of, imported_wires, item, release_1_0, take_in,
   without_dependencies,
 }
 
@@ -103,4 +104,10 @@ test "a deleted product's boxes become mine, and don't pass to the next holder o
   work.diagram.remove(take_in(edit work, release_1_0()))
   expect work.diagram.components.all((_, it) => it.imported is none)
   expect imported_wires(work).is_empty() and work.diagram.wires.size == 12
+}
+
+test "the same release in another order changes nothing, even after a save" {
+  var work = json.decode_strict<Workspace>(json.encode(approved_kiosk()))
+  kiosk = take_in(edit work, release_1_0(is_reversed: true))
+  expect work.is_same_as(approved_kiosk()) and verdict_on(work, kiosk).status == :approved
 }

@@ -1,7 +1,7 @@
 // Bills of materials for the tests, and the pieces to build others from.
 import ../approval { approve }
 import ../helpers { id_of, revise }
-import ../report { describe_path, report_text }
+import ../report { describe_path }
 import ../sample { sample }
 import ../wires { ComponentId, Kind, Wire }
 import ../workspace { Workspace }
@@ -164,4 +164,9 @@ pub fn five_hundred_libraries(product: Str) -> Text {
   }
 
   file_of(product, "", List.filled_by(500, i => item("lib{i + 1}")), needs: needs)
+}
+
+// App lists zip in each of the versions, as in "1 2".
+pub fn zips(versions: Str) -> Text {
+  file_of("App", "", versions.words().list().map(version => item("zip", version: version)))
 }

@@ -1,98 +1,82 @@
-// What stays of a product's imports for the sake of another product that uses them.
+// Which of my corrections outlast the next release.
 import ../approval { verdict_on }
-import ../diagram { Decisions }
-import ../helpers { add_wired, headings_in, id_of, report_of, third_party }
-import ../report { describe_path }
-import ../review { duties_in, review_of }
-import ../sample { give_credit, publish_source, sample }
-import ../workspace { Workspace }
-import ./bill { read_bill }
-import ./preview { preview_of }
-import ./releases { file_of, item, take_in }
+import ../helpers { headings_in, id_of, lone_app, revise }
+import ../review { review_of }
+import ./releases {
+  approved_kiosk, correct_wire, excluded, file_of, imported_wires, item, release_1_0, release_1_1,
+  take_in, zips,
+}
 
-fn with_kiosk() -> Workspace {
-  var work = sample()
-  components: List<Text> = [
-    item("forms", version: "1"),
-    item("zip", version: "1"),
-    item("glyph", version: "1", license: "Commonwell"),
-    item("crc", version: "1"),
+test "an upgrade keeps my pick and my wire's kind, and takes the file's licenses afresh" {
+  var work = approved_kiosk()
+  (glyph, crc) = (id_of(work, "glyph"), id_of(work, "crc"))
+  kiosk = take_in(edit work, release_1_1())
+  expect work.license_in_use(kiosk, glyph) == "Hedgerow"
+  expect imported_wires(work) == [
+    "@oak/forms is linked into Kiosk",
+    "Anvil Compiler is linked into Kiosk",
+    "crc is copied into Kiosk",
+    "glyph is linked into @oak/forms",
   ]
-  needs: List<Text> = ["app forms1 zip1", "forms1 glyph1", "glyph1 crc1"]
-  take_in(edit work, file_of("Kiosk", "1", components, needs: needs))
-  work
+  expect headings_in(work, kiosk)
+    == ["Kiosk 1.1", "@oak/forms 2.1", "Anvil Compiler 12", "crc 1.0", "glyph 3.1"]
+  expect review_of(work, kiosk).problem_count() == 1 and review_of(work, kiosk).unknown == [crc]
+  work.diagram.revise(crc, it => it.offers.add("Breeze"))
+  expect verdict_on(work, kiosk).status == :changed
 }
 
-fn with_forms_in_other() -> Workspace {
-  var work = with_kiosk()
-  decisions = Decisions { refused: Set.of([publish_source]) }
-  other = work.diagram.add(Component { name: "Other", origin: :product, decisions })
-  work.diagram.connect(Wire { from: id_of(work, "forms"), to: other, kind: :linked })
-  review = review_of(work, other)
-  expect review.problem_count() == 1 and review.conflicts.size == 1 and review.notices.size == 4
-  work
+test "each correction lasts until the file changes that same thing" {
+  var work = lone_app()
+  take_in(edit work, zips("1"))
+  revise(edit work, "zip", it => {
+    it = Component { ..it, name: "Mine", version: "1b", holder: "Me", origin: :in_house }
+    it.offers = Set.of(["Hallmark"])
+  })
+
+  correct_wire(edit work, "Mine", "App", :copied)
+  (entry, expected) = each(
+    (item("zip", version: "1", license: "BREEZE"), "Mine 1b, Me, Hallmark, copied"),
+    (item("zip", version: "1", license: "Gale"), "Mine 1b, Me, Gale, copied"),
+    (item("zip", version: "1", more: `"copyright": "Zed"`), "Mine 1b, Zed, Hallmark, copied"),
+    (item("zip", version: "1", more: excluded), "Mine 1b, Me, Hallmark, build"),
+    (item("Zip", version: "1"), "Zip 1b, Me, Hallmark, copied"),
+    (item("zip", version: "2"), "Mine 2, , Breeze, copied"),
+  )
+  take_in(edit work, file_of("App", "", [entry]))
+  (zip, wire) = (work.diagram.components[2], work.diagram.wires[0])
+  expect "{zip.heading()}, {zip.holder}, {zip.offers.keys().join("|")}, {wire.kind.name}"
+    == expected
+  expect zip.origin == :in_house and work.diagram.components.size == 2
 }
 
-fn wires_from(work: Workspace, name: Str) -> List<Text> {
-  wires = work.diagram.wires.filter(wire => wire.from == id_of(work, name))
-  wires.map(wire => describe_path([wire], work.diagram))
-}
-
-test "a box that I've wired into another product keeps all that leads to it" {
-  var work = with_forms_in_other()
-  file = file_of("Kiosk", "2", [])
-  preview = preview_of(work, read_bill(file))
-  expect preview.lines_on(:handed_over)
-    == ["crc", "forms", "glyph"].map(name => "{name} 1, which you've put to use")
-  expect preview.lines_on(:removed) == ["zip 1"]
-
-  kiosk = take_in(edit work, file)
-  expect report_of(work, "Other") == report_of(with_forms_in_other(), "Other")
-  expect verdict_on(work, kiosk).status == :ready and headings_in(work, kiosk) == ["Kiosk 2"]
+test "a license that I've renamed in the policy stays renamed" {
+  var work = approved_kiosk()
+  work.rename_license("Breeze", "Gale")
   before = copy work
-  take_in(edit work, file)
+  take_in(edit work, release_1_0())
   expect work.is_same_as(before)
 }
 
-test "they all go if I haven't wired any of them into something" {
-  var work = with_kiosk()
-  take_in(edit work, file_of("Kiosk", "2", []))
-  expect work.diagram.components.size == 13 and work.diagram.wires == sample().diagram.wires
+test "a box or a wire that I deleted comes back, and one that I reversed is mine" {
+  var work = approved_kiosk()
+  (forms, glyph) = (id_of(work, "@oak/forms"), id_of(work, "glyph"))
+  work.diagram.remove(id_of(work, "Maps"))
+  work.diagram.disconnect(glyph, forms)
+  reversed = Wire { from: forms, to: glyph, kind: :linked }
+  work.diagram.connect(reversed)
+  take_in(edit work, release_1_0())
+  expect imported_wires(work) == imported_wires(approved_kiosk())
+    and work.diagram.wires.has(reversed)
 }
 
-test "a box that's still listed follows the file, and keeps its wire into one that's now mine" {
-  var work = with_forms_in_other()
-  before = report_of(work, "Other")
-  kiosk = take_in(edit work, file_of("Kiosk", "2", [item("crc", version: "1")]))
-  expect wires_from(work, "crc") == ["crc is linked into glyph", "crc is linked into Kiosk"]
-  expect duties_in(review_of(work, kiosk).obligations, work) == [give_credit]
-  expect headings_in(work, kiosk) == ["Kiosk 2", "crc 1"] and report_of(work, "Other") == before
-
-  take_in(edit work, file_of("Kiosk", "3", []))
-  expect wires_from(work, "crc") == ["crc is linked into glyph"]
-  expect report_of(work, "Other") == before
-}
-
-test "a box that ships by a kept wire gets its twin skipped at once, and not the second time" {
-  var work = with_kiosk()
-  (forms, kiosk) = (id_of(work, "forms"), id_of(work, "Kiosk"))
-  work.diagram.disconnect(forms, kiosk)
-  work.diagram.connect(Wire { from: forms, to: kiosk, kind: :linked })
-  add_wired(edit work, third_party("zip", version: "1"), :copied, "crc")
-  take_in(edit work, file_of("Kiosk", "2", [item("zip", version: "1")]))
-  expect headings_in(work, kiosk) == ["Kiosk 2", "crc 1", "forms 1", "glyph 1", "zip 1"]
-}
-
-test "a box that gives way to a twin of mine keeps what leads to it, if I've wired it" {
-  var work = with_forms_in_other()
-  add_wired(edit work, third_party("forms", version: "1"), :linked, "Kiosk")
-  take_in(edit work, file_of("Kiosk", "2", [item("forms", version: "1")]))
-  expect report_of(work, "Other") == report_of(with_forms_in_other(), "Other")
-}
-
-test "a box that I've only wired something into stays without its imported wires" {
-  var work = with_kiosk()
-  add_wired(edit work, third_party("patch"), :copied, "glyph")
-  take_in(edit work, file_of("Kiosk", "2", []))
-  expect work.diagram.components.map((_, it) => it.name)[12..] == ["Kiosk", "glyph", "patch"]
+test "a wire that I drew stays as it is, though the file has one between the same boxes" {
+  var work = lone_app()
+  take_in(edit work, zips("1"))
+  mine = Wire { from: 2, to: 1, kind: :network }
+  work.diagram.disconnect(2, 1)
+  work.diagram.connect(mine)
+  for versions in ["1", "2", ""] {
+    take_in(edit work, zips(versions))
+    expect work.diagram.wires == [mine]
+  }
 }

@@ -186,3 +186,13 @@ test "Delete doesn't reach a component that was selected before the policy was o
   tab.press("delete")
   expect tab.is_disabled("Undo")
 }
+
+test "a wire that Backspace deletes comes back with Undo's keys, and goes again with Redo's" {
+  // Where a click leaves the focus is up to the browser.
+  tab = open_in_chromium()
+  tab.click("Panelry UI is linked into Field Desktop")
+  for (key, wires) in [("backspace", 10), ("ctrl+z", 11), ("ctrl+shift+z", 10)] {
+    tab.press(key)
+    expect counts(tab) == (12, wires)
+  }
+}

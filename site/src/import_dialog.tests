@@ -2,13 +2,13 @@ import json
 import test_tabs { BrowserTab, css, open_tab, role }
 import ./canvas/layout { expect_spread }
 import ./page_helpers {
-  banner, drop_file, hand_to_colleague, import_file, open_in_chromium, preview_file, save_text,
-  saved_text, saved_work,
+  banner, drop_file, hand_to_colleague, import_file, last_download, open_in_chromium, preview_file,
+  save_text, saved_text, saved_work,
 }
 import ./rules/diagram { Component, Point }
 import ./rules/imports/releases {
-  approved_kiosk, field_desktop, many_libraries, release_1_0, release_1_1, without_dependencies,
-  without_forms,
+  approved_kiosk, field_desktop, file_of, item, many_libraries, release_1_0, release_1_1,
+  without_dependencies, without_forms,
 }
 import ./rules/sample { sample }
 
@@ -113,6 +113,77 @@ test "a box that I wired from its form outlasts its listing" {
   expect tab.is_visible("glyph is linked into Trail Camera") and tab.count(css(".wire")) == 15
   expect banner(tab).headline() == "Kiosk: Changed since approval"
   expect tab.texts(css(".duty:nth-of-type(2) :is(h4, b)")) == ["Publish source", "crc"]
+}
+
+fn kiosk_with_forms() -> Text {
+  components: List<Text> = [
+    item("forms", version: "1"),
+    item("glyph", version: "1", license: "Commonwell"),
+  ]
+  file_of("Kiosk", "1", components, needs: ["app forms1", "forms1 glyph1"])
+}
+
+// Other refuses Publish source, which reaches it from glyph by way of Kiosk's forms.
+fn tab_with_forms_in_other() -> BrowserTab {
+  tab = open_tab("/")
+  import_file(tab, kiosk_with_forms())
+  tab.click("Add product")
+  tab.type("Name", "Other")
+  tab.type("Refuses", "Publish")
+  tab.click(role(:option, "Publish source"))
+  for step in [role(:button, "forms"), "Wire into…", role(:menuitem, "Other")] {
+    tab.press_in(step, "enter")
+  }
+
+  expect banner(tab).headline() == "Other: Blocked"
+  tab
+}
+
+fn download_report(tab: BrowserTab, product: Str) -> Text {
+  for step in ["Review {product}", "Notices", "Download the full report"] { tab.click(step) }
+  last_download(tab)
+}
+
+test "boxes that have become mine stay with the other product when they're listed again" {
+  set_time_limit(120s)
+  tab = tab_with_forms_in_other()
+  report = download_report(tab, "Other")
+  import_file(tab, file_of("Kiosk", "2", []))
+  preview_file(tab, kiosk_with_forms())
+  expect tab.texts(css(".topic-added li")) == ["forms 1, under Breeze", "glyph 1, under Commonwell"]
+  tab.click("Import")
+  expect tab.count(css(".box")) == 18 and tab.count(css(".wire")) == 15
+  expect banner(tab).headline() == "Kiosk: Ready to approve"
+  expect tab.texts(css(".notices h4")) == ["Kiosk 1", "forms 1", "glyph 1"]
+  expect download_report(tab, "Other") == report
+  tab.type("Find", "form")
+  expect tab.texts(css(".found small")) == ["Third party", "Imported for Kiosk"]
+}
+
+test "another product's approval outlasts a box that's unlisted, but follows one that's listed" {
+  set_time_limit(120s)
+  tab = tab_with_forms_in_other()
+  tab.click(css(".problems button"))
+  tab.type("Reason", "Side letter 27")
+  for step in [css("dialog .primary"), "Approve"] { tab.click(step) }
+  import_file(tab, file_of("Kiosk", "2", []))
+  tab.click("Review Other")
+  expect banner(tab).status == "Approved"
+
+  tab.click("Undo")
+  preview_file(tab, file_of("Kiosk", "2", [item("forms", version: "1")]))
+  expect tab.texts(css(".topic-removed li")) == ["glyph 1"]
+  for step in ["Import", "Review Other"] { tab.click(step) }
+  expect banner(tab).status == "Changed since approval"
+  expect tab.texts(css(".duty h4")) == ["Give credit"]
+  tab.click("Notices")
+  expect tab.texts(css(".notices h4")) == ["Other", "forms 1"]
+}
+
+test "a product's name with other spaces inside it makes a new product" {
+  tab = open_tab("/")
+  import_file(tab, file_of("Field  Desktop", "", []))
+  expect tab.texts(css(".box.product .caption")) == ["Blocked", "Blocked", "Ready to approve"]
 }
 
 test "a joined license is known once the policy has it" {

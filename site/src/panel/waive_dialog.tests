@@ -1,7 +1,7 @@
 import json
 import test_tabs { BrowserTab, css, open_tab, role }
 import ../page_helpers {
-  banner, hand_to_colleague, open_in_chromium, save_work, saved_text, saved_work,
+  banner, hand_to_colleague, last_download, open_in_chromium, save_work, saved_text, saved_work,
 }
 import ../rules/helpers { id_of }
 import ../rules/imports/releases { many_libraries, take_in }
@@ -99,6 +99,27 @@ test "a waiver isn't listed while it doesn't hold" {
   expect standing(tab) == ["Blocked"] and not tab.is_visible("Waived")
   tab.type("Version", "4.2")
   expect standing(tab) == ["Ready to approve", "Reason: Side letter 27"]
+}
+
+test "a waiver doesn't cover a name with other spaces inside it, though that would be a twin" {
+  tab = with_desktop_waived()
+  tab.click(role(:button, "Panelry UI"))
+  tab.type("Name", "Panelry  UI")
+  expect standing(tab) == ["Blocked"] and banner(tab).detail == "0 unknown licenses, 1 conflict"
+}
+
+test "an approval with a waiver outlasts a build tool's new version, but not a shipped one's" {
+  tab = with_desktop_waived()
+  for step in ["Approve", role(:button, "Anvil Compiler")] { tab.click(step) }
+  tab.type("Version", "13")
+  expect banner(tab).status == "Approved"
+
+  tab.click(role(:button, "inkjson"))
+  tab.type("Version", "1.9")
+  for step in ["Notices", "Download the full report"] { tab.click(step) }
+  expect last_download(tab).lines()[0] == "Field Desktop: Changed since approval"
+  tab.type("Version", "1.8")
+  expect banner(tab).status == "Approved"
 }
 
 test "only conflicts have Waive, and what's behind one that still blocks stays red" {

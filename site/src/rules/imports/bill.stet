@@ -5,7 +5,7 @@ import unicode
 import ../diagram { Listing }
 import ../entry { Entry }
 import ../names { twin_key_of }
-import ../wires { Kind }
+import ../wires { ComponentId, Kind }
 import ./licenses { Declared, offers_from }
 
 // Why a file can't be imported, in words for the reviewer.
@@ -19,6 +19,9 @@ pub data Part { entry: Entry, kind: Kind, users: Set<User> = Set() }
 
 // `parts` go by their entries' keys, and are sorted by those.
 pub data Bill { name: Text, version: Text, parts: Map<Text, Part> }
+
+// A box for each of some of a bill's parts, by the part's key.
+pub type Boxes = Map<Text, ComponentId>
 
 pub fn Bill.listing(self) -> Listing {
   Map.of_pairs(@parts.map((key, part) => (copy key, twin_key_of(part.entry.name))))

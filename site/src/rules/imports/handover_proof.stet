@@ -1,11 +1,10 @@
 // Proves that the wires which an import hands to the reviewer are still there when it's done.
 import ../diagram { Diagram }
 import ../wires { ComponentId, Wire }
-import ./bill { Bill }
-import ./matching { Matches, are_wires_to_keep, is_imported_box }
-import ./promises { keeps_what_leads_in }
-import ./updating { has_no_other_imports, reuses_just }
-import ./wiring { Boxes, is_called_for }
+import ./bill { Bill, Boxes }
+import ./matching { Matches }
+import ./promises { is_imported_box, keeps_what_leads_in }
+import ./steps_spec { are_wires_to_keep, has_no_other_imports, is_called_for, reuses_just }
 
 // The file calls for no wire into a box that it doesn't list.
 pub proof fn kept_wires_are_unwanted(

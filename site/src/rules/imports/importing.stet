@@ -4,15 +4,16 @@ import ../diagram { Component, Diagram, Listing }
 import ../routes { can_reach }
 import ../wires { ComponentId, shipping }
 import ../workspace { Workspace }
-import ./bill { Bill, Refusal }
+import ./bill { Bill, Boxes, Refusal }
 import ./handover_proof
 import ./matching { drawn_wires, match_parts }
 import ./promises {
   has_every_box, keeps_drawn_boxes, keeps_drawn_wires, keeps_what_leads_in, ships_unless_held_back,
 }
-import ./shipping_proof { stands_for }
+import ./steps_spec { differs_only_in_version, stands_for }
 import ./updating { let_go, put_boxes, rewire }
-import ./wiring { Boxes, wires_for }
+import ./wiring { wires_for }
+import ./shipping_proof
 
 // `skipped` has the box that each skipped part is a twin of.
 pub data Outcome { product: ComponentId, boxes: Boxes, skipped: Boxes }
@@ -140,15 +141,4 @@ fn take_product(edit diagram: Diagram, bill: Bill) -> ComponentId fails Refusal 
     else return diagram.add(Component { name: bill.name, origin: :product, version: bill.version })
   diagram.revise(id, it => it.version = bill.version)
   id
-}
-
-spec fn differs_only_in_version(
-  was: Component,
-  after: Diagram,
-  id: ComponentId,
-  product: ComponentId,
-) -> Bool {
-  after.components.get(id) is some(box)
-    and identical(box, Component { ..was, version: box.version })
-    and (id == product or box.version == was.version)
 }

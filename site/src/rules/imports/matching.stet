@@ -3,8 +3,9 @@ import ../diagram { Diagram, Listing }
 import ../names { twin_key_of }
 import ../routes { can_reach, routes_to }
 import ../wires { ComponentId, Wire, shipping }
-import ./bill { Bill }
-import ./wiring { Boxes }
+import ./bill { Bill, Boxes }
+import ./promises { is_imported_box }
+import ./steps_spec { are_own_boxes, are_wires_to_keep }
 
 // A part that's `staying` keeps its box from the last import. One that's `skipped` is a twin of the
 // product, or of a box that the reviewer drew and that ships in it by the reviewer's own wires.
@@ -76,34 +77,6 @@ fn wires_to_keep(staying: Boxes, diagram: Diagram, product: ComponentId) -> List
     .map(wire => wire.as_drawn())
 }
 
-// Each is one of the import's wires into a box that isn't listed. None is missing where the
-// reviewer's wire, or another of these, leads on from that box.
-pub spec fn are_wires_to_keep(
-  kept: [Wire],
-  staying: Boxes,
-  diagram: Diagram,
-  product: ComponentId,
-) -> Bool {
-  (every wire in kept {
-    is_imported_box(wire.to, diagram, product)
-      and (every _, id in staying { id != wire.to })
-      and any was in diagram.wires {
-        diagram.importer_of(was) == product and was.as_drawn() == wire
-      }
-  })
-    and (every wire in diagram.wires {
-      every onward in diagram.wires {
-        if diagram.importer_of(wire) == product
-            and is_imported_box(wire.to, diagram, product)
-            and (every _, id in staying { id != wire.to })
-            and onward.from == wire.to
-            and (onward.imported_as is none or kept.has(onward.as_drawn())) {
-          kept.has(wire.as_drawn())
-        }
-      }
-    })
-}
-
 fn twins_in(bill: Bill, ids: [ComponentId], diagram: Diagram) -> Boxes {
   claim every key, id in result { ids.has(id) and diagram.twin_key(id) == key }
 
@@ -114,18 +87,6 @@ fn twins_in(bill: Bill, ids: [ComponentId], diagram: Diagram) -> Boxes {
   }
 
   twins
-}
-
-pub spec fn is_imported_box(id: ComponentId, diagram: Diagram, product: ComponentId) -> Bool {
-  id != product and diagram.components.get(id) is some(box) and box.is_imported_for(product)
-}
-
-// Each part has a box of its own, which this product's import brought.
-pub spec fn are_own_boxes(boxes: Boxes, diagram: Diagram, product: ComponentId) -> Bool {
-  (every _, id in boxes { is_imported_box(id, diagram, product) })
-    and (every a, first in boxes {
-      every b, second in boxes { a == b or first != second }
-    })
 }
 
 pub fn imported_boxes(diagram: Diagram, product: ComponentId) -> List<ComponentId> {

@@ -1,11 +1,13 @@
-// What an import promises, for the claims of `import_bill`.
+// What an import promises. Every word in the claims of `import_bill` that's about imports is here.
 import ../diagram { Component, Decisions, Diagram }
 import ../entry { Entry }
 import ../routes { can_reach }
 import ../wires { ComponentId, Wire, shipping }
-import ./bill { Bill }
-import ./matching { is_imported_box }
-import ./wiring { Boxes }
+import ./bill { Bill, Boxes }
+
+pub spec fn is_imported_box(id: ComponentId, diagram: Diagram, product: ComponentId) -> Bool {
+  id != product and diagram.components.get(id) is some(box) and box.is_imported_for(product)
+}
 
 // Each box that the reviewer drew is still there and as it was, though its picks for a box that has
 // gone go too. The product takes a version, and a note of what was listed.

@@ -3,15 +3,7 @@
 import ../routes { can_reach, is_path }
 import ../wires { ComponentId, Wire, shipping }
 import ./promises { is_held_back_at, ships_unless_held_back }
-
-// The diagram has a wire with the same ends, and only the reviewer has made its kind differ.
-pub spec fn stands_for(wires: [Wire], wanted: Wire, earlier: [Wire]) -> Bool {
-  any wire in wires {
-    wire.from == wanted.from
-      and wire.to == wanted.to
-      and (wire.kind == wanted.kind or (wire.imported_as != wire.kind and earlier.has(wire)))
-  }
-}
+import ./steps_spec { stands_for }
 
 pub proof fn still_stand_for(wanted: [Wire], before: [Wire], after: [Wire], earlier: [Wire]) {
   require every wire in wanted { wire.from == wire.to or stands_for(before, wire, earlier) }

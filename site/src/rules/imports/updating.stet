@@ -3,12 +3,14 @@ import ../diagram { Component, Diagram, Imported }
 import ../entry { Entry }
 import ../policy { Policy }
 import ../wires { ComponentId, Wire }
-import ./bill { Bill }
+import ./bill { Bill, Boxes }
 import ./licenses { license_keys }
-import ./matching { Matches, are_own_boxes, imported_boxes, is_imported_box }
+import ./matching { Matches, imported_boxes }
 import ./promises { has_every_box, is_box_for, keeps_drawn_boxes, keeps_drawn_wires }
-import ./shipping_proof { stands_for }
-import ./wiring { Boxes }
+import ./steps_spec {
+  are_handed_over, are_own_boxes, are_ready, changes_only, changes_only_imports,
+  has_no_other_imports, keeps_wanted, reuses_just, stands_for,
+}
 
 pub fn put_boxes(
   edit diagram: Diagram,
@@ -58,29 +60,6 @@ pub fn put_boxes(
   boxes
 }
 
-// Each box that stays is used for its own part, and every other part's box is new.
-pub spec fn reuses_just(staying: Boxes, boxes: Boxes, before: Diagram) -> Bool {
-  (every key, id in staying { boxes.get(key) == id })
-    and (every key, id in boxes { staying.get(key) == id or not before.components.has(id) })
-}
-
-// The product's imported boxes are still its own, and every other box is exactly as it was.
-spec fn changes_only_imports(before: Diagram, after: Diagram, product: ComponentId) -> Bool {
-  every id, was in before.components {
-    if is_imported_box(id, before, product) {
-      is_imported_box(id, after, product)
-    } else {
-      identical(after.components.get(id), some(was))
-    }
-  }
-}
-
-spec fn changes_only(boxes: Boxes, before: Diagram, after: Diagram) -> Bool {
-  every id, was in before.components {
-    identical(after.components.get(id), some(was)) or any _, other in boxes { other == id }
-  }
-}
-
 // Only what the file has changed is written, so the reviewer's other corrections last.
 fn take_entry(edit box: Component, fresh: Imported, policy: Policy) {
   claim identical(box.imported, some(fresh))
@@ -123,31 +102,6 @@ pub fn rewire(edit diagram: Diagram, kept: [Wire], wanted: [Wire], product: Comp
   put_wires(edit diagram, wanted, product)
 }
 
-// Each wire is from one of the product's boxes to a box that's there, and has its own box's kind.
-spec fn are_ready(wanted: [Wire], diagram: Diagram, product: ComponentId) -> Bool {
-  (every wire in wanted {
-    is_imported_box(wire.from, diagram, product) and diagram.components.has(wire.to)
-  })
-    and (every a in wanted {
-      every b in wanted { a.from != b.from or a.kind == b.kind }
-    })
-}
-
-// Apart from those that are kept, the import has no wire left from a box that it doesn't want.
-pub spec fn has_no_other_imports(
-  wires: [Wire],
-  kept: [Wire],
-  wanted: [Wire],
-  before: Diagram,
-  product: ComponentId,
-) -> Bool {
-  every wire in wires {
-    kept.has(wire)
-      or (before.wires.has(wire) and before.importer_of(wire) != product)
-      or any other in wanted { other.from == wire.from }
-  }
-}
-
 // Each of `kept` takes the place of the imported wire with the same ends. It keeps that wire's turn
 // too, which decides between two paths of one length.
 fn hand_over(edit diagram: Diagram, kept: [Wire]) {
@@ -159,12 +113,6 @@ fn hand_over(edit diagram: Diagram, kept: [Wire]) {
   claim are_handed_over(kept, old diagram.wires, diagram.wires)
 
   for wire in kept { diagram.connect(wire) }
-}
-
-spec fn are_handed_over(kept: [Wire], before: [Wire], after: [Wire]) -> Bool {
-  every wire: Wire {
-    after.has(wire) == (kept.has(wire) or (before.has(wire) and not kept.has(wire.as_drawn())))
-  }
 }
 
 fn put_wires(edit diagram: Diagram, wanted: [Wire], product: ComponentId) {
@@ -222,27 +170,6 @@ pub fn let_go(edit diagram: Diagram, wanted: Set<ComponentId>, product: Componen
       diagram.remove(id)
     }
   }
-}
-
-// No wire comes or goes, the product and the wanted boxes stay, and no box is renamed.
-spec fn keeps_wanted(
-  wanted: Set<ComponentId>,
-  before: Diagram,
-  after: Diagram,
-  product: ComponentId,
-) -> Bool {
-  (every wire: Wire { after.wires.has(wire) == before.wires.has(wire) })
-    and (every id, box in after.components {
-      before.components.get(id) is some(was)
-        and box.name == was.name
-        and box.version == was.version
-        and (not wanted.has(id)
-          or not was.is_imported_for(product)
-          or identical(box.imported, was.imported))
-    })
-    and (every id, _ in before.components {
-      after.components.has(id) or (id != product and not wanted.has(id))
-    })
 }
 
 // The import's wires to the box have gone by now, or become the reviewer's. One that has been made

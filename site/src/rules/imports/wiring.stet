@@ -1,11 +1,9 @@
 // The wires that a bill of materials calls for, whatever the diagram already has.
 import ../routes { can_reach, is_path, routes_to }
 import ../wires { ComponentId, Kind, Wire, every_wire, shipping }
-import ./bill { Bill }
+import ./bill { Bill, Boxes }
 import ./shipping_proof
-
-// The box for each of a bill's parts that isn't skipped, by the part's key.
-pub type Boxes = Map<Text, ComponentId>
+import ./steps_spec { is_called_for }
 
 pub fn wires_for(bill: Bill, boxes: Boxes, product: ComponentId) -> List<Wire> {
   claim every wire in result { is_called_for(wire, bill, boxes, product) }
@@ -41,12 +39,6 @@ pub fn wires_for(bill: Bill, boxes: Boxes, product: ComponentId) -> List<Wire> {
   }
 
   wires
-}
-
-// The wire has its own part's kind, and leads to another part or the product.
-pub spec fn is_called_for(wire: Wire, bill: Bill, boxes: Boxes, product: ComponentId) -> Bool {
-  (any key, id in boxes { id == wire.from and bill.parts.get(key)?.kind == wire.kind })
-    and (wire.to == product or any _, id in boxes { id == wire.to })
 }
 
 fn dependency_wires(bill: Bill, boxes: Boxes, product: ComponentId) -> List<Wire> {

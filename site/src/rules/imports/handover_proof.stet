@@ -4,23 +4,24 @@ import ../wires { ComponentId, Wire }
 import ./bill { Bill, Boxes }
 import ./matching { Matches }
 import ./promises { is_imported_box, keeps_what_leads_in }
-import ./steps_spec { are_wires_to_keep, has_no_other_imports, is_called_for, reuses_just }
+import ./steps_spec { has_no_other_imports, is_called_for, is_handover, reuses_just }
 
 // The file calls for no wire into a box that it doesn't list.
 pub proof fn kept_wires_are_unwanted(
   matches: Matches,
   boxes: Boxes,
-  wanted: [Wire],
+  called_for: [Wire],
   bill: Bill,
   taken: Diagram,
   product: ComponentId,
 ) {
-  require are_wires_to_keep(matches.kept_wires, matches.staying, taken, product)
-  require reuses_just(matches.staying, boxes, taken)
-  require every wire in wanted { is_called_for(wire, bill, boxes, product) }
-  claim every kept in matches.kept_wires {
-    (any was in taken.wires { taken.importer_of(was) == product and was.as_drawn() == kept })
-      and every wire in wanted { wire.to != kept.to }
+  require is_handover(matches.handover, matches.listed, taken, product)
+  require reuses_just(matches.listed, boxes, taken)
+  require every wire in called_for { is_called_for(wire, bill, boxes, product) }
+  claim every handed in matches.handover.wires {
+    (any was in taken.wires {
+      taken.importer_of(was) == product and was.as_drawn() == handed
+    }) and every wire in called_for { wire.to != handed.to }
   }
 }
 
@@ -32,7 +33,7 @@ pub proof fn wires_in_are_kept(
   after: Diagram,
   matches: Matches,
   boxes: Boxes,
-  wanted: [Wire],
+  called_for: [Wire],
   bill: Bill,
   product: ComponentId,
 ) {
@@ -45,11 +46,11 @@ pub proof fn wires_in_are_kept(
     if is_imported_box(id, taken, product) { is_imported_box(id, boxed, product) }
   }
 
-  require are_wires_to_keep(matches.kept_wires, matches.staying, taken, product)
-  require reuses_just(matches.staying, boxes, taken)
-  require every wire in wanted { is_called_for(wire, bill, boxes, product) }
+  require is_handover(matches.handover, matches.listed, taken, product)
+  require reuses_just(matches.listed, boxes, taken)
+  require every wire in called_for { is_called_for(wire, bill, boxes, product) }
   require every _, id in boxes { is_imported_box(id, after, product) }
-  require every wire in matches.kept_wires { after.wires.has(wire) }
-  require has_no_other_imports(after.wires, matches.kept_wires, wanted, boxed, product)
+  require every wire in matches.handover.wires { after.wires.has(wire) }
+  require has_no_other_imports(after.wires, matches.handover.wires, called_for, boxed, product)
   claim keeps_what_leads_in(before, after, product)
 }

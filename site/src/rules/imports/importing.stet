@@ -64,12 +64,12 @@ pub fn import_bill(edit work: Workspace, bill: Bill) -> Outcome fails Refusal {
     if (old work.diagram).importer_of(wire) is none { work.diagram.importer_of(wire) is none }
   }
 
-  wanted = wires_for(bill, boxes, product)
-  proof handover_proof.kept_wires_are_unwanted(matches, boxes, wanted, bill, taken, product)
+  called_for = wires_for(bill, boxes, product)
+  proof handover_proof.kept_wires_are_unwanted(matches, boxes, called_for, bill, taken, product)
   spec boxed = work.diagram
-  rewire(edit work.diagram, matches.kept_wires, wanted, product)
+  rewire(edit work.diagram, matches.handover.wires, called_for, product)
   spec wired = work.diagram.wires
-  prove every wire in wanted {
+  prove every wire in called_for {
     wire.from == wire.to or stands_for(wired, wire, old work.diagram.wires)
   }
 
@@ -79,10 +79,15 @@ pub fn import_bill(edit work: Workspace, bill: Bill) -> Outcome fails Refusal {
   }
 
   // Boxes go last, so that no new one takes the id of one that goes.
-  let_go(edit work.diagram, Set.of(boxes.values()), product)
+  let_go(edit work.diagram, matches.handover, product)
   prove keeps_drawn_boxes(old work.diagram, work.diagram, product)
   note_listing(edit work.diagram, bill.listing(), product)
-  proof shipping_proof.still_stand_for(wanted, wired, work.diagram.wires, old work.diagram.wires)
+  proof shipping_proof.still_stand_for(
+    called_for,
+    wired,
+    work.diagram.wires,
+    old work.diagram.wires,
+  )
   prove every key, id in matches.skipped { work.diagram.twin_key(id) == key }
   proof handover_proof.wires_in_are_kept(
     old work.diagram,
@@ -91,18 +96,18 @@ pub fn import_bill(edit work: Workspace, bill: Bill) -> Outcome fails Refusal {
     work.diagram,
     matches,
     boxes,
-    wanted,
+    called_for,
     bill,
     product,
   )
   proof shipping_proof.more_wires_reach_as_far(
-    drawn_wires(taken) + matches.kept_wires,
+    drawn_wires(taken) + matches.handover.wires,
     work.diagram.wires,
     product,
   )
   proof shipping_proof.paths_are_followed(
     product,
-    wanted,
+    called_for,
     work.diagram.wires,
     old work.diagram.wires,
   )

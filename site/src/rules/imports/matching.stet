@@ -4,77 +4,49 @@ import ../names { twin_key_of }
 import ../routes { can_reach, routes_to }
 import ../wires { ComponentId, Wire, shipping }
 import ./bill { Bill, Boxes }
-import ./promises { is_imported_box }
-import ./steps_spec { are_own_boxes, are_wires_to_keep }
+import ./handover { Handover, handover_for }
+import ./steps_spec { are_own_boxes, is_handover }
 
-// A part that's `staying` keeps its box from the last import. One that's `skipped` is a twin of the
-// product, or of a box that the reviewer drew and that ships in it by the reviewer's own wires.
-// `kept_wires` are the last import's wires that become the reviewer's own.
-pub data Matches { staying: Boxes, skipped: Boxes, kept_wires: List<Wire> }
+// `listed` has the last import's boxes that the file still lists, and `handover` settles its
+// others. A part that's `skipped` is a twin of the product, or of a box that the reviewer drew and
+// that ships in it by the reviewer's own wires.
+pub data Matches { listed: Boxes, skipped: Boxes, handover: Handover }
 
 pub fn match_parts(bill: Bill, diagram: Diagram, product: ComponentId) -> Matches {
-  claim are_own_boxes(result.staying, diagram, product)
-  claim every key, _ in result.staying { bill.parts.has(key) and not result.skipped.has(key) }
+  claim are_own_boxes(result.listed, diagram, product)
+  claim every key, _ in result.listed { bill.parts.has(key) and not result.skipped.has(key) }
 
   // A part is only skipped for a twin that ships by the reviewer's wires, and takes no other entry.
   claim every key, id in result.skipped {
     diagram.twin_key(id) == key
-      and can_reach(id, product, drawn_wires(diagram) + result.kept_wires, shipping)
-      and every _, other in result.staying { other != id }
+      and can_reach(id, product, drawn_wires(diagram) + result.handover.wires, shipping)
+      and every _, other in result.listed { other != id }
   }
 
-  claim are_wires_to_keep(result.kept_wires, result.staying, diagram, product)
+  claim is_handover(result.handover, result.listed, diagram, product)
 
-  var staying = last_boxes(bill, diagram, product)
+  var listed = last_boxes(bill, diagram, product)
 
-  // A box that doesn't stay may be the reviewer's from now on, with the wires into it, and so can
+  // A box that's unlisted may be the reviewer's from now on, with the wires into it, and so can
   // get another part skipped. Unless that's settled now, the same file would change things again.
   loop {
-    invariant are_own_boxes(staying, diagram, product)
+    invariant are_own_boxes(listed, diagram, product)
 
-    kept = Set.of(staying.values())
-    kept_wires = wires_to_keep(staying, diagram, product)
-    shipped = routes_to(product, drawn_wires(diagram) + kept_wires, shipping).keys()
-    own = shipped.filter(id => match diagram.components[id].imported {
-      some(it) => id == product or (it.product == product and not kept.has(id))
-      none => true
-    })
+    handover = handover_for(listed, diagram, product)
+    shipped = routes_to(product, drawn_wires(diagram) + handover.wires, shipping).keys()
+    own = shipped.filter(
+      id => id == product or diagram.components[id].imported is none or handover.boxes.has(id)
+    )
 
     skipped = twins_in(bill, own, diagram)
-    if not staying.any((key, _) => skipped.has(key)) {
-      return Matches { staying, skipped, kept_wires }
-    }
+    if not listed.any((key, _) => skipped.has(key)) { return Matches { listed, skipped, handover } }
 
-    staying.retain((key, _) => not skipped.has(key))
+    listed.retain((key, _) => not skipped.has(key))
   }
 }
 
 pub fn drawn_wires(diagram: Diagram) -> List<Wire> {
   diagram.wires.filter(wire => diagram.importer_of(wire) is none)
-}
-
-// A box that isn't `staying` is still in use if the reviewer has wired it into something, or if
-// it's wired into another that's in use. Whatever uses it needs the wires into it too.
-fn wires_to_keep(staying: Boxes, diagram: Diagram, product: ComponentId) -> List<Wire> {
-  claim are_wires_to_keep(result, staying, diagram, product)
-
-  listed = Set.of(staying.values())
-  unlisted = Set.of(imported_boxes(diagram, product).filter(id => not listed.has(id)))
-  leaving = diagram.wires.filter(wire => unlisted.has(wire.from))
-  var in_use = Set<ComponentId>()
-  loop {
-    invariant every id in in_use { unlisted.has(id) }
-
-    more = leaving.filter(
-      wire => not in_use.has(wire.from) and (wire.imported_as is none or in_use.has(wire.to))
-    )
-    if more.is_empty() { break }
-    for wire in more { in_use.add(wire.from) }
-  }
-
-  diagram.wires
-    .filter(wire => diagram.importer_of(wire) == product and in_use.has(wire.to))
-    .map(wire => wire.as_drawn())
 }
 
 fn twins_in(bill: Bill, ids: [ComponentId], diagram: Diagram) -> Boxes {
@@ -87,13 +59,6 @@ fn twins_in(bill: Bill, ids: [ComponentId], diagram: Diagram) -> Boxes {
   }
 
   twins
-}
-
-pub fn imported_boxes(diagram: Diagram, product: ComponentId) -> List<ComponentId> {
-  claim every id: ComponentId { result.has(id) == is_imported_box(id, diagram, product) }
-
-  diagram.components.keys()
-    .filter(id => id != product and diagram.components[id].is_imported_for(product))
 }
 
 // Boxes go by what the last file said of them, whatever the reviewer has called them since.

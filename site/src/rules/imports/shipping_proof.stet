@@ -5,33 +5,33 @@ import ../wires { ComponentId, Wire, shipping }
 import ./promises { is_held_back_at, ships_unless_held_back }
 import ./steps_spec { stands_for }
 
-pub proof fn still_stand_for(wanted: [Wire], before: [Wire], after: [Wire], earlier: [Wire]) {
-  require every wire in wanted { wire.from == wire.to or stands_for(before, wire, earlier) }
+pub proof fn still_stand_for(called_for: [Wire], before: [Wire], after: [Wire], earlier: [Wire]) {
+  require every wire in called_for { wire.from == wire.to or stands_for(before, wire, earlier) }
   require every wire in before { after.has(wire) }
-  claim every wire in wanted { wire.from == wire.to or stands_for(after, wire, earlier) }
+  claim every wire in called_for { wire.from == wire.to or stands_for(after, wire, earlier) }
 }
 
 pub proof fn paths_are_followed(
   product: ComponentId,
-  wanted: [Wire],
+  called_for: [Wire],
   wires: [Wire],
   earlier: [Wire],
 ) {
-  require every wire in wanted { wire.from == wire.to or stands_for(wires, wire, earlier) }
+  require every wire in called_for { wire.from == wire.to or stands_for(wires, wire, earlier) }
   claim every id: ComponentId {
-    if can_reach(id, product, wanted, shipping) {
+    if can_reach(id, product, called_for, shipping) {
       ships_unless_held_back(id, product, wires, earlier)
     }
   }
 
   prove every id: ComponentId {
     every path: List<Wire> {
-      if is_path(path, id, product, wanted, shipping) {
+      if is_path(path, id, product, called_for, shipping) {
         ships_unless_held_back(id, product, wires, earlier)
       }
     }
   } by {
-    path_is_followed(path, id, product, wanted, wires, earlier)
+    path_is_followed(path, id, product, called_for, wires, earlier)
   }
 }
 
@@ -58,20 +58,20 @@ proof fn path_is_followed(
   path: [Wire],
   id: ComponentId,
   product: ComponentId,
-  wanted: [Wire],
+  called_for: [Wire],
   wires: [Wire],
   earlier: [Wire],
 ) {
   require path.size <= Size.max_items()
-  require every wire in wanted { wire.from == wire.to or stands_for(wires, wire, earlier) }
-  claim if is_path(path, id, product, wanted, shipping) {
+  require every wire in called_for { wire.from == wire.to or stands_for(wires, wire, earlier) }
+  claim if is_path(path, id, product, called_for, shipping) {
     gets_as_far(path.size, id, product, wires, earlier)
   }
 
   prove is_path([], id, id, wires, shipping)
 
-  if path.size > 0 and is_path(path, id, product, wanted, shipping) {
-    path_is_followed(path[1..], path[0].to, product, wanted, wires, earlier)
+  if path.size > 0 and is_path(path, id, product, called_for, shipping) {
+    path_is_followed(path[1..], path[0].to, product, called_for, wires, earlier)
     prove every wire in wires {
       every end: ComponentId {
         if shipping.crosses(wire.kind) and reaches_within(path.size - 1, wire.to, end, wires) {

@@ -3,6 +3,7 @@
 import ../diagram { Component, Diagram }
 import ../wires { ComponentId, Wire }
 import ./bill { Bill, Boxes }
+import ./handover { Handover }
 import ./promises { is_imported_box }
 
 pub spec fn differs_only_in_version(
@@ -24,38 +25,68 @@ pub spec fn are_own_boxes(boxes: Boxes, diagram: Diagram, product: ComponentId) 
     })
 }
 
-// Each is one of the import's wires into a box that isn't listed. None is missing where the
-// reviewer's wire, or another of these, leads on from that box.
-pub spec fn are_wires_to_keep(
-  kept: [Wire],
-  staying: Boxes,
+// The last import brought the box, and none of the file's parts has it.
+pub spec fn is_unlisted(
+  id: ComponentId,
+  listed: Boxes,
   diagram: Diagram,
   product: ComponentId,
 ) -> Bool {
-  (every wire in kept {
-    is_imported_box(wire.to, diagram, product)
-      and (every _, id in staying { id != wire.to })
-      and any was in diagram.wires {
-        diagram.importer_of(was) == product and was.as_drawn() == wire
-      }
+  is_imported_box(id, diagram, product) and every _, other in listed { other != id }
+}
+
+pub spec fn is_handover(
+  handover: Handover,
+  listed: Boxes,
+  diagram: Diagram,
+  product: ComponentId,
+) -> Bool {
+  (every id: ComponentId {
+    if handover.boxes.has(id) or handover.dropped.has(id) {
+      is_unlisted(id, listed, diagram, product)
+    }
+  })
+    and are_wires_to_hand_over(handover.wires, listed, diagram, product)
+    and are_clear_of(handover.dropped, handover.wires)
+    and are_clear_of(
+      handover.dropped,
+      diagram.wires.filter(wire => diagram.importer_of(wire) != product),
+    )
+}
+
+// Each is one of the import's wires into an unlisted box. None is missing where the reviewer's
+// wire, or another of these, leads on from that box.
+spec fn are_wires_to_hand_over(
+  handed: [Wire],
+  listed: Boxes,
+  diagram: Diagram,
+  product: ComponentId,
+) -> Bool {
+  (every wire in handed {
+    is_unlisted(wire.to, listed, diagram, product) and any was in diagram.wires {
+      diagram.importer_of(was) == product and was.as_drawn() == wire
+    }
   })
     and (every wire in diagram.wires {
       every onward in diagram.wires {
         if diagram.importer_of(wire) == product
-            and is_imported_box(wire.to, diagram, product)
-            and (every _, id in staying { id != wire.to })
+            and is_unlisted(wire.to, listed, diagram, product)
             and onward.from == wire.to
-            and (onward.imported_as is none or kept.has(onward.as_drawn())) {
-          kept.has(wire.as_drawn())
+            and (onward.imported_as is none or handed.has(onward.as_drawn())) {
+          handed.has(wire.as_drawn())
         }
       }
     })
 }
 
-// Each box that stays is used for its own part, and every other part's box is new.
-pub spec fn reuses_just(staying: Boxes, boxes: Boxes, before: Diagram) -> Bool {
-  (every key, id in staying { boxes.get(key) == id })
-    and (every key, id in boxes { staying.get(key) == id or not before.components.has(id) })
+pub spec fn are_clear_of(boxes: Set<ComponentId>, wires: [Wire]) -> Bool {
+  every wire in wires { not boxes.has(wire.from) and not boxes.has(wire.to) }
+}
+
+// Each box that's still listed is used for its own part, and every other part's box is new.
+pub spec fn reuses_just(listed: Boxes, boxes: Boxes, before: Diagram) -> Bool {
+  (every key, id in listed { boxes.get(key) == id })
+    and (every key, id in boxes { listed.get(key) == id or not before.components.has(id) })
 }
 
 // The product's imported boxes are still its own, and every other box is exactly as it was.
@@ -82,48 +113,50 @@ pub spec fn is_called_for(wire: Wire, bill: Bill, boxes: Boxes, product: Compone
 }
 
 // Each wire is from one of the product's boxes to a box that's there, and has its own box's kind.
-pub spec fn are_ready(wanted: [Wire], diagram: Diagram, product: ComponentId) -> Bool {
-  (every wire in wanted {
+pub spec fn are_ready(called_for: [Wire], diagram: Diagram, product: ComponentId) -> Bool {
+  (every wire in called_for {
     is_imported_box(wire.from, diagram, product) and diagram.components.has(wire.to)
   })
-    and (every a in wanted {
-      every b in wanted { a.from != b.from or a.kind == b.kind }
+    and (every a in called_for {
+      every b in called_for { a.from != b.from or a.kind == b.kind }
     })
 }
 
-pub spec fn are_handed_over(kept: [Wire], before: [Wire], after: [Wire]) -> Bool {
+pub spec fn are_handed_over(handed: [Wire], before: [Wire], after: [Wire]) -> Bool {
   every wire: Wire {
-    after.has(wire) == (kept.has(wire) or (before.has(wire) and not kept.has(wire.as_drawn())))
+    after.has(wire) == (handed.has(wire) or (before.has(wire) and not handed.has(wire.as_drawn())))
   }
 }
 
 // The diagram has a wire with the same ends, and only the reviewer has made its kind differ.
-pub spec fn stands_for(wires: [Wire], wanted: Wire, earlier: [Wire]) -> Bool {
+pub spec fn stands_for(wires: [Wire], called_for: Wire, earlier: [Wire]) -> Bool {
   any wire in wires {
-    wire.from == wanted.from
-      and wire.to == wanted.to
-      and (wire.kind == wanted.kind or (wire.imported_as != wire.kind and earlier.has(wire)))
+    wire.from == called_for.from
+      and wire.to == called_for.to
+      and (wire.kind == called_for.kind or (wire.imported_as != wire.kind and earlier.has(wire)))
   }
 }
 
-// Apart from those that are kept, the import has no wire left from a box that it doesn't want.
+// Apart from those that are handed over, the import has no wire left that the file doesn't call
+// for.
 pub spec fn has_no_other_imports(
   wires: [Wire],
-  kept: [Wire],
-  wanted: [Wire],
+  handed: [Wire],
+  called_for: [Wire],
   before: Diagram,
   product: ComponentId,
 ) -> Bool {
   every wire in wires {
-    kept.has(wire)
+    handed.has(wire)
       or (before.wires.has(wire) and before.importer_of(wire) != product)
-      or any other in wanted { other.from == wire.from }
+      or any other in called_for { other.joins(wire.from, wire.to) }
   }
 }
 
-// No wire comes or goes, the product and the wanted boxes stay, and no box is renamed.
-pub spec fn keeps_wanted(
-  wanted: Set<ComponentId>,
+// No wire comes or goes, just the dropped boxes go, and no box is renamed. The product's imported
+// boxes stay its own unless they're handed over.
+pub spec fn follows_handover(
+  handover: Handover,
   before: Diagram,
   after: Diagram,
   product: ComponentId,
@@ -133,11 +166,9 @@ pub spec fn keeps_wanted(
       before.components.get(id) is some(was)
         and box.name == was.name
         and box.version == was.version
-        and (not wanted.has(id)
+        and (handover.boxes.has(id)
           or not was.is_imported_for(product)
           or identical(box.imported, was.imported))
     })
-    and (every id, _ in before.components {
-      after.components.has(id) or (id != product and not wanted.has(id))
-    })
+    and (every id, _ in before.components { after.components.has(id) or handover.dropped.has(id) })
 }

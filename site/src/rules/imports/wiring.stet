@@ -13,9 +13,9 @@ pub fn wires_for(bill: Bill, boxes: Boxes, product: ComponentId) -> List<Wire> {
     if bill.parts[key].kind == :linked { can_reach(id, product, result, shipping) }
   }
 
-  listed = dependency_wires(bill, boxes, product)
+  dependencies = dependency_wires(bill, boxes, product)
   (leading, shipped) =
-    (routes_to(product, listed, every_wire), routes_to(product, listed, shipping))
+    (routes_to(product, dependencies, every_wire), routes_to(product, dependencies, shipping))
   var straight = List<Wire>()
   for key, id in boxes {
     invariant every wire in straight { is_called_for(wire, bill, boxes, product) }
@@ -31,9 +31,9 @@ pub fn wires_for(bill: Bill, boxes: Boxes, product: ComponentId) -> List<Wire> {
     }
   }
 
-  spec (dependencies, shortcuts) = (listed, straight)
-  wires = listed + straight
-  proof shipping_proof.more_wires_reach_as_far(dependencies, wires, product)
+  spec (indirect, shortcuts) = (dependencies, straight)
+  wires = dependencies + straight
+  proof shipping_proof.more_wires_reach_as_far(indirect, wires, product)
   prove every wire in shortcuts {
     if wire.kind == :linked { is_path([wire], wire.from, wire.to, wires, shipping) }
   }

@@ -16,14 +16,19 @@ pub fn handover_for(listed: Boxes, diagram: Diagram, product: ComponentId) -> Ha
     .filter(wire => diagram.importer_of(wire) == product and feeding.has(wire.to))
     .map(wire => wire.as_drawn())
 
-  // A box stays if it has a wire that does, or has been made a product and had an import of its
-  // own.
-  lasting = diagram.wires.filter(wire => diagram.importer_of(wire) != product) + wires
-  wired = Set.of(lasting.map(wire => wire.from) + lasting.map(wire => wire.to))
-  boxes = Set.of(
-    unlisted.keys().filter(id => wired.has(id) or diagram.components[id].last_listed is not none)
-  )
-  Handover { boxes, wires, dropped: unlisted.difference(boxes) }
+  // A box stays if any wire to or from it outlasts the import. So does one that has been made a
+  // product, and has had an import of its own.
+  wired = ends_of(diagram.wires.filter(wire => diagram.importer_of(wire) != product) + wires)
+  var boxes = Set<ComponentId>(), dropped = Set<ComponentId>()
+  for id in unlisted {
+    invariant every done in boxes { unlisted.has(done) }
+    invariant every done in dropped { unlisted.has(done) and not wired.has(done) }
+
+    stays = wired.has(id) or diagram.components[id].last_listed is not none
+    if stays { boxes.add(id) } else { dropped.add(id) }
+  }
+
+  Handover { boxes, wires, dropped }
 }
 
 fn unlisted_boxes(listed: Boxes, diagram: Diagram, product: ComponentId) -> Set<ComponentId> {
@@ -58,4 +63,16 @@ fn feeding_among(unlisted: Set<ComponentId>, diagram: Diagram) -> Set<ComponentI
     if more.is_empty() { return feeding }
     for wire in more { feeding.add(wire.from) }
   }
+}
+
+fn ends_of(wires: [Wire]) -> Set<ComponentId> {
+  claim every wire in wires { result.has(wire.from) and result.has(wire.to) }
+
+  var ends = Set<ComponentId>()
+  for wire in wires {
+    ends.add(wire.from)
+    ends.add(wire.to)
+  }
+
+  ends
 }

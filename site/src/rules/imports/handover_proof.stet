@@ -1,56 +1,38 @@
-// Proves that the wires which an import hands to the reviewer are still there when it's done.
+// Proves that the reviewer's wires, and those that an import hands over, outlast its other steps.
 import ../diagram { Diagram }
 import ../wires { ComponentId, Wire }
-import ./bill { Bill, Boxes }
-import ./matching { Matches }
-import ./promises { is_imported_box, keeps_what_leads_in }
-import ./steps_spec { has_no_other_imports, is_called_for, is_handover, reuses_just }
+import ./bill { Boxes }
+import ./handover { Handover }
+import ./matching { drawn_wires }
+import ./steps_spec { is_handover, is_unlisted, keeps_wires_into_unlisted }
 
-// The file calls for no wire into a box that it doesn't list.
-pub proof fn kept_wires_are_unwanted(
-  matches: Matches,
-  boxes: Boxes,
-  called_for: [Wire],
-  bill: Bill,
-  taken: Diagram,
-  product: ComponentId,
-) {
-  require is_handover(matches.handover, matches.listed, taken, product)
-  require reuses_just(matches.listed, boxes, taken)
-  require every wire in called_for { is_called_for(wire, bill, boxes, product) }
-  claim every handed in matches.handover.wires {
-    (any was in taken.wires {
-      taken.importer_of(was) == product and was.as_drawn() == handed
-    }) and every wire in called_for { wire.to != handed.to }
-  }
+pub proof fn same_drawn_wires(before: Diagram, after: Diagram) {
+  require after.wires == before.wires
+  require every wire in before.wires { after.importer_of(wire) == before.importer_of(wire) }
+  claim drawn_wires(after) == drawn_wires(before)
+
+  filter_same(
+    before.wires,
+    wire => after.importer_of(wire) is none,
+    wire => before.importer_of(wire) is none,
+  )
 }
 
-// `taken` is the diagram once it has the product, and `boxed` once it has the boxes too.
+// `wires` are those that the import leaves. Only the reviewer's lead on from an unlisted box.
 pub proof fn wires_in_are_kept(
+  handover: Handover,
+  listed: Boxes,
   before: Diagram,
-  taken: Diagram,
-  boxed: Diagram,
-  after: Diagram,
-  matches: Matches,
-  boxes: Boxes,
-  called_for: [Wire],
-  bill: Bill,
+  wires: [Wire],
   product: ComponentId,
 ) {
-  require taken.wires == before.wires and boxed.wires == before.wires
-  require every id, was in before.components {
-    taken.components.get(id) is some(box) and identical(box.imported, was.imported)
+  require is_handover(handover, listed, before, product)
+  require every wire in handover.wires { wires.has(wire) }
+  require every wire in wires {
+    if is_unlisted(wire.from, listed, before, product) {
+      handover.wires.has(wire) or (before.wires.has(wire) and wire.imported_as is none)
+    }
   }
 
-  require every id, _ in taken.components {
-    if is_imported_box(id, taken, product) { is_imported_box(id, boxed, product) }
-  }
-
-  require is_handover(matches.handover, matches.listed, taken, product)
-  require reuses_just(matches.listed, boxes, taken)
-  require every wire in called_for { is_called_for(wire, bill, boxes, product) }
-  require every _, id in boxes { is_imported_box(id, after, product) }
-  require every wire in matches.handover.wires { after.wires.has(wire) }
-  require has_no_other_imports(after.wires, matches.handover.wires, called_for, boxed, product)
-  claim keeps_what_leads_in(before, after, product)
+  claim keeps_wires_into_unlisted(listed, before, wires, product)
 }

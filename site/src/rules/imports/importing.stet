@@ -5,15 +5,12 @@ import ../routes { can_reach }
 import ../wires { ComponentId, shipping }
 import ../workspace { Workspace }
 import ./bill { Bill, Boxes, Refusal }
-import ./handover_proof
-import ./matching { drawn_wires, match_parts }
+import ./matching { match_parts }
 import ./promises {
   has_every_box, keeps_drawn_boxes, keeps_drawn_wires, keeps_what_leads_in, ships_unless_held_back,
 }
-import ./steps_spec { differs_only_in_version, stands_for }
+import ./steps_spec { differs_only_in_version }
 import ./updating { let_go, put_boxes, rewire }
-import ./wiring { wires_for }
-import ./shipping_proof
 
 // `skipped` has the box that each skipped part is a twin of.
 pub data Outcome { product: ComponentId, boxes: Boxes, skipped: Boxes }
@@ -57,60 +54,13 @@ pub fn import_bill(edit work: Workspace, bill: Bill) -> Outcome fails Refusal {
   }
 
   product = take_product(edit work.diagram, bill)
-  spec taken = work.diagram
   matches = match_parts(bill, work.diagram, product)
   boxes = put_boxes(edit work.diagram, bill, matches, product, work.policy)
-  prove every wire in work.diagram.wires {
-    if (old work.diagram).importer_of(wire) is none { work.diagram.importer_of(wire) is none }
-  }
-
-  called_for = wires_for(bill, boxes, product)
-  proof handover_proof.kept_wires_are_unwanted(matches, boxes, called_for, bill, taken, product)
-  spec boxed = work.diagram
-  rewire(edit work.diagram, matches.handover.wires, called_for, product)
-  spec wired = work.diagram.wires
-  prove every wire in called_for {
-    wire.from == wire.to or stands_for(wired, wire, old work.diagram.wires)
-  }
-
-  prove keeps_drawn_wires(old work.diagram, work.diagram)
-  prove every id, was in old work.diagram.components {
-    if was.imported is none { differs_only_in_version(was, work.diagram, id, product) }
-  }
+  rewire(edit work.diagram, bill, boxes, matches.handover, product)
 
   // Boxes go last, so that no new one takes the id of one that goes.
   let_go(edit work.diagram, matches.handover, product)
-  prove keeps_drawn_boxes(old work.diagram, work.diagram, product)
   note_listing(edit work.diagram, bill.listing(), product)
-  proof shipping_proof.still_stand_for(
-    called_for,
-    wired,
-    work.diagram.wires,
-    old work.diagram.wires,
-  )
-  prove every key, id in matches.skipped { work.diagram.twin_key(id) == key }
-  proof handover_proof.wires_in_are_kept(
-    old work.diagram,
-    taken,
-    boxed,
-    work.diagram,
-    matches,
-    boxes,
-    called_for,
-    bill,
-    product,
-  )
-  proof shipping_proof.more_wires_reach_as_far(
-    drawn_wires(taken) + matches.handover.wires,
-    work.diagram.wires,
-    product,
-  )
-  proof shipping_proof.paths_are_followed(
-    product,
-    called_for,
-    work.diagram.wires,
-    old work.diagram.wires,
-  )
   Outcome { product, boxes, skipped: matches.skipped }
 }
 

@@ -5,12 +5,6 @@ import ../wires { ComponentId, Wire, shipping }
 import ./promises { is_held_back_at, ships_unless_held_back }
 import ./steps_spec { stands_for }
 
-pub proof fn still_stand_for(called_for: [Wire], before: [Wire], after: [Wire], earlier: [Wire]) {
-  require every wire in called_for { wire.from == wire.to or stands_for(before, wire, earlier) }
-  require every wire in before { after.has(wire) }
-  claim every wire in called_for { wire.from == wire.to or stands_for(after, wire, earlier) }
-}
-
 pub proof fn paths_are_followed(
   product: ComponentId,
   called_for: [Wire],

@@ -35,6 +35,7 @@ pub spec fn is_unlisted(
   is_imported_box(id, diagram, product) and every _, other in listed { other != id }
 }
 
+// It deals only with unlisted boxes, and drops none that has a wire which outlasts the import.
 pub spec fn is_handover(
   handover: Handover,
   listed: Boxes,
@@ -137,19 +138,33 @@ pub spec fn stands_for(wires: [Wire], called_for: Wire, earlier: [Wire]) -> Bool
   }
 }
 
-// Apart from those that are handed over, the import has no wire left that the file doesn't call
-// for.
+// The import has no wire left that the file doesn't call for.
 pub spec fn has_no_other_imports(
   wires: [Wire],
-  handed: [Wire],
   called_for: [Wire],
   before: Diagram,
   product: ComponentId,
 ) -> Bool {
   every wire in wires {
-    handed.has(wire)
-      or (before.wires.has(wire) and before.importer_of(wire) != product)
+    (before.wires.has(wire) and before.importer_of(wire) != product)
       or any other in called_for { other.joins(wire.from, wire.to) }
+  }
+}
+
+// An unlisted box that's still wired into something has each of the import's wires into it, as the
+// reviewer's.
+pub spec fn keeps_wires_into_unlisted(
+  listed: Boxes,
+  before: Diagram,
+  wires: [Wire],
+  product: ComponentId,
+) -> Bool {
+  every wire in before.wires {
+    if before.importer_of(wire) == product
+        and is_unlisted(wire.to, listed, before, product)
+        and any onward in wires { onward.from == wire.to } {
+      wires.has(wire.as_drawn())
+    }
   }
 }
 
@@ -161,7 +176,7 @@ pub spec fn follows_handover(
   after: Diagram,
   product: ComponentId,
 ) -> Bool {
-  (every wire: Wire { after.wires.has(wire) == before.wires.has(wire) })
+  after.wires == before.wires
     and (every id, box in after.components {
       before.components.get(id) is some(was)
         and box.name == was.name

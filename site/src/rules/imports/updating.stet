@@ -2,19 +2,26 @@
 import ../diagram { Component, Diagram, Imported }
 import ../entry { Entry }
 import ../policy { Policy }
-import ../wires { ComponentId, Wire }
+import ../routes { can_reach }
+import ../wires { ComponentId, Wire, shipping }
 import ./bill { Bill, Boxes }
 import ./handover { Handover }
+import ./handover_proof
 import ./licenses { license_keys }
-import ./matching { Matches }
+import ./matching { Matches, drawn_wires }
 import ./promises {
   has_every_box, is_box_for, is_imported_box, keeps_drawn_boxes, keeps_drawn_wires,
+  ships_unless_held_back,
 }
+import ./shipping_proof
 import ./steps_spec {
   are_clear_of, are_handed_over, are_own_boxes, are_ready, changes_only, changes_only_imports,
-  follows_handover, has_no_other_imports, reuses_just, stands_for,
+  follows_handover, has_no_other_imports, is_handover, keeps_wires_into_unlisted, reuses_just,
+  stands_for,
 }
+import ./wiring { wires_for }
 
+// Updates the boxes that are still listed, and adds one for each other part that isn't skipped.
 pub fn put_boxes(
   edit diagram: Diagram,
   bill: Bill,
@@ -24,6 +31,7 @@ pub fn put_boxes(
 ) -> Boxes {
   proved require diagram.components.has(product)
   proved require are_own_boxes(matches.listed, diagram, product)
+  proved require is_handover(matches.handover, matches.listed, diagram, product)
   proved require every key, _ in matches.listed {
     bill.parts.has(key) and not matches.skipped.has(key)
   }
@@ -33,6 +41,8 @@ pub fn put_boxes(
     and has_every_box(bill, matches.skipped, result, diagram)
   claim changes_only(matches.listed, old diagram, diagram)
   claim reuses_just(matches.listed, result, old diagram)
+  claim is_handover(matches.handover, result, diagram, product)
+  claim drawn_wires(diagram) == drawn_wires(old diagram)
 
   var boxes = Boxes()
   for key, part in bill.parts {
@@ -60,6 +70,7 @@ pub fn put_boxes(
     boxes[key] = id
   }
 
+  proof handover_proof.same_drawn_wires(old diagram, diagram)
   boxes
 }
 
@@ -83,26 +94,42 @@ fn respelled(offers: [Text], policy: Policy) -> Set<Text> {
   Set.of(offers.map(name => policy.license_called(name) else name))
 }
 
-// Makes the `handed` wires the reviewer's, and puts those that the file calls for in place of the
-// import's others.
-pub fn rewire(edit diagram: Diagram, handed: [Wire], called_for: [Wire], product: ComponentId) {
-  proved require are_ready(called_for, diagram, product)
-  proved require every wire in handed {
-    (any was in diagram.wires {
-      diagram.importer_of(was) == product and was.as_drawn() == wire
-    }) and every other in called_for { other.to != wire.to }
-  }
-
-  claim every wire in called_for {
-    wire.from == wire.to or stands_for(diagram.wires, wire, old diagram.wires)
-  }
-
+// Hands over some of the last import's wires, and puts the file's in place of the others.
+pub fn rewire(
+  edit diagram: Diagram,
+  bill: Bill,
+  boxes: Boxes,
+  handover: Handover,
+  product: ComponentId,
+) {
+  proved require diagram.components.has(product) and are_own_boxes(boxes, diagram, product)
+  proved require every key, _ in boxes { bill.parts.has(key) }
+  proved require is_handover(handover, boxes, diagram, product)
   claim identical(diagram.components, old diagram.components)
-  claim keeps_drawn_wires(old diagram, diagram) and every wire in handed { diagram.wires.has(wire) }
-  claim has_no_other_imports(diagram.wires, handed, called_for, old diagram, product)
+  claim keeps_drawn_wires(old diagram, diagram) and are_clear_of(handover.dropped, diagram.wires)
+  claim keeps_wires_into_unlisted(boxes, old diagram, diagram.wires, product)
+  claim every id: ComponentId {
+    if can_reach(id, product, drawn_wires(old diagram) + handover.wires, shipping) {
+      can_reach(id, product, diagram.wires, shipping)
+    }
+  }
 
-  hand_over(edit diagram, handed)
+  claim every key, id in boxes {
+    if bill.parts[key].kind == :linked {
+      ships_unless_held_back(id, product, diagram.wires, old diagram.wires)
+    }
+  }
+
+  called_for = wires_for(bill, boxes, product)
+  hand_over(edit diagram, handover.wires)
   put_wires(edit diagram, called_for, product)
+  proof handover_proof.wires_in_are_kept(handover, boxes, old diagram, diagram.wires, product)
+  proof shipping_proof.more_wires_reach_as_far(
+    drawn_wires(old diagram) + handover.wires,
+    diagram.wires,
+    product,
+  )
+  proof shipping_proof.paths_are_followed(product, called_for, diagram.wires, old diagram.wires)
 }
 
 // Each of `handed` takes the place of the imported wire with the same ends. It keeps that wire's
@@ -126,7 +153,7 @@ fn put_wires(edit diagram: Diagram, called_for: [Wire], product: ComponentId) {
 
   claim identical(diagram.components, old diagram.components)
   claim keeps_drawn_wires(old diagram, diagram)
-  claim has_no_other_imports(diagram.wires, [], called_for, old diagram, product)
+  claim has_no_other_imports(diagram.wires, called_for, old diagram, product)
 
   ends = Set.of(called_for.map(wire => (wire.from, wire.to)))
   last = diagram.wires.filter(it => diagram.importer_of(it) == product)

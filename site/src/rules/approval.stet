@@ -1,4 +1,5 @@
 // Whether a product may be approved, and whether an earlier approval still stands.
+import unicode
 import ./diagram { Approval, differ_only_in_approval }
 import ./names { twin_key_of }
 import ./notices { Notice, ships_in }
@@ -44,7 +45,12 @@ spec fn approval_of(work: Workspace, product: ComponentId) -> Approval? {
   (try work.diagram.components.get(product)).decisions.approval
 }
 
-pub spec fn has_name(notice: Notice, work: Workspace) -> Bool {
+// They're the entries of two different boxes, and both of those have names.
+pub spec fn are_two_named(a: Notice, b: Notice, work: Workspace) -> Bool {
+  a.component != b.component and has_name(a, work) and has_name(b, work)
+}
+
+spec fn has_name(notice: Notice, work: Workspace) -> Bool {
   work.diagram.components.get(notice.component) is some(it) and not it.name.is_blank()
 }
 
@@ -89,11 +95,22 @@ pub fn verdict_on(work: Workspace, product: ComponentId) -> Verdict {
   claim every a in result.review.notices {
     every b in result.review.notices {
       if result.status != :blocked
-          and a.component != b.component
-          and has_name(a, work)
-          and has_name(b, work)
+          and are_two_named(a, b, work)
           and twin_key_of(a.heading) returns first
           and twin_key_of(b.heading) returns second {
+        first != second
+      }
+    }
+  }
+
+  // In particular, no two differ only in their capitals. This doesn't go by `twin_key_of`, so a
+  // slip there breaks it.
+  claim every a in result.review.notices {
+    every b in result.review.notices {
+      if result.status != :blocked
+          and are_two_named(a, b, work)
+          and unicode.name_key(a.heading) returns first
+          and unicode.name_key(b.heading) returns second {
         first != second
       }
     }

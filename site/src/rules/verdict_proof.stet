@@ -1,5 +1,6 @@
 // Proves that a product is clear just when its review has no problem, and what follows from that.
-import ./approval { has_name, is_clear }
+import unicode
+import ./approval { are_two_named, is_clear }
 import ./names { twin_key_of }
 import ./notices { Notice, is_faithful, ships_in }
 import ./review { leads_to, review_of, ship_as_twins }
@@ -37,11 +38,20 @@ pub proof fn no_heading_repeats(work: Workspace, product: ComponentId, notices: 
   claim every a in notices {
     every b in notices {
       if is_clear(work, product)
-          and a.component != b.component
-          and has_name(a, work)
-          and has_name(b, work)
+          and are_two_named(a, b, work)
           and twin_key_of(a.heading) returns first
           and twin_key_of(b.heading) returns second {
+        first != second
+      }
+    }
+  }
+
+  claim every a in notices {
+    every b in notices {
+      if is_clear(work, product)
+          and are_two_named(a, b, work)
+          and unicode.name_key(a.heading) returns first
+          and unicode.name_key(b.heading) returns second {
         first != second
       }
     }

@@ -1,9 +1,8 @@
 // The components that a reviewer has drawn, and the wires between them.
 import json { Json }
-import unicode
 import ./entry { Entry }
 import ./ids { unused_id }
-import ./names { twin_key_of }
+import ./names { name_key_of, twin_key_of }
 import ./packed { Packed }
 import ./policy { Conflict, DutyId }
 import ./waiver { Waiver }
@@ -119,9 +118,9 @@ pub fn Diagram.products(self) -> List<ComponentId> {
 // Returns the boxes whose names contain what's typed, ignoring capitals. The shortest names come
 // first, so a whole name is never below others that contain it.
 pub fn Diagram.named_like(self, typed: Str) -> List<ComponentId> {
-  wanted = unicode.name_key(typed)
+  wanted = name_key_of(typed)
   if wanted.is_empty() { return [] }
-  names = @components.map((id, component) => (unicode.name_key(component.name), id))
+  names = @components.map((id, component) => (name_key_of(component.name), id))
   names
     .filter(((name, _)) => name.contains(wanted))
     .sorted_by(((name, _)) => (name.size, name[..]))

@@ -1,7 +1,7 @@
 // The company's policy: the licenses that it knows, their duties, and how far each duty travels.
 import json { Json }
-import unicode
 import ./ids { unused_id }
+import ./names { is_same_name }
 import ./wires { Kind, Reach, shipping }
 
 pub type DutyId = Int
@@ -50,8 +50,6 @@ pub fn Policy.license_called(self, typed: Str) -> Text? {
 pub fn Policy.duty_called(self, typed: Str) -> DutyId? {
   @duties.keys().first_where(id => is_same_name(@duties[id].name, typed))
 }
-
-fn is_same_name(a: Str, b: Str) -> Bool { unicode.name_key(a) == unicode.name_key(b) }
 
 spec fn only_duty_differs(before: Policy, after: Policy, id: DutyId) -> Bool {
   identical(after.licenses, before.licenses)

@@ -1,20 +1,16 @@
 // The record that counsel has accepted one of a product's conflicts.
 import json { Json }
-import unicode
+import ./names { name_key_of }
 import ./waiver_spec { are_among }
 
 pub type Reason = Text where not it.is_blank(), "can't be blank"
 
 // A component that's behind a conflict, and the license that it's used under. Each field is a
-// `unicode.name_key`, so capitals don't count.
+// `name_key_of`, so capitals don't count.
 pub data Source is Json { name: Text, version: Text, license: Text }
 
 pub fn Source.of(name: Str, version: Str, license: Str) -> Source {
-  Source {
-    name: unicode.name_key(name),
-    version: unicode.name_key(version),
-    license: unicode.name_key(license),
-  }
+  Source { name: name_key_of(name), version: name_key_of(version), license: name_key_of(license) }
 }
 
 // `sources` has an item for each box that was behind the conflict when it was waived.
@@ -35,7 +31,7 @@ pub fn Waiver.covers(self, sources: [Source]) -> Bool {
 
 // A license that once had the new name was another one, so its cover doesn't pass to this.
 pub fn Waiver.follow_rename(edit self, from: Str, to: Str) {
-  (was, now) = (unicode.name_key(from), unicode.name_key(to))
+  (was, now) = (name_key_of(from), name_key_of(to))
   @sources.retain(source => source.license == was or source.license != now)
   for edit source in @sources {
     if source.license == was { source.license = now }

@@ -1,6 +1,6 @@
 // Brings a product's boxes and wires into line with its bill of materials.
-import unicode
 import ../diagram { Component, Diagram, Listing }
+import ../names { is_same_name }
 import ../routes { can_reach }
 import ../wires { ComponentId, shipping }
 import ../workspace { Workspace }
@@ -84,8 +84,7 @@ fn take_product(edit diagram: Diagram, bill: Bill) -> ComponentId fails Refusal 
     }
   }
 
-  name = unicode.name_key(bill.name)
-  named = diagram.products().filter(id => unicode.name_key(diagram.components[id].name) == name)
+  named = diagram.products().filter(id => is_same_name(diagram.components[id].name, bill.name))
   if named.size > 1 {
     fail Refusal {
       reason: "{named.size} Product boxes are called “{bill.name}”, the name at metadata.component. Rename all but one.",

@@ -1,5 +1,6 @@
 // Turns the license entries of a bill of materials into a box's offers.
 import unicode
+import ../names { name_key_of }
 
 // One of an entry's `licenses`. Only an expression is read for operators.
 pub type Declared = named(Text) | expression(Text) | unnamed
@@ -15,13 +16,13 @@ pub fn offers_from(declared: [Declared]) -> List<Text> {
     _ = different.get_or_insert(license_keys(reading.offers).sorted(), reading)
   }
 
-  readings = different.values().sorted_by(it => unicode.name_key(it.term.replace("(", "")))
+  readings = different.values().sorted_by(it => name_key_of(it.term.replace("(", "")))
   if readings is [only] { return only.offers }
   [readings.map(it => it.term).join(" AND ")]
 }
 
 // Capitals don't matter in a license's name.
-pub fn license_keys(offers: [Text]) -> List<Text> { offers.map(name => unicode.name_key(name)) }
+pub fn license_keys(offers: [Text]) -> List<Text> { offers.map(name => name_key_of(name)) }
 
 // What an entry offers by itself, and how it's written beside others.
 data Reading { offers: List<Text>, term: Text }
@@ -82,7 +83,7 @@ fn choice_in(tokens: [Text]) -> List<Text>? {
 
   if depth > 0 or last is :opening | :either { return none }
   var seen = Set<Text>()
-  names.filter(name => seen.add(unicode.name_key(name)))
+  names.filter(name => seen.add(name_key_of(name)))
 }
 
 table token_of(text: Str) -> Token {

@@ -2,7 +2,8 @@
 import json { Json }
 import ./entry { Entry }
 import ./ids { unused_id }
-import ./names { name_key_of, twin_key_of }
+import ./listing { Listing }
+import ./names { TwinKey, name_key_of, twin_key_of }
 import ./packed { Packed }
 import ./policy { Conflict, DutyId }
 import ./waiver { Waiver }
@@ -48,11 +49,8 @@ pub Decisions is Json { omits_defaults = true }
 // something else, the reviewer has corrected it.
 pub data Imported is Json { product: ComponentId, entry: Entry }
 
-// Each entry's key, with the key of its name alone.
-pub type Listing = Map<Text, Text>
-
-// `offers` names the licenses that the component can be had under, of which any one will do. A
-// product's `last_listed` has every entry of its last import, even one that has no box.
+// `offers` names the licenses that the component can be had under, of which any one will do. Only
+// a box that has had a file imported for it has `last_listed`.
 pub data Component is Json {
   name: Text,
   origin: Origin,
@@ -99,7 +97,7 @@ pub fn Diagram.title_of(self, id: ComponentId) -> Text { @components[id].title()
 
 // Boxes are twins if they have the same key, which is how their name and version read in the
 // notices. A box with no name has no twin.
-pub fn Diagram.twin_key(self, id: ComponentId) -> Text? {
+pub fn Diagram.twin_key(self, id: ComponentId) -> TwinKey? {
   claim (result is not none) == (@components.has(id) and not @components[id].name.is_blank())
 
   component = try @components.get(id)

@@ -1,6 +1,6 @@
 // What a bill of materials says of one box.
 import json { Json }
-import ./names { twin_key_of }
+import ./names { TwinKey, twin_key_of }
 
 // `offers` are spelled as in the file, whatever the policy calls them.
 pub data Entry is Json {
@@ -13,4 +13,4 @@ pub data Entry is Json {
 pub fn Entry.heading(self) -> Text { "{@name.trim()} {@version.trim()}".trim() }
 
 // This is the `twin_key` of a box with the entry's name and version.
-pub fn Entry.key(self) -> Text { twin_key_of(@heading()) }
+pub fn Entry.key(self) -> TwinKey { twin_key_of(@heading()) }

@@ -10,10 +10,20 @@ pub fn name_key_of(name: Str) -> Text { unicode.name_key(name) }
 
 pub fn is_same_name(a: Str, b: Str) -> Bool { name_key_of(a) == name_key_of(b) }
 
-// This is the rule for twins, among boxes and among a file's entries. Capitals don't count, any run
+// Boxes or entries with the same key are twins. It's made from a name and a version.
+pub type TwinKey = distinct Text
+
+// This is the rule for twins. Capitals don't count, any run
 // of spaces is one plain space, and those at either end are none. `unicode.words` would split at
 // U+FEFF too, which has no width.
-pub fn twin_key_of(heading: Str) -> Text {
+pub fn twin_key_of(heading: Str) -> TwinKey {
   folded = unicode.name_key(heading)
-  unicode.split_where(folded, char => char.is_space()).filter(word => not word.is_empty()).join(" ")
+  words = unicode.split_where(folded, char => char.is_space()).filter(word => not word.is_empty())
+  TwinKey(words.join(" "))
 }
+
+// All the versions of a component have the same key. It's made from the name alone, by the rule for
+// twins.
+pub type UpgradeKey = distinct Text
+
+pub fn upgrade_key_of(name: Str) -> UpgradeKey { UpgradeKey(Text(twin_key_of(name))) }

@@ -1,9 +1,10 @@
 // Finds the components that have been drawn more than once.
 import ./diagram { Diagram }
+import ./names { TwinKey }
 import ./wires { ComponentId }
 
 // Each group of two or more boxes with the same name and version, under the key that they share.
-pub type Twins = Map<Text, List<ComponentId>>
+pub type Twins = Map<TwinKey, List<ComponentId>>
 
 pub spec fn are_twins(a: ComponentId, b: ComponentId, diagram: Diagram) -> Bool {
   a != b and diagram.twin_key(a) is not none and diagram.twin_key(a) == diagram.twin_key(b)
@@ -36,9 +37,9 @@ pub fn twins_among(ids: [ComponentId], diagram: Diagram) -> Twins {
 }
 
 // `keys` has each box's key, in the same order.
-fn grouped(ids: [ComponentId], keys: [Text?]) -> Map<Text, List<ComponentId>> {
+fn grouped(ids: [ComponentId], keys: [TwinKey?]) -> Map<TwinKey, List<ComponentId>> {
   proved require keys.size == ids.size
-  claim every key: Text {
+  claim every key: TwinKey {
     every id: ComponentId {
       (result.has(key) and result[key].has(id))
         == any i in 0..ids.size { ids[i] == id and keys[i] == key }
@@ -49,9 +50,9 @@ fn grouped(ids: [ComponentId], keys: [Text?]) -> Map<Text, List<ComponentId>> {
     every id: ComponentId { boxes.count(it => it == id) <= ids.count(it => it == id) }
   }
 
-  var groups = Map<Text, List<ComponentId>>()
+  var groups = Map<TwinKey, List<ComponentId>>()
   for at, id in ids {
-    invariant every key: Text {
+    invariant every key: TwinKey {
       every other: ComponentId {
         (groups.has(key) and groups[key].has(other))
           == any i in 0..at { ids[i] == other and keys[i] == key }

@@ -2,9 +2,9 @@
 import json { Node }
 import scan
 import unicode
-import ../diagram { Listing }
 import ../entry { Entry }
-import ../names { twin_key_of }
+import ../listing { Listing }
+import ../names { TwinKey, upgrade_key_of }
 import ../wires { ComponentId, Kind }
 import ./licenses { Declared, offers_from }
 
@@ -12,19 +12,19 @@ import ./licenses { Declared, offers_from }
 pub data Refusal { reason: Text }
 
 // What depends on a part. Another part goes by its key.
-pub type User = product | part(Text)
+pub type User = product | part(TwinKey)
 
 // All the entries that would be twins, as one. `kind` is that of the wires from its box.
 pub data Part { entry: Entry, kind: Kind, users: Set<User> = Set() }
 
 // `parts` go by their entries' keys, and are sorted by those.
-pub data Bill { name: Text, version: Text, parts: Map<Text, Part> }
+pub data Bill { name: Text, version: Text, parts: Map<TwinKey, Part> }
 
 // A box for each of some of a bill's parts, by the part's key.
-pub type Boxes = Map<Text, ComponentId>
+pub type Boxes = Map<TwinKey, ComponentId>
 
 pub fn Bill.listing(self) -> Listing {
-  Map.of_pairs(@parts.map((key, part) => (copy key, twin_key_of(part.entry.name))))
+  Map.of_pairs(@parts.map((key, part) => (copy key, upgrade_key_of(part.entry.name))))
 }
 
 // The depth bounds the recursion here, and allows entries nested nearly 500 deep. The parser
@@ -57,7 +57,7 @@ fn bill_in(root: Node) -> Bill {
     fail Refusal { reason: "The product has no name, at {product.path}." }
   }
 
-  var refs = Refs(), copies = Map<Text, List<Listed>>()
+  var refs = Refs(), copies = Map<TwinKey, List<Listed>>()
   add_ref(edit refs, product, :product)
   for spot in spots_under(root, "") + spots_under(product.node, "{product.path}.") {
     listed = listed_at(spot)
@@ -186,7 +186,7 @@ fn add_ref(edit refs: Refs, spot: Spot, user: User) {
   refs[ref] = (user, spot.path)
 }
 
-fn add_users(edit parts: Map<Text, Part>, root: Node, refs: Refs) {
+fn add_users(edit parts: Map<TwinKey, Part>, root: Node, refs: Refs) {
   for i, dependency in items_of(root, "dependencies") {
     user = referred_to(dependency.at("ref"), "dependencies[{i}].ref", refs)
     for j, needed in items_of(dependency, "dependsOn") {

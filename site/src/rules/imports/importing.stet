@@ -1,5 +1,6 @@
 // Brings a product's boxes and wires into line with its bill of materials.
-import ../diagram { Component, Diagram, Listing }
+import ../diagram { Component, Diagram }
+import ../listing { Listing }
 import ../names { is_same_name }
 import ../routes { can_reach }
 import ../wires { ComponentId, shipping }

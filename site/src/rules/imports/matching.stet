@@ -1,6 +1,7 @@
 // Decides which of a bill's parts the diagram already has.
-import ../diagram { Diagram, Listing }
-import ../names { twin_key_of }
+import ../diagram { Diagram }
+import ../listing { Listing, upgrades_between }
+import ../names { TwinKey }
 import ../routes { can_reach, routes_to }
 import ../wires { ComponentId, Wire, shipping }
 import ./bill { Bill, Boxes }
@@ -65,7 +66,8 @@ fn twins_in(bill: Bill, ids: [ComponentId], diagram: Diagram) -> Boxes {
 fn last_boxes(bill: Bill, diagram: Diagram, product: ComponentId) -> Boxes {
   claim are_own_boxes(result, diagram, product) and every key, _ in result { bill.parts.has(key) }
 
-  upgrades = upgrades_between(last_listing(diagram, product), bill.listing())
+  upgrades =
+    upgrades_between(diagram.components[product].last_listed else Listing(), bill.listing())
   var boxes = Boxes()
   for id, box in diagram.components {
     invariant are_own_boxes(boxes, diagram, product)
@@ -74,37 +76,9 @@ fn last_boxes(bill: Bill, diagram: Diagram, product: ComponentId) -> Boxes {
     imported = box.imported else continue
     if imported.product != product or id == product { continue }
     last_key = imported.entry.key()
-    key: Text = upgrades.get(last_key) else last_key
+    key: TwinKey = upgrades.get(last_key) else last_key
     if bill.parts.has(key) { boxes[key] = id }
   }
 
   boxes
-}
-
-// Work that an earlier version saved has keys with their spaces as they were in the file.
-fn last_listing(diagram: Diagram, product: ComponentId) -> Listing {
-  saved = diagram.components[product].last_listed else return Listing()
-  Map.of_pairs(saved.map((key, name) => (twin_key_of(key), twin_key_of(name))))
-}
-
-// Returns the key that takes over from each upgraded one. It compares the files and not the boxes,
-// so a version that the reviewer deleted isn't taken for one that comes.
-fn upgrades_between(before: Listing, after: Listing) -> Map<Text, Text> {
-  coming = missing_from(before, after)
-  var upgrades = Map<Text, Text>()
-  for name, going in missing_from(after, before) {
-    if going is [from] and coming.get(name) is some([to]) { upgrades[from] = to }
-  }
-
-  upgrades
-}
-
-// Returns the keys of `listing` that `other` lacks, by name.
-fn missing_from(other: Listing, listing: Listing) -> Map<Text, List<Text>> {
-  var missing = Map<Text, List<Text>>()
-  for key, name in listing {
-    if not other.has(key) { missing.get_or_insert(name, []).push(key) }
-  }
-
-  missing
 }

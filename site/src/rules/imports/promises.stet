@@ -1,6 +1,7 @@
 // What an import promises. Every word in the claims of `import_bill` that's about imports is here.
 import ../diagram { Component, Decisions, Diagram }
 import ../entry { Entry }
+import ../names { TwinKey }
 import ../routes { can_reach }
 import ../wires { ComponentId, Wire, shipping }
 import ./bill { Bill, Boxes }
@@ -53,7 +54,7 @@ pub spec fn keeps_what_leads_in(before: Diagram, after: Diagram, product: Compon
 
 // Just the parts that aren't skipped have boxes, and each box has its own part's entry on record.
 pub spec fn has_every_box(bill: Bill, skipped: Boxes, boxes: Boxes, diagram: Diagram) -> Bool {
-  (every key: Text {
+  (every key: TwinKey {
     boxes.has(key) == (bill.parts.has(key) and not skipped.has(key))
   }) and (every key, id in boxes { is_box_for(bill.parts[key].entry, id, diagram) })
 }

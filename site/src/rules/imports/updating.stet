@@ -1,6 +1,7 @@
 // The edits that an import makes to its own boxes and wires.
 import ../diagram { Component, Diagram, Imported }
 import ../entry { Entry }
+import ../names { TwinKey }
 import ../policy { Policy }
 import ../routes { can_reach }
 import ../wires { ComponentId, Wire, shipping }
@@ -50,7 +51,7 @@ pub fn put_boxes(
       and changes_only_imports(old diagram, diagram, product)
     invariant are_own_boxes(boxes, diagram, product)
       and changes_only(matches.listed, old diagram, diagram)
-    invariant every done: Text {
+    invariant every done: TwinKey {
       boxes.has(done)
         == (bill.parts.has(done) and not _rest.has(done) and not matches.skipped.has(done))
     }

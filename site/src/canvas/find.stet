@@ -1,6 +1,7 @@
 // Finds a box by its name.
 import widgets/combobox { Combobox }
 import ../rules/diagram { Component }
+import ../rules/search { boxes_named_like }
 import ../rules/wires { ComponentId }
 import ../selection
 import ../store
@@ -8,7 +9,7 @@ import ./camera
 
 pub view Find() {
   var query = ""
-  live found = store.diagram.named_like(@query)
+  live found = boxes_named_like(@query, store.diagram)
 
   <Combobox
     class="find"

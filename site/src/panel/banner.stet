@@ -3,8 +3,8 @@ import locale
 import extra/diff_view
 import widgets/dialog
 import ../rules/approval { Verdict, approve }
-import ../rules/diagram { Approval }
 import ../rules/report { report_text }
+import ../rules/saved_approval { Approval }
 import ../rules/wires { ComponentId }
 import ../store
 

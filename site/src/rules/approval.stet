@@ -1,6 +1,6 @@
 // Whether a product may be approved, and whether an earlier approval still stands.
 import unicode
-import ./diagram { Approval, differ_only_in_approval }
+import ./diagram { differ_only_in_approval }
 import ./names { twin_key_of }
 import ./notices { Notice, ships_in }
 import ./packed { Packed }
@@ -8,6 +8,7 @@ import ./policy { Conflict }
 import ./report { report_text }
 import ./review { Review, leads_to, review_of, ship_as_twins }
 import ./routes { can_reach }
+import ./saved_approval { Approval }
 import ./signing_proof
 import ./verdict_proof
 import ./waiver_spec { arises, is_waived }

@@ -1,11 +1,11 @@
 // The components that a reviewer has drawn, and the wires between them.
 import json { Json }
-import ./entry { Entry }
+import ./entry { Imported }
 import ./ids { unused_id }
 import ./listing { Listing }
-import ./names { TwinKey, name_key_of, twin_key_of }
-import ./packed { Packed }
+import ./names { TwinKey, twin_key_of }
 import ./policy { Conflict, DutyId }
+import ./saved_approval { Approval }
 import ./waiver { Waiver }
 import ./wires { ComponentId, Wire }
 
@@ -20,19 +20,6 @@ pub Origin is Json
 
 pub data Point is Json { x: F64, y: F64 }
 
-// `record` is the text that was approved, so that a later change to it is noticed.
-pub data Approval { at: Moment, record: Packed }
-
-pub Approval is Json {
-  version = 2
-  fn upgrade(take old: ApprovalV1) -> Approval {
-    Approval { at: old.at, record: Packed.of(old.record) }
-  }
-}
-
-data ApprovalV1 { at: Moment, record: Text }
-pub ApprovalV1 is Json
-
 // What has been decided for one product. `picks` has the license that it takes from each component
 // that offers a choice. `waivers` keeps even those that don't hold at present.
 pub data Decisions {
@@ -44,10 +31,6 @@ pub data Decisions {
 
 // Work with no waivers doesn't mention them, so it still opens in a page from before they came.
 pub Decisions is Json { omits_defaults = true }
-
-// The product whose import brought a box, and what its last file said. Wherever the box says
-// something else, the reviewer has corrected it.
-pub data Imported is Json { product: ComponentId, entry: Entry }
 
 // `offers` names the licenses that the component can be had under, of which any one will do. Only
 // a box that has had a file imported for it has `last_listed`.
@@ -111,18 +94,6 @@ pub fn Diagram.is_drawn_twice(self, id: ComponentId) -> Bool {
 
 pub fn Diagram.products(self) -> List<ComponentId> {
   @components.keys().filter(id => @components[id].origin == :product)
-}
-
-// Returns the boxes whose names contain what's typed, ignoring capitals. The shortest names come
-// first, so a whole name is never below others that contain it.
-pub fn Diagram.named_like(self, typed: Str) -> List<ComponentId> {
-  wanted = name_key_of(typed)
-  if wanted.is_empty() { return [] }
-  names = @components.map((id, component) => (name_key_of(component.name), id))
-  names
-    .filter(((name, _)) => name.contains(wanted))
-    .sorted_by(((name, _)) => (name.size, name[..]))
-    .map(found => found.1)
 }
 
 // Returns the product whose import brought a wire, or none if it's the reviewer's own. So are the

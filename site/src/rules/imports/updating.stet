@@ -1,6 +1,6 @@
 // The edits that an import makes to its own boxes and wires.
-import ../diagram { Component, Diagram, Imported }
-import ../entry { Entry }
+import ../diagram { Component, Diagram }
+import ../entry { Entry, Imported }
 import ../names { TwinKey }
 import ../policy { Policy }
 import ../routes { can_reach }

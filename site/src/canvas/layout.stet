@@ -1,5 +1,6 @@
 // Arranges a diagram in columns, with each component to the left of all that use it.
-import ../rules/diagram { Component, Diagram, Point }
+import ../rules/changes_spec { boxes_differ_only_in }
+import ../rules/diagram { Diagram, Point }
 import ../rules/wires { ComponentId, Wire }
 import ./geometry { box_height, box_width, column_spacing, row_spacing, snapped }
 
@@ -115,7 +116,10 @@ fn Span.height(self) -> F64 { @bottom - @top + box_height }
 // Arranges the new boxes by themselves, and puts them to the left of the others or below them,
 // whichever suits the view. They never go further right, where the products are.
 pub fn place_new(edit diagram: Diagram, added: Set<ComponentId>) {
-  claim diagram.wires == old diagram.wires and moves_only(added, old diagram, diagram)
+  claim boxes_differ_only_in([:center], old diagram, diagram)
+  claim every id, was in old diagram.components {
+    added.has(id) or identical(diagram.components.get(id), some(was))
+  }
 
   places = arranged(added.keys(), diagram.wires)
   others = diagram.components.filter_map((id, it) => if added.has(id) { none } else { it.center })
@@ -123,13 +127,6 @@ pub fn place_new(edit diagram: Diagram, added: Set<ComponentId>) {
   for id in added {
     place = Point { x: places[id].x + shift.x, y: places[id].y + shift.y }
     diagram.revise(id, it => it.center = place)
-  }
-}
-
-spec fn moves_only(ids: Set<ComponentId>, before: Diagram, after: Diagram) -> Bool {
-  after.components.keys() == before.components.keys() and every id, was in before.components {
-    after.components.get(id) is some(box)
-      and identical(box, if ids.has(id) { Component { ..was, center: box.center } } else { was })
   }
 }
 

@@ -1,3 +1,4 @@
+import ../rules/diagram { Component }
 import ../rules/helpers { Sketch }
 import ../rules/sample { sample }
 

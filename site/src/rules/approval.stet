@@ -1,6 +1,6 @@
 // Whether a product may be approved, and whether an earlier approval still stands.
 import unicode
-import ./diagram { differ_only_in_approval }
+import ./changes_spec { changes_only }
 import ./names { twin_key_of }
 import ./notices { Notice, ships_in }
 import ./packed { Packed }
@@ -150,7 +150,7 @@ pub fn approve(edit work: Workspace, product: ComponentId, now: Moment) -> ignor
       and approval.record.spelled() == report_text(review_of(old work, product), old work)
   }
 
-  claim differ_only_in_approval(old work.diagram, work.diagram, product)
+  claim changes_only(:approval, product, old work.diagram, work.diagram)
   claim identical(work.policy, old work.policy)
 
   verdict = verdict_on(work, product)

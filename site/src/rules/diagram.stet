@@ -1,5 +1,6 @@
 // The components that a reviewer has drawn, and the wires between them.
 import json { Json }
+import ./changes_spec { changes_only, differs_only_in, keeps_other_waivers, keeps_others }
 import ./entry { Imported }
 import ./ids { unused_id }
 import ./listing { Listing }
@@ -120,13 +121,6 @@ pub fn Diagram.add(edit self, component: Component) -> ComponentId {
   id
 }
 
-// Every component but `id` is as it was.
-pub spec fn keeps_others(before: Diagram, after: Diagram, id: ComponentId) -> Bool {
-  every other: ComponentId {
-    other == id or identical(after.components.get(other), before.components.get(other))
-  }
-}
-
 // Does nothing if the component has gone.
 pub fn Diagram.revise(edit self, id: ComponentId, change: fn(edit Component)) {
   claim @components.keys() == (old @components).keys()
@@ -141,21 +135,9 @@ pub fn Diagram.revise_all(edit self, change: fn(edit Component)) {
 
 pub fn Diagram.set_approval(edit self, product: ComponentId, approval: Approval?) {
   claim if @components.get(product) is some(it) { it.decisions.approval == approval }
-  claim differ_only_in_approval(old self, self, product)
+  claim changes_only(:approval, product, old self, self)
 
   if edit @components.get(product) is some(it) { it.decisions.approval = approval }
-}
-
-pub spec fn differ_only_in_approval(a: Diagram, b: Diagram, product: ComponentId) -> Bool {
-  a.wires == b.wires
-    and a.components.keys() == b.components.keys()
-    and keeps_others(a, b, product)
-    and identical(unsigned(a, product), unsigned(b, product))
-}
-
-spec fn unsigned(diagram: Diagram, product: ComponentId) -> Component? {
-  component = try diagram.components.get(product)
-  Component { ..component, decisions: Decisions { ..component.decisions, approval: none } }
 }
 
 pub fn Diagram.waiver_for(self, product: ComponentId, conflict: Conflict) -> Waiver? {
@@ -164,35 +146,14 @@ pub fn Diagram.waiver_for(self, product: ComponentId, conflict: Conflict) -> Wai
 
 pub fn Diagram.set_waiver(edit self, product: ComponentId, conflict: Conflict, waiver: Waiver?) {
   claim if @components.has(product) { @waiver_for(product, conflict) == waiver }
-  claim differ_only_in_waiver(old self, self, product, conflict)
+  claim changes_only(:waivers, product, old self, self)
+  claim keeps_other_waivers(old self, self, product, conflict)
 
   edit component = @components.get(product) else return
   match waiver {
     some(given) => component.decisions.waivers[conflict] = given
     none => component.decisions.waivers.retain((other, _) => other != conflict)
   }
-}
-
-pub spec fn differ_only_in_waiver(
-  a: Diagram,
-  b: Diagram,
-  product: ComponentId,
-  conflict: Conflict,
-) -> Bool {
-  a.wires == b.wires
-    and a.components.keys() == b.components.keys()
-    and keeps_others(a, b, product)
-    and (if a.components.get(product) is some(was) {
-      b.components.get(product) is some(box) and differ_only_in_waivers(was, box)
-    })
-    and every other: Conflict {
-      other == conflict or a.waiver_for(product, other) == b.waiver_for(product, other)
-    }
-}
-
-spec fn differ_only_in_waivers(before: Component, after: Component) -> Bool {
-  waivers = after.decisions.waivers
-  identical(after, Component { ..before, decisions: Decisions { ..before.decisions, waivers } })
 }
 
 pub fn Diagram.remove(edit self, id: ComponentId) {
@@ -223,14 +184,9 @@ fn Component.forget(edit self, id: ComponentId) {
   if @is_imported_for(id) { @imported = none }
 }
 
-pub spec fn differ_only_in_picks(before: Component, after: Component) -> Bool {
-  picks = after.decisions.picks
-  identical(after, Component { ..before, decisions: Decisions { ..before.decisions, picks } })
-}
-
 spec fn has_only_forgotten(before: Component, after: Component, id: ComponentId) -> Bool {
   picks = after.decisions.picks
-  differ_only_in_picks(Component { ..before, imported: after.imported }, after)
+  differs_only_in([:picks, :imported], before, after)
     and (if before.is_imported_for(id) {
       after.imported is none
     } else {

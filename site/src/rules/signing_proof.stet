@@ -1,7 +1,7 @@
 // Proves that signing a product changes neither its review nor its report. If it did, an approval
 // would lapse as it was made. Waivers change only which of their own product's conflicts are
 // waived.
-import ./diagram { Component, Decisions }
+import ./changes_spec { boxes_differ_only_in }
 import ./notices { notices_for, shipped_in }
 import ./obligations { terms_from, terms_in_use }
 import ./policy { Conflict, DutyId }
@@ -18,19 +18,10 @@ import ./waiver_spec { all_behind, as_waived, is_behind, is_waived }
 import ./wires { ComponentId, Wire, every_wire, shipping }
 import ./workspace { Workspace }
 
-// They differ only in their approvals and waivers.
+// Each lemma here is about two such versions of the work.
 pub spec fn are_alike(a: Workspace, b: Workspace) -> Bool {
   identical(a.policy, b.policy)
-    and a.diagram.wires == b.diagram.wires
-    and a.diagram.components.keys() == b.diagram.components.keys()
-    and every id, was in a.diagram.components {
-      b.diagram.components.get(id) is some(box) and are_alike_boxes(was, box)
-    }
-}
-
-spec fn are_alike_boxes(a: Component, b: Component) -> Bool {
-  (approval, waivers) = (b.decisions.approval, b.decisions.waivers)
-  identical(b, Component { ..a, decisions: Decisions { ..a.decisions, approval, waivers } })
+    and boxes_differ_only_in([:approval, :waivers], a.diagram, b.diagram)
 }
 
 pub spec fn have_same_waivers(a: Workspace, b: Workspace, product: ComponentId) -> Bool {

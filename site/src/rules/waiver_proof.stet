@@ -1,5 +1,5 @@
 // Proves the harm that a waiver never does.
-import ./diagram { differ_only_in_waiver }
+import ./changes_spec { changes_only }
 import ./policy { Conflict }
 import ./report { notices_text, report_text }
 import ./review { review_of }
@@ -13,11 +13,10 @@ pub proof fn nothing_else_changes(
   before: Workspace,
   after: Workspace,
   owner: ComponentId,
-  conflict: Conflict,
   product: ComponentId,
 ) {
   require identical(before.policy, after.policy)
-  require differ_only_in_waiver(before.diagram, after.diagram, owner, conflict)
+  require changes_only(:waivers, owner, before.diagram, after.diagram)
 
   // Every product owes what it did, and has the notices that it had.
   claim if review_of(before, product) returns x and review_of(after, product) returns y {

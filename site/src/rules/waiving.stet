@@ -1,5 +1,5 @@
 // Waives a conflict that counsel has accepted. No other kind of problem can be waived.
-import ./diagram { differ_only_in_waiver }
+import ./changes_spec { changes_only, keeps_other_waivers }
 import ./policy { Conflict }
 import ./review { review_of, sources_behind }
 import ./signing_proof
@@ -27,7 +27,8 @@ pub fn waive(
       and waiver.sources == all_behind(conflict, old work, product)
   }
 
-  claim differ_only_in_waiver(old work.diagram, work.diagram, product, conflict)
+  claim changes_only(:waivers, product, old work.diagram, work.diagram)
+  claim keeps_other_waivers(old work.diagram, work.diagram, product, conflict)
   claim identical(work.policy, old work.policy)
 
   review = review_of(work, product)
@@ -40,7 +41,8 @@ pub fn waive(
 
 pub fn take_back(edit work: Workspace, product: ComponentId, conflict: Conflict) {
   claim work.diagram.waiver_for(product, conflict) is none
-  claim differ_only_in_waiver(old work.diagram, work.diagram, product, conflict)
+  claim changes_only(:waivers, product, old work.diagram, work.diagram)
+  claim keeps_other_waivers(old work.diagram, work.diagram, product, conflict)
   claim identical(work.policy, old work.policy)
 
   work.diagram.set_waiver(product, conflict, none)

@@ -1,7 +1,8 @@
 // All that a reviewer edits and saves, with the changes that touch both the diagram and the policy.
 import json { Json }
 import unicode
-import ./diagram { Diagram, differ_only_in_picks, keeps_others }
+import ./changes_spec { changes_only }
+import ./diagram { Diagram }
 import ./policy { Conflict, DutyId, Policy }
 import ./waiver { Source }
 import ./wires { ComponentId }
@@ -138,12 +139,7 @@ pub fn Workspace.pick(edit self, product: ComponentId, id: ComponentId, license:
   }
 
   // Nor does anything else, so a pick can't cure a conflict by dropping a refusal or a wire.
-  claim identical(@policy, old @policy) and @diagram.wires == old @diagram.wires
-  claim @diagram.components.keys() == (old @diagram).components.keys()
-  claim keeps_others(old @diagram, @diagram, product)
-  claim if (old @diagram).components.get(product) is some(before) {
-    @diagram.components.get(product) is some(after) and differ_only_in_picks(before, after)
-  }
+  claim identical(@policy, old @policy) and changes_only(:picks, product, old @diagram, @diagram)
 
   @diagram.revise(product, it => it.decisions.picks[id] = license)
 }

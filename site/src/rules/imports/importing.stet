@@ -1,4 +1,5 @@
 // Brings a product's boxes and wires into line with its bill of materials.
+import ../changes_spec { changes_only, differs_only_in }
 import ../diagram { Component, Diagram }
 import ../listing { Listing }
 import ../names { is_same_name }
@@ -10,7 +11,6 @@ import ./matching { match_parts }
 import ./promises {
   has_every_box, keeps_drawn_boxes, keeps_drawn_wires, keeps_what_leads_in, ships_unless_held_back,
 }
-import ./steps_spec { differs_only_in_version }
 import ./updating { let_go, put_boxes, rewire }
 
 // `skipped` has the box that each skipped part is a twin of.
@@ -66,12 +66,7 @@ pub fn import_bill(edit work: Workspace, bill: Bill) -> Outcome fails Refusal {
 }
 
 fn note_listing(edit diagram: Diagram, listing: Listing, product: ComponentId) {
-  claim diagram.wires == old diagram.wires
-    and diagram.components.keys() == (old diagram.components).keys()
-  claim every id, was in old diagram.components {
-    diagram.components.get(id) is some(box)
-      and identical(box, Component { ..was, last_listed: box.last_listed })
-  }
+  claim changes_only(:last_listed, product, old diagram, diagram)
 
   diagram.revise(product, it => it.last_listed = listing)
 }
@@ -81,7 +76,9 @@ fn take_product(edit diagram: Diagram, bill: Bill) -> ComponentId fails Refusal 
   claim diagram.wires == old diagram.wires
   claim if succeeds {
     diagram.components.has(result) and every id, was in old diagram.components {
-      differs_only_in_version(was, diagram, id, result)
+      diagram.components.get(id) is some(box)
+        and differs_only_in([:version], was, box)
+        and (id == result or box.version == was.version)
     }
   }
 

@@ -1,5 +1,6 @@
 // What an import promises. Every word in the claims of `import_bill` that's about imports is here.
-import ../diagram { Component, Decisions, Diagram }
+import ../changes_spec { differs_only_in }
+import ../diagram { Diagram }
 import ../entry { Entry }
 import ../names { TwinKey }
 import ../routes { can_reach }
@@ -16,7 +17,7 @@ pub spec fn keeps_drawn_boxes(before: Diagram, after: Diagram, product: Componen
   every id, was in before.components {
     if was.imported is none {
       after.components.get(id) is some(box)
-        and is_same_but_for_import(was, box)
+        and differs_only_in([:version, :last_listed, :picks], was, box)
         and (id == product or box.version == was.version)
         and (every part: ComponentId {
           if after.components.has(part) {
@@ -25,11 +26,6 @@ pub spec fn keeps_drawn_boxes(before: Diagram, after: Diagram, product: Componen
         })
     }
   }
-}
-
-spec fn is_same_but_for_import(was: Component, box: Component) -> Bool {
-  decisions = Decisions { ..was.decisions, picks: box.decisions.picks }
-  identical(box, Component { ..was, version: box.version, last_listed: box.last_listed, decisions })
 }
 
 pub spec fn keeps_drawn_wires(before: Diagram, after: Diagram) -> Bool {

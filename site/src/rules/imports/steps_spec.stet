@@ -1,21 +1,10 @@
 // What each step of an import tells the next, in the order of the steps. Only the proof of
 // `import_bill` relies on these. What a user relies on is in promises.stet.
-import ../diagram { Component, Diagram }
+import ../diagram { Diagram }
 import ../wires { ComponentId, Wire }
 import ./bill { Bill, Boxes }
 import ./handover { Handover }
 import ./promises { is_imported_box }
-
-pub spec fn differs_only_in_version(
-  was: Component,
-  after: Diagram,
-  id: ComponentId,
-  product: ComponentId,
-) -> Bool {
-  after.components.get(id) is some(box)
-    and identical(box, Component { ..was, version: box.version })
-    and (id == product or box.version == was.version)
-}
 
 // Each part has a box of its own, which this product's import brought.
 pub spec fn are_own_boxes(boxes: Boxes, diagram: Diagram, product: ComponentId) -> Bool {
@@ -101,7 +90,8 @@ pub spec fn changes_only_imports(before: Diagram, after: Diagram, product: Compo
   }
 }
 
-pub spec fn changes_only(boxes: Boxes, before: Diagram, after: Diagram) -> Bool {
+// Every box but those is exactly as it was.
+pub spec fn keeps_all_but(boxes: Boxes, before: Diagram, after: Diagram) -> Bool {
   every id, was in before.components {
     identical(after.components.get(id), some(was)) or any _, other in boxes { other == id }
   }

@@ -16,7 +16,7 @@ import ./promises {
 }
 import ./shipping_proof
 import ./steps_spec {
-  are_clear_of, are_handed_over, are_own_boxes, are_ready, changes_only, changes_only_imports,
+  are_clear_of, are_handed_over, are_own_boxes, are_ready, keeps_all_but, changes_only_imports,
   follows_handover, has_no_other_imports, is_handover, keeps_wires_into_unlisted, reuses_just,
   stands_for,
 }
@@ -40,7 +40,7 @@ pub fn put_boxes(
   claim diagram.wires == old diagram.wires and changes_only_imports(old diagram, diagram, product)
   claim are_own_boxes(result, diagram, product)
     and has_every_box(bill, matches.skipped, result, diagram)
-  claim changes_only(matches.listed, old diagram, diagram)
+  claim keeps_all_but(matches.listed, old diagram, diagram)
   claim reuses_just(matches.listed, result, old diagram)
   claim is_handover(matches.handover, result, diagram, product)
   claim drawn_wires(diagram) == drawn_wires(old diagram)
@@ -50,7 +50,7 @@ pub fn put_boxes(
     invariant diagram.wires == old diagram.wires
       and changes_only_imports(old diagram, diagram, product)
     invariant are_own_boxes(boxes, diagram, product)
-      and changes_only(matches.listed, old diagram, diagram)
+      and keeps_all_but(matches.listed, old diagram, diagram)
     invariant every done: TwinKey {
       boxes.has(done)
         == (bill.parts.has(done) and not _rest.has(done) and not matches.skipped.has(done))

@@ -11,26 +11,30 @@ import ../store
 pub view Banner(verdict: Verdict) {
   var is_comparing = false
   live product = verdict.review.product
-  live signed: Approval? = store.diagram.components[@product].decisions.approval
+  live approval: Approval? = store.diagram.components[@product].decisions.approval
 
   <div class="verdict is-{verdict.status.name}">
     <div role="status">
       <div class="name">{store.diagram.title_of(@product)}</div>
       <h2>{verdict.status.label}</h2>
-      <p>{explain(verdict, @signed)}</p>
+      <p>{explain(verdict, @approval)}</p>
       if verdict.status == :approved {
         <button class="link" on.click={withdraw(@product)}>"Withdraw"</button>
-      } else if @signed is not none {
+      } else if @approval is not none {
         <button class="link" on.click={@is_comparing = true}>"See what changed"</button>
       }
     </div>
     if verdict.status != :approved {
-      <button class="primary" disabled={verdict.status == :blocked} on.click={sign(@product)}>
+      <button
+        class="primary"
+        disabled={verdict.status == :blocked}
+        on.click={approve_now(@product)}
+      >
         "Approve"
       </button>
     }
   </div>
-  if @is_comparing and @signed is some(signed) {
+  if @is_comparing and @approval is some(approval) {
     <dialog.Dialog
       class="changes"
       aria-label="Changes since approval"
@@ -39,7 +43,7 @@ pub view Banner(verdict: Verdict) {
       <h2>"Changes since approval"</h2>
       <diff_view.Diff
         path="report.txt"
-        before={signed.record.text()}
+        before={approval.record.text()}
         after={report_text(verdict.review, store.work)}
         layout={:inline}
       />
@@ -48,8 +52,11 @@ pub view Banner(verdict: Verdict) {
   }
 }
 
-fn explain(verdict: Verdict, signed: Approval?) -> Text {
-  if verdict.status == :approved and signed is some(it) { return "On {locale.moment_date(it.at)}" }
+fn explain(verdict: Verdict, approval: Approval?) -> Text {
+  if verdict.status == :approved and approval is some(it) {
+    return "On {locale.moment_date(it.at)}"
+  }
+
   review = verdict.review
   var counts: List<Text> = [
     review.unknown.size.with_noun("unknown license", "unknown licenses"),
@@ -68,7 +75,7 @@ fn explain(verdict: Verdict, signed: Approval?) -> Text {
   counts.join(", ")
 }
 
-fn sign(product: ComponentId) {
+fn approve_now(product: ComponentId) {
   now = Clock.now()
   store.change(work => approve(edit work, product, now))
 }

@@ -33,7 +33,7 @@ test "a later pick blocks an approved product, and the page shows what changed" 
   expect tab.has_text(css("dialog"), "Under Longreach: Atlas Tiles is called over a network")
 }
 
-test "Approve doesn't sign another tab's change that this one hasn't shown yet" {
+test "Approve doesn't cover another tab's change that this one hasn't shown yet" {
   tab = open_tab("/")
   for step in ["Review Field Desktop", "Choices", "Use these"] { tab.click(step) }
   change_unheard(tab, work => work.diagram.revise(id_of(work, "inkjson"), it => it.version = "2"))

@@ -9,7 +9,7 @@ import ./report { report_text }
 import ./review { Review, leads_to, review_of, ship_as_twins }
 import ./routes { can_reach }
 import ./saved_approval { Approval }
-import ./signing_proof
+import ./same_review_proof
 import ./verdict_proof
 import ./waiver_spec { arises, is_waived }
 import ./wires { ComponentId, every_wire }
@@ -72,7 +72,7 @@ pub fn verdict_on(work: Workspace, product: ComponentId) -> Verdict {
       })
   }
 
-  // Whatever was picked or signed, outside code can't ship unless the policy knows a license for
+  // Whatever was picked or approved, outside code can't ship unless the policy knows a license for
   // it.
   claim every id, component in work.diagram.components {
     if result.status != :blocked
@@ -157,7 +157,7 @@ pub fn approve(edit work: Workspace, product: ComponentId, now: Moment) -> ignor
   if verdict.status == :blocked { return false }
   approval = Approval { at: now, record: Packed.of(report_text(verdict.review, work)) }
   work.diagram.set_approval(product, approval)
-  proof signing_proof.same_review(old work, work, product)
-  proof signing_proof.same_report(old work, work, verdict.review)
+  proof same_review_proof.same_review(old work, work, product)
+  proof same_review_proof.same_report(old work, work, verdict.review)
   true
 }

@@ -90,7 +90,7 @@ test "an approval outlasts changes that don't reach its product" {
   expect status_after(work => draw(edit work, "OtterDB", :copied, "Field Desktop")) == :approved
 }
 
-test "a product that isn't blocked is approved once it's signed" (sketch: Sketch) {
+test "approving a product leaves it approved, unless it's blocked" (sketch: Sketch) {
   var work = sketch.workspace()
   was_blocked = verdict_on(work, 1).status == :blocked
   expect approve(edit work, 1, now) == not was_blocked

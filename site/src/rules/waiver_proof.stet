@@ -3,7 +3,7 @@ import ./changes_spec { changes_only }
 import ./policy { Conflict }
 import ./report { notices_text, report_text }
 import ./review { review_of }
-import ./signing_proof { are_alike, have_same_waivers, same_report, same_review }
+import ./same_review_proof { are_alike, have_same_waivers, same_report, same_review }
 import ./waiver_spec { all_behind, is_behind, is_waived }
 import ./wires { ComponentId }
 import ./workspace { Workspace }

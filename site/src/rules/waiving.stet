@@ -2,7 +2,7 @@
 import ./changes_spec { changes_only, keeps_other_waivers }
 import ./policy { Conflict }
 import ./review { review_of, sources_behind }
-import ./signing_proof
+import ./same_review_proof
 import ./waiver { Reason, Waiver }
 import ./waiver_spec { all_behind, arises, is_waived }
 import ./wires { ComponentId }
@@ -35,7 +35,7 @@ pub fn waive(
   if not review.conflicts.has(conflict) { return false }
   sources = sources_behind(conflict, review.obligations, work, product)
   work.diagram.set_waiver(product, conflict, Waiver { reason, sources })
-  proof signing_proof.same_behind(old work, work, product, conflict)
+  proof same_review_proof.same_behind(old work, work, product, conflict)
   true
 }
 

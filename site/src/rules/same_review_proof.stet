@@ -1,6 +1,6 @@
-// Proves that signing a product changes neither its review nor its report. If it did, an approval
-// would lapse as it was made. Waivers change only which of their own product's conflicts are
-// waived.
+// Proves that approvals and waivers leave reviews and reports the same, apart from which of a
+// product's own conflicts are waived. So an approval doesn't lapse as it's made, and a waiver
+// changes nothing else.
 import ./changes_spec { boxes_differ_only_in }
 import ./notices { notices_for, shipped_in }
 import ./obligations { terms_from, terms_in_use }

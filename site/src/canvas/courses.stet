@@ -9,9 +9,9 @@ pub type Centers = Map<ComponentId, Point>
 pub data Course { wire: Wire, curve: Curve, label: Point }
 
 pub fn courses_of(wires: [Wire], centers: Centers) -> List<Course> {
-  (inlets, crowd) = (inlets_of(wires, centers), Crowd.of(centers))
+  (arrows, crowd) = (arrow_places(wires, centers), Crowd.of(centers))
   List.filled_by(wires.size, at => {
-    curve = Curve { start: outlet_of(centers[wires[at].from]), end: inlets[at] }
+    curve = Curve { start: outlet_of(centers[wires[at].from]), end: arrows[at] }
     Course { wire: wires[at], curve, label: label_place(curve, crowd) }
   })
 }
@@ -20,24 +20,24 @@ const arrow_length = 9.0
 
 // The wires into a box are spread down its left edge in the order of their sources, so as not to
 // cross.
-fn inlets_of(wires: [Wire], centers: Centers) -> List<Point> {
+fn arrow_places(wires: [Wire], centers: Centers) -> List<Point> {
   var arrivals = Map<ComponentId, List<Int>>()
   for at, wire in wires { arrivals.get_or_insert(wire.to, []).push(at) }
 
   heights = wires.map(wire => centers[wire.from].y)
-  var inlets = List.filled(wires.size, Point { x: 0.0, y: 0.0 })
+  var arrows = List.filled(wires.size, Point { x: 0.0, y: 0.0 })
   for to, edit arriving in arrivals {
     arriving.sort_with((a, b) => heights[a] < heights[b])
     for place, at in arriving {
       share = F64(place + 1) / F64(arriving.size + 1)
-      inlets[at] = Point {
+      arrows[at] = Point {
         x: centers[to].x - box_width / 2.0 - arrow_length,
         y: centers[to].y + (share - 0.5) * box_height,
       }
     }
   }
 
-  inlets
+  arrows
 }
 
 // Returns the place nearest the curve's middle where no box would cover a label.
@@ -47,28 +47,29 @@ fn label_place(curve: Curve, crowd: Crowd) -> Point {
 }
 
 // A box covers some of a label whose center is this near its own.
-const reach = Point { x: (box_width + label_width) / 2.0, y: (box_height + label_height) / 2.0 }
+const clearance = Point { x: (box_width + label_width) / 2.0, y: (box_height + label_height) / 2.0 }
 
-// The boxes' centers, by the column and then the row of a grid. A cell is as large as the reach on
-// both sides, so only the boxes in four cells can cover a label.
+// The boxes' centers, by the column and then the row of a grid. A cell is as large as the clearance
+// on both sides, so only the boxes in four cells can cover a label.
 type Crowd { cells: Map<Int, Map<Int, List<Point>>> }
 
 fn Crowd.of(centers: Centers) -> Crowd {
   var cells = Map<Int, Map<Int, List<Point>>>()
   for _, center in centers {
-    edit column = cells.get_or_insert(cell_of(center.x, reach.x), Map())
-    column.get_or_insert(cell_of(center.y, reach.y), []).push(center)
+    edit column = cells.get_or_insert(cell_of(center.x, clearance.x), Map())
+    column.get_or_insert(cell_of(center.y, clearance.y), []).push(center)
   }
 
   Crowd { cells }
 }
 
 fn Crowd.covers_label_at(self, place: Point) -> Bool {
-  for x in cell_of(place.x - reach.x, reach.x)..=cell_of(place.x + reach.x, reach.x) {
+  (dx, dy) = (clearance.x, clearance.y)
+  for x in cell_of(place.x - dx, dx)..=cell_of(place.x + dx, dx) {
     column = @cells.get(x) else continue
-    for y in cell_of(place.y - reach.y, reach.y)..=cell_of(place.y + reach.y, reach.y) {
+    for y in cell_of(place.y - dy, dy)..=cell_of(place.y + dy, dy) {
       near = column.get(y) else continue
-      if near.any(it => (it.x - place.x).abs() <= reach.x and (it.y - place.y).abs() <= reach.y) {
+      if near.any(it => (it.x - place.x).abs() <= dx and (it.y - place.y).abs() <= dy) {
         return true
       }
     }

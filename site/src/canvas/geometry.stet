@@ -9,21 +9,43 @@ pub const row_spacing = 80.0
 pub const label_width = 74.0
 pub const label_height = 20.0
 
+// The outermost centers of some boxes.
+pub data Bounds { left: F64, top: F64, right: F64, bottom: F64 }
+
+pub fn Bounds.of(centers: [Point]) -> Bounds {
+  (xs, ys) = (centers.map(center => center.x), centers.map(center => center.y))
+  Bounds {
+    left: xs.min() else 0.0,
+    top: ys.min() else 0.0,
+    right: xs.max() else 0.0,
+    bottom: ys.max() else 0.0,
+  }
+}
+
+// These two measure to the boxes' outer edges.
+pub fn Bounds.width(self) -> F64 { @right - @left + box_width }
+
+pub fn Bounds.height(self) -> F64 { @bottom - @top + box_height }
+
+fn bounds_in(diagram: Diagram) -> Bounds {
+  Bounds.of(diagram.components.map((_, box) => box.center))
+}
+
+// A part of the diagram for the canvas to show.
 pub data Area { left: F64, top: F64, width: F64, height: F64 }
+
+const margins = 56.0
 
 // Returns an area that shows every box. It has a least size, so that a lone box isn't blown up.
 pub fn extent_of(diagram: Diagram) -> Area {
-  xs = diagram.components.map((_, component) => component.center.x)
-  ys = diagram.components.map((_, component) => component.center.y)
-  (left, width) = span_of(xs, box_width + 56.0, 720.0)
-  (top, height) = span_of(ys, box_height + 56.0, 400.0)
-  Area { left, top, width, height }
-}
-
-fn span_of(positions: [F64], padding: F64, least: F64) -> (F64, F64) {
-  (low, high) = (positions.min() else 0.0, positions.max() else 0.0)
-  length = max(high - low + padding, least)
-  ((low + high - length) / 2.0, length)
+  bounds = bounds_in(diagram)
+  (width, height) = (max(bounds.width() + margins, 720.0), max(bounds.height() + margins, 400.0))
+  Area {
+    left: (bounds.left + bounds.right - width) / 2.0,
+    top: (bounds.top + bounds.bottom - height) / 2.0,
+    width,
+    height,
+  }
 }
 
 // Returns the topmost box that's at a point, or within a margin of it.
@@ -50,10 +72,11 @@ pub fn snapped(point: Point) -> Point {
 pub fn free_place(diagram: Diagram, origin: Origin) -> Point {
   claim terminates
 
-  xs = diagram.components.map((_, component) => component.center.x)
-  ys = diagram.components.map((_, component) => component.center.y)
-  column = if origin == :product { xs.max() } else { xs.min() }
-  var place = Point { x: column else 0.0, y: ys.min() else 0.0 }
+  bounds = bounds_in(diagram)
+  var place = Point {
+    x: if origin == :product { bounds.right } else { bounds.left },
+    y: bounds.top,
+  }
 
   // Products don't share a column with what goes into them, so that wires run left to right.
   is_mixed = diagram.components.any(

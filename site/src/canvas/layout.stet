@@ -2,7 +2,7 @@
 import ../rules/changes_spec { boxes_differ_only_in }
 import ../rules/diagram { Diagram, Point }
 import ../rules/wires { ComponentId, Wire }
-import ./geometry { box_height, box_width, column_spacing, row_spacing, snapped }
+import ./geometry { Bounds, column_spacing, row_spacing, snapped }
 
 type Places = Map<ComponentId, Point>
 type Column = List<ComponentId>
@@ -92,26 +92,9 @@ fn side_by_side(columns: [Column]) -> Places {
 }
 
 fn fills_view(places: Places) -> Bool {
-  span = span_of(places.values())
-  span.width() <= widest_shape * span.height() and span.height() <= 2.0 * span.width()
+  bounds = Bounds.of(places.values())
+  bounds.width() <= widest_shape * bounds.height() and bounds.height() <= 2.0 * bounds.width()
 }
-
-// The outermost centers of some boxes.
-data Span { left: F64, top: F64, right: F64, bottom: F64 }
-
-fn span_of(centers: [Point]) -> Span {
-  (xs, ys) = (centers.map(center => center.x), centers.map(center => center.y))
-  Span {
-    left: xs.min() else 0.0,
-    top: ys.min() else 0.0,
-    right: xs.max() else 0.0,
-    bottom: ys.max() else 0.0,
-  }
-}
-
-fn Span.width(self) -> F64 { @right - @left + box_width }
-
-fn Span.height(self) -> F64 { @bottom - @top + box_height }
 
 // Arranges the new boxes by themselves, and puts them to the left of the others or below them,
 // whichever suits the view. They never go further right, where the products are.
@@ -123,14 +106,14 @@ pub fn place_new(edit diagram: Diagram, added: Set<ComponentId>) {
 
   places = arranged(added.keys(), diagram.wires)
   others = diagram.components.filter_map((id, it) => if added.has(id) { none } else { it.center })
-  shift = shift_beside(span_of(places.values()), span_of(others))
+  shift = shift_beside(Bounds.of(places.values()), Bounds.of(others))
   for id in added {
     place = Point { x: places[id].x + shift.x, y: places[id].y + shift.y }
     diagram.revise(id, it => it.center = place)
   }
 }
 
-fn shift_beside(block: Span, rest: Span) -> Point {
+fn shift_beside(block: Bounds, rest: Bounds) -> Point {
   (width, height) = (block.width() + rest.width(), max(block.height(), rest.height()))
   below = view_needed(max(block.width(), rest.width()), block.height() + rest.height())
   snapped(

@@ -51,7 +51,7 @@ view ComponentBox(face: Face, is_selected: Bool, is_faded: Bool, is_target: Bool
     aria-pressed={is_selected}
     class.target={is_target}
     on.pointerdown={dragging.grab(:box(id))}
-    on.pointermove={}
+    on.pointermove={dragging.keep_pointer()}
     on.click={selection.select(:component(id))}
     on.keydown={press(id, event)}
   >
@@ -82,7 +82,7 @@ fn press(id: ComponentId, event: KeyEvent) {
 
 // The dot that a new wire is dragged from.
 view Outlet(id: ComponentId, place: Point, is_faded: Bool) {
-  <g class="outlet" on.pointerdown={dragging.grab(:outlet(id))} on.pointermove={}>
+  <g class="outlet" on.pointerdown={dragging.grab(:outlet(id))} on.pointermove={dragging.keep_pointer()}>
     <circle cx={place.x} cy={place.y} r="14" fill="transparent"/>
     <circle class="dot" class.faded={is_faded} cx={place.x} cy={place.y} r="5.5"/>
   </g>

@@ -28,6 +28,10 @@ pub live target: ComponentId? = target_of(@drag)
 // A piece calls this as a press passes through it, on its way to the canvas's `press`.
 pub fn grab(handle: Handle) { @grabbed = handle }
 
+// A piece that can be grabbed has this as its `on.pointermove`. Just having that handler makes the
+// piece capture the pointer. Otherwise the canvas would, and the piece would never hear its click.
+pub fn keep_pointer() {}
+
 pub fn press(event: PointerEvent) {
   handle = replace(edit @grabbed, :background)
   if event.button != 0 { return }

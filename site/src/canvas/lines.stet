@@ -40,10 +40,9 @@ pub view WireLines() {
   }
 }
 
-// A wire with no arrow or label, in one element.
+// A wire with no arrow or label. There may be many thousands, so it's one element, with no group
+// round it that could share `WireLine`'s attributes.
 view BareLine(course: Course, is_faded: Bool) {
-  fn select() { selection.select(:wire(course.wire.from, course.wire.to)) }
-
   <CurvePath
     class="wire stroke kind-{course.wire.kind.name}"
     class.faded={is_faded}
@@ -53,10 +52,9 @@ view BareLine(course: Course, is_faded: Bool) {
     aria-label={words_for(course.wire)}
     aria-pressed={false}
     on.pointerdown={dragging.grab(:wire)}
-    on.pointermove={}
-    on.click={select()}
-    on.keydown.enter={select()}
-    on.keydown.space.prevent={select()}
+    on.pointermove={dragging.keep_pointer()}
+    on.click={select(course.wire)}
+    on.keydown={press(course.wire, event)}
   />
 }
 
@@ -70,8 +68,6 @@ view WireLine(
 ) {
   Course { wire, curve, label } = course
 
-  fn select() { selection.select(:wire(course.wire.from, course.wire.to)) }
-
   <g
     class="wire kind-{wire.kind.name}"
     class.troubled={is_troubled}
@@ -80,8 +76,8 @@ view WireLine(
     class.faded={is_faded}
     role="presentation"
     on.pointerdown={dragging.grab(:wire)}
-    on.pointermove={}
-    on.click={select()}
+    on.pointermove={dragging.keep_pointer()}
+    on.click={select(course.wire)}
   >
     <CurvePath class="halo" curve={curve}/>
     <CurvePath class="stroke" curve={curve}/>
@@ -93,8 +89,7 @@ view WireLine(
       tabindex="0"
       aria-label={words_for(course.wire)}
       aria-pressed={is_selected}
-      on.keydown.enter={select()}
-      on.keydown.space.prevent={select()}
+      on.keydown={press(course.wire, event)}
     >
       <rect
         x={label.x - label_width / 2.0}
@@ -108,6 +103,16 @@ view WireLine(
       </text>
     </g>
   </g>
+}
+
+fn select(wire: Wire) { selection.select(:wire(wire.from, wire.to)) }
+
+fn press(wire: Wire, event: KeyEvent) {
+  if event.shift or event.key is not ("Enter" | " ") { return }
+  select(wire)
+
+  // Space would scroll the page.
+  if event.key == " " { event.prevent_default() }
 }
 
 // With `get`, a new name only redraws the wires of its own box.

@@ -1,5 +1,5 @@
 import test_tabs { css }
-import ../page_helpers { find_box, labeled, open_in_chromium, save_work }
+import ../page_helpers { find_box, labeled, open_in_chromium, open_with, save_work }
 import ../rules/imports/releases { five_hundred_libraries, take_in }
 import ../rules/sample { sample }
 import ./layout { tidy }
@@ -29,4 +29,20 @@ test "among thousands of wires, one has its label once it's near or selected, an
   expect tab.count(label) == 0
   find_box(tab, "OtterDB")
   expect tab.texts(label) == ["Linked"]
+}
+
+test "Enter and Space select a wire, whether or not it has its label, unless Shift is held" {
+  set_time_limit(300s)
+  var work = sample()
+  if each(false, true) {
+    for name in ["P1", "P2"] { take_in(edit work, five_hundred_libraries(name)) }
+  }
+
+  tab = open_with(work)
+  for key in ["enter", "space", "ctrl+enter", "shift+enter", "shift+space"] {
+    tab.press_in(labeled("OtterDB is linked into Sync Service"), key)
+    expect tab.count(css(".label[aria-pressed=true]"))
+      == if key.starts_with("shift") { 0 } else { 1 }
+    tab.press("escape")
+  }
 }

@@ -2,11 +2,11 @@
 import browser
 import icons { Icon }
 import json
-import uploads
 import widgets/dialog { Dialog }
 import widgets/menus { Menu, MenuItem }
 import widgets/toasts
 import ./canvas/camera
+import ./file_drop { FileDrop }
 import ./import_dialog { ImportDialog }
 import ./rules/diagram { Diagram }
 import ./rules/sample { sample }
@@ -45,18 +45,18 @@ view SaveUnreadable() {
 }
 
 view OpenDialog(on.close) {
-  var problem: Text? = none
+  var refusal: Text? = none
 
   action open(file: File) {
     restart if running
 
     text = await Files.read_text(file) else {
-      @problem = "That file couldn't be read as text."
+      @refusal = "That file couldn't be read as text."
       return
     }
 
     var opened = json.decode_strict<Workspace>(text) catch error {
-      @problem = "That file isn't a saved workspace: {error}"
+      @refusal = "That file isn't a saved workspace: {error}"
       return
     }
 
@@ -68,17 +68,11 @@ view OpenDialog(on.close) {
   <Dialog aria-label="Open a file" on.close={on.close()}>
     <div class="stack">
       <h2>"Open a file"</h2>
-      <uploads.DropZone class="empty" on.files={for file in value { open(file) }}>
-        <p>"Drop a saved workspace here. It replaces the diagram and the policy."</p>
-        <uploads.FileButton
-          accept=".json"
-          multiple={false}
-          on.files={for file in value { open(file) }}
-        >
-          "Choose a file"
-        </uploads.FileButton>
-      </uploads.DropZone>
-      if @problem is some(problem) { <p class="danger" role="alert">{problem}</p> }
+      <FileDrop
+        prompt="Drop a saved workspace here. It replaces the diagram and the policy."
+        refusal={@refusal}
+        on.file={open(value)}
+      />
     </div>
     <footer><button on.click={on.close()}>"Cancel"</button></footer>
   </Dialog>

@@ -1,7 +1,7 @@
 // Takes a bill of materials, shows what it would change, and imports it if the reviewer agrees.
-import uploads
 import widgets/dialog { Dialog }
 import ./editing
+import ./file_drop { FileDrop }
 import ./rules/imports/bill { Bill, read_bill }
 import ./rules/imports/preview { Preview, preview_of }
 import ./rules/workspace { Workspace }
@@ -35,17 +35,11 @@ pub view ImportDialog(on.close) {
     } else {
       <div class="stack">
         <h2>"Import a bill of materials"</h2>
-        <uploads.DropZone class="empty" on.files={for file in value { open(file) }}>
-          <p>"Drop a CycloneDX JSON file here. You'll see what it would change first."</p>
-          <uploads.FileButton
-            accept=".json"
-            multiple={false}
-            on.files={for file in value { open(file) }}
-          >
-            "Choose a file"
-          </uploads.FileButton>
-        </uploads.DropZone>
-        if @stage is :refused(reason) { <p class="danger" role="alert">{reason}</p> }
+        <FileDrop
+          prompt="Drop a CycloneDX JSON file here. You'll see what it would change first."
+          refusal={if @stage is :refused(reason) { reason } else { none }}
+          on.file={open(value)}
+        />
       </div>
     }
     <footer>

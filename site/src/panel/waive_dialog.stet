@@ -1,6 +1,6 @@
 // Asks for the reason to waive a conflict, and shows what the waiver would cover.
 import unicode
-import ../policy_editor/draft_dialog { DraftDialog }
+import ../draft_dialog { DraftDialog }
 import ../reviewing
 import ../rules/notices { license_label }
 import ../rules/policy { Conflict }

@@ -2,7 +2,7 @@
 import unicode
 import ../rules/policy { Duty, DutyId }
 import ../store
-import ./draft_dialog { DraftDialog }
+import ../draft_dialog { DraftDialog }
 import ./duty_ticks { DutyTicks }
 
 data DutyDraft { name: Text = "", task: Text = "", rivals: List<DutyId> = [] }

@@ -2,7 +2,7 @@
 import unicode
 import ../rules/policy { DutyId, License }
 import ../store
-import ./draft_dialog { DraftDialog }
+import ../draft_dialog { DraftDialog }
 import ./duty_ticks { DutyTicks }
 
 data LicenseDraft { name: Text = "", notice: Text = "", duties: List<DutyId> = [] }

@@ -6,9 +6,11 @@ import ../rules/report { describe_conflict, describe_mismarked, describe_twins, 
 import ../rules/review { Review, duties_in }
 import ../rules/waiving { take_back }
 import ../rules/wires { ComponentId, Wire }
-import ../selection { Subject }
+import ../selection
 import ../store
-import ./stopped { Cautions, Stopped }
+import ./cautions { Cautions }
+import ./path_button { PathButton }
+import ./stopped { Stopped }
 import ./waive_dialog { ask_to_waive }
 
 pub view Findings(review: Review) {
@@ -121,21 +123,15 @@ view DutyCard(id: DutyId, review: Review) {
       if review.is_in_conflict(id) { <span class="badge danger">"In conflict"</span> }
       <p>{duty.task}</p>
     </header>
-    for owed in review.obligations_for(id) key owed.source { <Source owed={owed}/> }
+    for owed in review.obligations_for(id) key owed.source { <OwedRow owed={owed}/> }
   </article>
 }
 
-view Source(owed: Obligation) {
-  subject = Subject.duty(owed.source, owed.duty)
-
-  <button
-    class="plain source"
-    aria-pressed={selection.subject == subject}
-    on.click={selection.toggle(subject)}
-  >
+view OwedRow(owed: Obligation) {
+  <PathButton source={owed.source} duty={owed.duty}>
     <span><b>{store.diagram.title_of(owed.source)}</b>" under {owed.license}"</span>
     <Hops path={owed.path}/>
-  </button>
+  </PathButton>
 }
 
 view Hops(path: List<Wire>) {

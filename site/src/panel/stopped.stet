@@ -1,30 +1,8 @@
-// What's wired to a product and doesn't reach it.
-import icons { Icon }
+// The duties that are wired to a product and don't reach it.
 import ../reviewing
-import ../rules/report { describe_unknown }
-import ../rules/review { Review }
-import ../rules/stops { Stop, unknown_but_unshipped }
-import ../selection { Subject }
+import ../rules/stops { Stop }
 import ../store
-
-pub view Cautions(review: Review) {
-  live unknown = unknown_but_unshipped(review, store.work)
-
-  if @unknown.is_empty() { return }
-  <section>
-    <h3>"Worth checking"</h3>
-    <ul class="cautions">
-      for id in @unknown {
-        <li>
-          <Icon name={icons.circle_question_mark}/>
-          <span>
-            "{describe_unknown(store.work, review.product, id)} It doesn't ship, so it doesn't block approval."
-          </span>
-        </li>
-      }
-    </ul>
-  </section>
-}
+import ./path_button { PathButton }
 
 pub view Stopped() {
   if reviewing.stops.is_empty() { return }
@@ -38,13 +16,8 @@ pub view Stopped() {
 
 view StopRow(stop: Stop) {
   (term, barrier) = (stop.term, stop.barrier)
-  subject = Subject.duty(term.source, term.duty)
 
-  <button
-    class="plain source"
-    aria-pressed={selection.subject == subject}
-    on.click={selection.toggle(subject)}
-  >
+  <PathButton source={term.source} duty={term.duty}>
     <span>
       <b>{store.policy.duties[term.duty].name}</b>" from {store.diagram.title_of(term.source)}"
     </span>
@@ -55,5 +28,5 @@ view StopRow(stop: Stop) {
         " wire into {store.diagram.title_of(barrier.to)}"
       </span>
     </span>
-  </button>
+  </PathButton>
 }

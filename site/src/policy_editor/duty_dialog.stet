@@ -1,8 +1,8 @@
 // Adds a duty to the policy, or edits one. Nothing changes until it's saved.
 import unicode
+import ../draft_dialog { DraftDialog }
 import ../rules/policy { Duty, DutyId }
 import ../store
-import ../draft_dialog { DraftDialog }
 import ./duty_ticks { DutyTicks }
 
 data DutyDraft { name: Text = "", task: Text = "", rivals: List<DutyId> = [] }

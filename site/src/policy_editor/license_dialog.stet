@@ -1,8 +1,8 @@
 // Adds a license to the policy, or edits one. Nothing changes until it's saved.
 import unicode
+import ../draft_dialog { DraftDialog }
 import ../rules/policy { DutyId, License }
 import ../store
-import ../draft_dialog { DraftDialog }
 import ./duty_ticks { DutyTicks }
 
 data LicenseDraft { name: Text = "", notice: Text = "", duties: List<DutyId> = [] }

@@ -4,7 +4,7 @@ import ./policy { Conflict }
 import ./wires { ComponentId }
 
 // A field of a box or of its decisions.
-pub type Field = version | center | imported | last_listed | picks | approval | waivers
+pub spec type Field = version | center | imported | last_listed | picks | approval | waivers
 
 pub spec fn differs_only_in(fields: [Field], was: Component, box: Component) -> Bool {
   identical(box, Component {

@@ -267,11 +267,12 @@ fn World.import_and_check(edit self, file: File, product: Int) {
   for ends, kind in wires { _ = kinds.get_or_insert(ends, kind) }
   expect Map.of(after.wires, wire => ((wire.from, wire.to), wire.kind)) == kinds
 
-  // It's a change too if a box only becomes mine.
+  // It's a change too if a box only becomes mine, or is upgraded to a version that I'd already
+  // typed.
   is_unchanged = before.wires.map(it => (it.from, it.to, it.kind))
       == after.wires.map(it => (it.from, it.to, it.kind))
     and before.components.map((_, it) => plain(it)) == after.components.map((_, it) => plain(it))
-    and last.boxes.values().all(id => boxes.values().has(id))
+    and last.boxes.all((release, id) => boxes.get(release) == id)
   expect preview_of(@work, read_bill(file.text(product))).changes_nothing() == is_unchanged
 
   @brought[product] = Brought { file, boxes, wires }

@@ -1,9 +1,9 @@
-import ../helpers { id_of, lone_app }
+import ../helpers { id_of, lone_app, revise }
 import ../sample { sample }
 import ./bill { read_bill }
 import ./releases {
   approved_kiosk, correct_wire, excluded, field_desktop, file_of, item, release_1_0, release_1_1,
-  take_in, without_dependencies, without_forms,
+  take_in, without_dependencies, without_forms, zips,
 }
 
 fn said(work: Workspace, file: Str) -> List<Text> {
@@ -39,6 +39,13 @@ test "the next release shows its upgrades, what goes, and the correction that I 
     "wires_changed: Anvil Compiler is used only to build Kiosk → Linked",
     "wires_removed: Maps is called over a network by Kiosk",
   ]
+}
+
+test "an upgrade is shown even if I'd already typed its version" {
+  var work = lone_app()
+  take_in(edit work, zips("1"))
+  revise(edit work, "zip", it => it.version = "2")
+  expect said(work, zips("2")) == ["upgraded: zip 1 → 2"]
 }
 
 test "a new license is shown, and so is a box that becomes mine" {

@@ -82,7 +82,11 @@ fn press(id: ComponentId, event: KeyEvent) {
 
 // The dot that a new wire is dragged from.
 view Outlet(id: ComponentId, place: Point, is_faded: Bool) {
-  <g class="outlet" on.pointerdown={dragging.grab(:outlet(id))} on.pointermove={dragging.keep_pointer()}>
+  <g
+    class="outlet"
+    on.pointerdown={dragging.grab(:outlet(id))}
+    on.pointermove={dragging.keep_pointer()}
+  >
     <circle cx={place.x} cy={place.y} r="14" fill="transparent"/>
     <circle class="dot" class.faded={is_faded} cx={place.x} cy={place.y} r="5.5"/>
   </g>

@@ -29,7 +29,8 @@ pub live target: ComponentId? = target_of(@drag)
 pub fn grab(handle: Handle) { @grabbed = handle }
 
 // A piece that can be grabbed has this as its `on.pointermove`. Just having that handler makes the
-// piece capture the pointer. Otherwise the canvas would, and the piece would never hear its click.
+// piece capture the pointer when it's pressed, so a click that slips off its edge is still its own.
+// The moves go on to the canvas's `move`.
 pub fn keep_pointer() {}
 
 pub fn press(event: PointerEvent) {
